@@ -1,0 +1,20 @@
+# Notes
+
+## Open questions about the spec
+SPEC.md is a short brief. These are the places where it could be read another way, and what the package does.
+- **Do overrides chain?** No, since the spec calls them explicit. If a overrides b and b overrides c, a node that matches just a and c is ambiguous. A rule that is itself overridden still overrides, so a node that matches all three gets a.
+- **How separate are branches?** Entirely. No node is used twice anywhere in one pattern, so two branches can't meet again around a ring, and none can turn back.
+- **What is a ring?** A closed path with no edge across it. Two squares that share a side are two rings of 4, and not a ring of 6 as well.
+- **Does an ambiguous node have a type, for the rules that ask?** It has each of its rivals. Otherwise every rule that asked about a type would depend on the absence of all the others, and of itself.
+- **May rules depend on their own presence?** Yes. A type then spreads from the nodes that have another reason for it, and never appears from nothing.
+- **May two edges join the same nodes, or one join a node to itself?** No, both are refused, since "2 neighbors" would then have two meanings. Give one edge a label such as "twin", or put a node along the way.
+
+## What must always hold
+1. Renumbering my nodes, or reordering my edges or rules, never changes a node's type or its rivals.
+2. Separate branches of a pattern are always matched by separate nodes, and if there is a way to match them, it's found.
+3. A node with two surviving types is reported as ambiguous, with all of its rivals. No winner is picked for me.
+4. A node loses a type only to a rule that matches it and says that it overrides that type, and it never loses them all.
+5. Rules that depend on their own absence are refused, and any other rule sees the finished answers of those that it depends on.
+6. The evidence for a type is true of my graph, and never goes in a circle.
+
+## Other rules
