@@ -2,9 +2,38 @@
 
 pub module
 
+import ./src/evaluation
+import ./src/evidence
 import ./src/graphs
+import ./src/rule_sets
+import ./src/rules
+import ./src/typings
+import ./src/verdicts
 
+// The graph.
 pub type Graph = graphs.Graph
 pub type GraphError = graphs.GraphError
 pub type Link = graphs.Link
 pub type Node = graphs.Node
+
+// The rules.
+pub type RuleSet = rule_sets.RuleSet
+pub type RuleError = rule_sets.RuleError
+pub type Rule = rules.Rule
+pub type Pattern = rules.Pattern
+pub type Test = rules.Test
+pub type NeighborCount = rules.NeighborCount
+
+// The answers.
+pub type Typing = typings.Typing
+pub type Report = verdicts.Report
+pub type Verdict = verdicts.Verdict
+pub type Match = evidence.Match
+pub type Finding = evidence.Finding
+pub type Fact = evidence.Fact
+pub type Counted = evidence.Counted
+
+// Returns each node's type with its evidence, or its unresolved rivals.
+pub fn assign(rule_set: RuleSet, graph: Graph) -> Typing {
+  Typing { reports: evaluation.reports(rule_set, graph) }
+}

@@ -1,0 +1,56 @@
+fn rule(name: Str, test: Test) -> Rule { Rule { name, patterns: [Pattern { test }] } }
+
+// Formaldehyde, and a stray argon atom.
+fn sample() -> Graph {
+  var graph = Graph.of(["C", "H", "H", "O", "Ar"], [(0, 1), (0, 2)])
+  graph.connect(0, 3, "double")
+  graph
+}
+
+test "a node is typed, ambiguous or untyped" {
+  typing = assign(
+    RuleSet.new([
+      rule("carbon", :label("C")),
+      rule("end", :neighbors(NeighborCount { least: 1, most: 1 })),
+      rule("oxygen", :label("O")),
+    ]),
+    sample(),
+  )
+
+  expect typing.type_of(0) == "carbon" and typing.type_of(1) == "end"
+  expect typing.type_of(3) is none and typing.type_of(4) is none
+  expect typing.ambiguous_nodes() == [3] and typing.untyped_nodes() == [4]
+  expect typing.reports[3].verdict is :ambiguous(rivals)
+    and rivals.map(rival => rival.name) == ["end", "oxygen"]
+}
+
+test "the evidence has a fact for each part of the test that was needed" {
+  hydrogens = NeighborCount { least: 2, most: none, test: :label("H") }
+  double_bonds = NeighborCount { least: 1, most: 1, via: "double" }
+  carbonyl = rule("carbonyl", :all_of([
+    :any_of([:label("Si"), :label("C")]),
+    :neighbors(NeighborCount { least: 0, most: 3 }),
+    :neighbors(hydrogens),
+    :neighbors(double_bonds),
+    :unless(:label("N")),
+  ]))
+
+  facts: List<Fact> = [
+    :label("C"),
+    :degree(3),
+    :counted(Counted { nodes: [1, 2], test: :label("H"), via: none }),
+    :counted(Counted { nodes: [3], test: :anything, via: "double" }),
+    :unmet(:label("N")),
+  ]
+
+  typing = assign(RuleSet.new([carbonyl]), sample())
+  expect typing.reports[0].verdict is :typed(found)
+    and found.evidence == [Finding { node: 0, facts }]
+}
+
+test "a graph may be empty, and so may the rules" {
+  expect assign(RuleSet.new([rule("all", :anything)]), Graph.new()).reports.is_empty()
+  expect assign(RuleSet.new([]), sample()).untyped_nodes() == [0, 1, 2, 3, 4]
+}
+
+expect RuleSet.new([rule("a", :anything), rule("a", :label("C"))]) fails :repeated_name("a")

@@ -1,0 +1,19 @@
+// Why a rule matched a node.
+import ./graphs { Node }
+import ./rules { Test }
+
+// `rule` is the rule's position in its set, and `pattern` the position in that rule of the pattern
+// that fitted.
+pub data Match { name: Text, rule: Size, pattern: Size, evidence: List<Finding> }
+
+// A node that took a place in the pattern, and the facts by which it passed that place's test.
+pub data Finding { node: Node, facts: List<Fact> }
+
+pub type Fact =
+  | label(Text)
+  | degree(Size)  // How many neighbors the node has in all.
+  | counted(Counted)
+  | unmet(Test)
+
+// The neighbors that were counted, where a count asked more of them than being neighbors.
+pub data Counted { nodes: List<Node>, test: Test, via: Text? }

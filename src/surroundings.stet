@@ -1,0 +1,51 @@
+// Answers tests about single nodes.
+import ./evidence { Counted, Fact }
+import ./graphs { Graph, Link, Node }
+import ./rules { NeighborCount, Test }
+
+// All that a test can see.
+pub data Surroundings { graph: read Graph }
+
+pub fn Surroundings.passes(self, node: Node, test: Test) -> Bool {
+  match test {
+    :anything => true
+    :label(label) => @graph.labels[node] == label
+    :neighbors(count) => count.allows(@tally(node, count))
+    :unless(inner) => not @passes(node, inner)
+    :all_of(tests) => tests.all(inner => @passes(node, inner))
+    :any_of(tests) => tests.any(inner => @passes(node, inner))
+  }
+}
+
+// Returns the reasons that a node passes a test. It has to pass.
+pub fn Surroundings.facts(self, node: Node, test: Test) -> List<Fact> {
+  match test {
+    :anything => []
+    :label(label) => [:label(label)]
+    :neighbors(count) => [@count_fact(node, count)]
+    :unless(inner) => [:unmet(inner)]
+    :all_of(tests) => tests.flat_map(inner => @facts(node, inner))
+    :any_of(tests) => {
+      passed = tests.first_where(inner => @passes(node, inner)) else panic("the node passed one")
+      @facts(node, passed)
+    }
+  }
+}
+
+fn Surroundings.tally(self, node: Node, count: NeighborCount) -> Size {
+  links = @graph.links_of(node)
+  if counts_everything(count) { links.size } else { links.count(link => @counts(link, count)) }
+}
+
+fn Surroundings.count_fact(self, node: Node, count: NeighborCount) -> Fact {
+  links = @graph.links_of(node)
+  if counts_everything(count) { return :degree(links.size) }
+  nodes = links.filter_map(link => if @counts(link, count) { link.to } else { none })
+  :counted(Counted { nodes, test: count.test, via: count.via })
+}
+
+fn Surroundings.counts(self, link: Link, count: NeighborCount) -> Bool {
+  link.is_via(count.via) and @passes(link.to, count.test)
+}
+
+fn counts_everything(count: NeighborCount) -> Bool { count.test is :anything and count.via is none }

@@ -1,0 +1,30 @@
+// The result of applying rules to a graph.
+import ./graphs { Node }
+import ./verdicts { Report }
+
+// There is a report for each node, in the order of the nodes.
+pub data Typing { reports: List<Report> }
+
+// Returns none if the node is ambiguous or untyped. Its report says which.
+pub fn Typing.type_of(self, node: Node) -> Str? {
+  require node < @reports.size
+
+  if @reports[node].verdict is :typed(found) { found.name } else { none }
+}
+
+pub fn Typing.ambiguous_nodes(self) -> List<Node> {
+  @nodes_where(report => report.verdict is :ambiguous(_))
+}
+
+pub fn Typing.untyped_nodes(self) -> List<Node> {
+  @nodes_where(report => report.verdict is :untyped)
+}
+
+fn Typing.nodes_where(self, is_wanted: fn(Report) -> Bool) -> List<Node> {
+  var nodes = List<Node>()
+  for node, report in @reports {
+    if is_wanted(report) { nodes.push(node) }
+  }
+
+  nodes
+}
