@@ -18,3 +18,4 @@ SPEC.md is a short brief. These are the places where it could be read another wa
 6. The evidence for a type is true of my graph, and never goes in a circle.
 
 ## Other rules
+- A syntax error gives its line and column. Text that's nested more than 100 deep is refused, and so is a range such as `3 to 2`.

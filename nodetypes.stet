@@ -2,6 +2,7 @@
 
 pub module
 
+import scan
 import ./src/evaluation
 import ./src/evidence
 import ./src/graphs
@@ -19,6 +20,7 @@ pub type Node = graphs.Node
 // The rules.
 pub type RuleSet = rule_sets.RuleSet
 pub type RuleError = rule_sets.RuleError
+pub type ParseError = scan.ParseError
 pub type Rule = rules.Rule
 pub type Pattern = rules.Pattern
 pub type Test = rules.Test

@@ -54,3 +54,23 @@ test "a graph may be empty, and so may the rules" {
 }
 
 expect RuleSet.new([rule("a", :anything), rule("a", :label("C"))]) fails :repeated_name("a")
+
+// Each node's type, or its rivals with slashes between them, or a dash.
+fn types(rules_text: Str, graph: Graph) -> Text {
+  assign(RuleSet.parse(rules_text), graph).reports
+    .map(report => match report.verdict {
+      :typed(found) => found.name
+      :ambiguous(rivals) => rivals.map(rival => rival.name).join("/")
+      :untyped => "-"
+    })
+    .join(" ")
+}
+
+test "rules can be written as text" {
+  text = """
+    rule carbonyl = C and 1 neighbor(via double O) and 0 to 2 neighbors(H)
+    rule end = H | not C and 1+ neighbors
+    """
+
+  expect types(text, sample()) == "carbonyl end end end -"
+}

@@ -1,0 +1,137 @@
+// Reads rules from text. README.md has the grammar.
+import scan { ParseError, Scanner }
+import ./rules { NeighborCount, Pattern, Rule, Test }
+import ./words { digits, is_bare, word_bytes }
+
+// Keeps hostile text from overflowing the stack.
+const max_nesting = 100
+
+pub fn read_rules(text: Str) -> List<Rule> fails ParseError {
+  var input = scan.new(text, scan.Comments { line: "#" }), rules = List<Rule>()
+  while input.skip_to_token() is not none { rules.push(read_rule(edit input)) }
+  rules
+}
+
+fn read_rule(edit input: Scanner) -> Rule fails ParseError {
+  if not eat_keyword(edit input, "rule") { fail input.error("expected \"rule\"") }
+  name = read_word(edit input, "a name")
+  input.expect_token("=")
+  var patterns: List<Pattern> = [read_pattern(edit input, 0)]
+  while input.eat_token("|") { patterns.push(read_pattern(edit input, 0)) }
+  Rule { name, patterns }
+}
+
+fn read_pattern(edit input: Scanner, depth: Int) -> Pattern fails ParseError {
+  Pattern { test: read_test(edit input, depth) }
+}
+
+fn read_test(edit input: Scanner, depth: Int) -> Test fails ParseError {
+  first = read_conjunction(edit input, depth)
+  if not eat_keyword(edit input, "or") { return first }
+  var tests: List<Test> = [first, read_conjunction(edit input, depth)]
+  while eat_keyword(edit input, "or") { tests.push(read_conjunction(edit input, depth)) }
+  :any_of(tests)
+}
+
+fn read_conjunction(edit input: Scanner, depth: Int) -> Test fails ParseError {
+  first = read_term(edit input, depth)
+  if not eat_keyword(edit input, "and") { return first }
+  var tests: List<Test> = [first, read_term(edit input, depth)]
+  while eat_keyword(edit input, "and") { tests.push(read_term(edit input, depth)) }
+  :all_of(tests)
+}
+
+fn read_term(edit input: Scanner, depth: Int) -> Test fails ParseError {
+  if depth > max_nesting {
+    fail input.error("this is nested more than {max_nesting} deep")
+  }
+
+  if eat_keyword(edit input, "any") { return :anything }
+  if eat_keyword(edit input, "not") { return :unless(read_term(edit input, depth + 1)) }
+  if input.skip_to_token() is some(next) and next.is_digit() {
+    return :neighbors(read_neighbor_count(edit input, depth))
+  }
+
+  if input.eat_token("(") {
+    test = read_test(edit input, depth + 1)
+    input.expect_token(")")
+    return test
+  }
+
+  :label(read_word(edit input, "a label or a test"))
+}
+
+fn read_neighbor_count(edit input: Scanner, depth: Int) -> NeighborCount fails ParseError {
+  least = read_number(edit input)
+  most: Size? = if input.eat_token("+") { none } else { read_upper_end(edit input, least) }
+  if not (eat_keyword(edit input, "neighbors") or eat_keyword(edit input, "neighbor")) {
+    fail input.error("expected \"neighbors\" (a label that starts with a digit needs quotes)")
+  }
+
+  if not input.eat_token("(") { return NeighborCount { least, most } }
+  via = read_via(edit input)
+  test = read_test(edit input, depth + 1)
+  input.expect_token(")")
+  NeighborCount { least, most, test, via }
+}
+
+// Reads the "to 6" of "5 to 6". Without one, the range is of just one number.
+fn read_upper_end(edit input: Scanner, least: Size) -> Size fails ParseError {
+  claim if succeeds { result >= least }
+
+  if not eat_keyword(edit input, "to") { return least }
+  start = token_start(edit input)
+  most = read_number(edit input)
+  if most < least {
+    fail input.error_at(start, "no number is in the range {least} to {most}")
+  }
+
+  most
+}
+
+fn read_via(edit input: Scanner) -> Text? fails ParseError {
+  if eat_keyword(edit input, "via") { read_word(edit input, "an edge's label") } else { none }
+}
+
+fn read_number(edit input: Scanner) -> Size fails ParseError {
+  start = token_start(edit input)
+  numeral = input.eat_word(digits)
+  if numeral.is_empty() { fail input.error("expected a number") }
+  if numeral.to_int() is some(number) and Size.of(number) is some(size) { return size }
+  fail input.error_at(start, "this number is too large")
+}
+
+// Reads a label or a name, which `what` describes for the error.
+fn read_word(edit input: Scanner, what: Str) -> Text fails ParseError {
+  start = token_start(edit input)
+  if input.peek_byte() == '"' { return read_quoted(edit input) }
+  word = input.eat_word(word_bytes)
+  if word.is_empty() { fail input.error("expected {what}") }
+  if not is_bare(word) {
+    fail input.error_at(start, "expected {what}, and \"{word}\" is only one if it's in quotes")
+  }
+
+  word
+}
+
+fn read_quoted(edit input: Scanner) -> Text fails ParseError {
+  start = input.offset()
+  input.expect_token("\"")
+  var word = ""
+  while not input.eat("\"") {
+    if input.eat("\\") and input.peek_byte() is not some('"' | '\\') {
+      fail input.error("expected a quote or a backslash after the backslash")
+    }
+
+    word.push_char(input.next() else fail input.error_at(start, "this quote is never closed"))
+  }
+
+  word
+}
+
+fn eat_keyword(edit input: Scanner, keyword: Str) -> Bool { input.eat_keyword(keyword, word_bytes) }
+
+fn token_start(edit input: Scanner) -> Size {
+  _ = input.skip_to_token()
+  input.offset()
+}

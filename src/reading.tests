@@ -1,0 +1,61 @@
+fn parsed(text: Str) -> Test { read_rules("rule a = {text}")[0].patterns[0].test }
+
+fn complaint(text: Str) -> Text {
+  _ = read_rules(text) catch e { return "{e.line}:{e.column} {e.message}" }
+  "accepted"
+}
+
+test "rules have names and alternatives, and may be laid out freely" {
+  text = """
+    # Halogens.
+    rule light = F
+               | Cl  # The two lightest.
+    rule "any other"=any
+    """
+
+  light: List<Pattern> = [Pattern { test: :label("F") }, Pattern { test: :label("Cl") }]
+  expect read_rules(text) == [
+    Rule { name: "light", patterns: light },
+    Rule { name: "any other", patterns: [Pattern { test: :anything }] },
+  ]
+
+  expect read_rules(" # Nothing.").is_empty()
+}
+
+test "not binds tightest, then and, then or" {
+  expect parsed("a or not b and c") == parsed("a or ((not b) and c)")
+  expect parsed("not a and (b or c)")
+    == :all_of([:unless(:label("a")), :any_of([:label("b"), :label("c")])])
+}
+
+test "a count is a number, a range or a minimum" {
+  expect parsed("1 neighbor") == :neighbors(NeighborCount { least: 1, most: 1 })
+  expect parsed("2 to 3 neighbors") == :neighbors(NeighborCount { least: 2, most: 3 })
+  expect parsed("2+ neighbors(via double O)")
+    == :neighbors(NeighborCount { least: 2, most: none, test: :label("O"), via: "double" })
+}
+
+test "any text can be a label" {
+  expect parsed("nothing") == :label("nothing") and parsed(`"not"`) == :label("not")
+  expect parsed(`"3\" # Straße\\"`) == :label(`3" # Straße\`)
+}
+
+test "an error says where and why" {
+  expect complaint("a = C") == `1:1 expected "rule"`
+  expect complaint("rule a = C N") == `1:12 expected "rule"`
+  expect complaint("rule a =\n  C and") == "2:8 expected a label or a test"
+  expect complaint("rule ring = C")
+    == `1:6 expected a name, and "ring" is only one if it's in quotes`
+  expect complaint("rule a = 3 to 2 neighbors") == "1:15 no number is in the range 3 to 2"
+  expect complaint("rule a = 3 to neighbors") == "1:15 expected a number"
+  expect complaint("rule a = 99999999999999999 neighbors") == "1:10 this number is too large"
+  expect complaint("rule a = 13C").starts_with(`1:12 expected "neighbors"`)
+  expect complaint(`rule a = "C`) == "1:10 this quote is never closed"
+  expect complaint(`rule a = "\n"`) == "1:12 expected a quote or a backslash after the backslash"
+}
+
+test "deep nesting is refused before it can overflow the stack" {
+  opener = each("(", "not ", "1 neighbor(")
+  expect complaint("rule a = {opener.repeat(100_000)}").ends_with("nested more than 100 deep")
+  expect parsed("{"(".repeat(100)}C{")".repeat(100)}") == :label("C")
+}
