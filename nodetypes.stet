@@ -11,6 +11,8 @@ import ./src/rules
 import ./src/typings
 import ./src/verdicts
 
+pub type Mention = rule_sets.Mention
+
 // The graph.
 pub type Graph = graphs.Graph
 pub type GraphError = graphs.GraphError
@@ -30,6 +32,7 @@ pub type NeighborCount = rules.NeighborCount
 pub type Typing = typings.Typing
 pub type Report = verdicts.Report
 pub type Verdict = verdicts.Verdict
+pub type Overridden = verdicts.Overridden
 pub type Match = evidence.Match
 pub type Finding = evidence.Finding
 pub type Fact = evidence.Fact

@@ -74,3 +74,39 @@ test "rules can be written as text" {
 
   expect types(text, sample()) == "carbonyl end end end -"
 }
+
+fn refusal(rules_text: Str) -> Text {
+  _ = RuleSet.parse(rules_text) catch e { return "{e}" }
+  "accepted"
+}
+
+test "an override applies only where its rule matches, and is reported" {
+  text = """
+    rule atom = any
+    rule carbon overrides atom = C
+    rule center overrides atom, carbon = 2+ neighbors
+    rule oxygen overrides atom = O
+    """
+
+  expect types(text, sample()) == "center atom atom oxygen atom"
+  overridden = assign(RuleSet.parse(text), sample()).reports[0].overridden
+  expect overridden.map(each => "{each.loser.name}<{each.winners.join(",")}")
+    == ["atom<carbon,center", "carbon<center"]
+}
+
+test "overrides don't chain, but an overridden rule still overrides" {
+  text = """
+    rule a overrides b = all or ends
+    rule b overrides c = all
+    rule c = any
+    """
+
+  expect types(text, Graph.of(["all", "ends"], [])) == "a a/c"
+}
+
+test "overrides have to name rules, and can't go in a circle" {
+  expect refusal("rule a overrides b = C") == "a mentions b, but no rule has that name"
+  expect refusal("rule a overrides a = C") == "these rules would cancel each other: a overrides a"
+  expect refusal("rule a overrides b = C  rule b overrides c = C  rule c overrides a = C")
+    == "these rules would cancel each other: a overrides b overrides c overrides a"
+}

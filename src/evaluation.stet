@@ -13,7 +13,7 @@ pub fn reports(rules: RuleSet, graph: Graph) -> List<Report> {
       if try_rule(rules, position, around, node) is some(found) { matches.push(found) }
     }
 
-    report_on(matches)
+    report_on(rules.rules, matches)
   })
 }
 

@@ -15,10 +15,18 @@ pub fn read_rules(text: Str) -> List<Rule> fails ParseError {
 fn read_rule(edit input: Scanner) -> Rule fails ParseError {
   if not eat_keyword(edit input, "rule") { fail input.error("expected \"rule\"") }
   name = read_word(edit input, "a name")
+  overrides = read_overrides(edit input)
   input.expect_token("=")
   var patterns: List<Pattern> = [read_pattern(edit input, 0)]
   while input.eat_token("|") { patterns.push(read_pattern(edit input, 0)) }
-  Rule { name, patterns }
+  Rule { name, patterns, overrides }
+}
+
+fn read_overrides(edit input: Scanner) -> List<Text> fails ParseError {
+  if not eat_keyword(edit input, "overrides") { return [] }
+  var names: List<Text> = [read_word(edit input, "a name")]
+  while input.eat_token(",") { names.push(read_word(edit input, "a name")) }
+  names
 }
 
 fn read_pattern(edit input: Scanner, depth: Int) -> Pattern fails ParseError {

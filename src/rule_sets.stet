@@ -1,22 +1,35 @@
 // Checks a list of rules once, so that it can be used on any number of graphs.
+import graph
 import scan { ParseError }
 import ./reading { read_rules }
 import ./rules { Rule }
 
 pub type RuleSet { pub readonly rules: List<Rule> }
 
-pub type RuleError = repeated_name(Text)
+pub type RuleError =
+  | repeated_name(Text)
+  | unknown_name(Mention)
+  | override_cycle(List<Text>)  // Each rule overrides the next, and the last overrides the first.
+
+// A name, and the rule that uses it.
+pub data Mention { rule: Text, name: Text }
 
 RuleError is Shown {
   fn text(self) -> Text {
     match self {
       :repeated_name(name) => "two rules are named {name}"
+      :unknown_name(mention) => "{mention.rule} mentions {mention.name}, but no rule has that name"
+      :override_cycle(names) => {
+        circle = names + names.first_items(1)
+        "these rules would cancel each other: {circle.join(" overrides ")}"
+      }
     }
   }
 }
 
 pub fn RuleSet.new(take rules: List<Rule>) -> RuleSet fails RuleError {
-  _ = positions_by_name(rules)
+  positions = positions_by_name(rules)
+  check_overrides(rules, positions)
   RuleSet { rules }
 }
 
@@ -33,4 +46,16 @@ fn positions_by_name(rules: [Rule]) -> Map<Text, Size> fails RuleError {
   }
 
   positions
+}
+
+fn position_of(name: Str, user: Rule, positions: Map<Text, Size>) -> Size fails RuleError {
+  positions.get(name) else fail :unknown_name(Mention { rule: user.name, name })
+}
+
+// Overrides that went in a circle could leave a node with none of the types that it matched.
+fn check_overrides(rules: [Rule], positions: Map<Text, Size>) fails RuleError {
+  losers = rules.map(rule => rule.overrides.map(name => Int(position_of(name, rule, positions))))
+  _ = graph.Graph.of_lists(losers).reverse_toposort() catch cycle {
+    fail :override_cycle(cycle.nodes.map(position => rules[position].name))
+  }
 }

@@ -1,7 +1,8 @@
 // What a rule can say.
 
-// Gives the type `name` to each node that fits one of the patterns.
-pub data Rule { name: Text, patterns: List<Pattern> }
+// Gives the type `name` to each node that fits one of the patterns, and takes away from those
+// nodes the types in `overrides`.
+pub data Rule { name: Text, patterns: List<Pattern>, overrides: List<Text> = [] }
 
 // Fits a node that passes the test.
 pub data Pattern { test: Test }

@@ -1,12 +1,30 @@
 // Turns the rules that matched a node into its type.
 import ./evidence { Match }
+import ./rules { Rule }
 
 pub type Verdict = typed(Match) | ambiguous(List<Match>) | untyped
 
-// All that was found out about one node. Its lists are in the order of the rules.
-pub data Report { verdict: Verdict }
+// A rule that matched, and the names of the matching rules that took its type away.
+pub data Overridden { loser: Match, winners: List<Text> }
 
-pub fn report_on(take matches: List<Match>) -> Report { Report { verdict: verdict_of(matches) } }
+// All that was found out about one node. Its lists are in the order of the rules.
+pub data Report { verdict: Verdict, overridden: List<Overridden> }
+
+pub fn report_on(rules: [Rule], matches: [Match]) -> Report {
+  survivors = matches.filter(found => not is_overridden(rules, matches, found.name))
+  losers = matches.filter(found => is_overridden(rules, matches, found.name))
+  overridden = losers.map(loser => {
+    winners = matches.filter(other => rules[other.rule].overrides.has(loser.name))
+    Overridden { loser, winners: winners.map(winner => winner.name) }
+  })
+
+  Report { verdict: verdict_of(survivors), overridden }
+}
+
+// Whether one of a node's matches takes the type `name` away from it.
+pub fn is_overridden(rules: [Rule], matches: [Match], name: Str) -> Bool {
+  matches.any(other => rules[other.rule].overrides.has(name))
+}
 
 fn verdict_of(take survivors: List<Match>) -> Verdict {
   if survivors.size > 1 { return :ambiguous(survivors) }
