@@ -26,6 +26,7 @@ pub type ParseError = scan.ParseError
 pub type Rule = rules.Rule
 pub type Pattern = rules.Pattern
 pub type Test = rules.Test
+pub type Ring = rules.Ring
 pub type NeighborCount = rules.NeighborCount
 
 // The answers.

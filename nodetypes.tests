@@ -110,3 +110,12 @@ test "overrides have to name rules, and can't go in a circle" {
   expect refusal("rule a overrides b = C  rule b overrides c = C  rule c overrides a = C")
     == "these rules would cancel each other: a overrides b overrides c overrides a"
 }
+
+test "a ring is its own evidence" {
+  // Two triangles meet at node 2, and one of them has an oxygen.
+  bow = Graph.of(["C", "C", "C", "C", "O"], [(0, 1), (1, 2), (2, 0), (2, 3), (3, 4), (4, 2)])
+  text = "rule plain overrides other = ring 3 (C)  rule other = ring 3 to 6"
+  expect types(text, bow) == "plain plain plain other other"
+  expect assign(RuleSet.parse(text), bow).reports[4].verdict is :typed(found)
+    and found.evidence == [Finding { node: 4, facts: [:ring([4, 3, 2])] }]
+}

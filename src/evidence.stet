@@ -13,6 +13,7 @@ pub type Fact =
   | label(Text)
   | degree(Size)  // How many neighbors the node has in all.
   | counted(Counted)
+  | ring(List<Node>)  // In order around the ring, from the node itself.
   | unmet(Test)
 
 // The neighbors that were counted, where a count asked more of them than being neighbors.

@@ -1,6 +1,6 @@
 // Reads rules from text. README.md has the grammar.
 import scan { ParseError, Scanner }
-import ./rules { NeighborCount, Pattern, Rule, Test }
+import ./rules { NeighborCount, Pattern, Ring, Rule, Test }
 import ./words { digits, is_bare, word_bytes }
 
 // Keeps hostile text from overflowing the stack.
@@ -56,6 +56,7 @@ fn read_term(edit input: Scanner, depth: Int) -> Test fails ParseError {
 
   if eat_keyword(edit input, "any") { return :anything }
   if eat_keyword(edit input, "not") { return :unless(read_term(edit input, depth + 1)) }
+  if eat_keyword(edit input, "ring") { return :ring(read_ring(edit input, depth)) }
   if input.skip_to_token() is some(next) and next.is_digit() {
     return :neighbors(read_neighbor_count(edit input, depth))
   }
@@ -81,6 +82,17 @@ fn read_neighbor_count(edit input: Scanner, depth: Int) -> NeighborCount fails P
   test = read_test(edit input, depth + 1)
   input.expect_token(")")
   NeighborCount { least, most, test, via }
+}
+
+fn read_ring(edit input: Scanner, depth: Int) -> Ring fails ParseError {
+  start = token_start(edit input)
+  least = read_number(edit input)
+  if least < 3 { fail input.error_at(start, "a ring has at least 3 nodes") }
+  most = read_upper_end(edit input, least)
+  if not input.eat_token("(") { return Ring { least, most } }
+  test = read_test(edit input, depth + 1)
+  input.expect_token(")")
+  Ring { least, most, test }
 }
 
 // Reads the "to 6" of "5 to 6". Without one, the range is of just one number.

@@ -35,6 +35,12 @@ test "a count is a number, a range or a minimum" {
     == :neighbors(NeighborCount { least: 2, most: none, test: :label("O"), via: "double" })
 }
 
+test "a ring has a size or a range, and may have a test for its nodes" {
+  expect parsed("ring 3") == :ring(Ring { least: 3, most: 3 })
+  expect parsed("ring 5 to 6 (C)") == :ring(Ring { least: 5, most: 6, test: :label("C") })
+  expect complaint("rule a = ring 2 to 6") == "1:15 a ring has at least 3 nodes"
+}
+
 test "any text can be a label" {
   expect parsed("nothing") == :label("nothing") and parsed(`"not"`) == :label("not")
   expect parsed(`"3\" # Straße\\"`) == :label(`3" # Straße\`)
@@ -55,7 +61,7 @@ test "an error says where and why" {
 }
 
 test "deep nesting is refused before it can overflow the stack" {
-  opener = each("(", "not ", "1 neighbor(")
+  opener = each("(", "not ", "1 neighbor(", "ring 3 (")
   expect complaint("rule a = {opener.repeat(100_000)}").ends_with("nested more than 100 deep")
   expect parsed("{"(".repeat(100)}C{")".repeat(100)}") == :label("C")
 }

@@ -12,6 +12,7 @@ pub type Test =
   | anything
   | label(Text)
   | neighbors(NeighborCount)
+  | ring(Ring)
   | unless(Test)
   | all_of(List<Test>)
   | any_of(List<Test>)
@@ -21,3 +22,7 @@ pub data NeighborCount { least: Size, most: Size?, test: Test = :anything, via: 
   where least <= (most else least)
 
 pub fn NeighborCount.allows(self, count: Size) -> Bool { @least <= count <= (@most else count) }
+
+// A closed path through the node, with no edge across it. It has `least` to `most` nodes, and all
+// of them pass the test.
+pub data Ring { least: Size, most: Size, test: Test = :anything } where 3 <= least <= most

@@ -1,7 +1,8 @@
 // Answers tests about single nodes.
 import ./evidence { Counted, Fact }
 import ./graphs { Graph, Link, Node }
-import ./rules { NeighborCount, Test }
+import ./rings { find_ring }
+import ./rules { NeighborCount, Ring, Test }
 
 // All that a test can see.
 pub data Surroundings { graph: read Graph }
@@ -11,6 +12,7 @@ pub fn Surroundings.passes(self, node: Node, test: Test) -> Bool {
     :anything => true
     :label(label) => @graph.labels[node] == label
     :neighbors(count) => count.allows(@tally(node, count))
+    :ring(ring) => @ring_through(node, ring) is not none
     :unless(inner) => not @passes(node, inner)
     :all_of(tests) => tests.all(inner => @passes(node, inner))
     :any_of(tests) => tests.any(inner => @passes(node, inner))
@@ -23,6 +25,7 @@ pub fn Surroundings.facts(self, node: Node, test: Test) -> List<Fact> {
     :anything => []
     :label(label) => [:label(label)]
     :neighbors(count) => [@count_fact(node, count)]
+    :ring(ring) => [:ring(@ring_through(node, ring) else panic("the node is in a ring"))]
     :unless(inner) => [:unmet(inner)]
     :all_of(tests) => tests.flat_map(inner => @facts(node, inner))
     :any_of(tests) => {
@@ -30,6 +33,10 @@ pub fn Surroundings.facts(self, node: Node, test: Test) -> List<Fact> {
       @facts(node, passed)
     }
   }
+}
+
+fn Surroundings.ring_through(self, node: Node, ring: Ring) -> List<Node>? {
+  find_ring(@graph, node, ring.least, ring.most, member => @passes(member, ring.test))
 }
 
 fn Surroundings.tally(self, node: Node, count: NeighborCount) -> Size {
