@@ -25,6 +25,7 @@ pub type RuleError = rule_sets.RuleError
 pub type ParseError = scan.ParseError
 pub type Rule = rules.Rule
 pub type Pattern = rules.Pattern
+pub type Branch = rules.Branch
 pub type Test = rules.Test
 pub type Ring = rules.Ring
 pub type NeighborCount = rules.NeighborCount

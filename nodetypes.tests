@@ -119,3 +119,17 @@ test "a ring is its own evidence" {
   expect assign(RuleSet.parse(text), bow).reports[4].verdict is :typed(found)
     and found.evidence == [Finding { node: 4, facts: [:ring([4, 3, 2])] }]
 }
+
+test "the evidence says which pattern fitted, and which node took each place" {
+  text = "rule aldehyde_h = N | H with (C with (via double O, any))"
+  expect types(text, sample()) == "- aldehyde_h aldehyde_h - -"
+  evidence: List<Finding> = [
+    Finding { node: 2, facts: [:label("H")] },
+    Finding { node: 0, facts: [:label("C")], beside: 2 },
+    Finding { node: 3, facts: [:label("O")], beside: 0, via: "double" },
+    Finding { node: 1, facts: [], beside: 0 },
+  ]
+
+  expect assign(RuleSet.parse(text), sample()).reports[2].verdict
+    == :typed(Match { name: "aldehyde_h", rule: 0, pattern: 1, evidence })
+}

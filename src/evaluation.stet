@@ -1,6 +1,7 @@
 // Applies rules to a graph.
 import ./evidence { Finding, Match }
 import ./graphs { Graph, Node }
+import ./patterns { Layout }
 import ./rule_sets { RuleSet }
 import ./surroundings { Surroundings }
 import ./verdicts { Report, report_on }
@@ -17,14 +18,25 @@ pub fn reports(rules: RuleSet, graph: Graph) -> List<Report> {
   })
 }
 
-fn try_rule(rules: RuleSet, position: Size, around: Surroundings, node: Node) -> Match? {
-  rule = rules.rules[position]
-  for index, pattern in rule.patterns {
-    if around.passes(node, pattern.test) {
-      finding = Finding { node, facts: around.facts(node, pattern.test) }
-      return Match { name: rule.name, rule: position, pattern: index, evidence: [finding] }
-    }
+fn try_rule(rules: RuleSet, rule: Size, around: Surroundings, node: Node) -> Match? {
+  for pattern, layout in rules.layouts[rule] {
+    nodes =
+      layout.fit(around.graph, node, (other, test) => around.passes(other, test)) else continue
+    evidence = findings(layout, nodes, around)
+    return Match { name: rules.rules[rule].name, rule, pattern, evidence }
   }
 
   none
+}
+
+fn findings(layout: Layout, nodes: [Node], around: Surroundings) -> List<Finding> {
+  List.filled_by(nodes.size, at => {
+    place = layout.places[at]
+    Finding {
+      node: nodes[at],
+      facts: around.facts(nodes[at], place.test),
+      beside: place.parent.map(tie => nodes[tie.place]),
+      via: place.parent?.via,
+    }
+  })
 }

@@ -3,11 +3,12 @@ import ./graphs { Node }
 import ./rules { Test }
 
 // `rule` is the rule's position in its set, and `pattern` the position in that rule of the pattern
-// that fitted.
+// that fitted. The evidence follows that pattern as it's written, so the matched node comes first.
 pub data Match { name: Text, rule: Size, pattern: Size, evidence: List<Finding> }
 
-// A node that took a place in the pattern, and the facts by which it passed that place's test.
-pub data Finding { node: Node, facts: List<Fact> }
+// A node that took a place in the pattern, and the facts by which it passed that place's test. Its
+// branch starts from the node `beside`, by an edge that had to be labeled `via` if that's given.
+pub data Finding { node: Node, facts: List<Fact>, beside: Node? = none, via: Text? = none }
 
 pub type Fact =
   | label(Text)

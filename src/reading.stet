@@ -1,6 +1,6 @@
 // Reads rules from text. README.md has the grammar.
 import scan { ParseError, Scanner }
-import ./rules { NeighborCount, Pattern, Ring, Rule, Test }
+import ./rules { Branch, NeighborCount, Pattern, Ring, Rule, Test }
 import ./words { digits, is_bare, word_bytes }
 
 // Keeps hostile text from overflowing the stack.
@@ -30,7 +30,25 @@ fn read_overrides(edit input: Scanner) -> List<Text> fails ParseError {
 }
 
 fn read_pattern(edit input: Scanner, depth: Int) -> Pattern fails ParseError {
-  Pattern { test: read_test(edit input, depth) }
+  test = read_test(edit input, depth)
+  if not eat_keyword(edit input, "with") { return Pattern { test } }
+  input.expect_token("(")
+  var branches: List<Branch> = [read_branch(edit input, depth + 1)]
+  while input.eat_token(",") { branches.push(read_branch(edit input, depth + 1)) }
+  input.expect_token(")")
+
+  // These are easy slips, for which "expected )" would be no help.
+  after = token_start(edit input)
+  if eat_keyword(edit input, "and") or eat_keyword(edit input, "or") {
+    fail input.error_at(after, "tests go before \"with\", and | goes between a rule's patterns")
+  }
+
+  Pattern { test, branches }
+}
+
+fn read_branch(edit input: Scanner, depth: Int) -> Branch fails ParseError {
+  via = read_via(edit input)
+  Branch { pattern: read_pattern(edit input, depth), via }
 }
 
 fn read_test(edit input: Scanner, depth: Int) -> Test fails ParseError {

@@ -41,6 +41,13 @@ test "a ring has a size or a range, and may have a test for its nodes" {
   expect complaint("rule a = ring 2 to 6") == "1:15 a ring has at least 3 nodes"
 }
 
+test "branches belong to the whole test before them" {
+  oxygen = Branch { pattern: Pattern { test: :label("O") }, via: "double" }
+  expect read_rules("rule a = C or S with (via double O)")[0].patterns
+    == [Pattern { test: parsed("C or S"), branches: [oxygen] }]
+  expect complaint("rule a = C with (H) or N").starts_with(`1:21 tests go before "with"`)
+}
+
 test "any text can be a label" {
   expect parsed("nothing") == :label("nothing") and parsed(`"not"`) == :label("not")
   expect parsed(`"3\" # Straße\\"`) == :label(`3" # Straße\`)
@@ -61,7 +68,7 @@ test "an error says where and why" {
 }
 
 test "deep nesting is refused before it can overflow the stack" {
-  opener = each("(", "not ", "1 neighbor(", "ring 3 (")
+  opener = each("(", "not ", "1 neighbor(", "ring 3 (", "C with (")
   expect complaint("rule a = {opener.repeat(100_000)}").ends_with("nested more than 100 deep")
   expect parsed("{"(".repeat(100)}C{")".repeat(100)}") == :label("C")
 }

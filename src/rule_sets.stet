@@ -1,10 +1,14 @@
 // Checks a list of rules once, so that it can be used on any number of graphs.
 import graph
 import scan { ParseError }
+import ./patterns { Layout }
 import ./reading { read_rules }
 import ./rules { Rule }
 
-pub type RuleSet { pub readonly rules: List<Rule> }
+pub type RuleSet {
+  pub readonly rules: List<Rule>,
+  internal readonly layouts: List<List<Layout>>,  // For each rule, one for each of its patterns.
+}
 
 pub type RuleError =
   | repeated_name(Text)
@@ -30,7 +34,8 @@ RuleError is Shown {
 pub fn RuleSet.new(take rules: List<Rule>) -> RuleSet fails RuleError {
   positions = positions_by_name(rules)
   check_overrides(rules, positions)
-  RuleSet { rules }
+  layouts = rules.map(rule => rule.patterns.map(pattern => Layout.of(pattern)))
+  RuleSet { rules, layouts }
 }
 
 // Reads and checks rules that are written in the language that README.md describes.

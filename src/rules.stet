@@ -4,10 +4,14 @@
 // nodes the types in `overrides`.
 pub data Rule { name: Text, patterns: List<Pattern>, overrides: List<Text> = [] }
 
-// Fits a node that passes the test.
-pub data Pattern { test: Test }
+// Fits a node that passes the test and has a neighbor that fits each branch. No node is used twice
+// in one pattern, however deep its branches go.
+pub data Pattern { test: Test, branches: List<Branch> = [] }
 
-// A question about one node.
+// If `via` is given, the edge to the neighbor has to have that label.
+pub data Branch { pattern: Pattern, via: Text? = none }
+
+// A question about one node. Its answer is the same wherever in a pattern the node is.
 pub type Test =
   | anything
   | label(Text)

@@ -1,0 +1,125 @@
+// Fits a branching pattern to a graph, with a different node in each of its places.
+import ./distinct { choose_distinct }
+import ./graphs { Graph, Node }
+import ./rules { Pattern, Test }
+
+// A pattern as a list of places, in the order that they're written. The first is for the node
+// that's being typed.
+pub type Layout { pub readonly places: List<Place> }
+
+pub data Place { test: Test, parent: Tie?, children: List<Tie> }
+
+// An edge of the pattern, as seen from one of its ends.
+pub data Tie { place: Size, via: Text? }
+
+pub fn Layout.of(pattern: Pattern) -> Layout {
+  var places = List<Place>()
+  lay_out(pattern, none, edit places)
+  Layout { places }
+}
+
+fn lay_out(pattern: Pattern, parent: Tie?, edit places: List<Place>) {
+  here = places.size
+  places.push(Place { test: pattern.test, parent, children: [] })
+  for branch in pattern.branches {
+    child = Tie { place: places.size, via: branch.via }
+    places[here].children.push(child)
+    lay_out(branch.pattern, Tie { place: here, via: branch.via }, edit places)
+  }
+}
+
+// Returns a node for each place, starting with `root`, or none if the pattern can't be fitted.
+pub fn Layout.fit(self, graph: Graph, root: Node, passes: fn(Node, Test) -> Bool) -> List<Node>? {
+  if not passes(root, @places[0].test) { return none }
+
+  // For each place, the nodes that might take it, in increasing order.
+  var candidates: List<List<Node>> = [[root]]
+  for place in @places[1..] {
+    parent = place.parent else panic("only the first place has no parent")
+    var nodes = neighbors_of(graph, candidates[parent.place], parent.via)
+    nodes.retain(node => node != root and passes(node, place.test))
+    if nodes.is_empty() { return none }
+    candidates.push(nodes)
+  }
+
+  @search(graph, candidates)
+}
+
+fn neighbors_of(graph: Graph, nodes: [Node], via: Str?) -> List<Node> {
+  var neighbors = List<Node>()
+  for node in nodes {
+    for link in graph.links_of(node) {
+      if link.is_via(via) { neighbors.push(link.to) }
+    }
+  }
+
+  neighbors.sort()
+  neighbors.dedup()
+  neighbors
+}
+
+// Guesses separate nodes for all the places at once, without regard to edges. While the guess lacks
+// an edge, it drops candidates that can't work, and only branches when there are none to drop.
+fn Layout.search(self, graph: Graph, take candidates: List<List<Node>>) -> List<Node>? {
+  loop {
+    guess = try choose_distinct(candidates)
+    loose = @parent_of_missing_edge(graph, guess) else return guess
+    if @narrow(graph, edit candidates) { continue }
+
+    // `loose` has several candidates, or narrowing would have left its children only neighbors.
+    for node in candidates[loose] {
+      if @search(graph, pinned(candidates, loose, node)) is some(nodes) { return nodes }
+    }
+
+    return none
+  }
+}
+
+fn Layout.parent_of_missing_edge(self, graph: Graph, nodes: [Node]) -> Size? {
+  for at, place in @places {
+    if place.parent is some(tie) and not graph.are_joined(nodes[at], nodes[tie.place], tie.via) {
+      return tie.place
+    }
+  }
+
+  none
+}
+
+// Drops each candidate that lacks separate neighbors for the places around its own, and returns
+// whether there were any.
+fn Layout.narrow(self, graph: Graph, edit candidates: List<List<Node>>) -> Bool {
+  var has_dropped = false
+  for at, place in reverse @places {
+    var ties = copy place.children
+    if place.parent is some(parent) { ties.push(parent) }
+    kept = candidates[at].filter(node => {
+      options = ties.map(tie => neighbors_among(graph, node, tie.via, candidates[tie.place]))
+      choose_distinct(options) is not none
+    })
+
+    if kept.size < candidates[at].size { has_dropped = true }
+    candidates[at] = kept
+  }
+
+  has_dropped
+}
+
+// Goes through the shorter of the node's edges and the sorted list.
+fn neighbors_among(graph: Graph, node: Node, via: Str?, sorted: [Node]) -> List<Node> {
+  links = graph.links_of(node)
+  if sorted.size < links.size {
+    return sorted.filter(other => graph.are_joined(node, other, via))
+  }
+
+  links.filter_map(link => {
+    is_listed = sorted.get(sorted.partition_point(other => other < link.to)) == link.to
+    if is_listed and link.is_via(via) { link.to } else { none }
+  })
+}
+
+// The candidates that are left once a node has been given to a place.
+fn pinned(candidates: [List<Node>], place: Size, node: Node) -> List<List<Node>> {
+  var rest = candidates.map(nodes => nodes.filter(other => other != node))
+  rest[place] = [node]
+  rest
+}
