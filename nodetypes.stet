@@ -6,12 +6,11 @@ import scan
 import ./src/evaluation
 import ./src/evidence
 import ./src/graphs
+import ./src/rule_errors
 import ./src/rule_sets
 import ./src/rules
 import ./src/typings
 import ./src/verdicts
-
-pub type Mention = rule_sets.Mention
 
 // The graph.
 pub type Graph = graphs.Graph
@@ -21,14 +20,19 @@ pub type Node = graphs.Node
 
 // The rules.
 pub type RuleSet = rule_sets.RuleSet
-pub type RuleError = rule_sets.RuleError
-pub type ParseError = scan.ParseError
 pub type Rule = rules.Rule
 pub type Pattern = rules.Pattern
 pub type Branch = rules.Branch
 pub type Test = rules.Test
 pub type Ring = rules.Ring
 pub type NeighborCount = rules.NeighborCount
+
+// Why rules are refused.
+pub type ParseError = scan.ParseError
+pub type RuleError = rule_errors.RuleError
+pub type Mention = rule_errors.Mention
+pub type Need = rule_errors.Need
+pub type NeedKind = rule_errors.NeedKind
 
 // The answers.
 pub type Typing = typings.Typing

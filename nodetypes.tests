@@ -133,3 +133,74 @@ test "the evidence says which pattern fitted, and which node took each place" {
   expect assign(RuleSet.parse(text), sample()).reports[2].verdict
     == :typed(Match { name: "aldehyde_h", rule: 0, pattern: 1, evidence })
 }
+
+// A row of nodes, with a label for each word.
+fn row(words: Str) -> Graph {
+  labels = words.words().list()
+  Graph.of(labels, List.filled_by(labels.size - 1, node => (node, node + 1)))
+}
+
+test "a rule sees the finished answers of rules that are written after it" {
+  text = """
+    rule far = any and not matches near and not matches pump
+    rule near = any with (type pump)
+    rule pump = P
+    """
+
+  expect types(text, row("P x x x P")) == "pump near far near pump"
+}
+
+test "type asks what survives, and matches asks what matched" {
+  text = """
+    rule by_type = x with (type valve)
+    rule by_match = y with (matches valve)
+    rule valve = V
+    rule end_valve overrides valve = matches valve and 1 neighbor
+    """
+
+  expect types(text, row("V x y V")) == "end_valve - by_match end_valve"
+  expect types(text, row("x V y")) == "by_type valve by_match"
+}
+
+test "an ambiguous node has each of its rivals, for the rules that ask" {
+  expect types("rule a = x  rule b = x  rule c = y with (type a and type b)", row("x y")) == "a/b c"
+}
+
+test "a type may spread by depending on itself, but never appears from nothing" {
+  text = "rule wet = source | pipe with (type wet)"
+  expect types(text, row("pipe pipe source pipe shut pipe pipe")) == "wet wet wet wet - - -"
+  in_turn = "rule even = source | pipe with (type odd)  rule odd = pipe with (type even)"
+  expect types(in_turn, row("source pipe pipe pipe")) == "even odd even odd"
+}
+
+test "a type spreads across the whole of a pattern or a ring" {
+  expect types("rule a = s | x with (o with (type a))", row("x o x o s")) == "a - a - a"
+  var hexagon = row("s o o x o o")
+  hexagon.connect(0, 5)
+  expect types("rule a = s | x and ring 6 (not s or type a)", hexagon) == "a - - a - -"
+}
+
+test "rules that depend on their own absence are refused" {
+  expect refusal(
+    each(
+      "rule a = not type a",
+      "rule a = C with (not matches a)",
+      "rule a = 0 neighbors(type a)",
+      "rule a = 2 neighbors(type a)",
+      "rule a = not 2 neighbors(type a)",
+      "rule a = not ring 3 (type a)",
+    )
+  ) == "a rule depends on its own absence: a needs the absence of a"
+  expect refusal("rule a = not type b  rule b = C with (type a)")
+    == "a rule depends on its own absence: a needs the absence of b; b needs a"
+}
+
+test "a rule can't need a type that it would override" {
+  expect RuleSet.parse("rule a = C  rule b overrides a = type a") fails :own_absence([
+    Need { rule: "b", on: "b", kind: :overriding("a") },
+  ])
+  expect refusal("rule a = C  rule b overrides a = type c  rule c = H with (type a)")
+    .ends_with(`c asks for type a, which b overrides ("matches a" ignores overrides); b needs c`)
+}
+
+expect refusal("rule a = C with (type b)") == "a mentions b, but no rule has that name"

@@ -15,6 +15,8 @@ pub type Fact =
   | degree(Size)  // How many neighbors the node has in all.
   | counted(Counted)
   | ring(List<Node>)  // In order around the ring, from the node itself.
+  | has_type(Text)    // For this and the next, the node's own report has the evidence.
+  | matches(Text)
   | unmet(Test)
 
 // The neighbors that were counted, where a count asked more of them than being neighbors.

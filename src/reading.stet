@@ -74,6 +74,8 @@ fn read_term(edit input: Scanner, depth: Int) -> Test fails ParseError {
 
   if eat_keyword(edit input, "any") { return :anything }
   if eat_keyword(edit input, "not") { return :unless(read_term(edit input, depth + 1)) }
+  if eat_keyword(edit input, "type") { return :has_type(read_word(edit input, "a name")) }
+  if eat_keyword(edit input, "matches") { return :matches(read_word(edit input, "a name")) }
   if eat_keyword(edit input, "ring") { return :ring(read_ring(edit input, depth)) }
   if input.skip_to_token() is some(next) and next.is_digit() {
     return :neighbors(read_neighbor_count(edit input, depth))

@@ -1,41 +1,32 @@
 // Checks a list of rules once, so that it can be used on any number of graphs.
 import graph
 import scan { ParseError }
+import ./ordering { Dependency, stage_numbers }
 import ./patterns { Layout }
 import ./reading { read_rules }
+import ./references { references_of }
+import ./rule_errors { Mention, Need, NeedKind, RuleError }
 import ./rules { Rule }
 
 pub type RuleSet {
   pub readonly rules: List<Rule>,
   internal readonly layouts: List<List<Layout>>,  // For each rule, one for each of its patterns.
+  internal readonly stages: List<Stage>,          // In dependency order.
 }
 
-pub type RuleError =
-  | repeated_name(Text)
-  | unknown_name(Mention)
-  | override_cycle(List<Text>)  // Each rule overrides the next, and the last overrides the first.
+// Rules that are evaluated together. If they depend on themselves, `reach` is how many edges away a
+// new match can lead to another.
+internal data Stage { rules: List<Size> = [], reach: Int? = none }
 
-// A name, and the rule that uses it.
-pub data Mention { rule: Text, name: Text }
-
-RuleError is Shown {
-  fn text(self) -> Text {
-    match self {
-      :repeated_name(name) => "two rules are named {name}"
-      :unknown_name(mention) => "{mention.rule} mentions {mention.name}, but no rule has that name"
-      :override_cycle(names) => {
-        circle = names + names.first_items(1)
-        "these rules would cancel each other: {circle.join(" overrides ")}"
-      }
-    }
-  }
-}
+// A dependency, with what's needed to explain it and to follow it through a graph.
+data Use { rule: Size, on: Size, kind: NeedKind, distance: Int }
 
 pub fn RuleSet.new(take rules: List<Rule>) -> RuleSet fails RuleError {
   positions = positions_by_name(rules)
-  check_overrides(rules, positions)
+  overriders = overriders_of(rules, positions)
+  stages = stages_of(rules, uses_of(rules, positions, overriders))
   layouts = rules.map(rule => rule.patterns.map(pattern => Layout.of(pattern)))
-  RuleSet { rules, layouts }
+  RuleSet { rules, layouts, stages }
 }
 
 // Reads and checks rules that are written in the language that README.md describes.
@@ -57,10 +48,63 @@ fn position_of(name: Str, user: Rule, positions: Map<Text, Size>) -> Size fails 
   positions.get(name) else fail :unknown_name(Mention { rule: user.name, name })
 }
 
-// Overrides that went in a circle could leave a node with none of the types that it matched.
-fn check_overrides(rules: [Rule], positions: Map<Text, Size>) fails RuleError {
+// For each rule, those that override it.
+fn overriders_of(rules: [Rule], positions: Map<Text, Size>) -> List<List<Int>> fails RuleError {
   losers = rules.map(rule => rule.overrides.map(name => Int(position_of(name, rule, positions))))
-  _ = graph.Graph.of_lists(losers).reverse_toposort() catch cycle {
+  overrides = graph.Graph.of_lists(losers)
+
+  // Overrides that went in a circle could leave a node with none of the types that it matched.
+  _ = overrides.reverse_toposort() catch cycle {
     fail :override_cycle(cycle.nodes.map(position => rules[position].name))
   }
+
+  overrides.reversed().to_lists()
+}
+
+fn uses_of(rules: [Rule], positions: Map<Text, Size>, overriders: [List<Int>]) -> List<Use>
+    fails RuleError {
+  var found = List<Use>()
+  for position, rule in rules {
+    for reference in references_of(rule) {
+      on = position_of(reference.name, rule, positions)
+      kind: NeedKind = if reference.is_to_absence { :absence } else { :presence }
+      direct = Use { rule: position, on, kind, distance: reference.distance }
+      found.push(direct)
+
+      // A type survives only in the absence of every rule that overrides it.
+      if reference.is_to_type {
+        for overrider in overriders[on] {
+          found.push(Use { ..direct, on: Size(overrider), kind: :overriding(reference.name) })
+        }
+      }
+    }
+  }
+
+  found
+}
+
+fn stages_of(rules: [Rule], all_uses: [Use]) -> List<Stage> fails RuleError {
+  dependencies = all_uses.map(use => {
+    Dependency { rule: use.rule, on: use.on, is_on_absence: use.kind is not :presence }
+  })
+
+  numbers = stage_numbers(rules.size, dependencies) catch paradox {
+    fail :own_absence(paradox.circle.map(at => all_uses[at].need(rules)))
+  }
+
+  var stages = List.filled(rules.size, Stage {})
+  for position, number in numbers { stages[number].rules.push(position) }
+  for use in all_uses {
+    if numbers[use.on] == numbers[use.rule] {
+      edit stage = stages[numbers[use.rule]]
+      stage.reach = max(stage.reach else 0, use.distance)
+    }
+  }
+
+  stages.retain(stage => not stage.rules.is_empty())
+  stages
+}
+
+fn Use.need(self, rules: [Rule]) -> Need {
+  Need { rule: rules[@rule].name, on: rules[@on].name, kind: @kind }
 }

@@ -17,6 +17,8 @@ pub type Test =
   | label(Text)
   | neighbors(NeighborCount)
   | ring(Ring)
+  | has_type(Text)  // That rule matches the node, and none that overrides it does.
+  | matches(Text)   // That rule matches the node, whether or not it's overridden there.
   | unless(Test)
   | all_of(List<Test>)
   | any_of(List<Test>)

@@ -1,11 +1,12 @@
 // Answers tests about single nodes.
-import ./evidence { Counted, Fact }
+import ./evidence { Counted, Fact, Match }
 import ./graphs { Graph, Link, Node }
 import ./rings { find_ring }
-import ./rules { NeighborCount, Ring, Test }
+import ./rules { NeighborCount, Ring, Rule, Test }
+import ./verdicts { is_overridden }
 
-// All that a test can see.
-pub data Surroundings { graph: read Graph }
+// All that a test can see. `found` has each node's matches so far.
+pub data Surroundings { graph: read Graph, rules: [Rule], found: [List<Match>] }
 
 pub fn Surroundings.passes(self, node: Node, test: Test) -> Bool {
   match test {
@@ -13,6 +14,8 @@ pub fn Surroundings.passes(self, node: Node, test: Test) -> Bool {
     :label(label) => @graph.labels[node] == label
     :neighbors(count) => count.allows(@tally(node, count))
     :ring(ring) => @ring_through(node, ring) is not none
+    :has_type(name) => @has_match(node, name) and not is_overridden(@rules, @found[node], name)
+    :matches(name) => @has_match(node, name)
     :unless(inner) => not @passes(node, inner)
     :all_of(tests) => tests.all(inner => @passes(node, inner))
     :any_of(tests) => tests.any(inner => @passes(node, inner))
@@ -26,6 +29,8 @@ pub fn Surroundings.facts(self, node: Node, test: Test) -> List<Fact> {
     :label(label) => [:label(label)]
     :neighbors(count) => [@count_fact(node, count)]
     :ring(ring) => [:ring(@ring_through(node, ring) else panic("the node is in a ring"))]
+    :has_type(name) => [:has_type(name)]
+    :matches(name) => [:matches(name)]
     :unless(inner) => [:unmet(inner)]
     :all_of(tests) => tests.flat_map(inner => @facts(node, inner))
     :any_of(tests) => {
@@ -33,6 +38,10 @@ pub fn Surroundings.facts(self, node: Node, test: Test) -> List<Fact> {
       @facts(node, passed)
     }
   }
+}
+
+fn Surroundings.has_match(self, node: Node, name: Str) -> Bool {
+  @found[node].any(found => found.name == name)
 }
 
 fn Surroundings.ring_through(self, node: Node, ring: Ring) -> List<Node>? {

@@ -1,0 +1,40 @@
+// Why a list of rules can be refused.
+
+pub type RuleError =
+  | repeated_name(Text)
+  | unknown_name(Mention)
+  | override_cycle(List<Text>)  // Each rule overrides the next, and the last overrides the first.
+  | own_absence(List<Need>)     // Each need is on the next one's rule, and the last on the first's.
+
+// A name, and the rule that uses it.
+pub data Mention { rule: Text, name: Text }
+
+// How one rule depends on another.
+pub data Need { rule: Text, on: Text, kind: NeedKind }
+
+// With `overriding`, the rule asks about that type, which the other rule would take away.
+pub type NeedKind = presence | absence | overriding(Text)
+
+RuleError is Shown {
+  fn text(self) -> Text {
+    match self {
+      :repeated_name(name) => "two rules are named {name}"
+      :unknown_name(mention) => "{mention.rule} mentions {mention.name}, but no rule has that name"
+      :override_cycle(names) => {
+        circle = names + names.first_items(1)
+        "these rules would cancel each other: {circle.join(" overrides ")}"
+      }
+      :own_absence(needs) =>
+        "a rule depends on its own absence: {needs.map(need => need.sentence()).join("; ")}"
+    }
+  }
+}
+
+fn Need.sentence(self) -> Text {
+  match @kind {
+    :presence => "{@rule} needs {@on}"
+    :absence => "{@rule} needs the absence of {@on}"
+    :overriding(name) =>
+      "{@rule} asks for type {name}, which {@on} overrides (\"matches {name}\" ignores overrides)"
+  }
+}
