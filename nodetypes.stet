@@ -42,7 +42,7 @@ pub type Overridden = verdicts.Overridden
 pub type Match = evidence.Match
 pub type Finding = evidence.Finding
 pub type Fact = evidence.Fact
-pub type Counted = evidence.Counted
+pub type Neighbors = evidence.Neighbors
 
 // Returns each node's type with its evidence, or its unresolved rivals.
 pub fn assign(rule_set: RuleSet, graph: Graph) -> Typing {

@@ -38,8 +38,8 @@ test "the evidence has a fact for each part of the test that was needed" {
   facts: List<Fact> = [
     :label("C"),
     :degree(3),
-    :counted(Counted { nodes: [1, 2], test: :label("H"), via: none }),
-    :counted(Counted { nodes: [3], test: :anything, via: "double" }),
+    :counted(Neighbors { nodes: [1, 2], test: :label("H"), via: none }),
+    :counted(Neighbors { nodes: [3], test: :anything, via: "double" }),
     :unmet(:label("N")),
   ]
 
@@ -204,3 +204,14 @@ test "a rule can't need a type that it would override" {
 }
 
 expect refusal("rule a = C with (type b)") == "a mentions b, but no rule has that name"
+
+test "dead ends are found from their tips inward, and the evidence stays true" {
+  // A triangle, with a road of three more nodes that leads nowhere.
+  var town = row("x x x x x x")
+  town.connect(0, 2)
+  text = "rule dead_end = 0 to 1 neighbors(not type dead_end)"
+  expect types(text, town) == "- - - dead_end dead_end dead_end"
+  beyond = Neighbors { nodes: [5], test: :unless(:has_type("dead_end")), via: none }
+  expect assign(RuleSet.parse(text), town).reports[4].verdict is :typed(found)
+    and found.evidence == [Finding { node: 4, facts: [:uncounted(beyond)] }]
+}

@@ -12,12 +12,13 @@ pub data Finding { node: Node, facts: List<Fact>, beside: Node? = none, via: Tex
 
 pub type Fact =
   | label(Text)
-  | degree(Size)  // How many neighbors the node has in all.
-  | counted(Counted)
-  | ring(List<Node>)  // In order around the ring, from the node itself.
-  | has_type(Text)    // For this and the next, the node's own report has the evidence.
+  | degree(Size)          // How many neighbors the node has in all.
+  | counted(Neighbors)    // These neighbors pass a count's test.
+  | uncounted(Neighbors)  // These don't, and so a count that has only a maximum stays under it.
+  | ring(List<Node>)      // In order around the ring, from the node itself.
+  | has_type(Text)        // For this and the next, the node's own report has the evidence.
   | matches(Text)
   | unmet(Test)
 
-// The neighbors that were counted, where a count asked more of them than being neighbors.
-pub data Counted { nodes: List<Node>, test: Test, via: Text? }
+// Some of a node's neighbors, and what a count asked of them.
+pub data Neighbors { nodes: List<Node>, test: Test, via: Text? }

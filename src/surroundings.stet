@@ -1,5 +1,5 @@
 // Answers tests about single nodes.
-import ./evidence { Counted, Fact, Match }
+import ./evidence { Fact, Match, Neighbors }
 import ./graphs { Graph, Link, Node }
 import ./rings { find_ring }
 import ./rules { NeighborCount, Ring, Rule, Test }
@@ -56,8 +56,13 @@ fn Surroundings.tally(self, node: Node, count: NeighborCount) -> Size {
 fn Surroundings.count_fact(self, node: Node, count: NeighborCount) -> Fact {
   links = @graph.links_of(node)
   if counts_everything(count) { return :degree(links.size) }
-  nodes = links.filter_map(link => if @counts(link, count) { link.to } else { none })
-  :counted(Counted { nodes, test: count.test, via: count.via })
+
+  // Under a maximum, a neighbor that counts now may stop counting as a type spreads. Those that
+  // don't count never start to, so they're the evidence that stays true.
+  is_maximum = count.least == 0 and count.most is not none
+  nodes = links.filter_map(link => if @counts(link, count) != is_maximum { link.to } else { none })
+  neighbors = Neighbors { nodes, test: count.test, via: count.via }
+  if is_maximum { :uncounted(neighbors) } else { :counted(neighbors) }
 }
 
 fn Surroundings.counts(self, link: Link, count: NeighborCount) -> Bool {
