@@ -215,3 +215,23 @@ test "dead ends are found from their tips inward, and the evidence stays true" {
   expect assign(RuleSet.parse(text), town).reports[4].verdict is :typed(found)
     and found.evidence == [Finding { node: 4, facts: [:uncounted(beyond)] }]
 }
+
+test "a helper names a pattern for other rules, and is nobody's rival" {
+  text = """
+    helper beside_oxygen = C with (O)
+    rule carbon = C
+    rule plain_h = H with (not matches beside_oxygen)
+    """
+
+  graph = row("H C O C C H")
+  expect types(text, graph) == "- carbon - carbon carbon plain_h"
+  expect assign(RuleSet.parse(text), graph).reports[1].helpers.map(found => found.name)
+    == ["beside_oxygen"]
+}
+
+test "a helper can't be used as a type" {
+  expect refusal(each("helper h = C  rule a = type h", "helper h = C  rule a overrides h = C"))
+    == "a uses the helper h as a type, but it only has matches"
+  expect refusal("rule a = C  helper h overrides a = C")
+    == "h is a helper, so it can't override a type"
+}

@@ -13,13 +13,17 @@ pub fn read_rules(text: Str) -> List<Rule> fails ParseError {
 }
 
 fn read_rule(edit input: Scanner) -> Rule fails ParseError {
-  if not eat_keyword(edit input, "rule") { fail input.error("expected \"rule\"") }
+  is_helper = eat_keyword(edit input, "helper")
+  if not (is_helper or eat_keyword(edit input, "rule")) {
+    fail input.error("expected \"rule\" or \"helper\"")
+  }
+
   name = read_word(edit input, "a name")
   overrides = read_overrides(edit input)
   input.expect_token("=")
   var patterns: List<Pattern> = [read_pattern(edit input, 0)]
   while input.eat_token("|") { patterns.push(read_pattern(edit input, 0)) }
-  Rule { name, patterns, overrides }
+  Rule { name, patterns, overrides, is_helper }
 }
 
 fn read_overrides(edit input: Scanner) -> List<Text> fails ParseError {

@@ -54,8 +54,8 @@ test "any text can be a label" {
 }
 
 test "an error says where and why" {
-  expect complaint("a = C") == `1:1 expected "rule"`
-  expect complaint("rule a = C N") == `1:12 expected "rule"`
+  expect complaint("a = C") == `1:1 expected "rule" or "helper"`
+  expect complaint("rule a = C N") == `1:12 expected "rule" or "helper"`
   expect complaint("rule a =\n  C and") == "2:8 expected a label or a test"
   expect complaint("rule ring = C")
     == `1:6 expected a name, and "ring" is only one if it's in quotes`

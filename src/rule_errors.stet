@@ -3,6 +3,8 @@
 pub type RuleError =
   | repeated_name(Text)
   | unknown_name(Mention)
+  | helper_as_type(Mention)  // The rule overrides a helper, or asks for its type.
+  | helper_overrides(Text)
   | override_cycle(List<Text>)  // Each rule overrides the next, and the last overrides the first.
   | own_absence(List<Need>)     // Each need is on the next one's rule, and the last on the first's.
 
@@ -20,6 +22,9 @@ RuleError is Shown {
     match self {
       :repeated_name(name) => "two rules are named {name}"
       :unknown_name(mention) => "{mention.rule} mentions {mention.name}, but no rule has that name"
+      :helper_as_type(mention) =>
+        "{mention.rule} uses the helper {mention.name} as a type, but it only has matches"
+      :helper_overrides(name) => "{name} is a helper, so it can't override a type"
       :override_cycle(names) => {
         circle = names + names.first_items(1)
         "these rules would cancel each other: {circle.join(" overrides ")}"

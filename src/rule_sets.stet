@@ -23,6 +23,7 @@ data Use { rule: Size, on: Size, kind: NeedKind, distance: Int }
 
 pub fn RuleSet.new(take rules: List<Rule>) -> RuleSet fails RuleError {
   positions = positions_by_name(rules)
+  check_helpers(rules, positions)
   overriders = overriders_of(rules, positions)
   stages = stages_of(rules, uses_of(rules, positions, overriders))
   layouts = rules.map(rule => rule.patterns.map(pattern => Layout.of(pattern)))
@@ -46,6 +47,18 @@ fn positions_by_name(rules: [Rule]) -> Map<Text, Size> fails RuleError {
 
 fn position_of(name: Str, user: Rule, positions: Map<Text, Size>) -> Size fails RuleError {
   positions.get(name) else fail :unknown_name(Mention { rule: user.name, name })
+}
+
+fn check_helpers(rules: [Rule], positions: Map<Text, Size>) fails RuleError {
+  for rule in rules {
+    if rule.is_helper and not rule.overrides.is_empty() { fail :helper_overrides(rule.name) }
+    asked = references_of(rule).filter(each => each.is_to_type).map(each => each.name)
+    for name in rule.overrides + asked {
+      if rules[position_of(name, rule, positions)].is_helper {
+        fail :helper_as_type(Mention { rule: rule.name, name })
+      }
+    }
+  }
 }
 
 // For each rule, those that override it.

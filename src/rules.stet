@@ -1,8 +1,14 @@
 // What a rule can say.
 
 // Gives the type `name` to each node that fits one of the patterns, and takes away from those
-// nodes the types in `overrides`.
-pub data Rule { name: Text, patterns: List<Pattern>, overrides: List<Text> = [] }
+// nodes the types in `overrides`. A helper gives no type, and is only there for other rules to ask
+// whether it matches.
+pub data Rule {
+  name: Text,
+  patterns: List<Pattern>,
+  overrides: List<Text> = [],
+  is_helper: Bool = false,
+}
 
 // Fits a node that passes the test and has a neighbor that fits each branch. No node is used twice
 // in one pattern, however deep its branches go.
