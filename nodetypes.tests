@@ -235,3 +235,39 @@ test "a helper can't be used as a type" {
   expect refusal("rule a = C  helper h overrides a = C")
     == "h is a helper, so it can't override a type"
 }
+
+test "a report can be put into words" {
+  text = """
+    helper light = H or C
+    rule atom = 1+ neighbors
+    rule carbonyl overrides atom = matches light and 2 neighbors(H) with (via double O, any)
+    rule bare overrides atom = O and not ring 3 to 6 and 0 neighbors(H)
+    rule "=O" overrides atom = O with (type carbonyl)
+    """
+
+  typing = assign(RuleSet.parse(text), sample())
+  expect typing.explain(0) == """
+    node 0 has type carbonyl
+      carbonyl matches
+        node 0: matches light, neighbors [1, 2] pass (H)
+        node 3 beside 0 via double: O
+        node 1 beside 0
+      atom is overridden by carbonyl
+        node 0: 3 neighbors
+      light matches as a helper
+        node 0: C
+    """
+
+  expect typing.explain(3) == """
+    node 3 is ambiguous: bare or "=O"
+      bare matches
+        node 3: O, not ring 3 to 6, neighbors [0] fail (H)
+      "=O" matches
+        node 3: O
+        node 0 beside 3: type carbonyl
+      atom is overridden by bare, "=O"
+        node 3: 1 neighbor
+    """
+
+  expect typing.explain(4) == "node 4 has no type"
+}

@@ -33,6 +33,8 @@ pub type Test =
 pub data NeighborCount { least: Size, most: Size?, test: Test = :anything, via: Text? = none }
   where least <= (most else least)
 
+pub fn NeighborCount.counts_all(self) -> Bool { @test is :anything and @via is none }
+
 pub fn NeighborCount.allows(self, count: Size) -> Bool { @least <= count <= (@most else count) }
 
 // A closed path through the node, with no edge across it. It has `least` to `most` nodes, and all

@@ -50,12 +50,12 @@ fn Surroundings.ring_through(self, node: Node, ring: Ring) -> List<Node>? {
 
 fn Surroundings.tally(self, node: Node, count: NeighborCount) -> Size {
   links = @graph.links_of(node)
-  if counts_everything(count) { links.size } else { links.count(link => @counts(link, count)) }
+  if count.counts_all() { links.size } else { links.count(link => @counts(link, count)) }
 }
 
 fn Surroundings.count_fact(self, node: Node, count: NeighborCount) -> Fact {
   links = @graph.links_of(node)
-  if counts_everything(count) { return :degree(links.size) }
+  if count.counts_all() { return :degree(links.size) }
 
   // Under a maximum, a neighbor that counts now may stop counting as a type spreads. Those that
   // don't count never start to, so they're the evidence that stays true.
@@ -68,5 +68,3 @@ fn Surroundings.count_fact(self, node: Node, count: NeighborCount) -> Fact {
 fn Surroundings.counts(self, link: Link, count: NeighborCount) -> Bool {
   link.is_via(count.via) and @passes(link.to, count.test)
 }
-
-fn counts_everything(count: NeighborCount) -> Bool { count.test is :anything and count.via is none }

@@ -1,6 +1,7 @@
 // The result of applying rules to a graph.
 import ./graphs { Node }
 import ./verdicts { Report }
+import ./writing { report_text }
 
 // There is a report for each node, in the order of the nodes.
 pub data Typing { reports: List<Report> }
@@ -10,6 +11,13 @@ pub fn Typing.type_of(self, node: Node) -> Str? {
   require node < @reports.size
 
   if @reports[node].verdict is :typed(found) { found.name } else { none }
+}
+
+// A node's report in words, on several lines.
+pub fn Typing.explain(self, node: Node) -> Text {
+  require node < @reports.size
+
+  report_text(node, @reports[node])
 }
 
 pub fn Typing.ambiguous_nodes(self) -> List<Node> {

@@ -1,0 +1,101 @@
+// Puts reports into words. Tests are written as they would be in a rule.
+import ./evidence { Fact, Finding, Match, Neighbors }
+import ./graphs { Node }
+import ./rules { NeighborCount, Ring, Test }
+import ./verdicts { Report }
+import ./words { written }
+
+// A line with the verdict, and then the evidence for each rule that matched.
+pub fn report_text(node: Node, report: Report) -> Text {
+  var lines: List<Text> = match report.verdict {
+    :typed(found) => ["node {node} has type {written(found.name)}", match_text(found, "matches")]
+    :ambiguous(rivals) => {
+      names = listed(rivals.map(rival => rival.name), " or ")
+      ["node {node} is ambiguous: {names}"] + rivals.map(rival => match_text(rival, "matches"))
+    }
+    :untyped => ["node {node} has no type"]
+  }
+
+  for each in report.overridden {
+    lines.push(match_text(each.loser, "is overridden by {listed(each.winners, ", ")}"))
+  }
+
+  for helper in report.helpers { lines.push(match_text(helper, "matches as a helper")) }
+  lines.join("\n")
+}
+
+fn listed(names: [Text], separator: Str) -> Text {
+  names.map(name => written(name)).join(separator)
+}
+
+fn match_text(found: Match, outcome: Str) -> Text {
+  findings = found.evidence.map(finding => "\n    {finding_text(finding)}")
+  "  {written(found.name)} {outcome}{findings.join("")}"
+}
+
+fn finding_text(finding: Finding) -> Text {
+  var text = "node {finding.node}"
+  if finding.beside is some(parent) { text.add(" beside {parent}") }
+  if finding.via is some(label) { text.add(" via {written(label)}") }
+  if not finding.facts.is_empty() {
+    text.add(": {finding.facts.map(fact => fact_text(fact)).join(", ")}")
+  }
+
+  text
+}
+
+fn fact_text(fact: Fact) -> Text {
+  match fact {
+    :label(label) => written(label)
+    :degree(count) => count.with_noun("neighbor", "neighbors")
+    :counted(some_of) => "neighbors {some_of.nodes} pass {filter_text(some_of.via, some_of.test)}"
+    :uncounted(some_of) => "neighbors {some_of.nodes} fail {filter_text(some_of.via, some_of.test)}"
+    :ring(nodes) => "ring {nodes}"
+    :has_type(name) => test_text(:has_type(name))
+    :matches(name) => test_text(:matches(name))
+    :unmet(test) => "not {term_text(test)}"
+  }
+}
+
+pub fn test_text(test: Test) -> Text {
+  match test {
+    :anything | :all_of([]) => "any"
+    :any_of([]) => "not any"
+    :label(label) => written(label)
+    :neighbors(count) => count_text(count)
+    :ring(ring) => ring_text(ring)
+    :has_type(name) => "type {written(name)}"
+    :matches(name) => "matches {written(name)}"
+    :unless(inner) => "not {term_text(inner)}"
+    :all_of(tests) => tests.map(inner => term_text(inner)).join(" and ")
+    :any_of(tests) => tests.map(inner => term_text(inner)).join(" or ")
+  }
+}
+
+fn term_text(test: Test) -> Text {
+  if test is :all_of(_) | :any_of(_) { "({test_text(test)})" } else { test_text(test) }
+}
+
+fn count_text(count: NeighborCount) -> Text {
+  range = if count.most is some(most) { range_text(count.least, most) } else { "{count.least}+" }
+  noun = if range == "1" { "neighbor" } else { "neighbors" }
+  if count.counts_all() {
+    "{range} {noun}"
+  } else {
+    "{range} {noun}{filter_text(count.via, count.test)}"
+  }
+}
+
+fn ring_text(ring: Ring) -> Text {
+  sized = "ring {range_text(ring.least, ring.most)}"
+  if ring.test is :anything { sized } else { "{sized} ({test_text(ring.test)})" }
+}
+
+fn range_text(least: Size, most: Size) -> Text {
+  if least == most { "{least}" } else { "{least} to {most}" }
+}
+
+fn filter_text(via: Str?, test: Test) -> Text {
+  edge = if via is some(label) { "via {written(label)} " } else { "" }
+  "({edge}{test_text(test)})"
+}
