@@ -1,0 +1,63 @@
+// Compares the package with the model, on random graphs and rules.
+import nodetypes { Match, Pattern, Report, Ring, Rule, RuleSet, assign }
+import random
+import ./model { View, all_matches }
+import ./worlds { World, random_rules, random_tree, random_world }
+
+pub fn survivors(report: Report) -> List<Match> {
+  match report.verdict {
+    :typed(found) => [found]
+    :ambiguous(rivals) => {
+      expect rivals.size >= 2
+      rivals
+    }
+    :untyped => []
+  }
+}
+
+fn expect_agreement(world: World, rule_set: RuleSet) {
+  rules = rule_set.rules
+  matches = all_matches(world, rules)
+  view = View { world, rules, known: matches, possible: matches }
+  reports = assign(rule_set, world.graph()).reports
+  expect reports.size == world.labels.size
+  for node, report in reports {
+    matched = rules.filter(rule => matches.has((rule.name, node)))
+    helpers = matched.filter(rule => rule.is_helper).map(rule => rule.name)
+    types = matched.filter(rule => not rule.is_helper).map(rule => rule.name)
+    expect report.helpers.map(found => found.name) == helpers
+    expect survivors(report).map(found => found.name)
+      == types.filter(name => view.passes(:has_type(name), node))
+    expect report.overridden.map(each => each.loser.name)
+      == types.filter(name => not view.passes(:has_type(name), node))
+    for each in report.overridden {
+      expect each.winners
+        == matched.filter(rule => rule.overrides.has(each.loser.name)).map(rule => rule.name)
+    }
+  }
+}
+
+fn only(pattern: Pattern) -> RuleSet { RuleSet.new([Rule { name: "only", patterns: [pattern] }]) }
+
+test "any accepted rules give the model's types" (seed: u64) {
+  var rng = random.new(seed)
+  for _ in 0..10 {
+    expect_agreement(random_world(edit rng), random_rules(edit rng))
+  }
+}
+
+test "a large pattern is found exactly where the model finds it" (seed: u64) {
+  var rng = random.new(seed)
+  for places in 3..=8 {
+    expect_agreement(random_world(edit rng), only(random_tree(edit rng, places)))
+  }
+}
+
+test "a ring is found exactly where the model finds it" (seed: u64) {
+  var rng = random.new(seed)
+  world = random_world(edit rng)
+  for least in 3..=7 {
+    ring = Ring { least, most: least + rng.below(2) }
+    expect_agreement(world, only(Pattern { test: :ring(ring) }))
+  }
+}

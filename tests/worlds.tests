@@ -1,0 +1,106 @@
+// Small random graphs and rules, with few labels and names so that they often meet.
+import nodetypes { Branch, Graph, NeighborCount, Pattern, Ring, Rule, RuleSet, Test }
+import random { Rng }
+
+pub data Edge { a: Int, b: Int, label: Text }
+
+// A graph as plain lists, which a model can read without the package's help.
+pub data World { labels: List<Text>, edges: List<Edge> }
+
+pub fn World.graph(self) -> Graph {
+  var graph = Graph.new()
+  for label in @labels { _ = graph.add_node(label) }
+  for edge in @edges { graph.connect(edge.a, edge.b, edge.label) }
+  graph
+}
+
+fn either(edit rng: Rng, common: Str, rare: Str) -> Text {
+  if rng.chance(0.7) { common } else { rare }
+}
+
+pub fn random_world(edit rng: Rng) -> World {
+  size = rng.between(3, 8)
+  density = 0.2 + 0.4 * rng.float()
+  var edges = List<Edge>()
+  for b in 0..size {
+    for a in 0..b {
+      if rng.chance(density) {
+        edges.push(Edge { a, b, label: either(edit rng, "", "thick") })
+      }
+    }
+  }
+
+  rng.shuffle(edit edges)
+  World { labels: List.filled_by(size, _ => either(edit rng, "x", "y")), edges }
+}
+
+// Draws rules until the package accepts them.
+pub fn random_rules(edit rng: Rng) -> RuleSet {
+  for _ in 0..10_000 {
+    names = List.filled_by(rng.between(1, 4), position => "r{position}")
+    rules = names.map(name => Rule {
+      name,
+      patterns: List.filled_by(rng.between(1, 2), _ => random_pattern(edit rng, names, 2)),
+      overrides: names.filter(other => other != name and rng.chance(0.25)),
+      is_helper: rng.chance(0.1),
+    })
+
+    return RuleSet.new(rules) catch _ { continue }
+  }
+
+  panic("nearly all rules are being refused")
+}
+
+// A tree of several places with easy tests, so that it's the need for separate nodes that decides.
+pub fn random_tree(edit rng: Rng, places: Int) -> Pattern {
+  var branches = List<Branch>(), left = places - 1
+  while left > 0 {
+    size = rng.between(1, left)
+    branches.push(Branch { pattern: random_tree(edit rng, size), via: random_via(edit rng) })
+    left -= size
+  }
+
+  Pattern { test: if rng.chance(0.7) { :anything } else { random_label(edit rng) }, branches }
+}
+
+fn random_pattern(edit rng: Rng, names: [Text], depth: Int) -> Pattern {
+  branch_count = if depth > 0 and rng.chance(0.5) { rng.between(1, 2) } else { 0 }
+  Pattern {
+    test: random_test(edit rng, names, 2),
+    branches: List.filled_by(branch_count, _ => {
+      Branch { pattern: random_pattern(edit rng, names, depth - 1), via: random_via(edit rng) }
+    }),
+  }
+}
+
+fn random_test(edit rng: Rng, names: [Text], depth: Int) -> Test {
+  match rng.below(if depth > 0 { 11 } else { 5 }) {
+    0 | 1 => :anything
+    2 => random_label(edit rng)
+    3 => :has_type(names[rng.below(names.size)])
+    4 => :matches(names[rng.below(names.size)])
+    5 | 6 => {
+      least = rng.below(3)
+      most: Size? = if rng.chance(0.5) { least + rng.below(3) } else { none }
+      test = random_test(edit rng, names, depth - 1)
+      :neighbors(NeighborCount { least, most, test, via: random_via(edit rng) })
+    }
+    7 => {
+      least = rng.between(3, 5)
+      :ring(Ring {
+        least,
+        most: least + rng.below(3),
+        test: random_test(edit rng, names, depth - 1),
+      })
+    }
+    8 => :unless(random_test(edit rng, names, depth - 1))
+    9 => :all_of(List.filled_by(2, _ => random_test(edit rng, names, depth - 1)))
+    else => :any_of(List.filled_by(2, _ => random_test(edit rng, names, depth - 1)))
+  }
+}
+
+fn random_label(edit rng: Rng) -> Test { :label(either(edit rng, "x", "y")) }
+
+fn random_via(edit rng: Rng) -> Text? {
+  if rng.chance(0.2) { either(edit rng, "", "thick") } else { none }
+}
