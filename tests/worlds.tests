@@ -34,21 +34,48 @@ pub fn random_world(edit rng: Rng) -> World {
   World { labels: List.filled_by(size, _ => either(edit rng, "x", "y")), edges }
 }
 
-// Draws rules until the package accepts them.
+// Draws rules until the package accepts them. Half of the sets have a type that spreads.
 pub fn random_rules(edit rng: Rng) -> RuleSet {
+  should_spread = rng.chance(0.5)
   for _ in 0..10_000 {
     names = List.filled_by(rng.between(1, 4), position => "r{position}")
-    rules = names.map(name => Rule {
+    var rules = names.map(name => Rule {
       name,
       patterns: List.filled_by(rng.between(1, 2), _ => random_pattern(edit rng, names, 2)),
       overrides: names.filter(other => other != name and rng.chance(0.25)),
       is_helper: rng.chance(0.1),
     })
 
+    if should_spread {
+      rules[0].patterns = [Pattern { test: :label("y") }, spreading_pattern(edit rng, names[0])]
+    }
+
     return RuleSet.new(rules) catch _ { continue }
   }
 
   panic("nearly all rules are being refused")
+}
+
+// Asks about a rule's matches some way from the node.
+fn spreading_pattern(edit rng: Rng, name: Str) -> Pattern {
+  var test: Test = :matches(name)
+  for _ in 0..rng.below(3) {
+    test = match rng.below(3) {
+      0 => :neighbors(NeighborCount { least: rng.between(1, 2), most: none, test })
+      1 => :neighbors(NeighborCount { least: 0, most: rng.below(2), test: :unless(test) })
+      else => {
+        is_plain = Test.neighbors(NeighborCount { least: 2, most: 2 })
+        :ring(Ring { least: 3, most: rng.between(3, 5), test: :any_of([is_plain, test]) })
+      }
+    }
+  }
+
+  var pattern = Pattern { test }
+  for _ in 0..rng.below(3) {
+    pattern = Pattern { test: :anything, branches: [Branch { pattern, via: random_via(edit rng) }] }
+  }
+
+  pattern
 }
 
 // A tree of several places with easy tests, so that it's the need for separate nodes that decides.
