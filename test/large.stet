@@ -1,0 +1,93 @@
+// Types large and awkward graphs, checks the answers and prints the times.
+import nodetypes { Graph, RuleSet, assign }
+
+data WrongCount { title: Text, name: Text, found: Int }
+
+fn check(title: Str, graph: Graph, rules: Str, expected: [(Str, Int)]) {
+  start = Clock.monotonic()
+  typing = assign(RuleSet.parse(rules), graph)
+  Console.print("{title}: {graph.node_count()} nodes in {Clock.monotonic() - start}")
+  var counts = Map<Text, Int>()
+  for node in 0..graph.node_count() { counts.increment(typing.type_of(node) else "-") }
+  for (name, count) in expected {
+    found = counts.get(name) else 0
+    if found != count { fail WrongCount { title, name, found } }
+  }
+}
+
+fn check_polystyrene(units: Int) {
+  var graph = Graph.new()
+  for unit in 0..units {
+    first = graph.node_count()
+    for atom in 0..16 {
+      _ = graph.add_node(if atom < 8 { "C" } else { "H" })
+    }
+
+    for carbon in 0..7 { graph.connect(first + carbon, first + carbon + 1) }
+    graph.connect(first + 7, first + 2)
+    for at, carbon in [0, 0, 1, 3, 4, 5, 6, 7] { graph.connect(first + carbon, first + 8 + at) }
+    if unit > 0 { graph.connect(first, first - 15) }
+  }
+
+  rules = """
+    rule chain = C and not matches aromatic
+    rule aromatic = C and ring 6 (C and 3 neighbors)
+    rule ipso overrides aromatic = matches aromatic with (type chain)
+    rule ortho_h overrides aromatic_h = H with (type aromatic with (type ipso with (C with (H))))
+    rule aromatic_h = H with (type aromatic)
+    rule chain_h = H with (type chain)
+    """
+
+  expected: List<(Str, Int)> = [("ipso", units), ("ortho_h", 2 * units), ("-", 0)]
+  check("polystyrene", graph, rules, expected)
+}
+
+fn check_streets(side: Int) {
+  var graph = Graph.new()
+  for _ in 0..side * side {
+    node = graph.add_node("junction")
+    if node % side > 0 { graph.connect(node, node - 1) }
+    if node >= side { graph.connect(node, node - side) }
+  }
+
+  rules = """
+    rule block = ring 4 and not ring 5 to 6
+    rule inner overrides block = ring 8 (4 neighbors)
+    """
+
+  check("street grid", graph, rules, [("inner", (side - 2).pow(2)), ("-", 0)])
+}
+
+// The type has to spread one node at a time, from the far end.
+fn check_pipeline(length: Int) {
+  var graph = Graph.of(["pipe"], [])
+  for node in 1..length {
+    graph.connect(node - 1, graph.add_node(if node == length - 1 { "source" } else { "pipe" }))
+  }
+
+  check("pipeline", graph, "rule wet = source | pipe with (type wet)", [("wet", length)])
+}
+
+fn check_hub(spokes: Int) {
+  var graph = Graph.of(["hub"], [])
+  for _ in 0..spokes {
+    spoke = graph.add_node("spoke")
+    graph.connect(0, spoke)
+    graph.connect(spoke, graph.add_node("end"))
+  }
+
+  rules = """
+    rule center = hub with (spoke with (end), spoke with (end), spoke with (end))
+    rule wrong = hub with (spoke with (end with (spoke))) | hub and ring 3 to 6
+    rule arm = spoke with (type center, end)
+    """
+
+  check("hub", graph, rules, [("center", 1), ("arm", spokes)])
+}
+
+fn main() {
+  check_polystyrene(62_500)
+  check_streets(300)
+  check_pipeline(1_000_000)
+  check_hub(10_000)
+}
