@@ -68,6 +68,7 @@ fn Layout.search(self, graph: Graph, take candidates: List<List<Node>>) -> List<
 
     // `loose` has several candidates, or narrowing would have left its children only neighbors.
     for node in candidates[loose] {
+      // allow(may-not-terminate): Each call leaves one more place with a single candidate.
       if @search(graph, pinned(candidates, loose, node)) is some(nodes) { return nodes }
     }
 

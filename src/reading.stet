@@ -8,11 +8,18 @@ const max_nesting = 100
 
 pub fn read_rules(text: Str) -> List<Rule> fails ParseError {
   var input = scan.new(text, scan.Comments { line: "#" }), rules = List<Rule>()
-  while input.skip_to_token() is not none { rules.push(read_rule(edit input)) }
+  while input.skip_to_token() is not none {
+    rule = read_rule(edit input) catch TooDeep(_) {
+      fail input.error("this is nested more than {max_nesting} deep")
+    }
+
+    rules.push(rule)
+  }
+
   rules
 }
 
-fn read_rule(edit input: Scanner) -> Rule fails ParseError {
+fn read_rule(edit input: Scanner) -> Rule {
   is_helper = eat_keyword(edit input, "helper")
   if not (is_helper or eat_keyword(edit input, "rule")) {
     fail input.error("expected \"rule\" or \"helper\"")
@@ -21,24 +28,26 @@ fn read_rule(edit input: Scanner) -> Rule fails ParseError {
   name = read_word(edit input, "a name")
   overrides = read_overrides(edit input)
   input.expect_token("=")
-  var patterns: List<Pattern> = [read_pattern(edit input, 0)]
-  while input.eat_token("|") { patterns.push(read_pattern(edit input, 0)) }
+  var patterns: List<Pattern> = [read_pattern(edit input)]
+  while input.eat_token("|") { patterns.push(read_pattern(edit input)) }
   Rule { name, patterns, overrides, is_helper }
 }
 
-fn read_overrides(edit input: Scanner) -> List<Text> fails ParseError {
+fn read_overrides(edit input: Scanner) -> List<Text> {
   if not eat_keyword(edit input, "overrides") { return [] }
   var names: List<Text> = [read_word(edit input, "a name")]
   while input.eat_token(",") { names.push(read_word(edit input, "a name")) }
   names
 }
 
-fn read_pattern(edit input: Scanner, depth: Int) -> Pattern fails ParseError {
-  test = read_test(edit input, depth)
+fn read_pattern(edit input: Scanner) -> Pattern {
+  max_depth max_nesting + 1
+
+  test = read_test(edit input)
   if not eat_keyword(edit input, "with") { return Pattern { test } }
   input.expect_token("(")
-  var branches: List<Branch> = [read_branch(edit input, depth + 1)]
-  while input.eat_token(",") { branches.push(read_branch(edit input, depth + 1)) }
+  var branches: List<Branch> = [read_branch(edit input)]
+  while input.eat_token(",") { branches.push(read_branch(edit input)) }
   input.expect_token(")")
 
   // These are easy slips, for which "expected )" would be no help.
@@ -50,43 +59,41 @@ fn read_pattern(edit input: Scanner, depth: Int) -> Pattern fails ParseError {
   Pattern { test, branches }
 }
 
-fn read_branch(edit input: Scanner, depth: Int) -> Branch fails ParseError {
+fn read_branch(edit input: Scanner) -> Branch {
   via = read_via(edit input)
-  Branch { pattern: read_pattern(edit input, depth), via }
+  Branch { pattern: read_pattern(edit input), via }
 }
 
-fn read_test(edit input: Scanner, depth: Int) -> Test fails ParseError {
-  first = read_conjunction(edit input, depth)
+fn read_test(edit input: Scanner) -> Test {
+  first = read_conjunction(edit input)
   if not eat_keyword(edit input, "or") { return first }
-  var tests: List<Test> = [first, read_conjunction(edit input, depth)]
-  while eat_keyword(edit input, "or") { tests.push(read_conjunction(edit input, depth)) }
+  var tests: List<Test> = [first, read_conjunction(edit input)]
+  while eat_keyword(edit input, "or") { tests.push(read_conjunction(edit input)) }
   :any_of(tests)
 }
 
-fn read_conjunction(edit input: Scanner, depth: Int) -> Test fails ParseError {
-  first = read_term(edit input, depth)
+fn read_conjunction(edit input: Scanner) -> Test {
+  first = read_term(edit input)
   if not eat_keyword(edit input, "and") { return first }
-  var tests: List<Test> = [first, read_term(edit input, depth)]
-  while eat_keyword(edit input, "and") { tests.push(read_term(edit input, depth)) }
+  var tests: List<Test> = [first, read_term(edit input)]
+  while eat_keyword(edit input, "and") { tests.push(read_term(edit input)) }
   :all_of(tests)
 }
 
-fn read_term(edit input: Scanner, depth: Int) -> Test fails ParseError {
-  if depth > max_nesting {
-    fail input.error("this is nested more than {max_nesting} deep")
-  }
+fn read_term(edit input: Scanner) -> Test {
+  max_depth max_nesting + 1
 
   if eat_keyword(edit input, "any") { return :anything }
-  if eat_keyword(edit input, "not") { return :unless(read_term(edit input, depth + 1)) }
+  if eat_keyword(edit input, "not") { return :unless(read_term(edit input)) }
   if eat_keyword(edit input, "type") { return :has_type(read_word(edit input, "a name")) }
   if eat_keyword(edit input, "matches") { return :matches(read_word(edit input, "a name")) }
-  if eat_keyword(edit input, "ring") { return :ring(read_ring(edit input, depth)) }
+  if eat_keyword(edit input, "ring") { return :ring(read_ring(edit input)) }
   if input.skip_to_token() is some(next) and next.is_digit() {
-    return :neighbors(read_neighbor_count(edit input, depth))
+    return :neighbors(read_neighbor_count(edit input))
   }
 
   if input.eat_token("(") {
-    test = read_test(edit input, depth + 1)
+    test = read_test(edit input)
     input.expect_token(")")
     return test
   }
@@ -94,7 +101,7 @@ fn read_term(edit input: Scanner, depth: Int) -> Test fails ParseError {
   :label(read_word(edit input, "a label or a test"))
 }
 
-fn read_neighbor_count(edit input: Scanner, depth: Int) -> NeighborCount fails ParseError {
+fn read_neighbor_count(edit input: Scanner) -> NeighborCount {
   least = read_number(edit input)
   most: Size? = if input.eat_token("+") { none } else { read_upper_end(edit input, least) }
   if not (eat_keyword(edit input, "neighbors") or eat_keyword(edit input, "neighbor")) {
@@ -103,24 +110,24 @@ fn read_neighbor_count(edit input: Scanner, depth: Int) -> NeighborCount fails P
 
   if not input.eat_token("(") { return NeighborCount { least, most } }
   via = read_via(edit input)
-  test = read_test(edit input, depth + 1)
+  test = read_test(edit input)
   input.expect_token(")")
   NeighborCount { least, most, test, via }
 }
 
-fn read_ring(edit input: Scanner, depth: Int) -> Ring fails ParseError {
+fn read_ring(edit input: Scanner) -> Ring {
   start = token_start(edit input)
   least = read_number(edit input)
   if least < 3 { fail input.error_at(start, "a ring has at least 3 nodes") }
   most = read_upper_end(edit input, least)
   if not input.eat_token("(") { return Ring { least, most } }
-  test = read_test(edit input, depth + 1)
+  test = read_test(edit input)
   input.expect_token(")")
   Ring { least, most, test }
 }
 
 // Reads the "to 6" of "5 to 6". Without one, the range is of just one number.
-fn read_upper_end(edit input: Scanner, least: Size) -> Size fails ParseError {
+fn read_upper_end(edit input: Scanner, least: Size) -> Size {
   claim if succeeds { result >= least }
 
   if not eat_keyword(edit input, "to") { return least }
@@ -133,11 +140,11 @@ fn read_upper_end(edit input: Scanner, least: Size) -> Size fails ParseError {
   most
 }
 
-fn read_via(edit input: Scanner) -> Text? fails ParseError {
+fn read_via(edit input: Scanner) -> Text? {
   if eat_keyword(edit input, "via") { read_word(edit input, "an edge's label") } else { none }
 }
 
-fn read_number(edit input: Scanner) -> Size fails ParseError {
+fn read_number(edit input: Scanner) -> Size {
   start = token_start(edit input)
   numeral = input.eat_word(digits)
   if numeral.is_empty() { fail input.error("expected a number") }
@@ -146,7 +153,7 @@ fn read_number(edit input: Scanner) -> Size fails ParseError {
 }
 
 // Reads a label or a name, which `what` describes for the error.
-fn read_word(edit input: Scanner, what: Str) -> Text fails ParseError {
+fn read_word(edit input: Scanner, what: Str) -> Text {
   start = token_start(edit input)
   if input.peek_byte() == '"' { return read_quoted(edit input) }
   word = input.eat_word(word_bytes)
@@ -158,7 +165,7 @@ fn read_word(edit input: Scanner, what: Str) -> Text fails ParseError {
   word
 }
 
-fn read_quoted(edit input: Scanner) -> Text fails ParseError {
+fn read_quoted(edit input: Scanner) -> Text {
   start = input.offset()
   input.expect_token("\"")
   var word = ""
