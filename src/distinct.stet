@@ -4,8 +4,12 @@ import ./graphs { Node }
 
 // Returns a node from each list with none picked twice, or none if that can't be done.
 pub fn choose_distinct(options: [List<Node>]) -> List<Node>? {
+  claim if result is some(picks) { picks.size == options.size and are_distinct(picks) }
+
   var chosen = List<Node>()
-  for wanted in options {
+  for at, wanted in options {
+    invariant chosen.size == at and are_distinct(chosen)
+
     free = wanted.first_where(node => not chosen.has(node)) else try free_one(options, edit chosen)
     chosen.push(free)
   }
@@ -18,6 +22,10 @@ data Request { list: Size, asker: Size }
 
 // Changes earlier picks so that one of the next list's nodes is free, and returns that node.
 fn free_one(options: [List<Node>], edit chosen: List<Node>) -> Node? {
+  proved require are_distinct(chosen)
+  claim chosen.size == old chosen.size and are_distinct(chosen)
+  claim if result is some(free) { not chosen.has(free) }
+
   var queue: List<Request> = [Request { list: chosen.size, asker: 0 }]
   var is_asked = List.filled(chosen.size, false), at: Size = 0
   while at < queue.size {
@@ -38,11 +46,22 @@ fn free_one(options: [List<Node>], edit chosen: List<Node>) -> Node? {
 // The list at `last` in the queue takes the spare node and gives its own to its asker, who does the
 // same. Returns the node that reaches the head of the queue.
 fn hand_over(queue: [Request], last: Size, spare: Node, edit chosen: List<Node>) -> Node {
+  proved require are_distinct(chosen) and not chosen.has(spare)
+  claim chosen.size == old chosen.size and are_distinct(chosen) and not chosen.has(result)
+
   var at = last, free = spare
   while at > 0 {
+    invariant are_distinct(chosen) and not chosen.has(free)
+
     free = replace(edit chosen[queue[at].list], free)
     at = queue[at].asker
   }
 
   free
+}
+
+pub spec fn are_distinct(nodes: [Node]) -> Bool {
+  every j in 0..nodes.size {
+    every i in 0..j { nodes[i] != nodes[j] }
+  }
 }

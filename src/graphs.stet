@@ -8,6 +8,21 @@ pub data Link { to: Node, label: Text }
 
 pub type Graph { pub readonly labels: List<Text>, links: List<List<Link>> }
   where labels.size == links.size
+  // An edge leads to another node, which has the same edge back.
+  claim every node, links in @links {
+    every link in links {
+      link.to < @links.size
+        and link.to != node
+        and @links[link.to].has(Link { to: node, label: link.label })
+    }
+  }
+
+  // No neighbor is listed twice, so counting edges counts neighbors.
+  claim every links in @links {
+    every j in 0..links.size {
+      every i in 0..j { links[i].to != links[j].to }
+    }
+  }
 
 // A loop or a second edge between two nodes is refused because it would give a count of neighbors
 // two meanings, and because an edge that's listed twice is usually a mistake.

@@ -10,10 +10,15 @@ pub data Paradox { circle: List<Size> }
 // Returns each rule's stage, which is below `rule_count`. Rules share a stage only if they depend
 // on each other, and otherwise come after all that they depend on.
 pub fn stage_numbers(rule_count: Size, dependencies: [Dependency]) -> List<Size> fails Paradox {
+  claim if succeeds {
+    every each in dependencies { is_respected(result, each) }
+  }
+
   edges = dependencies.map(each => (Int(each.rule), Int(each.on)))
   needs = graph.Graph.from_edges(rule_count, edges) else panic("each dependency is between rules")
   stages = needs.strongly_connected_components().labels.map(stage => Size(stage))
   for at, each in dependencies {
+    if stages[each.on] > stages[each.rule] { panic("components come in dependency order") }
     if each.is_on_absence and stages[each.rule] == stages[each.on] {
       fail Paradox { circle: [at] + way_back(needs, dependencies, each) }
     }
@@ -30,4 +35,11 @@ fn way_back(needs: graph.Graph, dependencies: [Dependency], first: Dependency) -
     dependencies.find_where(each => each.rule == path[step] and each.on == path[step + 1])
       else panic("each edge came from a dependency")
   })
+}
+
+pub spec fn is_respected(stages: [Size], each: Dependency) -> Bool {
+  each.on < stages.size
+    and each.rule < stages.size
+    and stages[each.on] <= stages[each.rule]
+    and if each.is_on_absence { stages[each.on] < stages[each.rule] }
 }

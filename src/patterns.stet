@@ -1,5 +1,5 @@
 // Fits a branching pattern to a graph, with a different node in each of its places.
-import ./distinct { choose_distinct }
+import ./distinct { are_distinct, choose_distinct }
 import ./graphs { Graph, Node }
 import ./rules { Pattern, Test }
 
@@ -30,6 +30,8 @@ fn lay_out(pattern: Pattern, parent: Tie?, edit places: List<Place>) {
 
 // Returns a node for each place, starting with `root`, or none if the pattern can't be fitted.
 pub fn Layout.fit(self, graph: Graph, root: Node, passes: fn(Node, Test) -> Bool) -> List<Node>? {
+  claim if result is some(nodes) { are_distinct(nodes) }
+
   if not passes(root, @places[0].test) { return none }
 
   // For each place, the nodes that might take it, in increasing order.
@@ -61,6 +63,8 @@ fn neighbors_of(graph: Graph, nodes: [Node], via: Str?) -> List<Node> {
 // Guesses separate nodes for all the places at once, without regard to edges. While the guess lacks
 // an edge, it drops candidates that can't work, and only branches when there are none to drop.
 fn Layout.search(self, graph: Graph, take candidates: List<List<Node>>) -> List<Node>? {
+  claim if result is some(nodes) { are_distinct(nodes) }
+
   loop {
     guess = try choose_distinct(candidates)
     loose = @parent_of_missing_edge(graph, guess) else return guess

@@ -11,11 +11,35 @@ pub data Overridden { loser: Match, winners: List<Text> }
 pub data Report { verdict: Verdict, overridden: List<Overridden>, helpers: List<Match> }
 
 pub fn report_on(rules: [Rule], matches: [Match]) -> Report {
+  require matches.all(found => found.rule < rules.size)
+
+  // The verdict has exactly the survivors, and is ambiguous exactly if there are several.
+  spec left = matches.filter(found => survives(rules, matches, found))
+  claim is_verdict_on(result.verdict, left)
+
+  // No type wins while another is still standing.
+  claim if result.verdict is :typed(winner) {
+    every found in matches { found == winner or not survives(rules, matches, found) }
+  }
+
+  // A type is only lost to a rule that matched the node, and that names it.
+  claim every each in result.overridden {
+    matches.any(other => rules[other.rule].overrides.has(each.loser.name))
+  }
+
+  // No match goes unreported.
+  claim every found in matches {
+    left.has(found)
+      or result.helpers.has(found)
+      or result.overridden.any(each => each.loser == found)
+  }
+
   helpers = matches.filter(found => rules[found.rule].is_helper)
   survivors = matches.filter(found => {
     not rules[found.rule].is_helper and not is_overridden(rules, matches, found.name)
   })
 
+  prove survivors == left
   losers = matches.filter(found => is_overridden(rules, matches, found.name))
   overridden = losers.map(loser => {
     winners = matches.filter(other => rules[other.rule].overrides.has(loser.name))
@@ -31,6 +55,22 @@ pub fn is_overridden(rules: [Rule], matches: [Match], name: Str) -> Bool {
 }
 
 fn verdict_of(take survivors: List<Match>) -> Verdict {
+  claim is_verdict_on(result, old survivors)
+
   if survivors.size > 1 { return :ambiguous(survivors) }
   if survivors.pop() is some(only) { :typed(only) } else { :untyped }
+}
+
+spec fn survives(rules: [Rule], matches: [Match], found: Match) -> Bool {
+  (rules.get(found.rule) is some(own) and not own.is_helper) and every other in matches {
+    if rules.get(other.rule) is some(rule) { not rule.overrides.has(found.name) }
+  }
+}
+
+spec fn is_verdict_on(verdict: Verdict, survivors: [Match]) -> Bool {
+  match verdict {
+    :typed(winner) => survivors.size == 1 and survivors[0] == winner
+    :ambiguous(rivals) => survivors.size >= 2 and rivals == survivors
+    :untyped => survivors.size == 0
+  }
 }
