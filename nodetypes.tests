@@ -130,8 +130,9 @@ test "the evidence says which pattern fitted, and which node took each place" {
     Finding { node: 1, facts: [], beside: 0 },
   ]
 
-  expect assign(RuleSet.parse(text), sample()).reports[2].verdict
-    == :typed(Match { name: "aldehyde_h", rule: 0, pattern: 1, evidence })
+  expect assign(RuleSet.parse(text), sample()).reports[2].verdict is :typed(found)
+    and (found.name, found.rule, found.pattern) == ("aldehyde_h", 0, 1)
+    and found.evidence == evidence
 }
 
 // A row of nodes, with a label for each word.

@@ -68,13 +68,15 @@ fn try_rule(rules: RuleSet, rule: Size, around: Surroundings, node: Node) -> Mat
     nodes =
       layout.fit(around.graph, node, (other, test) => around.passes(other, test)) else continue
     evidence = findings(layout, nodes, around)
-    return Match { name: rules.rules[rule].name, rule, pattern, evidence }
+    return Match.new(rules.rules[rule].name, rule, pattern, evidence)
   }
 
   none
 }
 
 fn findings(layout: Layout, nodes: [Node], around: Surroundings) -> List<Finding> {
+  claim result.size == nodes.size and every at, node in nodes { result[at].node == node }
+
   List.filled_by(nodes.size, at => {
     place = layout.places[at]
     Finding {

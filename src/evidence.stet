@@ -4,7 +4,25 @@ import ./rules { Test }
 
 // `rule` is the rule's position in its set, and `pattern` the position in that rule of the pattern
 // that fitted. The evidence follows that pattern as it's written, so the matched node comes first.
-pub data Match { name: Text, rule: Size, pattern: Size, evidence: List<Finding> }
+pub type Match {
+  pub readonly name: Text,
+  pub readonly rule: Size,
+  pub readonly pattern: Size,
+  pub readonly evidence: List<Finding>,
+}
+  claim uses_no_node_twice(@evidence)
+
+internal fn Match.new(name: Str, rule: Size, pattern: Size, take evidence: List<Finding>) -> Match {
+  proved require uses_no_node_twice(evidence)
+
+  Match { name, rule, pattern, evidence }
+}
+
+spec fn uses_no_node_twice(evidence: [Finding]) -> Bool {
+  every j in 0..evidence.size {
+    every i in 0..j { evidence[i].node != evidence[j].node }
+  }
+}
 
 // A node that took a place in the pattern, and the facts by which it passed that place's test. Its
 // branch starts from the node `beside`, by an edge that had to be labeled `via` if that's given.

@@ -25,6 +25,7 @@ fn expect_agreement(world: World, rule_set: RuleSet) {
     matched = rules.filter(rule => matches.has((rule.name, node)))
     helpers = matched.filter(rule => rule.is_helper).map(rule => rule.name)
     types = matched.filter(rule => not rule.is_helper).map(rule => rule.name)
+    expect survivors(report).is_empty() == types.is_empty()  // Overrides never take every type.
     expect report.helpers.map(found => found.name) == helpers
     expect survivors(report).map(found => found.name)
       == types.filter(name => view.passes(:has_type(name), node))
