@@ -7,9 +7,7 @@ pub fn choose_distinct(options: [List<Node>]) -> List<Node>? {
   claim if result is some(picks) { picks.size == options.size and are_distinct(picks) }
 
   var chosen = List<Node>()
-  for at, wanted in options {
-    invariant chosen.size == at and are_distinct(chosen)
-
+  for wanted in options {
     free = wanted.first_where(node => not chosen.has(node)) else try free_one(options, edit chosen)
     chosen.push(free)
   }
@@ -51,6 +49,7 @@ fn hand_over(queue: [Request], last: Size, spare: Node, edit chosen: List<Node>)
 
   var at = last, free = spare
   while at > 0 {
+    // Each swap puts down a node that nobody holds, and so picks up another.
     invariant are_distinct(chosen) and not chosen.has(free)
 
     free = replace(edit chosen[queue[at].list], free)
