@@ -204,6 +204,7 @@ test "a rule can't need a type that it would override" {
     .ends_with(`c asks for type a, which b overrides ("matches a" ignores overrides); b needs c`)
 }
 
+expect refusal("rule a = C  helper a = N") == "two rules are named a"
 expect refusal("rule a = C with (type b)") == "a mentions b, but no rule has that name"
 
 test "dead ends are found from their tips inward, and the evidence stays true" {

@@ -16,4 +16,5 @@ test "any label reads back the same" (label: Text) {
   expect read_back(test_text(:label(label))) == :label(label)
 }
 
+expect fact_text(:ring([3, 2, 1])) == "ring [3, 2, 1]"
 expect test_text(:all_of([])) == "any" and test_text(:any_of([])) == "not any"
