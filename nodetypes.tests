@@ -181,6 +181,14 @@ test "a type spreads across the whole of a pattern or a ring" {
   expect types("rule a = s | x and ring 6 (not s or type a)", hexagon) == "a - - a - -"
 }
 
+test "a type spreads across the largest ring that a range allows" {
+  var octagon = row("z x x x y x x x")
+  octagon.connect(0, 7)
+  octagon.connect(4, octagon.add_node("s"))
+  text = "rule a = s | y with (matches a) | z and ring 3 to 8 (not y or matches a)"
+  expect types(text, octagon) == "a - - - a - - - a"
+}
+
 test "rules that depend on their own absence are refused" {
   expect refusal(
     each(

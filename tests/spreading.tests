@@ -1,0 +1,99 @@
+// After its first round, the package only tries a rule again near the nodes that got a new match.
+// Random graphs are too small to show whether it looks far enough. So these tests build a rule that
+// asks about a distant node, and a graph in which no shorter way leads to that node.
+import nodetypes { Graph, Node, RuleSet, assign }
+
+// A way for a rule to ask about a node that's farther off.
+type Hop = branch | minimum | maximum | ring(Int, Int)
+
+const hops: List<Hop> = [
+  :branch,
+  :minimum,
+  :maximum,
+  :ring(3, 3),
+  :ring(3, 4),
+  :ring(5, 5),
+  :ring(3, 8),
+  :ring(4, 9),
+]
+
+// A pattern that takes the hops in turn, and then asks `question`. The node that it has got to
+// after n hops is labeled pn.
+fn pattern_text(route: [Hop], question: Str, done: Int = 0) -> Text {
+  hop = route.get(done) else return question
+  rest = pattern_text(route, question, done + 1)
+  next = "p{done + 1}"
+  match hop {
+    :branch => "p{done} with ({rest})"
+    :minimum => "1+ neighbors({next} and {rest})"
+    :maximum => "0 neighbors({next} and not {rest})"
+    :ring(least, most) => "ring {least} to {most} (p{done} or filler or {next} and {rest})"
+  }
+}
+
+fn add_neighbor(edit graph: Graph, node: Node, label: Str) -> Node {
+  neighbor = graph.add_node(label)
+  graph.connect(node, neighbor)
+  neighbor
+}
+
+// Takes each hop as far as it can go, from node 0 to a node that has a source beside it.
+fn graph_along(route: [Hop], source: Str) -> Graph {
+  var graph = Graph.new()
+  var here = graph.add_node("p0")
+  for done, hop in route {
+    next = "p{done + 1}"
+    if hop is :ring(_, size) {
+      var ring: List<Node> = [here]
+      for at in 1..size {
+        ring.push(
+          add_neighbor(edit graph, ring[at - 1], if at == size / 2 { next } else { "filler" })
+        )
+      }
+
+      graph.connect(ring[size - 1], here)
+      here = ring[size / 2]
+    } else {
+      here = add_neighbor(edit graph, here, next)
+    }
+  }
+
+  _ = add_neighbor(edit graph, here, source)
+  graph
+}
+
+// Every way to take up to three hops. A test can't have branches, so those come first.
+fn routes() -> List<List<Hop>> {
+  var all: List<List<Hop>> = [[]]
+  for _ in 0..3 {
+    all = [[]] + all.flat_map(route => hops.map(hop => route + [hop]))
+  }
+
+  all.filter(route => {
+    not route.is_empty()
+      and every at in 1..route.size { route[at] != :branch or route[at - 1] == :branch }
+  })
+}
+
+// The far node gets its match a round after the source does, and so after node 0 was first tried.
+fn expect_spread(route: [Hop], rules_text: Str) {
+  rules = RuleSet.parse(rules_text)
+  expect assign(rules, graph_along(route, "source")).type_of(0) == "a"
+  expect assign(rules, graph_along(route, "dry")).type_of(0) is none
+}
+
+test "a type spreads as far as its rule can see" {
+  for route in routes() {
+    far = pattern_text(route, "matches a")
+    expect_spread(route, "rule a = source | p{route.size} with (matches a) | p0 and {far}")
+  }
+}
+
+test "the rule that sees farthest decides, wherever it is in a circle of rules" {
+  is_far_first = each(true, false)
+  for route in routes() {
+    far = "rule a = p0 and {pattern_text(route, "type b")}"
+    near = "rule b = source | p{route.size} with (matches b) | unused and matches a"
+    expect_spread(route, if is_far_first { "{far}  {near}" } else { "{near}  {far}" })
+  }
+}
