@@ -20,5 +20,5 @@ SPEC.md is a short brief. These are the places where it could be read another wa
 ## Other rules
 - A syntax error gives its line and column. Branches or tests that are nested more than 100 deep are refused, and so is a range such as `3 to 2`.
 - Each rule gives the one type that it's named for. Two rules with one name, or a name that no rule has, are refused.
-- A refusal for depending on an absence goes by the rules alone, and not by whether some graph would show the trouble. Two absences in a circle don't cancel out, though two in one test do.
+- A refusal for depending on an absence goes by the rules alone, and not by whether some graph would show the trouble. Two absences in a circle don't cancel out, though two in one test do. So a rule that overrides `a` may ask `not type a`, which needs its own presence.
 - Which of several possible pieces of evidence is given may depend on how the nodes are numbered.

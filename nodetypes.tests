@@ -212,6 +212,15 @@ test "a rule can't need a type that it would override" {
     .ends_with(`c asks for type a, which b overrides ("matches a" ignores overrides); b needs c`)
 }
 
+test "a rule may need a type to be gone, and take it away itself" {
+  text = """
+    rule dry = pipe or shut
+    rule wet overrides dry = source | pipe with (not type dry)
+    """
+
+  expect types(text, row("source pipe pipe pipe shut pipe pipe")) == "wet wet wet wet dry dry dry"
+}
+
 expect refusal("rule a = C  helper a = N") == "two rules are named a"
 expect refusal("rule a = C with (type b)") == "a mentions b, but no rule has that name"
 

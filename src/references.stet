@@ -4,12 +4,12 @@ import ./rules { NeighborCount, Pattern, Rule, Test }
 pub data Reference {
   name: Text,
   is_to_type: Bool,  // It asks whether the type survives, and not just whether its rule matches.
-  is_to_absence: Bool,  // A yes could stop the asking rule from matching.
-  distance: Int,  // It asks about nodes at most this many edges from the one that's being typed.
+  effect: Effect,    // What a yes does for the asking rule.
+  distance: Int,     // It asks about nodes at most this many edges from the one that's being typed.
 }
 
 // Whether a node that passes a test thereby helps the rule to match, hinders it, or could do both.
-type Effect = helps | hinders | both
+pub type Effect = helps | hinders | both
 
 table opposite(effect: Effect) -> Effect {
   :helps   => :hinders
@@ -27,11 +27,10 @@ fn in_pattern(pattern: Pattern, distance: Int) -> List<Reference> {
 }
 
 fn in_test(test: Test, effect: Effect, distance: Int) -> List<Reference> {
-  is_to_absence = effect is not :helps
   match test {
     :anything | :label(_) => []
-    :has_type(name) => [Reference { name, is_to_type: true, is_to_absence, distance }]
-    :matches(name) => [Reference { name, is_to_type: false, is_to_absence, distance }]
+    :has_type(name) => [Reference { name, is_to_type: true, effect, distance }]
+    :matches(name) => [Reference { name, is_to_type: false, effect, distance }]
     :neighbors(count) => in_test(count.test, counted_effect(count, effect), distance + 1)
     :ring(ring) => in_test(ring.test, effect, distance + ring.most / 2)
     :unless(inner) => in_test(inner, opposite(effect), distance)

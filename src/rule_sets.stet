@@ -80,14 +80,21 @@ fn uses_of(rules: [Rule], positions: Map<Text, Size>, overriders: [List<Int>]) -
   for position, rule in rules {
     for reference in references_of(rule) {
       on = position_of(reference.name, rule, positions)
-      kind: NeedKind = if reference.is_to_absence { :absence } else { :presence }
+      kind: NeedKind = if reference.effect is :helps { :presence } else { :absence }
       direct = Use { rule: position, on, kind, distance: reference.distance }
       found.push(direct)
 
-      // A type survives only in the absence of every rule that overrides it.
+      // A type survives only in the absence of every rule that overrides it. So a rule that wants
+      // the type gone is helped by their presence.
       if reference.is_to_type {
+        overriding: NeedKind = if reference.effect is :hinders {
+          :presence
+        } else {
+          :overriding(reference.name)
+        }
+
         for overrider in overriders[on] {
-          found.push(Use { ..direct, on: Size(overrider), kind: :overriding(reference.name) })
+          found.push(Use { ..direct, on: Size(overrider), kind: overriding })
         }
       }
     }
