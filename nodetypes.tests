@@ -204,6 +204,17 @@ test "rules that depend on their own absence are refused" {
     == "a rule depends on its own absence: a needs the absence of b; b needs a"
 }
 
+test "two absences in one test cancel out" {
+  expect refusal(
+    each(
+      "rule a = s | not not matches a",
+      "rule a = s | not ring 3 (not matches a)",
+      "rule a = s | not 0 to 1 neighbors(matches a)",
+      "rule a = s | 0 neighbors(not type a)",
+    )
+  ) == "accepted"
+}
+
 test "a rule can't need a type that it would override" {
   expect RuleSet.parse("rule a = C  rule b overrides a = type a") fails :own_absence([
     Need { rule: "b", on: "b", kind: :overriding("a") },

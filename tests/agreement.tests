@@ -15,7 +15,7 @@ pub fn survivors(report: Report) -> List<Match> {
   }
 }
 
-fn expect_agreement(world: World, rule_set: RuleSet) {
+pub fn expect_agreement(world: World, rule_set: RuleSet) {
   rules = rule_set.rules
   matches = all_matches(world, rules)
   view = View { world, rules, known: matches, possible: matches }
@@ -40,7 +40,7 @@ fn expect_agreement(world: World, rule_set: RuleSet) {
 
 fn only(pattern: Pattern) -> RuleSet { RuleSet.new([Rule { name: "only", patterns: [pattern] }]) }
 
-test "any accepted rules give the model's types" (seed: u64) {
+test "any sound rules give the model's types" (seed: u64) {
   var rng = random.new(seed)
   for _ in 0..10 {
     expect_agreement(random_world(edit rng), random_rules(edit rng))

@@ -1,6 +1,7 @@
 // Small random graphs and rules, with few labels and names so that they often meet.
 import nodetypes { Branch, Graph, NeighborCount, Pattern, Ring, Rule, RuleSet, Test }
 import random { Rng }
+import ./faults { are_sound }
 
 pub data Edge { a: Int, b: Int, label: Text }
 
@@ -34,26 +35,33 @@ pub fn random_world(edit rng: Rng) -> World {
   World { labels: List.filled_by(size, _ => either(edit rng, "x", "y")), edges }
 }
 
-// Draws rules until the package accepts them. Half of the sets have a type that spreads.
+// Draws rules until they have no fault, and then the package has to accept them. Half of the sets
+// have a type that spreads.
 pub fn random_rules(edit rng: Rng) -> RuleSet {
   should_spread = rng.chance(0.5)
   for _ in 0..10_000 {
-    names = List.filled_by(rng.between(1, 4), position => "r{position}")
-    var rules = names.map(name => Rule {
-      name,
-      patterns: List.filled_by(rng.between(1, 2), _ => random_pattern(edit rng, names, 2)),
-      overrides: names.filter(other => other != name and rng.chance(0.25)),
-      is_helper: rng.chance(0.1),
-    })
-
-    if should_spread {
-      rules[0].patterns = [Pattern { test: :label("y") }, spreading_pattern(edit rng, names[0])]
-    }
-
-    return RuleSet.new(rules) catch _ { continue }
+    rules = draft_rules(edit rng, should_spread)
+    if are_sound(rules) { return RuleSet.new(rules) }
   }
 
-  panic("nearly all rules are being refused")
+  panic("nearly all rules have a fault")
+}
+
+// Rules that may well have a fault.
+pub fn draft_rules(edit rng: Rng, should_spread: Bool) -> List<Rule> {
+  names = List.filled_by(rng.between(1, 4), position => "r{position}")
+  var rules = names.map(name => Rule {
+    name,
+    patterns: List.filled_by(rng.between(1, 2), _ => random_pattern(edit rng, names, 2)),
+    overrides: names.filter(other => other != name and rng.chance(0.25)),
+    is_helper: rng.chance(0.1),
+  })
+
+  if should_spread {
+    rules[0].patterns = [Pattern { test: :label("y") }, spreading_pattern(edit rng, names[0])]
+  }
+
+  rules
 }
 
 // Asks about a rule's matches some way from the node.

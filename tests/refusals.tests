@@ -1,0 +1,70 @@
+// The package has to refuse the rules that have a fault, and accept all the others.
+import nodetypes { NeighborCount, Pattern, Ring, Rule, RuleSet, Test }
+import random
+import ./agreement { expect_agreement }
+import ./faults { are_sound, have_fault }
+import ./worlds { draft_rules, random_world }
+
+// Returns the rule set, if it was accepted.
+fn expect_fair_hearing(rules: [Rule]) -> RuleSet? {
+  rule_set = RuleSet.new(rules) catch error {
+    expect not are_sound(rules) and have_fault(rules, error)
+    return none
+  }
+
+  expect are_sound(rules)
+  rule_set
+}
+
+test "random rules are refused exactly if they have a fault, and for one that they have" (
+  seed: u64,
+) {
+  var rng = random.new(seed)
+  for _ in 0..100 {
+    var rules = draft_rules(edit rng, should_spread: rng.chance(0.5))
+
+    // A new name may be another rule's, and may leave the old one unknown.
+    if rng.chance(0.2) { rules[rng.below(rules.size)].name = "r{rng.below(5)}" }
+    _ = expect_fair_hearing(rules)
+  }
+}
+
+// Each way to put a test inside another.
+fn around(test: Test) -> List<Test> {
+  [
+    :unless(test),
+    :all_of([:label("x"), test]),
+    :any_of([test, :label("y")]),
+    :ring(Ring { least: 3, most: 4, test }),
+    :neighbors(NeighborCount { least: 0, most: none, test }),
+    :neighbors(NeighborCount { least: 1, most: none, test }),
+    :neighbors(NeighborCount { least: 0, most: 1, test }),
+    :neighbors(NeighborCount { least: 1, most: 2, test }),
+  ]
+}
+
+// The model fails if rules leave a match open, so this checks what `are_sound` lets through too.
+test "a rule may ask about itself, up to three tests deep, unless it needs its own absence" {
+  var rng = random.new(1)
+  var tests: List<Test> = [
+    each(:matches("a"), :has_type("a"), :matches("loser"), :has_type("loser")),
+  ]
+  for _ in 0..3 {
+    tests = tests.first_items(1) + tests.flat_map(test => around(test))
+  }
+
+  for test in tests {
+    rules: List<Rule> = [
+      Rule {
+        name: "a",
+        patterns: [Pattern { test: :label("y") }, Pattern { test }],
+        overrides: ["loser"],
+      },
+      Rule { name: "loser", patterns: [Pattern { test: :anything }] },
+    ]
+
+    if expect_fair_hearing(rules) is some(rule_set) {
+      expect_agreement(random_world(edit rng), rule_set)
+    }
+  }
+}
