@@ -31,7 +31,7 @@ pub data Finding { node: Node, facts: List<Fact>, beside: Node? = none, via: Tex
 pub type Fact =
   | label(Text)
   | degree(Size)          // How many neighbors the node has in all.
-  | counted(Neighbors)    // These neighbors pass a count's test.
+  | counted(Neighbors)    // These neighbors pass a count's test. If it has a maximum, no others do.
   | uncounted(Neighbors)  // These don't, and so a count that has only a maximum stays under it.
   | ring(List<Node>)      // In order around the ring, from the node itself.
   | has_type(Text)        // For this and the next, the node's own report has the evidence.

@@ -38,7 +38,9 @@ pub fn expect_agreement(world: World, rule_set: RuleSet) {
   }
 }
 
-fn only(pattern: Pattern) -> RuleSet { RuleSet.new([Rule { name: "only", patterns: [pattern] }]) }
+pub fn only(pattern: Pattern) -> RuleSet {
+  RuleSet.new([Rule { name: "only", patterns: [pattern] }])
+}
 
 test "any sound rules give the model's types" (seed: u64) {
   var rng = random.new(seed)

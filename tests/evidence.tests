@@ -1,9 +1,11 @@
 // Has the model check the package's evidence.
-import nodetypes { Fact, Finding, Match, Pattern, Report, assign }
+import nodetypes {
+  Fact, Finding, Match, NeighborCount, Pattern, Report, Ring, RuleSet, Test, assign,
+}
 import random
-import ./agreement { survivors }
+import ./agreement { only, survivors }
 import ./model { Matches, View, all_matches, is_ring, neighbors }
-import ./worlds { random_rules, random_world }
+import ./worlds { World, random_rules, random_world }
 
 fn is_true(view: View, node: Int, fact: Fact) -> Bool {
   match fact {
@@ -26,11 +28,59 @@ fn is_true(view: View, node: Int, fact: Fact) -> Bool {
   }
 }
 
+fn has_no_repeats(nodes: [Size]) -> Bool { Set.of(nodes).size == nodes.size }
+
+// Whether a fact, if it's true, puts the number of neighbors in the count's range.
+fn settles_count(view: View, node: Int, count: NeighborCount, fact: Fact) -> Bool {
+  around = neighbors(view.world, node)
+  most = count.most else around.size
+  if fact is :degree(degree) {
+    return count.test is :anything and count.via is none and count.least <= degree <= most
+  }
+
+  :counted(listed) | :uncounted(listed) = fact else return false
+  if (listed.test, listed.via) != (count.test, count.via) or not has_no_repeats(listed.nodes) {
+    return false
+  }
+
+  if fact is :uncounted(_) {
+    return count.least == 0 and around.size - listed.nodes.size <= most
+  }
+
+  // Under a maximum, the list is only enough if it leaves none out.
+  unlisted =
+    neighbors(view.world, node, count.via).filter(other => not listed.nodes.has(Size(other)))
+  count.least <= listed.nodes.size <= most
+    and (count.most is none or unlisted.all(other => view.passes(:unless(count.test), other)))
+}
+
+// Whether these facts, if they're true, show that the node passes the test, with none to spare.
+fn are_enough(view: View, node: Int, test: Test, facts: [Fact]) -> Bool {
+  match test {
+    :anything | :all_of([]) => facts.is_empty()
+    :label(label) => facts == [Fact.label(label)]
+    :has_type(name) => facts == [Fact.has_type(name)]
+    :matches(name) => facts == [Fact.matches(name)]
+    :unless(inner) => facts == [Fact.unmet(inner)]
+    :neighbors(count) => facts is [fact] and settles_count(view, node, count, fact)
+    :ring(ring) => facts is [:ring(members)]
+      and has_no_repeats(members)
+      and ring.least <= members.size <= ring.most
+      and members.all(member => view.passes(ring.test, member))
+    :any_of(tests) => tests.any(inner => are_enough(view, node, inner, facts))
+    :all_of(tests) => any split in 0..=facts.size {
+      are_enough(view, node, tests[0], facts[..split])
+        and are_enough(view, node, :all_of(tests[1..]), facts[split..])
+    }
+  }
+}
+
 // Whether the next findings show that the pattern fits. It uses them up.
 fn shows(view: View, pattern: Pattern, edit findings: List<Finding>) -> Bool {
   here = findings.remove(0)
   view.passes(pattern.test, here.node)
     and here.facts.all(fact => is_true(view, here.node, fact))
+    and are_enough(view, here.node, pattern.test, here.facts)
     and pattern.branches.all(branch => {
       findings[0].beside == here.node
         and findings[0].via == branch.via
@@ -52,26 +102,53 @@ fn matches_in(report: Report) -> List<Match> {
   survivors(report) + report.overridden.map(each => each.loser) + report.helpers
 }
 
-test "evidence is true, uses separate nodes, and rests only on earlier evidence" (seed: u64) {
+fn expect_convincing_evidence(world: World, rule_set: RuleSet) {
+  reports = assign(rule_set, world.graph()).reports
+  possible = all_matches(world, rule_set.rules)
+
+  // A match is believed once its evidence needs only matches that are believed already.
+  var believed = Matches()
+  while believed != possible {
+    known = copy believed
+    view = View { world, rules: rule_set.rules, known, possible }
+    for node, report in reports {
+      for found in matches_in(report) {
+        if is_convincing(view, node, found) { believed.add((found.name, node)) }
+      }
+    }
+
+    expect believed.size > known.size
+  }
+}
+
+test "evidence is true and enough, uses separate nodes, and rests only on earlier evidence" (
+  seed: u64,
+) {
   var rng = random.new(seed)
   for _ in 0..10 {
-    world = random_world(edit rng)
-    rule_set = random_rules(edit rng)
-    reports = assign(rule_set, world.graph()).reports
-    possible = all_matches(world, rule_set.rules)
+    expect_convincing_evidence(random_world(edit rng), random_rules(edit rng))
+  }
+}
 
-    // A match is believed once its evidence needs only matches that are believed already.
-    var believed = Matches()
-    while believed != possible {
-      known = copy believed
-      view = View { world, rules: rule_set.rules, known, possible }
-      for node, report in reports {
-        for found in matches_in(report) {
-          if is_convincing(view, node, found) { believed.add((found.name, node)) }
-        }
-      }
+// Random rules seldom have a choice of rings, a high count, or several facts inside an `or`.
+test "the evidence for a ring, a count or an alternative is enough" (seed: u64) {
+  var rng = random.new(seed)
+  world = random_world(edit rng)
+  x = Test.label("x")
+  for least in 0..4 {
+    ring = Test.ring(Ring { least: 3 + least, most: 3 + least + rng.below(3), test: x })
+    counts: List<Test> = [
+      :neighbors(NeighborCount { least, most: none, test: x }),
+      :neighbors(NeighborCount { least, most: least + 1, via: "" }),
+      :neighbors(NeighborCount { least: 0, most: least, test: :label("y") }),
+      :neighbors(NeighborCount { least: 0, most: least, test: x, via: "thick" }),
+    ]
 
-      expect believed.size > known.size
+    alternatives = Test.any_of(
+      counts.map(count => Test.all_of([x, count])) + [Test.all_of([:unless(x), counts[0]])]
+    )
+    for test in counts + [ring, alternatives] {
+      expect_convincing_evidence(world, only(Pattern { test }))
     }
   }
 }
