@@ -38,10 +38,27 @@ GraphError is Shown {
   }
 }
 
+// Whether an edge joins two nodes, and has the label `via` if that's given.
+pub spec fn Graph.joins(self, a: Int, b: Int, via: Str?) -> Bool {
+  0 <= a < @links.size
+    and any link in @links[a] { link.to == b and (via is none or via == link.label) }
+}
+
 pub fn Graph.new() -> Graph { Graph { labels: [], links: [] } }
 
 // Builds a graph with a node for each label, and edges that have no labels.
 pub fn Graph.of(labels: [Str], edges: [(Int, Int)]) -> Graph fails GraphError {
+  claim if succeeds {
+    result.labels.size == labels.size
+      and every node, label in labels { result.labels[node] == label }
+  }
+
+  claim if succeeds {
+    every a: Int, b: Int {
+      result.joins(a, b, none) == (edges.has((a, b)) or edges.has((b, a)))
+    }
+  }
+
   var graph = Graph.new()
   for label in labels { _ = graph.add_node(label) }
   for (a, b) in edges { graph.connect(a, b) }
@@ -52,6 +69,9 @@ pub fn Graph.node_count(self) -> Size { @labels.size }
 
 // Adds a node, and returns its number.
 pub fn Graph.add_node(edit self, label: Str) -> Node {
+  claim result == old @labels.size and @labels == old @labels + [label]
+  claim @links == old @links + [[]]
+
   node = @labels.size
   @labels.push(label)
   @links.push([])
@@ -60,6 +80,19 @@ pub fn Graph.add_node(edit self, label: Str) -> Node {
 
 // Joins two nodes by an edge. If that's refused, the graph stays as it was.
 pub fn Graph.connect(edit self, a: Int, b: Int, label: Str = "") fails GraphError {
+  spec are_nodes = 0 <= a < old @labels.size and 0 <= b < old @labels.size
+  claim succeeds == (are_nodes and a != b and not (old self).joins(a, b, none))
+  claim @labels == old @labels and if fails { @links == old @links }
+
+  // The graph gains that edge, and no other edge changes.
+  claim if succeeds {
+    every from: Int, to: Int, via: Text? {
+      spec is_new =
+        (from == a and to == b or from == b and to == a) and (via is none or via == label)
+      @joins(from, to, via) == (is_new or (old self).joins(from, to, via))
+    }
+  }
+
   if not (0 <= a < @labels.size) { fail :no_such_node(a) }
   if not (0 <= b < @labels.size) { fail :no_such_node(b) }
   if a == b { fail :self_loop(a) }
@@ -79,6 +112,7 @@ pub fn Graph.links_of(self, node: Node) -> [Link] {
 // Whether there is an edge between two nodes. Given a label, the edge has to have it.
 pub fn Graph.are_joined(self, a: Node, b: Node, via: Str? = none) -> Bool {
   require a < @labels.size, b < @labels.size
+  claim result == @joins(a, b, via) and result == @joins(b, a, via)
 
   // Searching from the end with fewer edges keeps this quick beside a hub.
   (from, to) = if @links[a].size <= @links[b].size { (a, b) } else { (b, a) }
