@@ -5,9 +5,12 @@ import ./graphs { Node }
 // Returns a node from each list with none picked twice, or none if that can't be done.
 pub fn choose_distinct(options: [List<Node>]) -> List<Node>? {
   claim if result is some(picks) { picks.size == options.size and are_distinct(picks) }
+  claim if result is some(picks) { are_among(picks, options) }
 
   var chosen = List<Node>()
-  for wanted in options {
+  for done, wanted in options {
+    invariant chosen.size == done and are_distinct(chosen) and are_among(chosen, options)
+
     free = wanted.first_where(node => not chosen.has(node)) else try free_one(options, edit chosen)
     chosen.push(free)
   }
@@ -20,15 +23,23 @@ data Request { list: Size, asker: Size }
 
 // Changes earlier picks so that one of the next list's nodes is free, and returns that node.
 fn free_one(options: [List<Node>], edit chosen: List<Node>) -> Node? {
-  proved require are_distinct(chosen)
-  claim chosen.size == old chosen.size and are_distinct(chosen)
-  claim if result is some(free) { not chosen.has(free) }
+  proved require chosen.size < options.size and are_distinct(chosen) and are_among(chosen, options)
+  claim chosen.size == old chosen.size and are_distinct(chosen) and are_among(chosen, options)
+  claim if result is some(free) { not chosen.has(free) and options[chosen.size].has(free) }
 
   var queue: List<Request> = [Request { list: chosen.size, asker: 0 }]
   var is_asked = List.filled(chosen.size, false), at: Size = 0
   while at < queue.size {
+    invariant are_requests(queue, options, chosen) and is_asked.size == chosen.size
+    invariant every k in 1..queue.size { is_asked[queue[k].list] }
+
     for node in options[queue[at].list] {
-      holder = chosen.find(node) else return hand_over(queue, at, node, edit chosen)
+      invariant at < queue.size
+        and are_requests(queue, options, chosen)
+        and is_asked.size == chosen.size
+      invariant every k in 1..queue.size { is_asked[queue[k].list] }
+
+      holder = chosen.find(node) else return hand_over(options, queue, at, node, edit chosen)
       if not is_asked[holder] {
         is_asked[holder] = true
         queue.push(Request { list: holder, asker: at })
@@ -43,14 +54,26 @@ fn free_one(options: [List<Node>], edit chosen: List<Node>) -> Node? {
 
 // The list at `last` in the queue takes the spare node and gives its own to its asker, who does the
 // same. Returns the node that reaches the head of the queue.
-fn hand_over(queue: [Request], last: Size, spare: Node, edit chosen: List<Node>) -> Node {
+fn hand_over(
+  options: [List<Node>],
+  queue: [Request],
+  last: Size,
+  spare: Node,
+  edit chosen: List<Node>,
+) -> Node {
   proved require are_distinct(chosen) and not chosen.has(spare)
+  proved require are_among(chosen, options) and are_requests(queue, options, chosen)
+  proved require last < queue.size and options[queue[last].list].has(spare)
   claim chosen.size == old chosen.size and are_distinct(chosen) and not chosen.has(result)
+  claim are_among(chosen, options) and options[chosen.size].has(result)
 
   var at = last, free = spare
   while at > 0 {
     // Each swap puts down a node that nobody holds, and so picks up another.
     invariant are_distinct(chosen) and not chosen.has(free)
+    invariant chosen.size == old chosen.size and at < queue.size
+    invariant are_among(chosen, options) and options[queue[at].list].has(free)
+    invariant every k in 1..=at { chosen[queue[k].list] == (old chosen)[queue[k].list] }
 
     free = replace(edit chosen[queue[at].list], free)
     at = queue[at].asker
@@ -63,4 +86,24 @@ pub spec fn are_distinct(nodes: [Node]) -> Bool {
   every j in 0..nodes.size {
     every i in 0..j { nodes[i] != nodes[j] }
   }
+}
+
+// Whether each pick is from the list in the same position.
+pub spec fn are_among(picks: [Node], options: [List<Node>]) -> Bool {
+  picks.size <= options.size and every at, pick in picks { options[at].has(pick) }
+}
+
+// The queue starts with the next list to pick. Each of the others is in it once, and holds a node
+// that an earlier one wants.
+spec fn are_requests(queue: [Request], options: [List<Node>], chosen: [Node]) -> Bool {
+  queue.size > 0
+    and queue[0].list == chosen.size
+    and chosen.size < options.size
+    and (every k in 1..queue.size { queue[k].list < chosen.size and queue[k].asker < k })
+    and (every k in 1..queue.size {
+      options[queue[queue[k].asker].list].has(chosen[queue[k].list])
+    })
+    and every k in 1..queue.size {
+      every j in 1..k { queue[j].list != queue[k].list }
+    }
 }

@@ -1,5 +1,5 @@
 // Fits a branching pattern to a graph, with a different node in each of its places.
-import ./distinct { are_distinct, choose_distinct }
+import ./distinct { are_among, are_distinct, choose_distinct }
 import ./graphs { Graph, Node }
 import ./rules { Pattern, Test }
 
@@ -30,13 +30,15 @@ fn lay_out(pattern: Pattern, parent: Tie?, edit places: List<Place>) {
 
 // Returns a node for each place, starting with `root`, or none if the pattern can't be fitted.
 pub fn Layout.fit(self, graph: Graph, root: Node, passes: fn(Node, Test) -> Bool) -> List<Node>? {
-  claim if result is some(nodes) { are_distinct(nodes) }
+  claim if result is some(nodes) { @is_fitted(graph, nodes) and nodes[0] == root }
 
   if not passes(root, @places[0].test) { return none }
 
   // For each place, the nodes that might take it, in increasing order.
   var candidates: List<List<Node>> = [[root]]
-  for place in @places[1..] {
+  for done, place in @places[1..] {
+    invariant candidates.size == done + 1 and candidates[0] == [root]
+
     parent = place.parent else panic("only the first place has no parent")
     var nodes = neighbors_of(graph, candidates[parent.place], parent.via)
     nodes.retain(node => node != root and passes(node, place.test))
@@ -45,6 +47,21 @@ pub fn Layout.fit(self, graph: Graph, root: Node, passes: fn(Node, Test) -> Bool
   }
 
   @search(graph, candidates)
+}
+
+// Whether each place has a node of its own, which is joined to its parent's as the pattern says.
+pub spec fn Layout.is_fitted(self, graph: Graph, nodes: [Node]) -> Bool {
+  nodes.size == @places.size and nodes.size > 0 and are_distinct(nodes) and @has_edges(graph, nodes)
+}
+
+spec fn Layout.has_edges(self, graph: Graph, nodes: [Node]) -> Bool {
+  every at, place in @places {
+    if place.parent is some(tie) {
+      at < nodes.size
+        and tie.place < nodes.size
+        and graph.joins(nodes[tie.place], nodes[at], tie.via)
+    }
+  }
 }
 
 fn neighbors_of(graph: Graph, nodes: [Node], via: Str?) -> List<Node> {
@@ -63,9 +80,14 @@ fn neighbors_of(graph: Graph, nodes: [Node], via: Str?) -> List<Node> {
 // Guesses separate nodes for all the places at once, without regard to edges. While the guess lacks
 // an edge, it drops candidates that can't work, and only branches when there are none to drop.
 fn Layout.search(self, graph: Graph, take candidates: List<List<Node>>) -> List<Node>? {
-  claim if result is some(nodes) { are_distinct(nodes) }
+  proved require candidates.size == @places.size and candidates.size > 0
+  claim if result is some(nodes) {
+    @is_fitted(graph, nodes) and are_among(nodes, old candidates)
+  }
 
   loop {
+    invariant are_within(candidates, old candidates)
+
     guess = try choose_distinct(candidates)
     loose = @parent_of_missing_edge(graph, guess) else return guess
     if @narrow(graph, edit candidates) { continue }
@@ -81,6 +103,8 @@ fn Layout.search(self, graph: Graph, take candidates: List<List<Node>>) -> List<
 }
 
 fn Layout.parent_of_missing_edge(self, graph: Graph, nodes: [Node]) -> Size? {
+  claim if result is none { @has_edges(graph, nodes) }
+
   for at, place in @places {
     if place.parent is some(tie) and not graph.are_joined(nodes[at], nodes[tie.place], tie.via) {
       return tie.place
@@ -93,8 +117,12 @@ fn Layout.parent_of_missing_edge(self, graph: Graph, nodes: [Node]) -> Size? {
 // Drops each candidate that lacks separate neighbors for the places around its own, and returns
 // whether there were any.
 fn Layout.narrow(self, graph: Graph, edit candidates: List<List<Node>>) -> Bool {
+  claim are_within(candidates, old candidates)
+
   var has_dropped = false
   for at, place in reverse @places {
+    invariant are_within(candidates, old candidates)
+
     var ties = copy place.children
     if place.parent is some(parent) { ties.push(parent) }
     kept = candidates[at].filter(node => {
@@ -124,7 +152,18 @@ fn neighbors_among(graph: Graph, node: Node, via: Str?, sorted: [Node]) -> List<
 
 // The candidates that are left once a node has been given to a place.
 fn pinned(candidates: [List<Node>], place: Size, node: Node) -> List<List<Node>> {
+  claim if place < candidates.size and candidates[place].has(node) {
+    are_within(result, candidates)
+  }
+
   var rest = candidates.map(nodes => nodes.filter(other => other != node))
   rest[place] = [node]
   rest
+}
+
+// Whether no place has gained a candidate.
+spec fn are_within(fewer: [List<Node>], more: [List<Node>]) -> Bool {
+  fewer.size == more.size and every at, nodes in fewer {
+    every node in nodes { more[at].has(node) }
+  }
 }
