@@ -13,18 +13,74 @@ pub data Place { test: Test, parent: Tie?, children: List<Tie> }
 pub data Tie { place: Size, via: Text? }
 
 pub fn Layout.of(pattern: Pattern) -> Layout {
+  claim result.is_of(pattern)
+
   var places = List<Place>()
   lay_out(pattern, none, edit places)
   Layout { places }
 }
 
 fn lay_out(pattern: Pattern, parent: Tie?, edit places: List<Place>) {
+  claim places.size == old places.size + pattern.place_count()
+  claim every at in 0..old places.size { places[at] == (old places)[at] }
+  claim places[old places.size].parent == parent and is_laid_out(pattern, places, old places.size)
+
   here = places.size
   places.push(Place { test: pattern.test, parent, children: [] })
-  for branch in pattern.branches {
+  for done, branch in pattern.branches {
+    invariant places.size == here + pattern.places_before(done)
+    invariant every at in 0..here { places[at] == (old places)[at] }
+    invariant places[here].parent == parent and places[here].test == pattern.test
+    invariant every i in 0..done {
+      spec start = here + pattern.places_before(i)
+      start < places.size
+        and places[start].parent is some(tie)
+        and tie.place == here
+        and tie.via == pattern.branches[i].via
+        and is_laid_out(pattern.branches[i].pattern, places, start)
+    }
+
+    spec before = places
     child = Tie { place: places.size, via: branch.via }
     places[here].children.push(child)
     lay_out(branch.pattern, Tie { place: here, via: branch.via }, edit places)
+    prove every i in 0..done {
+      is_laid_out(pattern.branches[i].pattern, places, here + pattern.places_before(i))
+    } by {
+      stays_laid_out(pattern.branches[i].pattern, before, places, here + pattern.places_before(i))
+    }
+  }
+}
+
+pub spec fn Layout.is_of(self, pattern: Pattern) -> Bool {
+  @places.size == pattern.place_count()
+    and is_laid_out(pattern, @places, 0)
+    and @places[0].parent is none
+}
+
+// Whether the places from `here` on have the pattern's tests and edges.
+pub spec fn is_laid_out(pattern: Pattern, places: [Place], here: Int) -> Bool {
+  0 <= here < places.size
+    and places[here].test == pattern.test
+    and every i, branch in pattern.branches {
+      start = here + pattern.places_before(i)
+      start < places.size
+        and places[start].parent is some(tie)
+        and tie.place == here
+        and tie.via == branch.via
+        and is_laid_out(branch.pattern, places, start)
+    }
+}
+
+proof fn stays_laid_out(pattern: Pattern, before: [Place], after: [Place], here: Int) {
+  require is_laid_out(pattern, before, here), before.size <= after.size
+  require every at in here..before.size { after[at] == before[at] }
+  claim is_laid_out(pattern, after, here)
+
+  prove every i, branch in pattern.branches {
+    is_laid_out(branch.pattern, after, here + pattern.places_before(i))
+  } by {
+    stays_laid_out(branch.pattern, before, after, here + pattern.places_before(i))
   }
 }
 

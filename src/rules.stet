@@ -14,6 +14,21 @@ pub data Rule {
 // in one pattern, however deep its branches go.
 pub data Pattern { test: Test, branches: List<Branch> = [] }
 
+// A pattern has a place for its own node, and then those of each branch in turn.
+pub spec fn Pattern.place_count(self) -> Int {
+  claim result >= 1
+
+  1 + @branches.sum(branch => branch.pattern.place_count())
+}
+
+// How many of the pattern's places come before those of one of its branches.
+pub spec fn Pattern.places_before(self, branch: Int) -> Int {
+  require 0 <= branch <= @branches.size
+  claim result >= 1
+
+  1 + @branches[..branch].sum(earlier => earlier.pattern.place_count())
+}
+
 // If `via` is given, the edge to the neighbor has to have that label.
 pub data Branch { pattern: Pattern, via: Text? = none }
 
