@@ -1,12 +1,22 @@
 // Applies rules to a graph.
-import ./evidence { Finding, Match }
+import ./evidence { Finding, Match, follows }
 import ./graphs { Graph, Node }
-import ./patterns { Layout }
+import ./patterns { Layout, is_laid_out }
+import ./rules { Pattern }
 import ./rule_sets { RuleSet, Stage }
 import ./surroundings { Surroundings }
 import ./verdicts { Report, report_on }
 
 pub fn reports(rules: RuleSet, graph: Graph) -> List<Report> {
+  var all = List<Report>()
+  for matches in take find_matches(rules, graph) { all.push(report_on(rules.rules, matches)) }
+  all
+}
+
+// Returns each node's matches, in the order of the rules.
+pub fn find_matches(rules: RuleSet, graph: Graph) -> List<List<Match>> {
+  claim result.size == graph.node_count() and are_rooted(result, rules, graph)
+
   everywhere = List.filled_by(graph.node_count(), node => Node(node))
   var found = List.filled(graph.node_count(), List<Match>())
   for stage in rules.stages {
@@ -17,12 +27,14 @@ pub fn reports(rules: RuleSet, graph: Graph) -> List<Report> {
     }
   }
 
-  var all = List<Report>()
-  for matches in take found {
-    all.push(report_on(rules.rules, matches.sorted_by(each => each.rule)))
-  }
+  for edit matches in found { matches.sort_by(each => each.rule) }
+  found
+}
 
-  all
+pub spec fn are_rooted(found: [List<Match>], rules: RuleSet, graph: Graph) -> Bool {
+  every node, matches in found {
+    every each in matches { each.is_rooted_at(node, rules.rules, graph) }
+  }
 }
 
 // Tries a stage's rules on some nodes, and returns those that got a new match. The round sees only
@@ -35,17 +47,29 @@ fn run_round(
   nodes: [Node],
   edit found: List<List<Match>>,
 ) -> List<Node> {
+  proved require are_rooted(found, rules, graph)
+  claim found.size == old found.size and are_rooted(found, rules, graph)
+
   around = Surroundings { graph, rules: rules.rules, found }
   var fresh = List<(Node, Match)>()
   for rule in stage.rules {
+    invariant every (at, new) in fresh { new.is_rooted_at(at, rules.rules, graph) }
+
     for node in nodes {
+      invariant every (at, new) in fresh { new.is_rooted_at(at, rules.rules, graph) }
+
       if found[node].any(earlier => earlier.rule == rule) { continue }
       if try_rule(rules, rule, around, node) is some(new) { fresh.push((node, new)) }
     }
   }
 
   changed = fresh.map(((node, _)) => node)
-  for (node, new) in take fresh { found[node].push(new) }
+  for (node, new) in take fresh {
+    invariant found.size == old found.size and are_rooted(found, rules, graph)
+
+    found[node].push(new)
+  }
+
   changed
 }
 
@@ -64,10 +88,22 @@ fn nodes_near(graph: Graph, centers: [Node], reach: Int) -> List<Node> {
 }
 
 fn try_rule(rules: RuleSet, rule: Size, around: Surroundings, node: Node) -> Match? {
+  claim if result is some(new) {
+    new.rule == rule and new.is_rooted_at(node, rules.rules, around.graph)
+  }
+
   for pattern, layout in rules.layouts[rule] {
     nodes =
       layout.fit(around.graph, node, (other, test) => around.passes(other, test)) else continue
     evidence = findings(layout, nodes, around)
+    proof follows_layout(
+      evidence,
+      0,
+      rules.rules[rule].patterns[pattern],
+      layout,
+      nodes,
+      around.graph,
+    )
     return Match.new(rules.rules[rule].name, rule, pattern, evidence)
   }
 
@@ -75,7 +111,7 @@ fn try_rule(rules: RuleSet, rule: Size, around: Surroundings, node: Node) -> Mat
 }
 
 fn findings(layout: Layout, nodes: [Node], around: Surroundings) -> List<Finding> {
-  claim result.size == nodes.size and every at, node in nodes { result[at].node == node }
+  claim are_findings_of(result, layout, nodes)
 
   List.filled_by(nodes.size, at => {
     place = layout.places[at]
@@ -86,4 +122,33 @@ fn findings(layout: Layout, nodes: [Node], around: Surroundings) -> List<Finding
       via: place.parent?.via,
     }
   })
+}
+
+spec fn are_findings_of(evidence: [Finding], layout: Layout, nodes: [Node]) -> Bool {
+  evidence.size == nodes.size and every at, finding in evidence {
+    finding.node == nodes[at] and at < layout.places.size and match layout.places[at].parent {
+      some(tie) =>
+        tie.place < nodes.size and finding.beside == nodes[tie.place] and finding.via == tie.via
+      none => finding.beside is none
+    }
+  }
+}
+
+proof fn follows_layout(
+  evidence: [Finding],
+  here: Int,
+  pattern: Pattern,
+  layout: Layout,
+  nodes: [Node],
+  graph: Graph,
+) {
+  require is_laid_out(pattern, layout.places, here), layout.is_fitted(graph, nodes)
+  require are_findings_of(evidence, layout, nodes)
+  claim follows(evidence, here, pattern, graph)
+
+  prove every i, branch in pattern.branches {
+    follows(evidence, here + pattern.places_before(i), branch.pattern, graph)
+  } by {
+    follows_layout(evidence, here + pattern.places_before(i), branch.pattern, layout, nodes, graph)
+  }
 }

@@ -1,6 +1,6 @@
 // Why a rule matched a node.
-import ./graphs { Node }
-import ./rules { Test }
+import ./graphs { Graph, Node }
+import ./rules { Pattern, Rule, Test }
 
 // `rule` is the rule's position in its set, and `pattern` the position in that rule of the pattern
 // that fitted. The evidence follows that pattern as it's written, so the matched node comes first.
@@ -21,6 +21,33 @@ internal fn Match.new(name: Str, rule: Size, pattern: Size, take evidence: List<
 spec fn uses_no_node_twice(evidence: [Finding]) -> Bool {
   every j in 0..evidence.size {
     every i in 0..j { evidence[i].node != evidence[j].node }
+  }
+}
+
+// Whether the match is of one of these rules, and its evidence has the shape of that rule's
+// pattern, starting from `node`.
+pub spec fn Match.is_rooted_at(self, node: Int, rules: [Rule], graph: Graph) -> Bool {
+  opaque
+
+  rules.get(@rule) is some(rule)
+    and rule.name == @name
+    and rule.patterns.get(@pattern) is some(pattern)
+    and @evidence.size == pattern.place_count()
+    and @evidence[0].node == node
+    and @evidence[0].beside is none
+    and follows(@evidence, 0, pattern, graph)
+}
+
+// Whether the findings from `here` on have a neighbor for each branch of the pattern, at any depth,
+// by an edge that the graph has and the branch allows.
+pub spec fn follows(evidence: [Finding], here: Int, pattern: Pattern, graph: Graph) -> Bool {
+  0 <= here < evidence.size and every i, branch in pattern.branches {
+    start = here + pattern.places_before(i)
+    start < evidence.size
+      and graph.joins(evidence[here].node, evidence[start].node, branch.via)
+      and evidence[start].beside == evidence[here].node
+      and evidence[start].via == branch.via
+      and follows(evidence, start, branch.pattern, graph)
   }
 }
 

@@ -13,6 +13,10 @@ pub type RuleSet {
   internal readonly layouts: List<List<Layout>>,  // For each rule, one for each of its patterns.
   internal readonly stages: List<Stage>,          // In dependency order.
 }
+  claim @layouts.size == @rules.size and every at, rule in @rules {
+    @layouts[at].size == rule.patterns.size
+      and every i, pattern in rule.patterns { @layouts[at][i].is_of(pattern) }
+  }
 
 // Rules that are evaluated together. If they depend on themselves, `reach` is how many edges away a
 // new match can lead to another.
