@@ -46,5 +46,27 @@ pub type Neighbors = evidence.Neighbors
 
 // Returns each node's type with its evidence, or its unresolved rivals.
 pub fn assign(rule_set: RuleSet, graph: Graph) -> Typing {
-  Typing { reports: evaluation.reports(rule_set, graph) }
+  spec found = evaluation.find_matches(rule_set, graph)
+  claim result.reports.size == graph.node_count()
+
+  // A node's report has the matches that were found for it, and its verdict has those that survive.
+  claim every node, report in result.reports { report.is_on(found[node], rule_set.rules) }
+
+  // A match starts from its own node, and its nodes are joined as its pattern says.
+  claim every node, report in result.reports {
+    every each: Match {
+      if report.has(each) { each.is_rooted_at(node, rule_set.rules, graph) }
+    }
+  }
+
+  // A node is only called ambiguous between different types.
+  claim every report in result.reports {
+    if report.verdict is :ambiguous(rivals) {
+      rivals.size >= 2 and every j in 0..rivals.size {
+        every i in 0..j { rivals[i].rule != rivals[j].rule }
+      }
+    }
+  }
+
+  Typing { reports: evaluation.reports(rule_set, evaluation.find_matches(rule_set, graph)) }
 }

@@ -1,4 +1,5 @@
 // Applies rules to a graph.
+import ./distinct { are_distinct }
 import ./evidence { Finding, Match, follows }
 import ./graphs { Graph, Node }
 import ./patterns { Layout, is_laid_out }
@@ -7,15 +8,19 @@ import ./rule_sets { RuleSet, Stage }
 import ./surroundings { Surroundings }
 import ./verdicts { Report, report_on }
 
-pub fn reports(rules: RuleSet, graph: Graph) -> List<Report> {
+pub fn reports(rules: RuleSet, take found: List<List<Match>>) -> List<Report> {
+  claim result.size == old found.size
+  claim every node, report in result { report.is_on((old found)[node], rules.rules) }
+
   var all = List<Report>()
-  for matches in take find_matches(rules, graph) { all.push(report_on(rules.rules, matches)) }
+  for matches in take found { all.push(report_on(rules.rules, matches)) }
   all
 }
 
 // Returns each node's matches, in the order of the rules.
 pub fn find_matches(rules: RuleSet, graph: Graph) -> List<List<Match>> {
   claim result.size == graph.node_count() and are_rooted(result, rules, graph)
+  claim have_no_rule_twice(result)
 
   everywhere = List.filled_by(graph.node_count(), node => Node(node))
   var found = List.filled(graph.node_count(), List<Match>())
@@ -37,6 +42,14 @@ pub spec fn are_rooted(found: [List<Match>], rules: RuleSet, graph: Graph) -> Bo
   }
 }
 
+pub spec fn have_no_rule_twice(found: [List<Match>]) -> Bool {
+  every matches in found {
+    every j in 0..matches.size {
+      every i in 0..j { matches[i].rule != matches[j].rule }
+    }
+  }
+}
+
 // Tries a stage's rules on some nodes, and returns those that got a new match. The round sees only
 // the matches from before it, so the order of the nodes can't matter, and evidence can't be
 // circular.
@@ -48,15 +61,23 @@ fn run_round(
   edit found: List<List<Match>>,
 ) -> List<Node> {
   proved require are_rooted(found, rules, graph)
+  proved require have_no_rule_twice(found) and are_distinct(nodes) and are_distinct(stage.rules)
   claim found.size == old found.size and are_rooted(found, rules, graph)
+  claim have_no_rule_twice(found)
 
   around = Surroundings { graph, rules: rules.rules, found }
   var fresh = List<(Node, Match)>()
-  for rule in stage.rules {
+  for rules_done, rule in stage.rules {
     invariant every (at, new) in fresh { new.is_rooted_at(at, rules.rules, graph) }
+    invariant are_new(fresh, found)
+    invariant every (_, new) in fresh { stage.rules[..rules_done].has(new.rule) }
 
-    for node in nodes {
+    for nodes_done, node in nodes {
       invariant every (at, new) in fresh { new.is_rooted_at(at, rules.rules, graph) }
+      invariant are_new(fresh, found)
+      invariant every (at, new) in fresh {
+        stage.rules[..rules_done].has(new.rule) or new.rule == rule and nodes[..nodes_done].has(at)
+      }
 
       if found[node].any(earlier => earlier.rule == rule) { continue }
       if try_rule(rules, rule, around, node) is some(new) { fresh.push((node, new)) }
@@ -64,7 +85,9 @@ fn run_round(
   }
 
   changed = fresh.map(((node, _)) => node)
-  for (node, new) in take fresh {
+  spec all_fresh = fresh
+  for done, (node, new) in take fresh {
+    invariant have_no_rule_twice(found) and are_new(all_fresh[done..], found)
     invariant found.size == old found.size and are_rooted(found, rules, graph)
 
     found[node].push(new)
@@ -73,8 +96,22 @@ fn run_round(
   changed
 }
 
+// Whether these matches would give no node a rule twice.
+spec fn are_new(fresh: [(Node, Match)], found: [List<Match>]) -> Bool {
+  (every (node, new) in fresh {
+    node < found.size and every each in found[node] { each.rule != new.rule }
+  })
+    and every j in 0..fresh.size {
+      every i in 0..j {
+        fresh[i].0 != fresh[j].0 or fresh[i].1.rule != fresh[j].1.rule
+      }
+    }
+}
+
 // The nodes that are at most `reach` edges from one of the centers.
 fn nodes_near(graph: Graph, centers: [Node], reach: Int) -> List<Node> {
+  claim are_distinct(result)
+
   var near = Set.of(centers), done = 0, distance = 0
   while distance < reach and done < near.size {
     for at in replace(edit done, near.size)..near.size {

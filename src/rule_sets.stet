@@ -1,6 +1,7 @@
 // Checks a list of rules once, so that it can be used on any number of graphs.
 import graph
 import scan { ParseError }
+import ./distinct { are_distinct }
 import ./ordering { Dependency, stage_numbers }
 import ./patterns { Layout }
 import ./reading { read_rules }
@@ -17,6 +18,7 @@ pub type RuleSet {
     @layouts[at].size == rule.patterns.size
       and every i, pattern in rule.patterns { @layouts[at][i].is_of(pattern) }
   }
+  claim every stage in @stages { are_distinct(stage.rules) }
 
 // Rules that are evaluated together. If they depend on themselves, `reach` is how many edges away a
 // new match can lead to another.
@@ -108,6 +110,10 @@ fn uses_of(rules: [Rule], positions: Map<Text, Size>, overriders: [List<Int>]) -
 }
 
 fn stages_of(rules: [Rule], all_uses: [Use]) -> List<Stage> fails RuleError {
+  claim if succeeds {
+    every stage in result { are_distinct(stage.rules) }
+  }
+
   dependencies = all_uses.map(use => {
     Dependency { rule: use.rule, on: use.on, is_on_absence: use.kind is not :presence }
   })
@@ -117,8 +123,17 @@ fn stages_of(rules: [Rule], all_uses: [Use]) -> List<Stage> fails RuleError {
   }
 
   var stages = List.filled(rules.size, Stage {})
-  for position, number in numbers { stages[number].rules.push(position) }
+  for position, number in numbers {
+    invariant every stage in stages {
+      are_distinct(stage.rules) and every rule in stage.rules { rule < position }
+    }
+
+    stages[number].rules.push(position)
+  }
+
   for use in all_uses {
+    invariant every stage in stages { are_distinct(stage.rules) }
+
     if numbers[use.on] == numbers[use.rule] {
       edit stage = stages[numbers[use.rule]]
       stage.reach = max(stage.reach else 0, use.distance)

@@ -9,6 +9,10 @@ pub data Typing { reports: List<Report> }
 // Returns none if the node is ambiguous or untyped. Its report says which.
 pub fn Typing.type_of(self, node: Node) -> Str? {
   require node < @reports.size
+  claim match @reports[node].verdict {
+    :typed(winner) => result == winner.name
+    :ambiguous(_) | :untyped => result is none
+  }
 
   if @reports[node].verdict is :typed(found) { found.name } else { none }
 }
@@ -21,10 +25,18 @@ pub fn Typing.explain(self, node: Node) -> Text {
 }
 
 pub fn Typing.ambiguous_nodes(self) -> List<Node> {
+  claim every node: Node {
+    result.has(node) == (node < @reports.size and @reports[node].verdict is :ambiguous(_))
+  }
+
   @nodes_where(report => report.verdict is :ambiguous(_))
 }
 
 pub fn Typing.untyped_nodes(self) -> List<Node> {
+  claim every node: Node {
+    result.has(node) == (node < @reports.size and @reports[node].verdict is :untyped)
+  }
+
   @nodes_where(report => report.verdict is :untyped)
 }
 

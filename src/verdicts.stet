@@ -10,6 +10,33 @@ pub data Overridden { loser: Match, winners: List<Text> }
 // All that was found out about one node. Its lists are in the order of the rules.
 pub data Report { verdict: Verdict, overridden: List<Overridden>, helpers: List<Match> }
 
+// The node's type or its rivals.
+pub spec fn Verdict.survivors(self) -> [Match] {
+  match self {
+    :typed(winner) => [winner]
+    :ambiguous(rivals) => rivals
+    :untyped => []
+  }
+}
+
+// Whether the match is anywhere in the report.
+pub spec fn Report.has(self, found: Match) -> Bool {
+  @verdict.survivors().has(found)
+    or @helpers.has(found)
+    or @overridden.any(each => each.loser == found)
+}
+
+// Whether the report has these matches and no others, and its verdict has those that survive.
+pub spec fn Report.is_on(self, matches: [Match], rules: [Rule]) -> Bool {
+  is_verdict_on(@verdict, matches.filter(found => survives(rules, matches, found)))
+    and (every found: Match { @has(found) == matches.has(found) })
+    and every each in @overridden {
+      any other in matches {
+        rules.get(other.rule) is some(rule) and rule.overrides.has(each.loser.name)
+      }
+    }
+}
+
 pub fn report_on(rules: [Rule], matches: [Match]) -> Report {
   require matches.all(found => found.rule < rules.size)
 
@@ -33,6 +60,8 @@ pub fn report_on(rules: [Rule], matches: [Match]) -> Report {
       or result.helpers.has(found)
       or result.overridden.any(each => each.loser == found)
   }
+
+  claim result.is_on(matches, rules)
 
   helpers = matches.filter(found => rules[found.rule].is_helper)
   survivors = matches.filter(found => {
