@@ -1,4 +1,5 @@
 // Finds where a rule asks about other rules.
+import ./needs { needs, pattern_needs, test_needs }
 import ./rules { NeighborCount, Pattern, Rule, Test }
 
 pub data Reference {
@@ -17,16 +18,57 @@ table opposite(effect: Effect) -> Effect {
   :both    => :both
 }
 
+// Whether the reference makes its rule depend on `other`, or with `is_absent`, on its absence.
+pub spec fn Reference.leads_to(self, other: Rule, is_absent: Bool) -> Bool {
+  (other.name == @name and @effect != if is_absent { :helps } else { :hinders })
+    or (@is_to_type
+      and other.overrides.has(@name)
+      and @effect != if is_absent { :hinders } else { :helps })
+}
+
+pub spec fn any_leads_to(references: [Reference], other: Rule, is_absent: Bool) -> Bool {
+  any each in references { each.leads_to(other, is_absent) }
+}
+
 pub fn references_of(rule: Rule) -> List<Reference> {
+  claim every other: Rule, is_absent: Bool {
+    if needs(rule, other, is_absent) { any_leads_to(result, other, is_absent) }
+  }
+
   rule.patterns.flat_map(pattern => in_pattern(pattern, 0))
 }
 
 fn in_pattern(pattern: Pattern, distance: Int) -> List<Reference> {
-  in_test(pattern.test, :helps, distance)
-    + pattern.branches.flat_map(branch => in_pattern(branch.pattern, distance + 1))
+  claim every other: Rule, is_absent: Bool {
+    if pattern_needs(pattern, other, is_absent) { any_leads_to(result, other, is_absent) }
+  }
+
+  var found = in_test(pattern.test, :helps, distance)
+  for done, branch in pattern.branches {
+    invariant every other: Rule, is_absent: Bool {
+      if test_needs(pattern.test, other, is_absent)
+          or any i in 0..done { pattern_needs(pattern.branches[i].pattern, other, is_absent) } {
+        any_leads_to(found, other, is_absent)
+      }
+    }
+
+    found += in_pattern(branch.pattern, distance + 1)
+  }
+
+  found
+}
+
+// What `test_needs` says of a test that has this effect on its rule.
+spec fn needs_with(effect: Effect, test: Test, other: Rule, is_absent: Bool) -> Bool {
+  (effect is not :hinders and test_needs(test, other, is_absent))
+    or (effect is not :helps and test_needs(test, other, not is_absent))
 }
 
 fn in_test(test: Test, effect: Effect, distance: Int) -> List<Reference> {
+  claim every other: Rule, is_absent: Bool {
+    if needs_with(effect, test, other, is_absent) { any_leads_to(result, other, is_absent) }
+  }
+
   match test {
     :anything | :label(_) => []
     :has_type(name) => [Reference { name, is_to_type: true, effect, distance }]
@@ -34,7 +76,22 @@ fn in_test(test: Test, effect: Effect, distance: Int) -> List<Reference> {
     :neighbors(count) => in_test(count.test, counted_effect(count, effect), distance + 1)
     :ring(ring) => in_test(ring.test, effect, distance + ring.most / 2)
     :unless(inner) => in_test(inner, opposite(effect), distance)
-    :all_of(tests) | :any_of(tests) => tests.flat_map(inner => in_test(inner, effect, distance))
+    :all_of(tests) | :any_of(tests) => {
+      var found = List<Reference>()
+      for done, inner in tests {
+        invariant every other: Rule, is_absent: Bool {
+          every i in 0..done {
+            if needs_with(effect, tests[i], other, is_absent) {
+              any_leads_to(found, other, is_absent)
+            }
+          }
+        }
+
+        found += in_test(inner, effect, distance)
+      }
+
+      found
+    }
   }
 }
 

@@ -1,0 +1,31 @@
+// What it means for a rule to depend on another, or on its absence. This is only for claims, and
+// references.stet has the code that they check.
+import ./rules { Pattern, Rule, Test }
+
+// Whether a rule could match because `other` matches some node, or with `is_absent`, because it
+// doesn't.
+pub spec fn needs(rule: Rule, other: Rule, is_absent: Bool) -> Bool {
+  any pattern in rule.patterns { pattern_needs(pattern, other, is_absent) }
+}
+
+pub spec fn pattern_needs(pattern: Pattern, other: Rule, is_absent: Bool) -> Bool {
+  test_needs(pattern.test, other, is_absent)
+    or any branch in pattern.branches { pattern_needs(branch.pattern, other, is_absent) }
+}
+
+pub spec fn test_needs(test: Test, other: Rule, is_absent: Bool) -> Bool {
+  match test {
+    :anything | :label(_) => false
+    :matches(name) => not is_absent and other.name == name
+    :has_type(name) => if is_absent { other.overrides.has(name) } else { other.name == name }
+    :unless(inner) => test_needs(inner, other, not is_absent)
+    :all_of(tests) | :any_of(tests) => any inner in tests { test_needs(inner, other, is_absent) }
+    :ring(ring) => test_needs(ring.test, other, is_absent)
+    :neighbors(count) => {
+      has_maximum = count.most is not none
+      has_minimum = count.least > 0 or not has_maximum
+      (has_minimum and test_needs(count.test, other, is_absent))
+        or (has_maximum and test_needs(count.test, other, not is_absent))
+    }
+  }
+}
