@@ -1,25 +1,41 @@
 // Laws that are only here for their proofs. The package's users can't import this file.
-import ./src/ordering { Dependency, is_respected, stage_numbers }
+import ./src/needs { needs }
+import ./src/rule_sets { RuleSet }
+import ./src/rules { Rule }
 
-spec fn is_chain(chain: [Dependency]) -> Bool {
-  every i in 1..chain.size { chain[i - 1].on == chain[i].rule }
+// Whether each rule needs the next, or its absence.
+spec fn is_chain(rules: [Rule], chain: [Size]) -> Bool {
+  (every at in chain { at < rules.size }) and every i in 1..chain.size {
+    needs(rules[chain[i - 1]], rules[chain[i]], false)
+      or needs(rules[chain[i - 1]], rules[chain[i]], true)
+  }
+}
+
+// Whether the last rule of a chain needs the absence of the first, and so its own.
+spec fn is_paradox(rules: [Rule], chain: [Size]) -> Bool {
+  chain.size > 0
+    and is_chain(rules, chain)
+    and needs(rules[chain[chain.size - 1]], rules[chain[0]], true)
 }
 
 // However long the circle, a rule that depends on its own absence is refused.
-pub fn own_absence_is_refused(rule_count: Size, dependencies: [Dependency], circle: [Dependency]) {
-  proved require circle.size > 0 and circle[0].is_on_absence
-  proved require is_chain(circle) and circle[circle.size - 1].on == circle[0].rule
-  proved require every each in circle { dependencies.has(each) }
-  claim fails
+pub fn own_absence_is_refused(rules: [Rule], chain: [Size]) {
+  claim if is_paradox(rules, chain) { fails }
 
-  stages = stage_numbers(rule_count, dependencies)
-  proof chain_descends(stages, circle, circle.size - 1)
+  rule_set = RuleSet.new(rules)
+  proof no_rule_set_has_a_paradox(rule_set, chain)
 }
 
-proof fn chain_descends(stages: [Size], chain: [Dependency], last: Int) {
-  require is_chain(chain), every each in chain { is_respected(stages, each) }
-  require 0 <= last < chain.size
-  claim stages[chain[last].on] <= stages[chain[0].on]
+// That holds however the rule set was made, and so for `RuleSet.parse` too.
+pub proof fn no_rule_set_has_a_paradox(rule_set: RuleSet, chain: [Size]) {
+  claim not is_paradox(rule_set.rules, chain)
 
-  if last > 0 { chain_descends(stages, chain, last - 1) }
+  if is_paradox(rule_set.rules, chain) { chain_descends(rule_set, chain, chain.size - 1) }
+}
+
+proof fn chain_descends(rule_set: RuleSet, chain: [Size], last: Int) {
+  require is_chain(rule_set.rules, chain), 0 <= last < chain.size
+  claim rule_set.stage_of(chain[last]) <= rule_set.stage_of(chain[0])
+
+  if last > 0 { chain_descends(rule_set, chain, last - 1) }
 }

@@ -11,7 +11,7 @@ pub data Paradox { circle: List<Size> }
 // on each other, and otherwise come after all that they depend on.
 pub fn stage_numbers(rule_count: Size, dependencies: [Dependency]) -> List<Size> fails Paradox {
   claim if succeeds {
-    every each in dependencies { is_respected(result, each) }
+    result.size == rule_count and every each in dependencies { is_respected(result, each) }
   }
 
   edges = dependencies.map(each => (Int(each.rule), Int(each.on)))

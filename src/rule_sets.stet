@@ -2,10 +2,11 @@
 import graph
 import scan { ParseError }
 import ./distinct { are_distinct }
+import ./needs { needs }
 import ./ordering { Dependency, stage_numbers }
 import ./patterns { Layout }
 import ./reading { read_rules }
-import ./references { references_of }
+import ./references { Reference, references_of }
 import ./rule_errors { Mention, Need, NeedKind, RuleError }
 import ./rules { Rule }
 
@@ -18,18 +19,46 @@ pub type RuleSet {
     @layouts[at].size == rule.patterns.size
       and every i, pattern in rule.patterns { @layouts[at][i].is_of(pattern) }
   }
-  claim every stage in @stages { are_distinct(stage.rules) }
+  // Each rule is in a stage, once.
+  claim are_partition(@stages, @rules.size)
+  claim are_in_order(@stages, @rules)
 
 // Rules that are evaluated together. If they depend on themselves, `reach` is how many edges away a
 // new match can lead to another.
 internal data Stage { rules: List<Size> = [], reach: Int? = none }
 
+pub spec fn RuleSet.stage_of(self, rule: Int) -> Int { stage_of(@stages, rule) }
+
+spec fn stage_of(stages: [Stage], rule: Int) -> Int {
+  stages.find_where(stage => stage.rules.any(each => each == rule)) else stages.size
+}
+
+// No rule comes before one that it needs, and each comes after those whose absence it needs.
+spec fn are_in_order(stages: [Stage], rules: [Rule]) -> Bool {
+  every at, rule in rules {
+    every on, other in rules {
+      (if needs(rule, other, false) { stage_of(stages, on) <= stage_of(stages, at) })
+        and if needs(rule, other, true) { stage_of(stages, on) < stage_of(stages, at) }
+    }
+  }
+}
+
+spec fn are_partition(stages: [Stage], rule_count: Int) -> Bool {
+  (every rule in 0..rule_count { stage_of(stages, rule) < stages.size })
+    and every at, stage in stages {
+      are_distinct(stage.rules) and every rule in stage.rules { stage_of(stages, rule) == at }
+    }
+}
+
 // A dependency, with what's needed to explain it and to follow it through a graph.
 data Use { rule: Size, on: Size, kind: NeedKind, distance: Int }
 
 pub fn RuleSet.new(take rules: List<Rule>) -> RuleSet fails RuleError {
+  claim if succeeds { result.rules == old rules }
+
   positions = positions_by_name(rules)
   check_helpers(rules, positions)
+  check_overrides(rules, positions)
   overriders = overriders_of(rules, positions)
   stages = stages_of(rules, uses_of(rules, positions, overriders))
   layouts = rules.map(rule => rule.patterns.map(pattern => Layout.of(pattern)))
@@ -42,13 +71,22 @@ pub fn RuleSet.parse(text: Str) -> RuleSet fails ParseError | RuleError {
 }
 
 fn positions_by_name(rules: [Rule]) -> Map<Text, Size> fails RuleError {
+  claim if succeeds { are_positions(result, rules) }
+
   var positions = Map<Text, Size>()
   for position, rule in rules {
+    invariant are_positions(positions, rules[..position])
+
     if positions.has(rule.name) { fail :repeated_name(rule.name) }
     positions[rule.name] = position
   }
 
   positions
+}
+
+spec fn are_positions(positions: Map<Text, Size>, rules: [Rule]) -> Bool {
+  (every at, rule in rules { positions.get(rule.name) == at })
+    and every name, at in positions { at < rules.size and rules[at].name == name }
 }
 
 fn position_of(name: Str, user: Rule, positions: Map<Text, Size>) -> Size fails RuleError {
@@ -67,51 +105,124 @@ fn check_helpers(rules: [Rule], positions: Map<Text, Size>) fails RuleError {
   }
 }
 
-// For each rule, those that override it.
-fn overriders_of(rules: [Rule], positions: Map<Text, Size>) -> List<List<Int>> fails RuleError {
+fn check_overrides(rules: [Rule], positions: Map<Text, Size>) fails RuleError {
   losers = rules.map(rule => rule.overrides.map(name => Int(position_of(name, rule, positions))))
-  overrides = graph.Graph.of_lists(losers)
 
   // Overrides that went in a circle could leave a node with none of the types that it matched.
-  _ = overrides.reverse_toposort() catch cycle {
+  _ = graph.Graph.of_lists(losers).reverse_toposort() catch cycle {
     fail :override_cycle(cycle.nodes.map(position => rules[position].name))
   }
-
-  overrides.reversed().to_lists()
 }
 
-fn uses_of(rules: [Rule], positions: Map<Text, Size>, overriders: [List<Int>]) -> List<Use>
+// For each rule, those that override it.
+fn overriders_of(rules: [Rule], positions: Map<Text, Size>) -> List<List<Size>> fails RuleError {
+  proved require are_positions(positions, rules)
+  claim if succeeds { has_overriders(result, rules, rules.size) }
+
+  var overriders = List.filled(rules.size, List<Size>())
+  for position, rule in rules {
+    invariant has_overriders(overriders, rules, position)
+
+    for done, name in rule.overrides {
+      invariant has_overriders(overriders, rules, position)
+      invariant every loser, other in rules {
+        if rule.overrides[..done].has(other.name) { overriders[loser].has(position) }
+      }
+
+      overriders[position_of(name, rule, positions)].push(position)
+    }
+  }
+
+  overriders
+}
+
+// Whether each of the first `count` rules is listed under all those that it overrides.
+spec fn has_overriders(overriders: [List<Size>], rules: [Rule], count: Int) -> Bool {
+  overriders.size == rules.size and every winner, rule in rules {
+    every loser, other in rules {
+      if winner < count and rule.overrides.has(other.name) { overriders[loser].has(Size(winner)) }
+    }
+  }
+}
+
+// Whether these uses make one rule wait for another, and with `is_absent`, until it's finished.
+spec fn has_use(all_uses: [Use], rule: Int, on: Int, is_absent: Bool) -> Bool {
+  any use in all_uses {
+    use.rule == rule and use.on == on and if is_absent { use.kind is not :presence }
+  }
+}
+
+fn uses_of(rules: [Rule], positions: Map<Text, Size>, overriders: [List<Size>]) -> List<Use>
     fails RuleError {
+  proved require are_positions(positions, rules) and has_overriders(overriders, rules, rules.size)
+  claim if succeeds { covers_needs(result, rules, rules.size) }
+
   var found = List<Use>()
   for position, rule in rules {
-    for reference in references_of(rule) {
-      on = position_of(reference.name, rule, positions)
-      kind: NeedKind = if reference.effect is :helps { :presence } else { :absence }
-      direct = Use { rule: position, on, kind, distance: reference.distance }
-      found.push(direct)
+    invariant covers_needs(found, rules, position)
 
-      // A type survives only in the absence of every rule that overrides it. So a rule that wants
-      // the type gone is helped by their presence.
-      if reference.is_to_type {
-        overriding: NeedKind = if reference.effect is :hinders {
-          :presence
-        } else {
-          :overriding(reference.name)
-        }
-
-        for overrider in overriders[on] {
-          found.push(Use { ..direct, on: Size(overrider), kind: overriding })
+    references = references_of(rule)
+    for done, reference in references {
+      invariant covers_needs(found, rules, position)
+      invariant every on, other in rules {
+        every is_absent: Bool {
+          every i in 0..done {
+            if references[i].leads_to(other, is_absent) { has_use(found, position, on, is_absent) }
+          }
         }
       }
+
+      found += uses_by(
+        reference,
+        position,
+        position_of(reference.name, rule, positions),
+        overriders,
+      )
     }
   }
 
   found
 }
 
+spec fn covers_needs(all_uses: [Use], rules: [Rule], count: Int) -> Bool {
+  every at, rule in rules {
+    every on, other in rules {
+      every is_absent: Bool {
+        if at < count and needs(rule, other, is_absent) { has_use(all_uses, at, on, is_absent) }
+      }
+    }
+  }
+}
+
+// The dependencies that come from one rule's reference to another.
+fn uses_by(reference: Reference, rule: Size, on: Size, overriders: [List<Size>]) -> List<Use> {
+  claim has_use(result, rule, on, reference.effect is not :helps)
+  claim if reference.is_to_type {
+    on < overriders.size and every overrider in overriders[on] {
+      has_use(result, rule, overrider, reference.effect is not :hinders)
+    }
+  }
+
+  kind: NeedKind = if reference.effect is :helps { :presence } else { :absence }
+  direct = Use { rule, on, kind, distance: reference.distance }
+  if not reference.is_to_type { return [direct] }
+
+  // A type survives only in the absence of every rule that overrides it. So a rule that wants the
+  // type gone is helped by their presence.
+  overriding: NeedKind = if reference.effect is :hinders {
+    :presence
+  } else {
+    :overriding(reference.name)
+  }
+
+  [direct] + overriders[on].map(overrider => Use { ..direct, on: overrider, kind: overriding })
+}
+
+// Returns as many stages as there are rules, so some may be empty.
 fn stages_of(rules: [Rule], all_uses: [Use]) -> List<Stage> fails RuleError {
+  proved require covers_needs(all_uses, rules, rules.size)
   claim if succeeds {
-    every stage in result { are_distinct(stage.rules) }
+    are_partition(result, rules.size) and are_in_order(result, rules)
   }
 
   dependencies = all_uses.map(use => {
@@ -124,15 +235,13 @@ fn stages_of(rules: [Rule], all_uses: [Use]) -> List<Stage> fails RuleError {
 
   var stages = List.filled(rules.size, Stage {})
   for position, number in numbers {
-    invariant every stage in stages {
-      are_distinct(stage.rules) and every rule in stage.rules { rule < position }
-    }
+    invariant are_grouped(stages, numbers[..position])
 
     stages[number].rules.push(position)
   }
 
   for use in all_uses {
-    invariant every stage in stages { are_distinct(stage.rules) }
+    invariant are_grouped(stages, numbers)
 
     if numbers[use.on] == numbers[use.rule] {
       edit stage = stages[numbers[use.rule]]
@@ -140,8 +249,23 @@ fn stages_of(rules: [Rule], all_uses: [Use]) -> List<Stage> fails RuleError {
     }
   }
 
-  stages.retain(stage => not stage.rules.is_empty())
+  prove every rule, number in numbers { stage_of(stages, rule) == number }
+  prove every use in all_uses {
+    stage_of(stages, use.on) <= stage_of(stages, use.rule)
+      and if use.kind is not :presence { stage_of(stages, use.on) < stage_of(stages, use.rule) }
+  }
+
   stages
+}
+
+// Whether each rule is in the stage that has its number, once, and in no other.
+spec fn are_grouped(stages: [Stage], numbers: [Size]) -> Bool {
+  (every rule, number in numbers {
+    number < stages.size and stages[number].rules.has(Size(rule))
+  })
+    and every at, stage in stages {
+      are_distinct(stage.rules) and every rule in stage.rules { numbers.get(rule) == at }
+    }
 }
 
 fn Use.need(self, rules: [Rule]) -> Need {
