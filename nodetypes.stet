@@ -68,5 +68,10 @@ pub fn assign(rule_set: RuleSet, graph: Graph) -> Typing {
     }
   }
 
+  // Overrides never take all of a node's types away.
+  claim every node, report in result.reports { report.keeps_a_type(rule_set.rules) } by {
+    evaluation.untyped_has_only_helpers(rule_set, graph, node, found[node], report)
+  }
+
   Typing { reports: evaluation.reports(rule_set, evaluation.find_matches(rule_set, graph)) }
 }

@@ -6,7 +6,7 @@ import ./patterns { Layout, is_laid_out }
 import ./rules { Pattern }
 import ./rule_sets { RuleSet, Stage }
 import ./surroundings { Surroundings }
-import ./verdicts { Report, report_on }
+import ./verdicts { Report, report_on, survives }
 
 pub fn reports(rules: RuleSet, take found: List<List<Match>>) -> List<Report> {
   claim result.size == old found.size
@@ -187,5 +187,44 @@ proof fn follows_layout(
     follows(evidence, here + pattern.places_before(i), branch.pattern, graph)
   } by {
     follows_layout(evidence, here + pattern.places_before(i), branch.pattern, layout, nodes, graph)
+  }
+}
+
+// If a rule that gives a type matches a node, one that survives does too. Each step goes to a match
+// that overrides the last, and so has a higher rank.
+proof fn one_survives(rules: RuleSet, matches: [Match], start: Match) {
+  require every each in matches {
+    rules.rules.get(each.rule) is some(rule) and rule.name == each.name
+  }
+
+  require matches.has(start), not rules.rules[start.rule].is_helper
+  decreases rules.top_rank() - rules.rank_of(start.rule)
+  claim any each in matches { survives(rules.rules, matches, each) }
+
+  if matches.first_where(other => rules.rules[other.rule].overrides.has(start.name))
+      is some(winner) {
+    one_survives(rules, matches, winner)
+  } else {
+    prove survives(rules.rules, matches, start)
+  }
+}
+
+pub proof fn untyped_has_only_helpers(
+  rules: RuleSet,
+  graph: Graph,
+  node: Int,
+  matches: [Match],
+  report: Report,
+) {
+  require report.is_on(matches, rules.rules)
+  require every each in matches { each.is_rooted_at(node, rules.rules, graph) }
+  claim report.keeps_a_type(rules.rules)
+
+  prove every each in matches {
+    rules.rules.get(each.rule) is some(rule) and rule.name == each.name
+  }
+
+  if matches.first_where(each => not rules.rules[each.rule].is_helper) is some(start) {
+    one_survives(rules, matches, start)
   }
 }

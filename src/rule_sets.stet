@@ -14,6 +14,7 @@ pub type RuleSet {
   pub readonly rules: List<Rule>,
   internal readonly layouts: List<List<Layout>>,  // For each rule, one for each of its patterns.
   internal readonly stages: List<Stage>,          // In dependency order.
+  precedence: ProofOnly<List<u32>>,               // Each rule comes after those that it overrides.
 }
   claim @layouts.size == @rules.size and every at, rule in @rules {
     @layouts[at].size == rule.patterns.size
@@ -22,6 +23,11 @@ pub type RuleSet {
   // Each rule is in a stage, once.
   claim are_partition(@stages, @rules.size)
   claim are_in_order(@stages, @rules)
+  // Overrides never go in a circle, and no helper has any.
+  claim is_precedence(@precedence, @rules)
+  claim every rule in @rules {
+    if rule.is_helper { rule.overrides.is_empty() }
+  }
 
 // Rules that are evaluated together. If they depend on themselves, `reach` is how many edges away a
 // new match can lead to another.
@@ -50,6 +56,23 @@ spec fn are_partition(stages: [Stage], rule_count: Int) -> Bool {
     }
 }
 
+// A rule's rank is above those of the rules that it overrides, and no higher than `top_rank`.
+pub spec fn RuleSet.rank_of(self, rule: Int) -> Int { rank_of(@precedence, rule) }
+
+pub spec fn RuleSet.top_rank(self) -> Int { @precedence.size }
+
+spec fn rank_of(precedence: [u32], rule: Int) -> Int {
+  precedence.find_where(each => each == rule) else precedence.size
+}
+
+spec fn is_precedence(precedence: [u32], rules: [Rule]) -> Bool {
+  every winner, rule in rules {
+    every loser, other in rules {
+      if rule.overrides.has(other.name) { rank_of(precedence, loser) < rank_of(precedence, winner) }
+    }
+  }
+}
+
 // A dependency, with what's needed to explain it and to follow it through a graph.
 data Use { rule: Size, on: Size, kind: NeedKind, distance: Int }
 
@@ -58,11 +81,11 @@ pub fn RuleSet.new(take rules: List<Rule>) -> RuleSet fails RuleError {
 
   positions = positions_by_name(rules)
   check_helpers(rules, positions)
-  check_overrides(rules, positions)
   overriders = overriders_of(rules, positions)
+  precedence = precedence_of(rules, overriders)
   stages = stages_of(rules, uses_of(rules, positions, overriders))
   layouts = rules.map(rule => rule.patterns.map(pattern => Layout.of(pattern)))
-  RuleSet { rules, layouts, stages }
+  RuleSet { rules, layouts, stages, precedence: proof_only(precedence) }
 }
 
 // Reads and checks rules that are written in the language that README.md describes.
@@ -94,6 +117,12 @@ fn position_of(name: Str, user: Rule, positions: Map<Text, Size>) -> Size fails 
 }
 
 fn check_helpers(rules: [Rule], positions: Map<Text, Size>) fails RuleError {
+  claim if succeeds {
+    every rule in rules {
+      if rule.is_helper { rule.overrides.is_empty() }
+    }
+  }
+
   for rule in rules {
     if rule.is_helper and not rule.overrides.is_empty() { fail :helper_overrides(rule.name) }
     asked = references_of(rule).filter(each => each.is_to_type).map(each => each.name)
@@ -105,13 +134,32 @@ fn check_helpers(rules: [Rule], positions: Map<Text, Size>) fails RuleError {
   }
 }
 
-fn check_overrides(rules: [Rule], positions: Map<Text, Size>) fails RuleError {
-  losers = rules.map(rule => rule.overrides.map(name => Int(position_of(name, rule, positions))))
+// Puts each rule after those that it overrides. Overrides that went in a circle could leave a node
+// with none of the types that it matched.
+fn precedence_of(rules: [Rule], overriders: [List<Size>]) -> List<u32> fails RuleError {
+  proved require has_overriders(overriders, rules, rules.size)
+  claim if succeeds { is_precedence(result, rules) }
 
-  // Overrides that went in a circle could leave a node with none of the types that it matched.
-  _ = graph.Graph.of_lists(losers).reverse_toposort() catch cycle {
+  var edges = List<(Int, Int)>()
+  for loser, winners in overriders {
+    invariant every at in 0..loser {
+      every winner in overriders[at] { edges.has((winner, at)) }
+    }
+
+    edges += winners.map(winner => (Int(winner), loser))
+  }
+
+  overrides = graph.Graph.from_edges(rules.size, edges) else panic("each override is between rules")
+  order = overrides.reverse_toposort() catch cycle {
     fail :override_cycle(cycle.nodes.map(position => rules[position].name))
   }
+
+  prove every winner in 0..rules.size {
+    rank_of(order, winner) < order.size and order[rank_of(order, winner)] == winner
+  }
+
+  prove every edge in edges { rank_of(order, edge.1) < rank_of(order, edge.0) }
+  order
 }
 
 // For each rule, those that override it.

@@ -37,6 +37,13 @@ pub spec fn Report.is_on(self, matches: [Match], rules: [Rule]) -> Bool {
     }
 }
 
+// Whether the node has a type or rivals, unless it matched nothing but helpers.
+pub spec fn Report.keeps_a_type(self, rules: [Rule]) -> Bool {
+  @verdict is not :untyped or every found: Match {
+    if @has(found) { rules.get(found.rule) is some(rule) and rule.is_helper }
+  }
+}
+
 pub fn report_on(rules: [Rule], matches: [Match]) -> Report {
   require matches.all(found => found.rule < rules.size)
 
@@ -90,7 +97,7 @@ fn verdict_of(take survivors: List<Match>) -> Verdict {
   if survivors.pop() is some(only) { :typed(only) } else { :untyped }
 }
 
-spec fn survives(rules: [Rule], matches: [Match], found: Match) -> Bool {
+pub spec fn survives(rules: [Rule], matches: [Match], found: Match) -> Bool {
   (rules.get(found.rule) is some(own) and not own.is_helper) and every other in matches {
     if rules.get(other.rule) is some(rule) { not rule.overrides.has(found.name) }
   }
