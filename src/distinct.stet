@@ -6,6 +6,9 @@ import ./graphs { Node }
 pub fn choose_distinct(options: [List<Node>]) -> List<Node>? {
   claim if result is some(picks) { picks.size == options.size and are_distinct(picks) }
   claim if result is some(picks) { are_among(picks, options) }
+  claim if result is none {
+    every picks: List<Node> { not is_choice(picks, options) }
+  }
 
   var chosen = List<Node>()
   for done, wanted in options {
@@ -26,18 +29,25 @@ fn free_one(options: [List<Node>], edit chosen: List<Node>) -> Node? {
   proved require chosen.size < options.size and are_distinct(chosen) and are_among(chosen, options)
   claim chosen.size == old chosen.size and are_distinct(chosen) and are_among(chosen, options)
   claim if result is some(free) { not chosen.has(free) and options[chosen.size].has(free) }
+  claim if result is none {
+    every picks: List<Node> { not is_choice(picks, options) }
+  }
 
   var queue: List<Request> = [Request { list: chosen.size, asker: 0 }]
   var is_asked = List.filled(chosen.size, false), at: Size = 0
   while at < queue.size {
     invariant are_requests(queue, options, chosen) and is_asked.size == chosen.size
-    invariant every k in 1..queue.size { is_asked[queue[k].list] }
+    invariant are_asked(is_asked, queue) and at <= queue.size
+    invariant every k in 0..at { are_held(options[queue[k].list], chosen, is_asked) }
 
-    for node in options[queue[at].list] {
+    list = queue[at].list
+    for done, node in options[list] {
       invariant at < queue.size
         and are_requests(queue, options, chosen)
         and is_asked.size == chosen.size
-      invariant every k in 1..queue.size { is_asked[queue[k].list] }
+      invariant are_asked(is_asked, queue) and queue[at].list == list
+      invariant every k in 0..at { are_held(options[queue[k].list], chosen, is_asked) }
+      invariant are_held(options[list][..done], chosen, is_asked)
 
       holder = chosen.find(node) else return hand_over(options, queue, at, node, edit chosen)
       if not is_asked[holder] {
@@ -47,6 +57,11 @@ fn free_one(options: [List<Node>], edit chosen: List<Node>) -> Node? {
     }
 
     at += 1
+  }
+
+  // The lists in the queue want only nodes that they already hold, and there's one too few.
+  prove every picks: List<Node> { not is_choice(picks, options) } by {
+    too_few_nodes(picks, options, queue, chosen, is_asked)
   }
 
   none
@@ -106,4 +121,44 @@ spec fn are_requests(queue: [Request], options: [List<Node>], chosen: [Node]) ->
     and every k in 1..queue.size {
       every j in 1..k { queue[j].list != queue[k].list }
     }
+}
+
+// Whether there's a different pick from each list.
+pub spec fn is_choice(picks: [Node], options: [List<Node>]) -> Bool {
+  picks.size == options.size and are_distinct(picks) and are_among(picks, options)
+}
+
+spec fn are_asked(is_asked: [Bool], queue: [Request]) -> Bool {
+  (every k in 1..queue.size { is_asked.get(queue[k].list) == true })
+    and every list, flag in is_asked {
+      if flag {
+        any k in 1..queue.size { queue[k].list == list }
+      }
+    }
+}
+
+// Whether each of the nodes is held by a list that has been asked.
+spec fn are_held(nodes: [Node], chosen: [Node], is_asked: [Bool]) -> Bool {
+  every node in nodes {
+    chosen.find(node) is some(holder) and is_asked.get(holder) == true
+  }
+}
+
+proof fn too_few_nodes(
+  picks: [Node],
+  options: [List<Node>],
+  queue: [Request],
+  chosen: [Node],
+  is_asked: [Bool],
+) {
+  require are_requests(queue, options, chosen), are_asked(is_asked, queue)
+  require every each in queue { are_held(options[each.list], chosen, is_asked) }
+  claim not is_choice(picks, options)
+
+  if is_choice(picks, options) {
+    held = queue[1..].map(each => chosen.get(each.list) else 0)
+    prove every k in 1..queue.size { held[k - 1] == chosen[queue[k].list] }
+    prove every each in queue { options[each.list].has(picks[each.list]) }
+    pigeonhole(queue, each => picks.get(each.list) else 0, held)
+  }
 }
