@@ -129,6 +129,15 @@ fn try_rule(rules: RuleSet, rule: Size, around: Surroundings, node: Node) -> Mat
     new.rule == rule and new.is_rooted_at(node, rules.rules, around.graph)
   }
 
+  // It only gives up if there's no way to fit any of the rule's patterns.
+  claim if result is none and rule < rules.layouts.size {
+    every layout in rules.layouts[rule] {
+      every nodes: List<Node> {
+        not layout.is_fit_at(node, around.graph, nodes, (other, test) => around.passes(other, test))
+      }
+    }
+  }
+
   for pattern, layout in rules.layouts[rule] {
     nodes =
       layout.fit(around.graph, node, (other, test) => around.passes(other, test)) else continue

@@ -1,16 +1,36 @@
 // Fits a branching pattern to a graph, with a different node in each of its places.
-import ./distinct { are_among, are_distinct, choose_distinct }
+import ./distinct { are_among, are_distinct, choose_distinct, is_choice }
 import ./graphs { Graph, Node }
 import ./rules { Pattern, Test }
 
 // A pattern as a list of places, in the order that they're written. The first is for the node
 // that's being typed.
 pub type Layout { pub readonly places: List<Place> }
+  claim are_tied(@places, 0)
 
 pub data Place { test: Test, parent: Tie?, children: List<Tie> }
 
 // An edge of the pattern, as seen from one of its ends.
 pub data Tie { place: Size, via: Text? }
+
+// Whether each place from `first` on comes after its parent and before its children, which are
+// different places that have the same edge back.
+spec fn are_tied(places: [Place], first: Int) -> Bool {
+  every at, place in places {
+    if at >= first {
+      (if place.parent is some(tie) { tie.place < at })
+        and (every tie in place.children {
+          at < tie.place < places.size
+            and places[tie.place].parent is some(back)
+            and back.place == at
+            and back.via == tie.via
+        })
+        and every j in 0..place.children.size {
+          every i in 0..j { place.children[i].place != place.children[j].place }
+        }
+    }
+  }
+}
 
 pub fn Layout.of(pattern: Pattern) -> Layout {
   claim result.is_of(pattern)
@@ -21,14 +41,15 @@ pub fn Layout.of(pattern: Pattern) -> Layout {
 }
 
 fn lay_out(pattern: Pattern, parent: Tie?, edit places: List<Place>) {
-  claim places.size == old places.size + pattern.place_count()
+  proved require if parent is some(tie) { tie.place < places.size }
+  claim places.size == old places.size + pattern.place_count() and are_tied(places, old places.size)
   claim every at in 0..old places.size { places[at] == (old places)[at] }
   claim places[old places.size].parent == parent and is_laid_out(pattern, places, old places.size)
 
   here = places.size
   places.push(Place { test: pattern.test, parent, children: [] })
   for done, branch in pattern.branches {
-    invariant places.size == here + pattern.places_before(done)
+    invariant places.size == here + pattern.places_before(done) and are_tied(places, here)
     invariant every at in 0..here { places[at] == (old places)[at] }
     invariant places[here].parent == parent and places[here].test == pattern.test
     invariant every i in 0..done {
@@ -86,14 +107,26 @@ proof fn stays_laid_out(pattern: Pattern, before: [Place], after: [Place], here:
 
 // Returns a node for each place, starting with `root`, or none if the pattern can't be fitted.
 pub fn Layout.fit(self, graph: Graph, root: Node, passes: fn(Node, Test) -> Bool) -> List<Node>? {
-  claim if result is some(nodes) { @is_fitted(graph, nodes) and nodes[0] == root }
+  claim if result is some(nodes) { @is_fit_at(root, graph, nodes, passes) }
+  claim if result is none {
+    every nodes: List<Node> { not @is_fit_at(root, graph, nodes, passes) }
+  }
 
   if not passes(root, @places[0].test) { return none }
 
   // For each place, the nodes that might take it, in increasing order.
   var candidates: List<List<Node>> = [[root]]
   for done, place in @places[1..] {
-    invariant candidates.size == done + 1 and candidates[0] == [root]
+    invariant candidates.size == done + 1 and candidates[0] == [root] and are_increasing(candidates)
+    invariant every at, nodes in candidates {
+      every node in nodes { passes(node, @places[at].test) }
+    }
+
+    invariant every nodes: List<Node> {
+      if @is_fit_at(root, graph, nodes, passes) {
+        every at, wanted in candidates { wanted.has(nodes[at]) }
+      }
+    }
 
     parent = place.parent else panic("only the first place has no parent")
     var nodes = neighbors_of(graph, candidates[parent.place], parent.via)
@@ -103,6 +136,19 @@ pub fn Layout.fit(self, graph: Graph, root: Node, passes: fn(Node, Test) -> Bool
   }
 
   @search(graph, candidates)
+}
+
+// Whether the nodes fit the layout, starting with `root`, and each passes the test of its place.
+pub spec fn Layout.is_fit_at(
+  self,
+  root: Node,
+  graph: Graph,
+  nodes: [Node],
+  passes: fn(Node, Test) -> Bool,
+) -> Bool {
+  @is_fitted(graph, nodes)
+    and nodes[0] == root
+    and every at, place in @places { passes(nodes[at], place.test) }
 }
 
 // Whether each place has a node of its own, which is joined to its parent's as the pattern says.
@@ -121,6 +167,13 @@ spec fn Layout.has_edges(self, graph: Graph, nodes: [Node]) -> Bool {
 }
 
 fn neighbors_of(graph: Graph, nodes: [Node], via: Str?) -> List<Node> {
+  claim is_increasing(result)
+  claim every node in nodes {
+    every other: Node {
+      if graph.joins(node, other, via) { result.has(other) }
+    }
+  }
+
   var neighbors = List<Node>()
   for node in nodes {
     for link in graph.links_of(node) {
@@ -137,19 +190,31 @@ fn neighbors_of(graph: Graph, nodes: [Node], via: Str?) -> List<Node> {
 // an edge, it drops candidates that can't work, and only branches when there are none to drop.
 fn Layout.search(self, graph: Graph, take candidates: List<List<Node>>) -> List<Node>? {
   proved require candidates.size == @places.size and candidates.size > 0
+  proved require are_increasing(candidates)
   claim if result is some(nodes) {
     @is_fitted(graph, nodes) and are_among(nodes, old candidates)
   }
 
+  claim if result is none {
+    every nodes: List<Node> { not @is_way(graph, nodes, old candidates) }
+  }
+
   loop {
-    invariant are_within(candidates, old candidates)
+    invariant are_within(candidates, old candidates) and are_increasing(candidates)
+    invariant @keeps_ways(graph, candidates, old candidates)
 
     guess = try choose_distinct(candidates)
     loose = @parent_of_missing_edge(graph, guess) else return guess
     if @narrow(graph, edit candidates) { continue }
 
     // `loose` has several candidates, or narrowing would have left its children only neighbors.
-    for node in candidates[loose] {
+    for done, node in candidates[loose] {
+      invariant every nodes: List<Node> {
+        if @is_way(graph, nodes, candidates) {
+          every i in 0..done { nodes[loose] != candidates[loose][i] }
+        }
+      }
+
       // allow(may-not-terminate): Each call leaves one more place with a single candidate.
       if @search(graph, pinned(candidates, loose, node)) is some(nodes) { return nodes }
     }
@@ -173,18 +238,22 @@ fn Layout.parent_of_missing_edge(self, graph: Graph, nodes: [Node]) -> Size? {
 // Drops each candidate that lacks separate neighbors for the places around its own, and returns
 // whether there were any.
 fn Layout.narrow(self, graph: Graph, edit candidates: List<List<Node>>) -> Bool {
-  claim are_within(candidates, old candidates)
+  proved require candidates.size == @places.size and are_increasing(candidates)
+  claim are_within(candidates, old candidates) and are_increasing(candidates)
+  claim @keeps_ways(graph, candidates, old candidates)
 
   var has_dropped = false
-  for at, place in reverse @places {
-    invariant are_within(candidates, old candidates)
+  for at in reverse 0..@places.size {
+    invariant are_within(candidates, old candidates) and are_increasing(candidates)
+    invariant @keeps_ways(graph, candidates, old candidates)
 
-    var ties = copy place.children
-    if place.parent is some(parent) { ties.push(parent) }
-    kept = candidates[at].filter(node => {
-      options = ties.map(tie => neighbors_among(graph, node, tie.via, candidates[tie.place]))
-      choose_distinct(options) is not none
-    })
+    ties = @ties_of(at)
+    kept = candidates[at].filter(node => has_neighbors_for(graph, node, ties, candidates))
+    prove every nodes: List<Node> {
+      if @is_way(graph, nodes, candidates) { kept.has(nodes[at]) }
+    } by {
+      prove serves(nodes, graph, nodes[at], ties, candidates)
+    }
 
     if kept.size < candidates[at].size { has_dropped = true }
     candidates[at] = kept
@@ -193,8 +262,65 @@ fn Layout.narrow(self, graph: Graph, edit candidates: List<List<Node>>) -> Bool 
   has_dropped
 }
 
+fn Layout.ties_of(self, at: Size) -> List<Tie> {
+  claim every j in 0..result.size {
+    every i in 0..j { result[i].place != result[j].place }
+  }
+
+  claim every nodes: List<Node>, graph: Graph {
+    if @is_fitted(graph, nodes) {
+      at < nodes.size and every tie in result {
+        tie.place < nodes.size and graph.joins(nodes[at], nodes[tie.place], tie.via)
+      }
+    }
+  }
+
+  var ties = copy @places[at].children
+  if @places[at].parent is some(parent) { ties.push(parent) }
+  ties
+}
+
+// Whether `nodes` has a separate neighbor of `node` for each tie, from its place's candidates.
+spec fn serves(
+  nodes: [Node],
+  graph: Graph,
+  node: Node,
+  ties: [Tie],
+  candidates: [List<Node>],
+) -> Bool {
+  are_distinct(nodes)
+    and are_among(nodes, candidates)
+    and (every j in 0..ties.size {
+      every i in 0..j { ties[i].place != ties[j].place }
+    })
+    and every tie in ties {
+      tie.place < nodes.size and graph.joins(node, nodes[tie.place], tie.via)
+    }
+}
+
+fn has_neighbors_for(graph: Graph, node: Node, ties: [Tie], candidates: [List<Node>]) -> Bool {
+  claim if are_increasing(candidates) and not result {
+    every nodes: List<Node> { not serves(nodes, graph, node, ties, candidates) }
+  }
+
+  options = ties.map(tie => neighbors_among(graph, node, tie.via, candidates[tie.place]))
+  prove every nodes: List<Node> {
+    if are_increasing(candidates) and serves(nodes, graph, node, ties, candidates) {
+      is_choice(ties.map(tie => nodes.get(tie.place) else 0), options)
+    }
+  }
+
+  choose_distinct(options) is not none
+}
+
 // Goes through the shorter of the node's edges and the sorted list.
 fn neighbors_among(graph: Graph, node: Node, via: Str?, sorted: [Node]) -> List<Node> {
+  claim if is_increasing(sorted) {
+    every other in sorted {
+      if graph.joins(node, other, via) { result.has(other) }
+    }
+  }
+
   links = graph.links_of(node)
   if sorted.size < links.size {
     return sorted.filter(other => graph.are_joined(node, other, via))
@@ -212,6 +338,11 @@ fn pinned(candidates: [List<Node>], place: Size, node: Node) -> List<List<Node>>
     are_within(result, candidates)
   }
 
+  claim if are_increasing(candidates) { are_increasing(result) }
+  claim every nodes: List<Node> {
+    if is_choice(nodes, candidates) and nodes.get(place) == node { is_choice(nodes, result) }
+  }
+
   var rest = candidates.map(nodes => nodes.filter(other => other != node))
   rest[place] = [node]
   rest
@@ -222,4 +353,25 @@ spec fn are_within(fewer: [List<Node>], more: [List<Node>]) -> Bool {
   fewer.size == more.size and every at, nodes in fewer {
     every node in nodes { more[at].has(node) }
   }
+}
+
+// Whether the nodes fit the layout, and each is a candidate for its place.
+spec fn Layout.is_way(self, graph: Graph, nodes: [Node], candidates: [List<Node>]) -> Bool {
+  @is_fitted(graph, nodes) and is_choice(nodes, candidates)
+}
+
+spec fn Layout.keeps_ways(self, graph: Graph, fewer: [List<Node>], more: [List<Node>]) -> Bool {
+  every nodes: List<Node> {
+    if @is_way(graph, nodes, more) { @is_way(graph, nodes, fewer) }
+  }
+}
+
+spec fn is_increasing(nodes: [Node]) -> Bool {
+  every j in 0..nodes.size {
+    every i in 0..j { nodes[i] < nodes[j] }
+  }
+}
+
+spec fn are_increasing(candidates: [List<Node>]) -> Bool {
+  every nodes in candidates { is_increasing(nodes) }
 }
