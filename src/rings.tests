@@ -42,3 +42,30 @@ test "a wide range of sizes is quick on a grid, and on a road that leads out of 
   expect find_ring(grid, 465, 3, 1000, _ => true) is some(ring) and ring.size == 4
   expect find_ring(grid, 900, 3, 1000, _ => true) is none
 }
+
+// The model can only afford graphs of eight nodes, so these two have answers that are known.
+test "an edge across a long ring splits it in two, wherever the search starts" {
+  for size in 4..=16 {
+    for far in 2..size - 1 {
+      graph = unlabeled(size, List.filled_by(size, node => (node, (node + 1) % size)) + [(0, far)])
+      for node in 0..size {
+        for wanted in 3..=size {
+          is_on_one = (node <= far and wanted == far + 1)
+            or ((node == 0 or node >= far) and wanted == size - far + 1)
+          expect (find_ring(graph, node, wanted, wanted, _ => true) is not none) == is_on_one
+        }
+      }
+    }
+  }
+}
+
+test "a ring is found between any two of a hub's spokes" {
+  // Spoke n leads on to node n + 12, so that none is a dead end.
+  spokes = List.filled_by(12, at => at + 1).flat_map(spoke => [(0, spoke), (spoke, spoke + 12)])
+  for second in 2..=12 {
+    for first in 1..second {
+      hub = unlabeled(25, spokes + [(first + 12, second + 12)])
+      expect find_ring(hub, 0, 3, 9, _ => true) == [0, first, first + 12, second + 12, second]
+    }
+  }
+}
