@@ -35,6 +35,22 @@ pub fn random_world(edit rng: Rng) -> World {
   World { labels: List.filled_by(size, _ => either(edit rng, "x", "y")), edges }
 }
 
+// Too large for the model. Most edges join nodes with close numbers, which makes small rings and
+// long ways to spread.
+pub fn random_large_world(edit rng: Rng) -> World {
+  size = rng.between(20, 60)
+  var edges = List<Edge>()
+  for b in 0..size {
+    for a in 0..b {
+      if rng.chance(if b - a <= 4 { 0.35 } else { 0.005 }) {
+        edges.push(Edge { a, b, label: either(edit rng, "", "thick") })
+      }
+    }
+  }
+
+  World { labels: List.filled_by(size, _ => if rng.chance(0.1) { "y" } else { "x" }), edges }
+}
+
 // Draws rules until they have no fault, and then the package has to accept them. Half of the sets
 // have a type that spreads.
 pub fn random_rules(edit rng: Rng) -> RuleSet {
