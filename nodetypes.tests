@@ -141,6 +141,17 @@ fn row(words: Str) -> Graph {
   Graph.of(labels, List.filled_by(labels.size - 1, node => (node, node + 1)))
 }
 
+test "a label or a name has to be exactly the one that's asked for" {
+  expect types("rule a = C", row("C Cl c CC")) == "a - - -"
+  expect types("rule a = Cl", row("C Cl CL")) == "- a -"
+  text = "rule c = x  rule cl = y  rule C = z  rule d = matches c  rule e = type cl"
+  expect types(text, row("x y z")) == "c/d cl/e C"
+  var pair = Graph.of(["x", "x"], [])
+  pair.connect(0, 1, "double")
+  via = each("d", "Double", "doubled", `""`)
+  expect types("rule a = x with (via {via} x) | 1 neighbor(via {via} x)", pair) == "- -"
+}
+
 test "a rule sees the finished answers of rules that are written after it" {
   text = """
     rule far = any and not matches near and not matches pump

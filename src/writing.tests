@@ -1,3 +1,4 @@
+import random { Rng }
 import ./reading { read_rules }
 
 fn read_back(text: Str) -> Test { read_rules("rule a = {text}")[0].patterns[0].test }
@@ -14,6 +15,43 @@ test "a test is written as it was read" {
 
 test "any label reads back the same" (label: Text) {
   expect read_back(test_text(:label(label))) == :label(label)
+}
+
+const awkward_words: List<Text> = ["C", "not", "via", "3-way", "", "a b", `"\`, "#", "Straße"]
+
+fn random_word(edit rng: Rng) -> Text { awkward_words[rng.below(awkward_words.size)] }
+
+// An `and` or an `or` has at least two parts, as one that's read does.
+fn random_test(edit rng: Rng, depth: Int) -> Test {
+  least = rng.below(12)
+  match rng.below(if depth > 0 { 9 } else { 4 }) {
+    0 => :anything
+    1 => :label(random_word(edit rng))
+    2 => :has_type(random_word(edit rng))
+    3 => :matches(random_word(edit rng))
+    4 => :neighbors(NeighborCount {
+      least,
+      most: if rng.chance(0.7) { least + rng.below(3) } else { none },
+      test: random_test(edit rng, depth - 1),
+      via: if rng.chance(0.5) { random_word(edit rng) } else { none },
+    })
+    5 => :ring(Ring {
+      least: least + 3,
+      most: least + rng.between(3, 5),
+      test: random_test(edit rng, depth - 1),
+    })
+    6 => :unless(random_test(edit rng, depth - 1))
+    7 => :all_of(List.filled_by(rng.between(2, 5), _ => random_test(edit rng, depth - 1)))
+    else => :any_of(List.filled_by(rng.between(2, 5), _ => random_test(edit rng, depth - 1)))
+  }
+}
+
+test "any test reads back the same" (seed: u64) {
+  var rng = random.new(seed)
+  for _ in 0..10 {
+    test = random_test(edit rng, 3)
+    expect read_back(test_text(test)) == test
+  }
 }
 
 expect fact_text(:ring([3, 2, 1])) == "ring [3, 2, 1]"
