@@ -36,17 +36,11 @@ fn free_one(options: [List<Node>], edit chosen: List<Node>) -> Node? {
   var queue: List<Request> = [Request { list: chosen.size, asker: 0 }]
   var is_asked = List.filled(chosen.size, false), at: Size = 0
   while at < queue.size {
-    invariant are_requests(queue, options, chosen) and is_asked.size == chosen.size
-    invariant are_asked(is_asked, queue) and at <= queue.size
     invariant every k in 0..at { are_held(options[queue[k].list], chosen, is_asked) }
 
     list = queue[at].list
     for done, node in options[list] {
-      invariant at < queue.size
-        and are_requests(queue, options, chosen)
-        and is_asked.size == chosen.size
       invariant are_asked(is_asked, queue) and queue[at].list == list
-      invariant every k in 0..at { are_held(options[queue[k].list], chosen, is_asked) }
       invariant are_held(options[list][..done], chosen, is_asked)
 
       holder = chosen.find(node) else return hand_over(options, queue, at, node, edit chosen)
@@ -86,8 +80,9 @@ fn hand_over(
   while at > 0 {
     // Each swap puts down a node that nobody holds, and so picks up another.
     invariant are_distinct(chosen) and not chosen.has(free)
-    invariant chosen.size == old chosen.size and at < queue.size
-    invariant are_among(chosen, options) and options[queue[at].list].has(free)
+
+    // The node in hand is always one that the list at `at` wants.
+    invariant at < queue.size and are_among(chosen, options) and options[queue[at].list].has(free)
     invariant every k in 1..=at { chosen[queue[k].list] == (old chosen)[queue[k].list] }
 
     free = replace(edit chosen[queue[at].list], free)
@@ -158,7 +153,6 @@ proof fn too_few_nodes(
   if is_choice(picks, options) {
     held = queue[1..].map(each => chosen.get(each.list) else 0)
     prove every k in 1..queue.size { held[k - 1] == chosen[queue[k].list] }
-    prove every each in queue { options[each.list].has(picks[each.list]) }
     pigeonhole(queue, each => picks.get(each.list) else 0, held)
   }
 }

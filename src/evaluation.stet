@@ -213,8 +213,6 @@ proof fn one_survives(rules: RuleSet, matches: [Match], start: Match) {
   if matches.first_where(other => rules.rules[other.rule].overrides.has(start.name))
       is some(winner) {
     one_survives(rules, matches, winner)
-  } else {
-    prove survives(rules.rules, matches, start)
   }
 }
 
@@ -228,10 +226,6 @@ pub proof fn untyped_has_only_helpers(
   require report.is_on(matches, rules.rules)
   require every each in matches { each.is_rooted_at(node, rules.rules, graph) }
   claim report.keeps_a_type(rules.rules)
-
-  prove every each in matches {
-    rules.rules.get(each.rule) is some(rule) and rule.name == each.name
-  }
 
   if matches.first_where(each => not rules.rules[each.rule].is_helper) is some(start) {
     one_survives(rules, matches, start)

@@ -50,8 +50,6 @@ fn lay_out(pattern: Pattern, parent: Tie?, edit places: List<Place>) {
   places.push(Place { test: pattern.test, parent, children: [] })
   for done, branch in pattern.branches {
     invariant places.size == here + pattern.places_before(done) and are_tied(places, here)
-    invariant every at in 0..here { places[at] == (old places)[at] }
-    invariant places[here].parent == parent and places[here].test == pattern.test
     invariant every i in 0..done {
       spec start = here + pattern.places_before(i)
       start < places.size
@@ -244,11 +242,10 @@ fn Layout.narrow(self, graph: Graph, edit candidates: List<List<Node>>) -> Bool 
 
   var has_dropped = false
   for at in reverse 0..@places.size {
-    invariant are_within(candidates, old candidates) and are_increasing(candidates)
-    invariant @keeps_ways(graph, candidates, old candidates)
-
     ties = @ties_of(at)
     kept = candidates[at].filter(node => has_neighbors_for(graph, node, ties, candidates))
+
+    // A node that has this place in some fit is kept, since that fit has the neighbors for it.
     prove every nodes: List<Node> {
       if @is_way(graph, nodes, candidates) { kept.has(nodes[at]) }
     } by {

@@ -98,8 +98,6 @@ fn positions_by_name(rules: [Rule]) -> Map<Text, Size> fails RuleError {
 
   var positions = Map<Text, Size>()
   for position, rule in rules {
-    invariant are_positions(positions, rules[..position])
-
     if positions.has(rule.name) { fail :repeated_name(rule.name) }
     positions[rule.name] = position
   }
@@ -169,10 +167,7 @@ fn overriders_of(rules: [Rule], positions: Map<Text, Size>) -> List<List<Size>> 
 
   var overriders = List.filled(rules.size, List<Size>())
   for position, rule in rules {
-    invariant has_overriders(overriders, rules, position)
-
     for done, name in rule.overrides {
-      invariant has_overriders(overriders, rules, position)
       invariant every loser, other in rules {
         if rule.overrides[..done].has(other.name) { overriders[loser].has(position) }
       }
@@ -207,8 +202,6 @@ fn uses_of(rules: [Rule], positions: Map<Text, Size>, overriders: [List<Size>]) 
 
   var found = List<Use>()
   for position, rule in rules {
-    invariant covers_needs(found, rules, position)
-
     references = references_of(rule)
     for done, reference in references {
       invariant covers_needs(found, rules, position)
