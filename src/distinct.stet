@@ -2,6 +2,8 @@
 // branches that want eleven neighbors fail at once, and not after every order has been tried.
 import ./graphs { Node }
 
+part proofs/distinct
+
 // Returns a node from each list with none picked twice, or none if that can't be done.
 pub fn choose_distinct(options: [List<Node>]) -> List<Node>? {
   claim if result is some(picks) { picks.size == options.size and are_distinct(picks) }
@@ -103,56 +105,7 @@ pub spec fn are_among(picks: [Node], options: [List<Node>]) -> Bool {
   picks.size <= options.size and every at, pick in picks { options[at].has(pick) }
 }
 
-// The queue starts with the next list to pick. Each of the others is in it once, and holds a node
-// that an earlier one wants.
-spec fn are_requests(queue: [Request], options: [List<Node>], chosen: [Node]) -> Bool {
-  queue.size > 0
-    and queue[0].list == chosen.size
-    and chosen.size < options.size
-    and (every k in 1..queue.size { queue[k].list < chosen.size and queue[k].asker < k })
-    and (every k in 1..queue.size {
-      options[queue[queue[k].asker].list].has(chosen[queue[k].list])
-    })
-    and every k in 1..queue.size {
-      every j in 1..k { queue[j].list != queue[k].list }
-    }
-}
-
 // Whether there's a different pick from each list.
 pub spec fn is_choice(picks: [Node], options: [List<Node>]) -> Bool {
   picks.size == options.size and are_distinct(picks) and are_among(picks, options)
-}
-
-spec fn are_asked(is_asked: [Bool], queue: [Request]) -> Bool {
-  (every k in 1..queue.size { is_asked.get(queue[k].list) == true })
-    and every list, flag in is_asked {
-      if flag {
-        any k in 1..queue.size { queue[k].list == list }
-      }
-    }
-}
-
-// Whether each of the nodes is held by a list that has been asked.
-spec fn are_held(nodes: [Node], chosen: [Node], is_asked: [Bool]) -> Bool {
-  every node in nodes {
-    chosen.find(node) is some(holder) and is_asked.get(holder) == true
-  }
-}
-
-proof fn too_few_nodes(
-  picks: [Node],
-  options: [List<Node>],
-  queue: [Request],
-  chosen: [Node],
-  is_asked: [Bool],
-) {
-  require are_requests(queue, options, chosen), are_asked(is_asked, queue)
-  require every each in queue { are_held(options[each.list], chosen, is_asked) }
-  claim not is_choice(picks, options)
-
-  if is_choice(picks, options) {
-    held = queue[1..].map(each => chosen.get(each.list) else 0)
-    prove every k in 1..queue.size { held[k - 1] == chosen[queue[k].list] }
-    pigeonhole(queue, each => picks.get(each.list) else 0, held)
-  }
 }

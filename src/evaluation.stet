@@ -3,11 +3,14 @@ import ./distinct { are_distinct }
 import ./evidence { Finding, Match, follows }
 import ./graphs { Graph, Node }
 import ./patterns { Layout, is_laid_out }
-import ./rules { Pattern }
 import ./rule_sets { RuleSet, Stage }
+import ./rules { Pattern }
 import ./surroundings { Surroundings }
 import ./verdicts { Report, report_on, survives }
 
+part proofs/evaluation
+
+// Turns each node's matches into its report.
 pub fn reports(rules: RuleSet, take found: List<List<Match>>) -> List<Report> {
   claim result.size == old found.size
   claim every node, report in result { report.is_on((old found)[node], rules.rules) }
@@ -96,18 +99,6 @@ fn run_round(
   changed
 }
 
-// Whether these matches would give no node a rule twice.
-spec fn are_new(fresh: [(Node, Match)], found: [List<Match>]) -> Bool {
-  (every (node, new) in fresh {
-    node < found.size and every each in found[node] { each.rule != new.rule }
-  })
-    and every j in 0..fresh.size {
-      every i in 0..j {
-        fresh[i].0 != fresh[j].0 or fresh[i].1.rule != fresh[j].1.rule
-      }
-    }
-}
-
 // The nodes that are at most `reach` edges from one of the centers.
 fn nodes_near(graph: Graph, centers: [Node], reach: Int) -> List<Node> {
   claim are_distinct(result)
@@ -168,66 +159,4 @@ fn findings(layout: Layout, nodes: [Node], around: Surroundings) -> List<Finding
       via: place.parent?.via,
     }
   })
-}
-
-spec fn are_findings_of(evidence: [Finding], layout: Layout, nodes: [Node]) -> Bool {
-  evidence.size == nodes.size and every at, finding in evidence {
-    finding.node == nodes[at] and at < layout.places.size and match layout.places[at].parent {
-      some(tie) =>
-        tie.place < nodes.size and finding.beside == nodes[tie.place] and finding.via == tie.via
-      none => finding.beside is none
-    }
-  }
-}
-
-proof fn follows_layout(
-  evidence: [Finding],
-  here: Int,
-  pattern: Pattern,
-  layout: Layout,
-  nodes: [Node],
-  graph: Graph,
-) {
-  require is_laid_out(pattern, layout.places, here), layout.is_fitted(graph, nodes)
-  require are_findings_of(evidence, layout, nodes)
-  claim follows(evidence, here, pattern, graph)
-
-  prove every i, branch in pattern.branches {
-    follows(evidence, here + pattern.places_before(i), branch.pattern, graph)
-  } by {
-    follows_layout(evidence, here + pattern.places_before(i), branch.pattern, layout, nodes, graph)
-  }
-}
-
-// If a rule that gives a type matches a node, one that survives does too. Each step goes to a match
-// that overrides the last, and so has a higher rank.
-proof fn one_survives(rules: RuleSet, matches: [Match], start: Match) {
-  require every each in matches {
-    rules.rules.get(each.rule) is some(rule) and rule.name == each.name
-  }
-
-  require matches.has(start), not rules.rules[start.rule].is_helper
-  decreases rules.top_rank() - rules.rank_of(start.rule)
-  claim any each in matches { survives(rules.rules, matches, each) }
-
-  if matches.first_where(other => rules.rules[other.rule].overrides.has(start.name))
-      is some(winner) {
-    one_survives(rules, matches, winner)
-  }
-}
-
-pub proof fn untyped_has_only_helpers(
-  rules: RuleSet,
-  graph: Graph,
-  node: Int,
-  matches: [Match],
-  report: Report,
-) {
-  require report.is_on(matches, rules.rules)
-  require every each in matches { each.is_rooted_at(node, rules.rules, graph) }
-  claim report.keeps_a_type(rules.rules)
-
-  if matches.first_where(each => not rules.rules[each.rule].is_helper) is some(start) {
-    one_survives(rules, matches, start)
-  }
 }

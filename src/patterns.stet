@@ -3,6 +3,8 @@ import ./distinct { are_among, are_distinct, choose_distinct, is_choice }
 import ./graphs { Graph, Node }
 import ./rules { Pattern, Test }
 
+part proofs/patterns
+
 // A pattern as a list of places, in the order that they're written. The first is for the node
 // that's being typed.
 pub type Layout { pub readonly places: List<Place> }
@@ -12,25 +14,6 @@ pub data Place { test: Test, parent: Tie?, children: List<Tie> }
 
 // An edge of the pattern, as seen from one of its ends.
 pub data Tie { place: Size, via: Text? }
-
-// Whether each place from `first` on comes after its parent and before its children, which are
-// different places that have the same edge back.
-spec fn are_tied(places: [Place], first: Int) -> Bool {
-  every at, place in places {
-    if at >= first {
-      (if place.parent is some(tie) { tie.place < at })
-        and (every tie in place.children {
-          at < tie.place < places.size
-            and places[tie.place].parent is some(back)
-            and back.place == at
-            and back.via == tie.via
-        })
-        and every j in 0..place.children.size {
-          every i in 0..j { place.children[i].place != place.children[j].place }
-        }
-    }
-  }
-}
 
 pub fn Layout.of(pattern: Pattern) -> Layout {
   claim result.is_of(pattern)
@@ -89,18 +72,6 @@ pub spec fn is_laid_out(pattern: Pattern, places: [Place], here: Int) -> Bool {
         and tie.via == branch.via
         and is_laid_out(branch.pattern, places, start)
     }
-}
-
-proof fn stays_laid_out(pattern: Pattern, before: [Place], after: [Place], here: Int) {
-  require is_laid_out(pattern, before, here), before.size <= after.size
-  require every at in here..before.size { after[at] == before[at] }
-  claim is_laid_out(pattern, after, here)
-
-  prove every i, branch in pattern.branches {
-    is_laid_out(branch.pattern, after, here + pattern.places_before(i))
-  } by {
-    stays_laid_out(branch.pattern, before, after, here + pattern.places_before(i))
-  }
 }
 
 // Returns a node for each place, starting with `root`, or none if the pattern can't be fitted.
@@ -277,24 +248,6 @@ fn Layout.ties_of(self, at: Size) -> List<Tie> {
   ties
 }
 
-// Whether `nodes` has a separate neighbor of `node` for each tie, from its place's candidates.
-spec fn serves(
-  nodes: [Node],
-  graph: Graph,
-  node: Node,
-  ties: [Tie],
-  candidates: [List<Node>],
-) -> Bool {
-  are_distinct(nodes)
-    and are_among(nodes, candidates)
-    and (every j in 0..ties.size {
-      every i in 0..j { ties[i].place != ties[j].place }
-    })
-    and every tie in ties {
-      tie.place < nodes.size and graph.joins(node, nodes[tie.place], tie.via)
-    }
-}
-
 fn has_neighbors_for(graph: Graph, node: Node, ties: [Tie], candidates: [List<Node>]) -> Bool {
   claim if are_increasing(candidates) and not result {
     every nodes: List<Node> { not serves(nodes, graph, node, ties, candidates) }
@@ -343,32 +296,4 @@ fn pinned(candidates: [List<Node>], place: Size, node: Node) -> List<List<Node>>
   var rest = candidates.map(nodes => nodes.filter(other => other != node))
   rest[place] = [node]
   rest
-}
-
-// Whether no place has gained a candidate.
-spec fn are_within(fewer: [List<Node>], more: [List<Node>]) -> Bool {
-  fewer.size == more.size and every at, nodes in fewer {
-    every node in nodes { more[at].has(node) }
-  }
-}
-
-// Whether the nodes fit the layout, and each is a candidate for its place.
-spec fn Layout.is_way(self, graph: Graph, nodes: [Node], candidates: [List<Node>]) -> Bool {
-  @is_fitted(graph, nodes) and is_choice(nodes, candidates)
-}
-
-spec fn Layout.keeps_ways(self, graph: Graph, fewer: [List<Node>], more: [List<Node>]) -> Bool {
-  every nodes: List<Node> {
-    if @is_way(graph, nodes, more) { @is_way(graph, nodes, fewer) }
-  }
-}
-
-spec fn is_increasing(nodes: [Node]) -> Bool {
-  every j in 0..nodes.size {
-    every i in 0..j { nodes[i] < nodes[j] }
-  }
-}
-
-spec fn are_increasing(candidates: [List<Node>]) -> Bool {
-  every nodes in candidates { is_increasing(nodes) }
 }

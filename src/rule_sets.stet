@@ -10,17 +10,20 @@ import ./references { Reference, references_of }
 import ./rule_errors { Mention, Need, NeedKind, RuleError }
 import ./rules { Rule }
 
+part proofs/rule_sets
+
 pub type RuleSet {
   pub readonly rules: List<Rule>,
   internal readonly layouts: List<List<Layout>>,  // For each rule, one for each of its patterns.
   internal readonly stages: List<Stage>,          // In dependency order.
   precedence: ProofOnly<List<u32>>,               // Each rule comes after those that it overrides.
 }
+  // Each pattern has its own layout.
   claim @layouts.size == @rules.size and every at, rule in @rules {
     @layouts[at].size == rule.patterns.size
       and every i, pattern in rule.patterns { @layouts[at][i].is_of(pattern) }
   }
-  // Each rule is in a stage, once.
+  // Each rule is in one stage, which comes late enough for all that it needs.
   claim are_partition(@stages, @rules.size)
   claim are_in_order(@stages, @rules)
   // Overrides never go in a circle, and no helper has any.
@@ -105,11 +108,6 @@ fn positions_by_name(rules: [Rule]) -> Map<Text, Size> fails RuleError {
   positions
 }
 
-spec fn are_positions(positions: Map<Text, Size>, rules: [Rule]) -> Bool {
-  (every at, rule in rules { positions.get(rule.name) == at })
-    and every name, at in positions { at < rules.size and rules[at].name == name }
-}
-
 fn position_of(name: Str, user: Rule, positions: Map<Text, Size>) -> Size fails RuleError {
   positions.get(name) else fail :unknown_name(Mention { rule: user.name, name })
 }
@@ -179,22 +177,6 @@ fn overriders_of(rules: [Rule], positions: Map<Text, Size>) -> List<List<Size>> 
   overriders
 }
 
-// Whether each of the first `count` rules is listed under all those that it overrides.
-spec fn has_overriders(overriders: [List<Size>], rules: [Rule], count: Int) -> Bool {
-  overriders.size == rules.size and every winner, rule in rules {
-    every loser, other in rules {
-      if winner < count and rule.overrides.has(other.name) { overriders[loser].has(Size(winner)) }
-    }
-  }
-}
-
-// Whether these uses make one rule wait for another, and with `is_absent`, until it's finished.
-spec fn has_use(all_uses: [Use], rule: Int, on: Int, is_absent: Bool) -> Bool {
-  any use in all_uses {
-    use.rule == rule and use.on == on and if is_absent { use.kind is not :presence }
-  }
-}
-
 fn uses_of(rules: [Rule], positions: Map<Text, Size>, overriders: [List<Size>]) -> List<Use>
     fails RuleError {
   proved require are_positions(positions, rules) and has_overriders(overriders, rules, rules.size)
@@ -223,16 +205,6 @@ fn uses_of(rules: [Rule], positions: Map<Text, Size>, overriders: [List<Size>]) 
   }
 
   found
-}
-
-spec fn covers_needs(all_uses: [Use], rules: [Rule], count: Int) -> Bool {
-  every at, rule in rules {
-    every on, other in rules {
-      every is_absent: Bool {
-        if at < count and needs(rule, other, is_absent) { has_use(all_uses, at, on, is_absent) }
-      }
-    }
-  }
 }
 
 // The dependencies that come from one rule's reference to another.
@@ -297,16 +269,6 @@ fn stages_of(rules: [Rule], all_uses: [Use]) -> List<Stage> fails RuleError {
   }
 
   stages
-}
-
-// Whether each rule is in the stage that has its number, once, and in no other.
-spec fn are_grouped(stages: [Stage], numbers: [Size]) -> Bool {
-  (every rule, number in numbers {
-    number < stages.size and stages[number].rules.has(Size(rule))
-  })
-    and every at, stage in stages {
-      are_distinct(stage.rules) and every rule in stage.rules { numbers.get(rule) == at }
-    }
 }
 
 fn Use.need(self, rules: [Rule]) -> Need {
