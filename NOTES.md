@@ -14,11 +14,12 @@ SPEC.md is a short brief. These are the places where it could be read another wa
 2. Separate branches of a pattern are always matched by separate nodes, and if there is a way to match them, it's found.
 3. A node with two surviving types is reported as ambiguous, with all of its rivals. No winner is picked for me.
 4. A node loses a type only to a rule that matches it and says that it overrides that type, and it never loses them all.
-5. Rules that depend on their own absence are refused, and any other rule sees the finished answers of those that it depends on.
-6. The evidence for a type is true of my graph, and never goes in a circle.
+5. Rules that depend on their own absence are refused, and rules with no fault are accepted. Each rule sees the finished answers of those that it depends on.
+6. The evidence for a type is true of my graph, is enough to show that the rule matches, and never goes in a circle.
 
 ## Other rules
 - A syntax error gives its line and column. Branches or tests that are nested more than 100 deep are refused, and so is a range such as `3 to 2`.
 - Each rule gives the one type that it's named for. Two rules with one name, or a name that no rule has, are refused.
 - A refusal for depending on an absence goes by the rules alone, and not by whether some graph would show the trouble. Two absences in a circle don't cancel out, though two in one test do. So a rule that overrides `a` may ask `not type a`, which needs its own presence.
+- The evidence for a count with both a minimum and a maximum lists every neighbor that passes. With only a minimum, it lists enough that pass, and with only a maximum, enough that don't.
 - Which of several possible pieces of evidence is given may depend on how the nodes are numbered.

@@ -81,7 +81,7 @@ No node is used twice in a pattern, so `O with (C with (O))` needs a second O. T
 
 To say that a pattern is absent, name it in a helper and ask `not matches` that helper.
 
-A rule may depend on itself, as `wet` does above, and then spreads from the nodes that have another reason to match. It may not depend on its own absence, even through other rules. `not`, a maximum on a count, and the rules that override a `type` all ask for an absence. So to refine a type that you override, ask `matches tap` and not `type tap`.
+A rule may depend on itself, as `wet` does above, and then spreads from the nodes that have another reason to match. It may not depend on its own absence, even through other rules. `not`, a maximum on a count, and the rules that override a `type` all ask for an absence, and two of those in one test cancel out. So to refine a type that you override, ask `matches tap` and not `type tap`.
 
 ## Calls
 | Call | What it does |
@@ -99,16 +99,27 @@ A rule may depend on itself, as `wet` does above, and then spreads from the node
 With six rules, a molecule of a million atoms takes about 1.5 seconds and 900 MB. Time can grow with the square of a node's number of neighbors, and exponentially with the size of a ring or a pattern, so keep those small.
 
 ## What's proved
-- Given the rules that matched a node, its verdict has exactly those that aren't helpers and that no matching rule overrides. It's ambiguous exactly if there are two or more. No match is left out of its report, and none is called overridden unless a matching rule names it. Finding the matches is only tested.
-- The evidence for a match never has one node in two places of its pattern.
-- Every edge of a graph is seen from both ends with the same label, and no node is its own neighbor or has a neighbor twice.
+**Of what `assign` returns,** for any graph and any rule set:
+- A node's report has all the matches that were found for it, and no others. Its verdict has exactly those that aren't helpers and that none of them overrides. It's ambiguous exactly if two or more are left, and those are different rules. `type_of`, `ambiguous_nodes` and `untyped_nodes` agree with the verdicts.
+- A type is only lost to a matching rule that names it, and overrides never take all of a node's types away.
+- A match's evidence starts at its own node, and has a different node for each place of its pattern. Each branch's node is a neighbor of its parent's, by an edge that has the label that the branch asks for.
 
-**Checked on every call:** each rule's stage is no earlier than those of the rules that it depends on, and later than those whose absence it needs. It's proved from that check that no circle of dependencies through an absence is accepted. Reading the dependencies out of the rules, and running the stages in order, are only tested.
+Those don't say that the right matches are found. That's proved of one step: when a rule is tried on a node, its pattern is fitted exactly if there are separate nodes, joined as it says, that pass its tests. What the tests answer, and trying each rule on the right nodes at the right time, are only tested.
 
-**Only tested,** on random small graphs and rules, mostly against a brute-force model:
-- Counts, rings, patterns and types that spread match exactly where they should.
-- Renumbering the nodes, or reordering the edges or rules, changes no type.
-- Overrides never take all of a node's types away.
-- Evidence is true, and never circular.
+**Of a graph:** it has exactly the labels and edges that you gave it, and `connect` refuses just a missing node, a loop or a second edge. Every edge is seen from both ends with the same label, and no node is its own neighbor or has a neighbor twice.
 
-Reading rules and the wording of reports are tested by examples.
+**Of a rule set,** whether from `RuleSet.new` or `RuleSet.parse`: no rule depends on its own absence, however long the circle ([proved.stet](proved.stet)), and no overrides go in a circle. Each rule's stage is no earlier than those of the rules that it depends on, and later than those whose absence it needs. [src/needs.stet](src/needs.stet) says what counts as depending.
+- The stages come from Stet's graph package, so their order is **checked on every call**. It's proved that the check covers every dependency in the rules.
+- That sound rules are accepted, and that the stages are run in order, are only tested.
+
+The proofs are about calls that return. They don't rule out a panic or a search that never ends, and they take the claims of Stet's own packages as given.
+
+## What's only tested
+On random graphs and rules:
+- Counts, rings and types that spread match exactly where a brute-force model says, on graphs of up to 8 nodes.
+- Renumbering the nodes, or reordering the edges or rules, changes no type, on graphs of up to 60 nodes.
+- The facts in the evidence are true, are enough to show that the rule matches, and are never circular.
+- Rules are refused exactly if a separate model finds a fault in them, and the error names a fault that they have. That's also tried on every way to nest up to three tests around a rule's own name.
+- A test that's written in a report reads back as the same test.
+
+On graphs that are built for the purpose: a type spreads across up to three branches, counts or rings in a row, and rings of up to 16 nodes are found. [test/large.stet](test/large.stet) types graphs of a million nodes. The rest of the rule language, and the wording of reports, are tested by examples.
