@@ -21,5 +21,5 @@ SPEC.md is a short brief. These are the places where it could be read another wa
 - A syntax error gives its line and column. Branches or tests that are nested more than 100 deep are refused, and so is a range such as `3 to 2`.
 - Each rule gives the one type that it's named for. Two rules with one name, or a name that no rule has, are refused.
 - A refusal for depending on an absence goes by the rules alone, and not by whether some graph would show the trouble. Two absences in a circle don't cancel out, though two in one test do. So a rule that overrides `a` may ask `not type a`, which needs its own presence.
-- The evidence for a count with both a minimum and a maximum lists every neighbor that passes. With only a minimum, it lists enough that pass, and with only a maximum, enough that don't.
+- The evidence for a plain count is the number of neighbors. For a count with a test or a `via`, and both a minimum and a maximum, it lists every neighbor that passes. With only a minimum, it lists enough that pass, and with only a maximum, enough that don't.
 - Which of several possible pieces of evidence is given may depend on how the nodes are numbered.
