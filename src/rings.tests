@@ -32,15 +32,46 @@ test "an edge across a ring counts, even if there's no other use for it" {
   expect ring_sizes(diamond, each(0..4)) == [3]
 }
 
-test "a wide range of sizes is quick on a grid, and on a road that leads out of it" {
-  var grid = unlabeled(902, [(465, 900), (900, 901)])
-  for node in 0..900 {
-    if node % 30 > 0 { grid.connect(node, node - 1) }
-    if node >= 30 { grid.connect(node, node - 30) }
+fn square_grid(side: Size) -> Graph {
+  var grid = unlabeled(side * side, [])
+  for node in 0..side * side {
+    if node % side > 0 { grid.connect(node, node - 1) }
+    if node >= side { grid.connect(node, node - side) }
   }
 
-  expect find_ring(grid, 465, 3, 1000, _ => true) is some(ring) and ring.size == 4
-  expect find_ring(grid, 900, 3, 1000, _ => true) is none
+  grid
+}
+
+test "a wide range of sizes is quick on a grid, and on a road that leads out of it" {
+  var grid = square_grid(200)
+  for node in 0..grid.node_count() {
+    expect find_ring(grid, node, 3, 1000, _ => true) is some(ring) and ring.size == 4
+  }
+
+  road = grid.add_node("")
+  grid.connect(465, road)
+  grid.connect(road, grid.add_node(""))
+  expect find_ring(grid, road, 3, 1000, _ => true) is none
+}
+
+test "a search that has cut off its own way back doesn't wander over the map" {
+  // Two more corners make a square with the edge from 465 to 466, and that's their only ring.
+  var grid = square_grid(30)
+  (left, right) = (grid.add_node(""), grid.add_node(""))
+  for (a, b) in [(left, right), (left, 465), (right, 466)] { grid.connect(a, b) }
+  expect find_ring(grid, each(left, right), 5, 60, _ => true) is none
+}
+
+test "a ring that's not there is soon ruled out between a supply and a return" {
+  // Each branch has a valve and a radiator, so any two of them make a ring of 6.
+  var heating = unlabeled(2, [])
+  for _ in 0..5000 {
+    (valve, radiator) = (heating.add_node(""), heating.add_node(""))
+    for (a, b) in [(0, valve), (valve, radiator), (radiator, 1)] { heating.connect(a, b) }
+  }
+
+  expect find_ring(heating, 2, 7, 8, _ => true) is none
+  expect find_ring(heating, 2, 6, 8, _ => true) is some(ring) and ring.size == 6
 }
 
 // The model can only afford graphs of eight nodes, so these two have answers that are known.
