@@ -96,7 +96,7 @@ A rule may depend on itself, as `wet` does above, and then spreads from the node
 | `explain(node)` | The node's report in words. |
 | `reports[node]` | The same as data: a `verdict` of `:typed(match)`, `:ambiguous(matches)` or `:untyped`, what was `overridden`, and the `helpers` that matched. Each `Match` has its `evidence` ([src/evidence.stet](src/evidence.stet)). |
 
-With six rules, a molecule of a million atoms takes about 1.5 seconds and 900 MB. Time can grow with the square of a node's number of neighbors, and exponentially with the size of a ring or a pattern, so keep those small.
+With six rules, a molecule of a million atoms takes about 1.5 seconds and 900 MB. Time can grow with the square of a node's number of neighbors, and exponentially with the size of a pattern or the lower end of a ring's range, so keep those small. The upper end can be high, so `ring 3 to 1000` is a fair way to ask whether a node is on a loop.
 
 ## What's proved
 **Of what `assign` returns,** for any graph and any rule set:
@@ -116,7 +116,7 @@ The proofs are about calls that return. They don't rule out a panic or a search 
 
 ## What's only tested
 On random graphs and rules:
-- Counts, rings and types that spread match exactly where a brute-force model says, on graphs of up to 8 nodes.
+- Counts, rings and types that spread match exactly where a brute-force model says, on graphs of up to 8 nodes. Rings of up to 10 nodes are also compared on street maps of 64.
 - Renumbering the nodes, or reordering the edges or rules, changes no type, on graphs of up to 60 nodes.
 - The facts in the evidence are true, are enough to show that the rule matches, and are never circular.
 - Rules are refused exactly if a separate model finds a fault in them, and the error names a fault that they have. That's also tried on every way to nest up to three tests around a rule's own name.
