@@ -58,3 +58,23 @@ test "a near miss at a hub doesn't try every combination of its neighbors" {
   expect fitted(pattern, hub(6)) is not none
   expect fitted("hub with ({"spoke, ".repeat(12)} end)", hub(1)) is none
 }
+
+// A manifold, and loops that leave it through a valve and come back through a radiator.
+fn manifold(loops: Size) -> Graph {
+  var graph = Graph.of(["manifold"], [])
+  for _ in 0..loops {
+    (valve, radiator) = (graph.add_node("valve"), graph.add_node("radiator"))
+    for (a, b) in [(0, valve), (valve, radiator), (radiator, 0)] { graph.connect(a, b) }
+  }
+
+  graph
+}
+
+test "a branch that would have to come back through a hub isn't tried on each loop in turn" {
+  pattern = each(
+    "valve with (manifold with (any with (any with (any))))",
+    "valve with (any with (any with (any with (any with (any)))))",
+  )
+
+  expect fitted(pattern, manifold(10_000), root: 1) is none
+}
