@@ -96,7 +96,9 @@ A rule may depend on itself, as `wet` does above, and then spreads from the node
 | `explain(node)` | The node's report in words. |
 | `reports[node]` | The same as data: a `verdict` of `:typed(match)`, `:ambiguous(matches)` or `:untyped`, what was `overridden`, and the `helpers` that matched. Each `Match` has its `evidence` ([src/evidence.stet](src/evidence.stet)). |
 
-With six rules, a molecule of a million atoms takes about 1.5 seconds and 900 MB. Time can grow with the square of a node's number of neighbors, and exponentially with the size of a pattern or the lower end of a ring's range, so keep those small. The upper end can be high, so `ring 3 to 1000` is a fair way to ask whether a node is on a loop.
+With six rules, a molecule of a million atoms takes about 1.5 seconds and 900 MB. Time can grow exponentially with the size of a pattern or the lower end of a ring's range, so keep those small. The upper end can be high, so `ring 3 to 1000` is a fair way to ask whether a node is on a loop.
+
+Beside a hub, time usually grows with the square of its number of neighbors. It can grow faster if a pattern passes through the hub and then nearly fits around a small ring on each spoke, or if a ring that isn't there could pass through several hubs.
 
 ## What's proved
 **Of what `assign` returns,** for any graph and any rule set:

@@ -177,15 +177,16 @@ fn Layout.search(self, graph: Graph, take candidates: List<List<Node>>) -> List<
     if @narrow(graph, edit candidates) { continue }
 
     // `loose` has several candidates, or narrowing would have left its children only neighbors.
-    for done, node in candidates[loose] {
+    fork = @first_open_place(loose, candidates)
+    for done, node in candidates[fork] {
       invariant every nodes: List<Node> {
         if @is_way(graph, nodes, candidates) {
-          every i in 0..done { nodes[loose] != candidates[loose][i] }
+          every i in 0..done { nodes[fork] != candidates[fork][i] }
         }
       }
 
       // allow(may-not-terminate): Each call leaves one more place with a single candidate.
-      if @search(graph, pinned(candidates, loose, node)) is some(nodes) { return nodes }
+      if @search(graph, pinned(candidates, fork, node)) is some(nodes) { return nodes }
     }
 
     return none
@@ -204,8 +205,20 @@ fn Layout.parent_of_missing_edge(self, graph: Graph, nodes: [Node]) -> Size? {
   none
 }
 
-// Drops each candidate that lacks separate neighbors for the places around its own, and returns
-// whether there were any.
+// The first place that has several candidates, on the way from the root to `last`, which has. It's
+// best settled first, since it may take a hub, and each place beyond a hub has many more.
+fn Layout.first_open_place(self, last: Size, candidates: [List<Node>]) -> Size {
+  var first = last, at = last
+  while @places[at].parent is some(tie) {
+    at = tie.place
+    if candidates[at].size > 1 { first = at }
+  }
+
+  first
+}
+
+// Drops each candidate that another place needs, or that lacks separate neighbors for the places
+// around its own, and returns whether there were any.
 fn Layout.narrow(self, graph: Graph, edit candidates: List<List<Node>>) -> Bool {
   proved require candidates.size == @places.size and are_increasing(candidates)
   claim are_within(candidates, old candidates) and are_increasing(candidates)
@@ -214,7 +227,10 @@ fn Layout.narrow(self, graph: Graph, edit candidates: List<List<Node>>) -> Bool 
   var has_dropped = false
   for at in reverse 0..@places.size {
     ties = @ties_of(at)
-    kept = candidates[at].filter(node => has_neighbors_for(graph, node, ties, candidates))
+    kept = candidates[at].filter(node => {
+      not is_needed_elsewhere(node, at, candidates)
+        and has_neighbors_for(graph, node, ties, candidates)
+    })
 
     // A node that has this place in some fit is kept, since that fit has the neighbors for it.
     prove every nodes: List<Node> {
@@ -228,6 +244,15 @@ fn Layout.narrow(self, graph: Graph, edit candidates: List<List<Node>>) -> Bool 
   }
 
   has_dropped
+}
+
+// Whether a node is the only candidate for some other place.
+fn is_needed_elsewhere(node: Node, place: Size, candidates: [List<Node>]) -> Bool {
+  for other, nodes in candidates {
+    if other != place and nodes == [node] { return true }
+  }
+
+  false
 }
 
 fn Layout.ties_of(self, at: Size) -> List<Tie> {
