@@ -120,6 +120,13 @@ fn try_rule(rules: RuleSet, rule: Size, around: Surroundings, node: Node) -> Mat
     new.rule == rule and new.is_rooted_at(node, rules.rules, around.graph)
   }
 
+  // Each node of a match passes the test of its place.
+  claim if result is some(new) {
+    rules.layouts[rule].get(new.pattern) is some(layout) and every at, place in layout.places {
+      new.evidence.get(at) is some(finding) and around.passes(finding.node, place.test)
+    }
+  }
+
   // It only gives up if there's no way to fit any of the rule's patterns.
   claim if result is none and rule < rules.layouts.size {
     every layout in rules.layouts[rule] {

@@ -54,8 +54,9 @@ pub fn Graph.of(labels: [Str], edges: [(Int, Int)]) -> Graph fails GraphError {
   }
 
   claim if succeeds {
-    every a: Int, b: Int {
-      result.joins(a, b, none) == (edges.has((a, b)) or edges.has((b, a)))
+    every a: Int, b: Int, via: Text? {
+      spec is_listed = edges.has((a, b)) or edges.has((b, a))
+      result.joins(a, b, via) == (is_listed and (via is none or via == ""))
     }
   }
 
