@@ -96,7 +96,7 @@ A rule may depend on itself, as `wet` does above, and then spreads from the node
 | `explain(node)` | The node's report in words. |
 | `reports[node]` | The same as data: a `verdict` of `:typed(match)`, `:ambiguous(matches)` or `:untyped`, what was `overridden`, and the `helpers` that matched. Each `Match` has its `evidence` ([src/evidence.stet](src/evidence.stet)). |
 
-With six rules, a molecule of a million atoms takes about 1.5 seconds and 900 MB. Time can grow exponentially with the size of a pattern or the lower end of a ring's range, so keep those small. The upper end can be high, so `ring 3 to 1000` is a fair way to ask whether a node is on a loop.
+With six rules, a molecule of a million atoms takes about 1.5 seconds and 900 MB. Time can grow exponentially with the size of a pattern or the lower end of a ring's range, so keep those small. The upper end costs much less, so `ring 3 to 1000` is a fair way to ask whether a node is on a loop. That takes 0.3 seconds on a street map of 90,000 junctions, and 9 on as many in long runs with no loops.
 
 Beside a hub, time usually grows with the square of its number of neighbors. It can grow faster if a pattern passes through the hub and then nearly fits around a small ring on each spoke, or if a ring that isn't there could pass through several hubs.
 
@@ -124,4 +124,4 @@ On random graphs and rules:
 - Rules are refused exactly if a separate model finds a fault in them, and the error names a fault that they have. That's also tried on every way to nest up to three tests around a rule's own name.
 - A test that's written in a report reads back as the same test.
 
-On graphs that are built for the purpose: a type spreads across up to three branches, counts or rings in a row, and rings of up to 16 nodes are found. [test/large.stet](test/large.stet) types graphs of a million nodes. The rest of the rule language, and the wording of reports, are tested by examples.
+On graphs that are built for the purpose: a type spreads across up to three branches, counts or rings in a row, rings of up to 16 nodes are found, and patterns of up to 6 nodes are quick beside a hub of 5,000 loops. [test/large.stet](test/large.stet) types graphs of a million nodes. The rest of the rule language, and the wording of reports, are tested by examples.
