@@ -75,6 +75,36 @@ test "rules can be written as text" {
   expect types(text, sample()) == "carbonyl end end end -"
 }
 
+fn carbon_monoxide() -> Graph { Graph.of(["C", "O"], [(0, 1)]) }
+
+test "a comment ends with its line, however that ends" {
+  (first, second) = (each("\r", "\n", "\r\n"), each("\r", "\n", "\r\n"))
+  text = "rule c = C # carbon{first}rule co overrides c = C with (O){second}rule o = O"
+  expect types(text, carbon_monoxide()) == "co o"
+}
+
+test "each kind of line ending counts as one line in an error" {
+  message = "expected a label or a test"
+  expect RuleSet.parse("rule c = C\rrule o = O\r\nrule x = =") fails ParseError {
+    message,
+    line: 3,
+    column: 10,
+    offset: 32,
+  }
+
+  expect RuleSet.parse("rule c = C\n\rrule x = =") fails ParseError {
+    message,
+    line: 3,
+    column: 10,
+    offset: 21,
+  }
+}
+
+test "a line ending or a byte order mark in quotes is part of the label" {
+  graph = Graph.of(["x\ry", "x\ny", "\u{feff}z", "z"], [])
+  expect types("rule a = \"x\ry\" or \"\u{feff}z\"", graph) == "a - a -"
+}
+
 fn refusal(rules_text: Str) -> Text {
   _ = RuleSet.parse(rules_text) catch e { return "{e}" }
   "accepted"
