@@ -1,0 +1,125 @@
+// How rules are laid out on lines never changes what they say. These tests take some tokens, and
+// compare what's read from any layout of them with what's read when they're on one line.
+import nodetypes { ParseError, Rule, RuleError, RuleSet }
+import random { Rng }
+
+// Between them, these have every part of the language.
+const sample_rules: List<Text> = [
+  "helper h = s | not t with ( matches h )",
+  "rule a = any and 2 + neighbors ( via e C or N ) or 1 to 2 neighbors or 1 neighbor",
+  "rule b overrides a , \"c\r\" = ring 3 to 6 ( type d ) with ( via \"#\" ( O ) , H )",
+  "rule \"c\r\" = \"é\r\n\\\"\n\r\" or ring 5",
+  "rule d = C",
+]
+
+// Any of these may take a token's place, which leads to all sorts of errors and refusals.
+const slips: List<Text> = [
+  "=", ")", "and", "rule", "a", "b", "h", "0", "13C", "99999999999999999", "é", "\"\r\\\r\n\"",
+]
+
+const endings: List<Text> = ["\n", "\r\n", "\r"]
+const blanks: List<Text> = [" ", "\t"]
+const comments: List<Text> = ["#", "# rule z = C", "# 3\" é # \\"]
+
+fn one_of(edit rng: Rng, choices: [Text]) -> Text { choices[rng.below(choices.size)] }
+
+fn random_tokens(edit rng: Rng) -> List<Text> {
+  var tokens = sample_rules.flat_map(rule => rule.split(' ').map(token => Text(token)))
+  if rng.chance(0.7) { tokens[rng.below(tokens.size)] = one_of(edit rng, slips) }
+  if rng.chance(0.2) { tokens.truncate(rng.below(tokens.size)) }
+  tokens
+}
+
+// Some blanks, line endings and comments, or none if `least` is 0.
+fn random_gap(edit rng: Rng, least: Int) -> Text {
+  List
+    .filled_by(rng.between(least, 3), _ => match rng.below(3) {
+      0 => one_of(edit rng, blanks)
+      1 => one_of(edit rng, endings)
+      else => one_of(edit rng, comments) + one_of(edit rng, endings)
+    })
+    .join("")
+}
+
+// `starts` has the offset of each token, and then that of the end.
+data Page { text: Text, starts: List<Size> }
+
+// There is a gap before each token, and one after the last.
+fn lay_out(tokens: [Text], gaps: [Text]) -> Page {
+  var text = "", starts = List<Size>()
+  for at, gap in gaps {
+    text.add(gap)
+    starts.push(text.size)
+    if at < tokens.size { text.add(tokens[at]) }
+  }
+
+  Page { text, starts }
+}
+
+// The error that comes right after this text, with its line and column as an editor counts them.
+fn error_after(before: Str, message: Str) -> ParseError {
+  var line = 1, column = 1, is_after_cr = false
+  for char in before.chars {
+    if char == '\r' or (char == '\n' and not is_after_cr) { line += 1 }
+    column = if char is '\r' | '\n' { 1 } else { column + 1 }
+    is_after_cr = char == '\r'
+  }
+
+  ParseError { message, offset: before.size, line, column }
+}
+
+type Outcome = accepted(List<Rule>) | refused(RuleError) | unreadable(ParseError)
+
+fn outcome(text: Str) -> Outcome {
+  rule_set = RuleSet.parse(text) catch e {
+    return match e {
+      RuleError(error) => :refused(error)
+      ParseError(error) => :unreadable(error)
+    }
+  }
+
+  :accepted(rule_set.rules)
+}
+
+// The same as on one line, except that a syntax error moves with its token.
+fn expected_outcome(tokens: [Text], page: Page) -> Outcome {
+  plain = lay_out(tokens, List.filled(tokens.size + 1, " "))
+  plain_outcome = outcome(plain.text)
+  :unreadable(error) = plain_outcome else return plain_outcome
+  token = plain.starts.count(start => start <= error.offset) - 1
+  offset = page.starts[token] + error.offset - plain.starts[token]
+  :unreadable(error_after(page.text[..offset], error.message))
+}
+
+expect outcome(sample_rules.join(" ")) is :accepted(rules) and rules.size == sample_rules.size
+
+test "any layout gives the same rules, the same refusal, or an error at the same token" (
+  seed: u64,
+) {
+  var rng = random.new(seed)
+  for _ in 0..20 {
+    tokens = random_tokens(edit rng)
+    var gaps = [random_gap(edit rng, 0)] + tokens.map(_ => random_gap(edit rng, 1))
+    if rng.chance(0.3) { gaps[tokens.size].add(one_of(edit rng, comments)) }
+    page = lay_out(tokens, gaps)
+    expect outcome(page.text) == expected_outcome(tokens, page)
+  }
+}
+
+test "whatever could lie between tokens is kept exactly in quotes" (seed: u64) {
+  var rng = random.new(seed)
+  word = random_gap(edit rng, 1) + random_gap(edit rng, 1)
+  quoted = "\"{word.replace(`\`, `\\`).replace(`"`, `\"`)}\""
+  rule = RuleSet.parse("rule {quoted} = {quoted}").rules[0]
+  expect rule.name == word and rule.patterns[0].test == :label(word)
+}
+
+// No slip of one token leads to either of these.
+test "an open quote and deep nesting are reported on the right line" {
+  ending = endings[each(0..endings.size)]
+  start = "# A comment.{ending}rule a ={ending}  "
+  expect outcome("{start}\"C{ending}")
+    == :unreadable(error_after(start, "this quote is never closed"))
+  nest = start + "{ending}(".repeat(101)
+  expect outcome("{nest}C") == :unreadable(error_after(nest, "this is nested more than 100 deep"))
+}
