@@ -6,9 +6,23 @@ import ./words { digits, is_bare, word_bytes }
 // Keeps hostile text from overflowing the stack.
 const max_nesting = 100
 
+const line_ends = ascii_set("\r\n")
+
 pub fn read_rules(text: Str) -> List<Rule> fails ParseError {
-  var input = scan.new(text, scan.Comments { line: "#" }), rules = List<Rule>()
-  while input.skip_to_token() is not none {
+  var input = scan.new(text)
+  read_to_end(edit input) catch error { fail with_position(error, text) }
+}
+
+// Works out an error's line and column again, since the scanner doesn't end a line at a lone CR.
+fn with_position(error: ParseError, text: Str) -> ParseError {
+  before = text[..error.offset].replace("\r\n", "\n").replace("\r", "\n")
+  position = scan.position(before, before.size)
+  ParseError { ..error, line: position.line, column: position.column }
+}
+
+fn read_to_end(edit input: Scanner) -> List<Rule> {
+  var rules = List<Rule>()
+  while skip_to_token(edit input) is not none {
     rule = read_rule(edit input) catch TooDeep(_) {
       fail input.error("this is nested more than {max_nesting} deep")
     }
@@ -27,16 +41,16 @@ fn read_rule(edit input: Scanner) -> Rule {
 
   name = read_word(edit input, "a name")
   overrides = read_overrides(edit input)
-  input.expect_token("=")
+  expect_token(edit input, "=")
   var patterns: List<Pattern> = [read_pattern(edit input)]
-  while input.eat_token("|") { patterns.push(read_pattern(edit input)) }
+  while eat_token(edit input, "|") { patterns.push(read_pattern(edit input)) }
   Rule { name, patterns, overrides, is_helper }
 }
 
 fn read_overrides(edit input: Scanner) -> List<Text> {
   if not eat_keyword(edit input, "overrides") { return [] }
   var names: List<Text> = [read_word(edit input, "a name")]
-  while input.eat_token(",") { names.push(read_word(edit input, "a name")) }
+  while eat_token(edit input, ",") { names.push(read_word(edit input, "a name")) }
   names
 }
 
@@ -45,10 +59,10 @@ fn read_pattern(edit input: Scanner) -> Pattern {
 
   test = read_test(edit input)
   if not eat_keyword(edit input, "with") { return Pattern { test } }
-  input.expect_token("(")
+  expect_token(edit input, "(")
   var branches: List<Branch> = [read_branch(edit input)]
-  while input.eat_token(",") { branches.push(read_branch(edit input)) }
-  input.expect_token(")")
+  while eat_token(edit input, ",") { branches.push(read_branch(edit input)) }
+  expect_token(edit input, ")")
 
   // These are easy slips, for which "expected )" would be no help.
   after = token_start(edit input)
@@ -88,13 +102,13 @@ fn read_term(edit input: Scanner) -> Test {
   if eat_keyword(edit input, "type") { return :has_type(read_word(edit input, "a name")) }
   if eat_keyword(edit input, "matches") { return :matches(read_word(edit input, "a name")) }
   if eat_keyword(edit input, "ring") { return :ring(read_ring(edit input)) }
-  if input.skip_to_token() is some(next) and next.is_digit() {
+  if skip_to_token(edit input) is some(next) and next.is_digit() {
     return :neighbors(read_neighbor_count(edit input))
   }
 
-  if input.eat_token("(") {
+  if eat_token(edit input, "(") {
     test = read_test(edit input)
-    input.expect_token(")")
+    expect_token(edit input, ")")
     return test
   }
 
@@ -103,15 +117,15 @@ fn read_term(edit input: Scanner) -> Test {
 
 fn read_neighbor_count(edit input: Scanner) -> NeighborCount {
   least = read_number(edit input)
-  most: Size? = if input.eat_token("+") { none } else { read_upper_end(edit input, least) }
+  most: Size? = if eat_token(edit input, "+") { none } else { read_upper_end(edit input, least) }
   if not (eat_keyword(edit input, "neighbors") or eat_keyword(edit input, "neighbor")) {
     fail input.error("expected \"neighbors\" (a label that starts with a digit needs quotes)")
   }
 
-  if not input.eat_token("(") { return NeighborCount { least, most } }
+  if not eat_token(edit input, "(") { return NeighborCount { least, most } }
   via = read_via(edit input)
   test = read_test(edit input)
-  input.expect_token(")")
+  expect_token(edit input, ")")
   NeighborCount { least, most, test, via }
 }
 
@@ -120,9 +134,9 @@ fn read_ring(edit input: Scanner) -> Ring {
   least = read_number(edit input)
   if least < 3 { fail input.error_at(start, "a ring has at least 3 nodes") }
   most = read_upper_end(edit input, least)
-  if not input.eat_token("(") { return Ring { least, most } }
+  if not eat_token(edit input, "(") { return Ring { least, most } }
   test = read_test(edit input)
-  input.expect_token(")")
+  expect_token(edit input, ")")
   Ring { least, most, test }
 }
 
@@ -146,7 +160,7 @@ fn read_via(edit input: Scanner) -> Text? {
 
 fn read_number(edit input: Scanner) -> Size {
   start = token_start(edit input)
-  numeral = input.eat_word(digits)
+  numeral = input.eat_while(digits)
   if numeral.is_empty() { fail input.error("expected a number") }
   if numeral.to_int() is some(number) and Size.of(number) is some(size) { return size }
   fail input.error_at(start, "this number is too large")
@@ -156,7 +170,7 @@ fn read_number(edit input: Scanner) -> Size {
 fn read_word(edit input: Scanner, what: Str) -> Text {
   start = token_start(edit input)
   if input.peek_byte() == '"' { return read_quoted(edit input) }
-  word = input.eat_word(word_bytes)
+  word = input.eat_while(word_bytes)
   if word.is_empty() { fail input.error("expected {what}") }
   if not is_bare(word) {
     fail input.error_at(start, "expected {what}, and \"{word}\" is only one if it's in quotes")
@@ -167,7 +181,7 @@ fn read_word(edit input: Scanner, what: Str) -> Text {
 
 fn read_quoted(edit input: Scanner) -> Text {
   start = input.offset()
-  input.expect_token("\"")
+  expect_token(edit input, "\"")
   var word = ""
   while not input.eat("\"") {
     if input.eat("\\") and input.peek_byte() is not some('"' | '\\') {
@@ -180,9 +194,29 @@ fn read_quoted(edit input: Scanner) -> Text {
   word
 }
 
-fn eat_keyword(edit input: Scanner, keyword: Str) -> Bool { input.eat_keyword(keyword, word_bytes) }
+// Skips blanks and comments, and returns the next byte. The scanner isn't told about comments, as
+// it would run one past a lone CR. So read each token by these functions, and not by its methods.
+fn skip_to_token(edit input: Scanner) -> u8? {
+  while input.skip_to_token() == '#' { _ = input.eat_until_one_of(line_ends) }
+  input.peek_byte()
+}
+
+fn eat_token(edit input: Scanner, token: Str) -> Bool {
+  _ = skip_to_token(edit input)
+  input.eat_token(token)
+}
+
+fn expect_token(edit input: Scanner, token: Str) {
+  _ = skip_to_token(edit input)
+  input.expect_token(token)
+}
+
+fn eat_keyword(edit input: Scanner, keyword: Str) -> Bool {
+  _ = skip_to_token(edit input)
+  input.eat_keyword(keyword, word_bytes)
+}
 
 fn token_start(edit input: Scanner) -> Size {
-  _ = input.skip_to_token()
+  _ = skip_to_token(edit input)
   input.offset()
 }
