@@ -100,6 +100,41 @@ test "each kind of line ending counts as one line in an error" {
   }
 }
 
+test "a byte order mark at the very start is ignored, and takes up no column" {
+  expect types("\u{feff}# atoms\r\nrule c = C", carbon_monoxide()) == "c -"
+  expect RuleSet.parse("\u{feff}").rules.is_empty()
+  expect RuleSet.parse("\u{feff}rule x = =") fails ParseError {
+    line: 1,
+    column: 10,
+    offset: 12,
+    ..,
+  }
+}
+
+test "a byte order mark anywhere else is an ordinary character" {
+  message = `expected "rule" or "helper"`
+  expect RuleSet.parse("rule c = C\n\u{feff}rule o = O") fails ParseError {
+    message,
+    line: 2,
+    column: 1,
+    offset: 11,
+  }
+
+  expect RuleSet.parse("\u{feff}\u{feff}rule c = C") fails ParseError {
+    message,
+    line: 1,
+    column: 1,
+    offset: 3,
+  }
+
+  expect RuleSet.parse(" \u{feff}rule c = C") fails ParseError {
+    message,
+    line: 1,
+    column: 2,
+    offset: 1,
+  }
+}
+
 test "a line ending or a byte order mark in quotes is part of the label" {
   graph = Graph.of(["x\ry", "x\ny", "\u{feff}z", "z"], [])
   expect types("rule a = \"x\ry\" or \"\u{feff}z\"", graph) == "a - a -"
