@@ -1,25 +1,40 @@
-// How rules are laid out on lines never changes what they say. These tests take some tokens, and
-// compare what's read from any layout of them with what's read when they're on one line.
+// How rules are laid out on lines never changes what they say, and nor does a byte order mark
+// before them. These tests take some tokens, and compare what's read from any layout of them with
+// what's read when they're on one line.
 import nodetypes { ParseError, Rule, RuleError, RuleSet }
 import random { Rng }
+
+const mark = "\u{feff}"
 
 // Between them, these have every part of the language.
 const sample_rules: List<Text> = [
   "helper h = s | not t with ( matches h )",
   "rule a = any and 2 + neighbors ( via e C or N ) or 1 to 2 neighbors or 1 neighbor",
   "rule b overrides a , \"c\r\" = ring 3 to 6 ( type d ) with ( via \"#\" ( O ) , H )",
-  "rule \"c\r\" = \"é\r\n\\\"\n\r\" or ring 5",
+  "rule \"c\r\" = \"{mark}é\r\n\\\"\n\r\" or ring 5",
   "rule d = C",
 ]
 
 // Any of these may take a token's place, which leads to all sorts of errors and refusals.
 const slips: List<Text> = [
-  "=", ")", "and", "rule", "a", "b", "h", "0", "13C", "99999999999999999", "é", "\"\r\\\r\n\"",
+  "=",
+  ")",
+  "and",
+  "rule",
+  "a",
+  "b",
+  "h",
+  "0",
+  "13C",
+  "99999999999999999",
+  "é",
+  mark,
+  "\"\r\\\r\n\"",
 ]
 
 const endings: List<Text> = ["\n", "\r\n", "\r"]
 const blanks: List<Text> = [" ", "\t"]
-const comments: List<Text> = ["#", "# rule z = C", "# 3\" é # \\"]
+const comments: List<Text> = ["#", "# rule z = C", "# 3\" é{mark} # \\"]
 
 fn one_of(edit rng: Rng, choices: [Text]) -> Text { choices[rng.below(choices.size)] }
 
@@ -59,7 +74,7 @@ fn lay_out(tokens: [Text], gaps: [Text]) -> Page {
 // The error that comes right after this text, with its line and column as an editor counts them.
 fn error_after(before: Str, message: Str) -> ParseError {
   var line = 1, column = 1, is_after_cr = false
-  for char in before.chars {
+  for char in before.trim_prefix(mark).chars {
     if char == '\r' or (char == '\n' and not is_after_cr) { line += 1 }
     column = if char is '\r' | '\n' { 1 } else { column + 1 }
     is_after_cr = char == '\r'
@@ -101,6 +116,9 @@ test "any layout gives the same rules, the same refusal, or an error at the same
     tokens = random_tokens(edit rng)
     var gaps = [random_gap(edit rng, 0)] + tokens.map(_ => random_gap(edit rng, 1))
     if rng.chance(0.3) { gaps[tokens.size].add(one_of(edit rng, comments)) }
+
+    // A slip that's a mark is only out of place if it doesn't begin the text.
+    if rng.chance(0.5) or tokens.first() == mark { gaps[0] = mark + gaps[0] }
     page = lay_out(tokens, gaps)
     expect outcome(page.text) == expected_outcome(tokens, page)
   }
@@ -112,6 +130,16 @@ test "whatever could lie between tokens is kept exactly in quotes" (seed: u64) {
   quoted = "\"{word.replace(`\`, `\\`).replace(`"`, `\"`)}\""
   rule = RuleSet.parse("rule {quoted} = {quoted}").rules[0]
   expect rule.name == word and rule.patterns[0].test == :label(word)
+}
+
+// A random layout has little on its first line, which is where a mark could shift the columns.
+test "an error on the first line has the same column after a byte order mark" (seed: u64) {
+  var rng = random.new(seed)
+  for _ in 0..20 {
+    tokens = random_tokens(edit rng)
+    page = lay_out(tokens, [Text(mark)] + tokens.map(_ => one_of(edit rng, blanks)))
+    expect outcome(page.text) == expected_outcome(tokens, page)
+  }
 }
 
 // No slip of one token leads to either of these.
