@@ -9,7 +9,6 @@ SPEC.md is a short brief. These are the places where it could be read another wa
 - **May rules depend on their own presence?** Yes. A type then spreads from the nodes that have another reason for it, and never appears from nothing.
 - **May two edges join the same nodes, or one join a node to itself?** No, both are refused, since "2 neighbors" would then have two meanings. Give one edge a label such as "twin", or put a node along the way.
 - **How many neighbors may a node have?** Any number, but the spec's examples have few, and the package isn't built for thousands. A rule that counts a hub's neighbors from each of its 30,000 spokes takes over 20 seconds, and so does a pattern that nearly fits a triangle on each of 500. Supporting those would mean remembering answers from one node to the next.
-- **What may rule text look like?** A byte order mark is a syntax error. It could be accepted, if users have such files.
 
 ## What must always hold
 1. Renumbering my nodes, or reordering my edges or rules, never changes a node's type or its rivals.
@@ -18,10 +17,11 @@ SPEC.md is a short brief. These are the places where it could be read another wa
 4. A node loses a type only to a rule that matches it and says that it overrides that type, and it never loses them all.
 5. Rules that depend on their own absence are refused, and rules with no fault are accepted. Each rule sees the finished answers of those that it depends on.
 6. The evidence for a type is true of my graph, is enough to show that the rule matches, and never goes in a circle.
-7. Outside quotes, which line endings my rules have never changes a type, a refusal, or an error's line and column.
+7. Outside quotes, which line endings my rules have, and whether they begin with a byte order mark, never changes a type, a refusal, or an error's line and column.
 
 ## Other rules
 - A syntax error gives its line and column, and its offset in the bytes of the text as it was given. A line ending in quotes counts as a line there, like any other.
+- Anywhere but at the very start, a byte order mark is an ordinary character, and so a syntax error outside quotes and comments.
 - In text, branches or tests that are nested more than 100 deep are refused, and so is a range such as `3 to 2`.
 - Each rule gives the one type that it's named for. Two rules with one name, or a name that no rule has, are refused.
 - A refusal for depending on an absence goes by the rules alone, and not by whether some graph would show the trouble. Two absences in a circle don't cancel out, though two in one test do. So a rule that overrides `a` may ask `not type a`, which needs its own presence.

@@ -62,7 +62,7 @@ helper NAME = PATTERN                                # Gives no type. It's for o
 ```
 A rule gives the type that it's named for to each node that fits one of its patterns. It takes the types that it overrides away from those nodes. Overrides don't chain, so list each one. The order of the rules doesn't matter, and nor do line breaks.
 
-A comment runs from `#` to the end of its line. LF, CR LF and a lone CR each end one line, in any mix. In quotes, they're part of the label or name, exactly as written.
+A comment runs from `#` to the end of its line. LF, CR LF and a lone CR each end one line, in any mix. In quotes, they're part of the label or name, exactly as written. One byte order mark at the very start of the text is ignored, and takes up no column.
 
 A pattern is a test, and may go on `with` some branches. Each branch is a pattern for a neighbor, and may begin with `via` and the label of the edge to it:
 ```text
@@ -125,6 +125,6 @@ On random graphs and rules:
 - The facts in the evidence are true, are enough to show that the rule matches, and are never circular.
 - Rules are refused exactly if a separate model finds a fault in them, and the error names a fault that they have. That's also tried on every way to nest up to three tests around a rule's own name.
 - A test that's written in a report reads back as the same test.
-- Blanks, comments and line endings between tokens never change the rules that are read, or why they're refused. A syntax error stays at its token, with the right line, column and offset.
+- Blanks, comments and line endings between tokens, and a byte order mark before them all, never change the rules that are read, or why they're refused. A syntax error stays at its token, with the right line, column and offset.
 
 On graphs that are built for the purpose: a type spreads across up to three branches, counts or rings in a row, rings of up to 16 nodes are found, and patterns of up to 6 nodes are quick beside a hub of 5,000 loops. [test/large.stet](test/large.stet) types graphs of a million nodes. The rest of the rule language, and the wording of reports, are tested by examples.

@@ -7,15 +7,19 @@ import ./words { digits, is_bare, word_bytes }
 const max_nesting = 100
 
 const line_ends = ascii_set("\r\n")
+const byte_order_mark = "\u{feff}"
 
 pub fn read_rules(text: Str) -> List<Rule> fails ParseError {
   var input = scan.new(text)
+  _ = input.eat(byte_order_mark)
   read_to_end(edit input) catch error { fail with_position(error, text) }
 }
 
-// Works out an error's line and column again, since the scanner doesn't end a line at a lone CR.
+// Works out an error's line and column again, since the scanner doesn't end a line at a lone CR,
+// and gives a column to the byte order mark.
 fn with_position(error: ParseError, text: Str) -> ParseError {
-  before = text[..error.offset].replace("\r\n", "\n").replace("\r", "\n")
+  before =
+    text[..error.offset].trim_prefix(byte_order_mark).replace("\r\n", "\n").replace("\r", "\n")
   position = scan.position(before, before.size)
   ParseError { ..error, line: position.line, column: position.column }
 }
