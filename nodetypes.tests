@@ -296,7 +296,25 @@ test "a rule can't need a type that it would override" {
     Need { rule: "b", on: "b", kind: :overriding("a") },
   ])
   expect refusal("rule a = C  rule b overrides a = type c  rule c = H with (type a)")
-    .ends_with(`c asks for type a, which b overrides ("matches a" ignores overrides); b needs c`)
+    == "a rule depends on its own absence: c asks for type a, which b overrides "
+      + "(to ignore overrides, write: matches a); b needs c"
+}
+
+test "a refusal's advice can be followed as it's written" {
+  start = "rule \"C.3\" = C\nrule \"C.ar\" overrides \"C.3\" ="
+  expect refusal("{start} type \"C.3\" and ring 6")
+    == `a rule depends on its own absence: "C.ar" asks for type "C.3", which "C.ar" overrides `
+      + `(to ignore overrides, write: matches "C.3")`
+  expect types("{start} matches \"C.3\" and ring 6", carbon_monoxide()) == "C.3 -"
+}
+
+test "a refusal quotes the names that need it, but not in its data" {
+  misspelled = "rule tap = C\nrule b = type \"tap \""
+  expect refusal(misspelled) == `b mentions "tap ", but no rule has that name`
+  expect RuleSet.parse(misspelled) fails :unknown_name(Mention { rule: "b", name: "tap " })
+  expect refusal("rule \"ring\" = C\nrule \"ring\" = O") == `two rules are named "ring"`
+  expect refusal(`rule "3\"" overrides "3\"" = C`)
+    == `these rules would cancel each other: "3\"" overrides "3\""`
 }
 
 test "a rule may need a type to be gone, and take it away itself" {
