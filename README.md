@@ -90,7 +90,7 @@ A rule may depend on itself, as `wet` does above, and then spreads from the node
 |-|-|
 | `Graph.of(labels, edges)` | Builds a graph whose nodes are numbered from 0. |
 | `Graph.new()`, `add_node(label)`, `connect(a, b, label)` | Build one a step at a time. An edge's label is optional. Edges have no direction. A missing node, a loop or a second edge between two nodes fails with `GraphError`. |
-| `RuleSet.parse(text)` | Reads and checks rules, for use on any number of graphs. It fails with `ParseError`, or with a `RuleError` that names the rules at fault. |
+| `RuleSet.parse(text)` | Reads and checks rules, for use on any number of graphs. It fails with `ParseError`, or with a `RuleError` that names the rules at fault. Its text writes each name as a rule would, in quotes if it needs them, and its data has the names unquoted. |
 | `RuleSet.new(rules)` | The same, for `Rule` values that your program builds ([src/rules.stet](src/rules.stet)). |
 | `assign(rules, graph)` | Returns a `Typing`. |
 | `type_of(node)` | The node's type, or none if it's ambiguous or untyped. |
@@ -124,7 +124,7 @@ On random graphs and rules:
 - Renumbering the nodes, or reordering the edges or rules, changes no type, on graphs of up to 60 nodes.
 - The facts in the evidence are true, are enough to show that the rule matches, and are never circular.
 - Rules are refused exactly if a separate model finds a fault in them, and the error names a fault that they have. That's also tried on every way to nest up to three tests around a rule's own name.
-- A test that's written in a report reads back as the same test.
+- A test that's written in a report reads back as the same test, and a name in a refusal as the same name.
 - Blanks, comments and line endings between tokens, and a byte order mark before them all, never change the rules that are read, or why they're refused. A syntax error stays at its token, with the right line, column and offset.
 
-On graphs that are built for the purpose: a type spreads across up to three branches, counts or rings in a row, rings of up to 16 nodes are found, and patterns of up to 6 nodes are quick beside a hub of 5,000 loops. [test/large.stet](test/large.stet) types graphs of a million nodes. The rest of the rule language, and the wording of reports, are tested by examples.
+On graphs that are built for the purpose: a type spreads across up to three branches, counts or rings in a row, rings of up to 16 nodes are found, and patterns of up to 6 nodes are quick beside a hub of 5,000 loops. [test/large.stet](test/large.stet) types graphs of a million nodes. The rest of the rule language, and the wording of reports and refusals, are tested by examples.

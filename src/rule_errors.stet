@@ -1,4 +1,5 @@
 // Why a list of rules can be refused.
+import ./words { written }
 
 pub type RuleError =
   | repeated_name(Text)
@@ -17,16 +18,18 @@ pub data Need { rule: Text, on: Text, kind: NeedKind }
 // With `overriding`, the rule asks about that type, which the other rule would take away.
 pub type NeedKind = presence | absence | overriding(Text)
 
+// Names are written as in a rule, so that they can be copied into one.
 RuleError is Shown {
   fn text(self) -> Text {
     match self {
-      :repeated_name(name) => "two rules are named {name}"
-      :unknown_name(mention) => "{mention.rule} mentions {mention.name}, but no rule has that name"
-      :helper_as_type(mention) =>
-        "{mention.rule} uses the helper {mention.name} as a type, but it only has matches"
-      :helper_overrides(name) => "{name} is a helper, so it can't override a type"
+      :repeated_name(name) => "two rules are named {written(name)}"
+      :unknown_name(Mention { rule, name }) =>
+        "{written(rule)} mentions {written(name)}, but no rule has that name"
+      :helper_as_type(Mention { rule, name }) =>
+        "{written(rule)} uses the helper {written(name)} as a type, but it only has matches"
+      :helper_overrides(name) => "{written(name)} is a helper, so it can't override a type"
       :override_cycle(names) => {
-        circle = names + names.first_items(1)
+        circle = (names + names.first_items(1)).map(name => written(name))
         "these rules would cancel each other: {circle.join(" overrides ")}"
       }
       :own_absence(needs) =>
@@ -36,10 +39,13 @@ RuleError is Shown {
 }
 
 fn Need.sentence(self) -> Text {
+  (rule, on) = (written(@rule), written(@on))
   match @kind {
-    :presence => "{@rule} needs {@on}"
-    :absence => "{@rule} needs the absence of {@on}"
-    :overriding(name) =>
-      "{@rule} asks for type {name}, which {@on} overrides (\"matches {name}\" ignores overrides)"
+    :presence => "{rule} needs {on}"
+    :absence => "{rule} needs the absence of {on}"
+    :overriding(name) => {
+      advice = "to ignore overrides, write: matches {written(name)}"
+      "{rule} asks for type {written(name)}, which {on} overrides ({advice})"
+    }
   }
 }
