@@ -19,6 +19,7 @@ SPEC.md is a short brief. These are the places where it could be read another wa
 6. The evidence for a type is true of my graph, is enough to show that the rule matches, and never goes in a circle.
 7. Outside quotes, which line endings my rules have, and whether they begin with a byte order mark, never changes a type, a refusal, or an error's line and column.
 8. A name that I copy from a refusal into a rule reads back as that same name.
+9. A ring whose size is in the range that I asked for is found, however long it is.
 
 ## Other rules
 - A syntax error gives its line and column, and its offset in the bytes of the text as it was given. A line ending in quotes counts as a line there, like any other.

@@ -127,4 +127,4 @@ On random graphs and rules:
 - A test that's written in a report reads back as the same test, and a name in a refusal as the same name.
 - Blanks, comments and line endings between tokens, and a byte order mark before them all, never change the rules that are read, or why they're refused. A syntax error stays at its token, with the right line, column and offset.
 
-On graphs that are built for the purpose: a type spreads across up to three branches, counts or rings in a row, rings of up to 16 nodes are found, and patterns of up to 6 nodes are quick beside a hub of 5,000 loops. [test/large.stet](test/large.stet) types graphs of a million nodes. The rest of the rule language, and the wording of reports and refusals, are tested by examples.
+On graphs that are built for the purpose: a type spreads across up to three branches, counts or rings in a row, and across a ring of 10,000. Rings of up to about 1,000 nodes are found in just the ranges that have their size, even beside shorter ones. Patterns of up to 6 nodes are quick beside a hub of 5,000 loops. [test/large.stet](test/large.stet) types graphs of a million nodes, one of which is a single ring. The rest of the rule language, and the wording of reports and refusals, are tested by examples.

@@ -68,6 +68,19 @@ fn check_pipeline(length: Int) {
   check("pipeline", graph, "rule wet = source | pipe with (type wet)", [("wet", length)])
 }
 
+// Only one node asks, since each that did would get the whole ring as its evidence.
+fn check_ring_main(size: Int) {
+  var graph = Graph.of(["pump"], [])
+  for node in 1..size { graph.connect(node - 1, graph.add_node("pipe")) }
+  graph.connect(size - 1, 0)
+  rules = """
+    rule looped = pump and ring 3 to {size} and ring {size} to {size * 1000}
+    rule wrong = pump and ring 3 to {size - 1}
+    """
+
+  check("ring main", graph, rules, [("looped", 1)])
+}
+
 fn check_hub(spokes: Int) {
   var graph = Graph.of(["hub"], [])
   for _ in 0..spokes {
@@ -89,5 +102,6 @@ fn main() {
   check_polystyrene(62_500)
   check_streets(300)
   check_pipeline(1_000_000)
+  check_ring_main(1_000_000)
   check_hub(10_000)
 }

@@ -89,6 +89,12 @@ test "a type spreads as far as its rule can see" {
   }
 }
 
+test "a type spreads from the far side of a long ring" {
+  route: List<Hop> = [:ring(3, 10_000)]
+  far = pattern_text(route, "matches a")
+  expect_spread(route, "rule a = source | p1 with (matches a) | p0 and {far}")
+}
+
 test "the rule that sees farthest decides, wherever it is in a circle of rules" {
   is_far_first = each(true, false)
   for route in routes() {

@@ -1,0 +1,66 @@
+// A ring is found however long it is. No model can afford graphs of this size, so these are built
+// to have answers that are known.
+import nodetypes { Graph, Node, RuleSet, assign }
+import random { Rng }
+
+fn ring_main(size: Size) -> Graph {
+  Graph.of(List<Str>.filled(size, "x"), List.filled_by(size, node => (node, (node + 1) % size)))
+}
+
+fn nodes_in(from: Int, to: Int) -> List<Int> { List.filled_by(to - from + 1, at => from + at) }
+
+fn nodes_passing(test: Str, graph: Graph) -> List<Int> {
+  typing = assign(RuleSet.parse("rule a = {test}"), graph)
+  nodes_in(0, graph.node_count() - 1).filter(node => typing.type_of(node) == "a")
+}
+
+test "a ring of 300 is in just the ranges that have 300" {
+  graph = ring_main(300)
+  for test in ["ring 3 to 1000", "ring 3 to 300", "ring 300"] {
+    expect nodes_passing(test, graph) == nodes_in(0, 299)
+  }
+
+  for test in ["ring 3 to 299", "ring 301 to 1000"] { expect nodes_passing(test, graph).is_empty() }
+}
+
+test "an edge across a ring of 300 leaves rings of 101 and 201" {
+  var graph = ring_main(300)
+  graph.connect(0, 100)
+  expect nodes_passing("ring 101", graph) == nodes_in(0, 100)
+  expect nodes_passing("ring 201", graph) == [0] + nodes_in(100, 299)
+  expect nodes_passing("ring 300", graph).is_empty()
+}
+
+// From 1 to 512, with as many short ones as long.
+fn random_length(edit rng: Rng) -> Int { rng.between(1, 1 << rng.between(1, 9)) }
+
+// Joins nodes 0 and 1 by a pipe of each length, which counts the nodes between them. The node
+// that's labeled "here" is somewhere along the first.
+fn parallel_pipes(edit rng: Rng, lengths: [Int]) -> Graph {
+  here = rng.below(lengths[0])
+  var graph = Graph.of(["x", "x"], [])
+  for pipe, length in lengths {
+    var end: Node = 0
+    for at in 0..length {
+      next = graph.add_node(if pipe == 0 and at == here { "here" } else { "x" })
+      graph.connect(replace(edit end, next), next)
+    }
+
+    graph.connect(end, 1)
+  }
+
+  graph
+}
+
+// To find any but the shortest of these rings, the search has to go past a shorter way to close it.
+test "a node is on a ring with each pipe that runs beside its own, and on no other" (seed: u64) {
+  var rng = random.new(seed)
+  lengths = List.filled_by(rng.between(2, 4), _ => random_length(edit rng))
+  graph = parallel_pipes(edit rng, lengths)
+  sizes = lengths[1..].map(length => lengths[0] + length + 2)
+  size = sizes[rng.below(sizes.size)]
+  for (least, most) in [(size, size), (3, size - 1), (size + 1, size + random_length(edit rng))] {
+    is_found = not nodes_passing("here and ring {least} to {most}", graph).is_empty()
+    expect is_found == sizes.any(each => least <= each <= most)
+  }
+}
