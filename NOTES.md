@@ -1,14 +1,7 @@
 # Notes
 
 ## Open questions about the spec
-SPEC.md is a short brief. These are the places where it could be read another way, and what the package does.
-- **Do overrides chain?** No, since the spec calls them explicit. If a overrides b and b overrides c, a node that matches just a and c is ambiguous. A rule that is itself overridden still overrides, so a node that matches all three gets a.
-- **How separate are branches?** Entirely. No node is used twice anywhere in one pattern, so two branches can't meet again around a ring, and none can turn back.
-- **What is a ring?** A closed path with no edge across it. Two squares that share a side are two rings of 4, and not a ring of 6 as well.
-- **Does an ambiguous node have a type, for the rules that ask?** It has each of its rivals. Otherwise every rule that asked about a type would depend on the absence of all the others, and of itself.
-- **May rules depend on their own presence?** Yes. A type then spreads from the nodes that have another reason for it, and never appears from nothing.
-- **May two edges join the same nodes, or one join a node to itself?** No, both are refused, since "2 neighbors" would then have two meanings. Give one edge a label such as "twin", or put a node along the way.
-- **How many neighbors may a node have?** Any number, but the spec's examples have few, and the package isn't built for thousands. A rule that counts a hub's neighbors from each of its 30,000 spokes takes over 20 seconds, and so does a pattern that nearly fits a triangle on each of 500. Supporting those would mean remembering answers from one node to the next.
+None.
 
 ## What must always hold
 1. Renumbering my nodes, or reordering my edges or rules, never changes a node's type or its rivals.
@@ -22,6 +15,10 @@ SPEC.md is a short brief. These are the places where it could be read another wa
 9. A ring whose size is in the range that I asked for is found, however long it is.
 
 ## Other rules
+- A rule that is itself overridden still overrides. If a overrides b and b overrides c, a node that matches all three gets a, and one that matches just a and c is ambiguous.
+- For the rules that ask, an ambiguous node has each of its rivals as a type.
+- A type that depends on its own presence never appears from nothing. Nodes that only have each other as a reason don't get it.
+- A node may have any number of neighbors. It's accepted that a hub with hundreds or thousands can be slow.
 - A syntax error gives its line and column, and its offset in the bytes of the text as it was given. A line ending in quotes counts as a line there, like any other.
 - Anywhere but at the very start, a byte order mark is an ordinary character, and so a syntax error outside quotes and comments.
 - In text, branches or tests that are nested more than 100 deep are refused, and so is a range such as `3 to 2`.
