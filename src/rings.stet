@@ -1,72 +1,138 @@
-// Finds a ring through a node. A ring is a closed path with no edge across it, which unlike a
+// Finds the rings through a node. A ring is a closed path with no edge across it, which unlike a
 // "smallest set of rings" doesn't depend on how the nodes are numbered.
 import ./graphs { Graph, Node }
 import ./ways { shortest_way }
 
-// Returns the nodes of a ring, in order from `start`. It has `least` to `most` nodes, and all of
-// them pass `is_member`.
-pub fn find_ring(
+// Asks for rings of `least` to `most` nodes. The search stops once it has `enough` of them.
+pub data Wanted { least: Size, most: Size, enough: Int }
+
+// Returns different rings whose nodes all pass `is_member`, each in order from `start`.
+pub fn rings_through(
   graph: Graph,
   start: Node,
-  least: Size,
-  most: Size,
+  wanted: Wanted,
   is_member: fn(Node) -> Bool,
-) -> List<Node>? {
-  if not is_member(start) { return none }
+) -> List<List<Node>> {
+  if not is_member(start) { return [] }
   exits = graph.links_of(start)
     .map(link => link.to)
     .filter(node => graph.links_of(node).size >= 2 and is_member(node))
 
-  // A ring leaves by one exit and returns by another, and it's enough to try each pair one way.
+  // A ring leaves by one exit and returns by another. Only a later exit is left open to return by,
+  // so that no ring is found in both directions.
+  var found = List<List<Node>>()
   for at in 1..exits.size {
-    barred = Set.of([start] + exits[..at])
-    if close_ring(graph, [start, exits[at - 1]], least, most, barred, is_member) is some(ring) {
-      first = ring.find(start) else panic("a ring has the path that it grew from")
-      return ring[first..] + ring[..first]
-    }
+    if found.size >= wanted.enough { break }
+    search = Search.new(start, exits[at - 1], exits[..at - 1])
+    search.add_rings(graph, wanted, is_member, edit found)
   }
 
-  none
+  found
 }
 
-// A path that the search has yet to try, and how many nodes were barred when it was made.
-data Attempt { path: List<Node>, barred_count: Size }
+// Grows a path from one edge, at either end, in each way that leads to a ring.
+type Search {
+  arms: [List<Node>; 2],  // The path, as it goes outward from each end of that edge.
+  barred: Set<Node>,      // These include the path's nodes, and the neighbors of all but its ends.
+  pending: List<Attempt>,
+}
 
-// Makes a path into a ring of the right size, with no new node that's `barred`. Those include the
-// path's own nodes, and the neighbors of all but its ends.
-//
-// The shortest way to close a path has no edge across it. So paths only have to be tried one by one
-// while that gives too small a ring, and the work is exponential in `least` but not in `most`.
-fn close_ring(
+// A node to try at the end of one arm, and how far the search had got when it was put off.
+data Attempt { arm: Int, node: Node, closes_path: Bool, arm_sizes: [Size; 2], barred_count: Size }
+
+fn Search.new(start: Node, next: Node, avoided: [Node]) -> Search {
+  Search { arms: [[start], [next]], barred: Set.of([start, next] + avoided), pending: [] }
+}
+
+// The shortest way to close a path has no edge across it, and a path that has none is dropped. So
+// paths are only tried in vain while that gives too small a ring, and the work for each ring is
+// exponential in `least` but not in `most`.
+fn Search.add_rings(
+  take self,
   graph: Graph,
-  take opening: List<Node>,
-  least: Size,
-  most: Size,
-  take barred: Set<Node>,
+  wanted: Wanted,
   is_member: fn(Node) -> Bool,
-) -> List<Node>? {
-  var pending: List<Attempt> = [Attempt { path: opening, barred_count: barred.size }]
-  while pending.pop() is some(Attempt { path, barred_count }) {
-    while barred.size > barred_count { barred.swap_remove(barred.key_at(barred.size - 1)) }
-    (first, last) = (path[0], path[path.size - 1])
-    way = shortest_way(graph, last, first, most - path.size, node => {
-      not barred.has(node) and is_member(node)
-    }) else continue
-
-    if path.size + way.size >= least { return path + way }
-
-    // The path grows at the end that has fewer edges, which puts off a hub for as long as it can.
-    grows_at_first = graph.links_of(first).size < graph.links_of(last).size
-    (tip, other_end) = if grows_at_first { (first, last) } else { (last, first) }
-    onward = graph.links_of(tip).map(link => link.to).filter(node => not barred.has(node))
-    barred.extend(onward)
-    for node in reverse onward {
-      // A node that's next to both ends would close a ring that's too small.
-      if graph.are_joined(node, other_end) or not is_member(node) { continue }
-      longer = if grows_at_first { [node] + path } else { path + [node] }
-      pending.push(Attempt { path: longer, barred_count: barred.size })
+  edit found: List<List<Node>>,
+) {
+  var is_closed = false
+  while found.size < wanted.enough {
+    way: List<Node>? = if is_closed { [] } else { @way_to_close(graph, wanted.most, is_member) }
+    if way is some(rest) {
+      if @size() + rest.size < wanted.least {
+        @fork(graph, @narrow_arm(graph), none, wanted.least, is_member)
+      } else {
+        found.push([@arms[0][0]] + @arms[1] + rest + @arms[0][1..].reversed())
+        if found.size < wanted.enough { @fork_along(graph, rest, wanted.least, is_member) }
+      }
     }
+
+    attempt = @pending.pop() else return
+    @resume(attempt)
+    is_closed = attempt.closes_path
+  }
+}
+
+fn Search.size(self) -> Int { @arms[0].size + @arms[1].size }
+
+fn Search.tip(self, arm: Int) -> Node { @arms[arm][@arms[arm].size - 1] }
+
+// The path grows at the end that has fewer edges, which puts off a hub for as long as it can.
+fn Search.narrow_arm(self, graph: Graph) -> Int {
+  if graph.links_of(@tip(0)).size < graph.links_of(@tip(1)).size { 0 } else { 1 }
+}
+
+// The way goes from the tip of the second arm to that of the first.
+fn Search.way_to_close(self, graph: Graph, most: Size, is_member: fn(Node) -> Bool) -> List<Node>? {
+  shortest_way(graph, @tip(1), @tip(0), most - @size(), node => {
+    not @barred.has(node) and is_member(node)
+  })
+}
+
+// Puts off an attempt for each node that could come next on an arm, apart from one that's `taken`.
+// A ring can have only one of those nodes, so no two attempts lead to the same ring.
+fn Search.fork(
+  edit self,
+  graph: Graph,
+  arm: Int,
+  taken: Node?,
+  least: Size,
+  is_member: fn(Node) -> Bool,
+) {
+  onward = graph.links_of(@tip(arm)).map(link => link.to).filter(node => not @barred.has(node))
+  @barred.extend(onward)
+  arm_sizes: [Size; 2] = [@arms[0].size, @arms[1].size]
+  for node in reverse onward {
+    if node == taken { continue }
+    closes_path = graph.are_joined(node, @tip(1 - arm))
+    if (closes_path and @size() + 1 < least) or not is_member(node) { continue }
+    @pending.push(Attempt { arm, node, closes_path, arm_sizes, barred_count: @barred.size })
+  }
+}
+
+// Follows a way that has given a ring. Every other ring on this path turns off it somewhere.
+fn Search.fork_along(
+  edit self,
+  graph: Graph,
+  way: [Node],
+  least: Size,
+  is_member: fn(Node) -> Bool,
+) {
+  var rest = way
+  while not rest.is_empty() {
+    arm = @narrow_arm(graph)
+    next = if arm == 1 { rest[0] } else { rest[rest.size - 1] }
+    rest = if arm == 1 { rest[1..] } else { rest[..rest.size - 1] }
+    @fork(graph, arm, next, least, is_member)
+    @arms[arm].push(next)
+  }
+}
+
+// Goes back to where the attempt was put off, and takes its step.
+fn Search.resume(edit self, attempt: Attempt) {
+  while @barred.size > attempt.barred_count {
+    @barred.swap_remove(@barred.key_at(@barred.size - 1))
   }
 
-  none
+  for arm, size in attempt.arm_sizes { @arms[arm].truncate(size) }
+  @arms[attempt.arm].push(attempt.node)
 }

@@ -2,6 +2,18 @@ fn unlabeled(node_count: Size, edges: [(Int, Int)]) -> Graph {
   Graph.of(List<Str>.filled(node_count, ""), edges)
 }
 
+fn find_ring(
+  graph: Graph,
+  start: Node,
+  least: Size,
+  most: Size,
+  is_member: fn(Node) -> Bool,
+) -> List<Node>? {
+  rings = rings_through(graph, start, Wanted { least, most, enough: 1 }, is_member)
+  expect rings.size <= 1
+  copy try rings.first()
+}
+
 fn ring_sizes(graph: Graph, node: Node) -> List<Int> {
   List.filled_by(8, i => i + 3).filter(size => {
     find_ring(graph, node, Size(size), Size(size), _ => true) is not none
@@ -99,4 +111,36 @@ test "a ring is found between any two of a hub's spokes" {
       expect find_ring(hub, 0, 3, 9, _ => true) == [0, first, first + 12, second + 12, second]
     }
   }
+}
+
+test "every ring of a complete graph is a triangle, and each is listed once" {
+  var edges = List<(Int, Int)>()
+  for b in 0..5 { edges += List.filled_by(b, a => (a, b)) }
+  rings = rings_through(unlabeled(5, edges), 0, Wanted { least: 3, most: 5, enough: 99 }, _ => true)
+  expect rings.sorted() == [[0, 1, 2], [0, 1, 3], [0, 1, 4], [0, 2, 3], [0, 2, 4], [0, 3, 4]]
+}
+
+test "a second ring that's not there is soon ruled out beside a grid" {
+  // A new square shares just its corner 465 with the grid.
+  var grid = square_grid(30)
+  (a, b, c) = (grid.add_node(""), grid.add_node(""), grid.add_node(""))
+  for (from, to) in [(465, a), (a, b), (b, c), (c, 465)] { grid.connect(from, to) }
+  expect rings_through(
+    grid,
+    each(a, b, c),
+    Wanted { least: 3, most: 999, enough: 2 },
+    _ => true,
+  ).size == 1
+}
+
+test "a second ring is soon ruled out on a long main with a spur at each node" {
+  size = 20_000
+  var edges = List<(Int, Int)>()
+  for node in 0..size {
+    edges += [(node, (node + 1) % size), (node, node + size), (node + size, node + 2 * size)]
+  }
+
+  wanted = Wanted { least: 3, most: 3 * size, enough: 2 }
+  expect rings_through(unlabeled(3 * size, edges), 0, wanted, _ => true).map(ring => ring.size)
+    == [size]
 }

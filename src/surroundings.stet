@@ -1,7 +1,7 @@
 // Answers tests about single nodes.
 import ./evidence { Fact, Match, Neighbors }
 import ./graphs { Graph, Link, Node }
-import ./rings { find_ring }
+import ./rings { Wanted, rings_through }
 import ./rules { NeighborCount, Ring, Rule, Test }
 import ./verdicts { is_overridden }
 
@@ -45,7 +45,9 @@ fn Surroundings.has_match(self, node: Node, name: Str) -> Bool {
 }
 
 fn Surroundings.ring_through(self, node: Node, ring: Ring) -> List<Node>? {
-  find_ring(@graph, node, ring.least, ring.most, member => @passes(member, ring.test))
+  wanted = Wanted { least: ring.least, most: ring.most, enough: 1 }
+  var rings = rings_through(@graph, node, wanted, member => @passes(member, ring.test))
+  rings.pop()
 }
 
 fn Surroundings.tally(self, node: Node, count: NeighborCount) -> Size {

@@ -2,7 +2,7 @@
 // try them all. A search that does try them runs out of time here.
 import random { Rng }
 import /src/graphs { Graph, Node }
-import /src/rings { find_ring }
+import /src/rings { Wanted, rings_through }
 
 // A grid with some of its streets missing, and a few that cut across a block. Some junctions are
 // shut, and can't be on a ring.
@@ -22,39 +22,48 @@ fn random_map(edit rng: Rng, side: Int) -> Graph {
 
 fn is_open(streets: Graph, node: Node) -> Bool { streets.labels[node] == "open" }
 
-// The sizes of the rings of up to `most` nodes that begin with this path, by trying every way on.
-fn ring_sizes(streets: Graph, path: [Node], most: Int) -> List<Int> {
+// The rings of up to `most` nodes that begin with this path, by trying every way on.
+fn rings_from(streets: Graph, path: [Node], most: Int) -> List<List<Node>> {
   last = path[path.size - 1]
   if path.size > most or not is_open(streets, last) { return [] }
   if path.size >= 3 {
     if path[1..path.size - 2].any(node => streets.are_joined(node, last)) { return [] }
-    if streets.are_joined(path[0], last) { return [path.size] }
+    if streets.are_joined(path[0], last) { return [copy path] }
   }
 
   streets.links_of(last)
     .filter(link => not path.has(link.to))
-    .flat_map(link => ring_sizes(streets, path + [link.to], most))
+    .flat_map(link => rings_from(streets, path + [link.to], most))
 }
 
-// Whether a ring is found. One that is has to be real.
-fn finds_ring(streets: Graph, start: Node, least: Size, most: Size) -> Bool {
-  ring = find_ring(streets, start, least, most, node => is_open(streets, node)) else return false
-  expect ring[0] == start and least <= ring.size <= most and Set.of(ring).size == ring.size
-  for j, node in ring {
-    expect is_open(streets, node)
-    for i in 0..j {
-      expect streets.are_joined(ring[i], node) == (j - i == 1 or j - i == ring.size - 1)
+// The sorted nodes of each ring that's found. They have to be real, and all different.
+fn found_rings(streets: Graph, start: Node, wanted: Wanted) -> Set<List<Node>> {
+  var found = Set<List<Node>>()
+  for ring in rings_through(streets, start, wanted, node => is_open(streets, node)) {
+    expect ring[0] == start and wanted.least <= ring.size <= wanted.most
+    expect Set.of(ring).size == ring.size
+    for j, node in ring {
+      expect is_open(streets, node)
+      for i in 0..j {
+        expect streets.are_joined(ring[i], node) == (j - i == 1 or j - i == ring.size - 1)
+      }
     }
+
+    expect found.add(ring.sorted())
   }
 
-  true
+  found
+}
+
+fn finds_ring(streets: Graph, start: Node, least: Size, most: Size) -> Bool {
+  not found_rings(streets, start, Wanted { least, most, enough: 1 }).is_empty()
 }
 
 test "a ring of up to 10 junctions is found exactly where there is one" (seed: u64) {
   var rng = random.new(seed)
   streets = random_map(edit rng, 8)
   for node in 0..streets.node_count() {
-    sizes = ring_sizes(streets, [node], 10)
+    sizes = rings_from(streets, [node], 10).map(ring => ring.size)
     least = rng.between(3, 10)
     most = rng.between(least, 10)
     expect finds_ring(streets, node, least, most) == sizes.any(size => least <= size <= most)
@@ -68,5 +77,29 @@ test "a range with no real upper end is answered for every junction of a town" (
     least = rng.between(3, 8)
     has_close_ring = finds_ring(streets, node, least, least + 4)
     expect finds_ring(streets, node, least, 1_000_000) or not has_close_ring
+  }
+}
+
+test "each ring of up to 12 junctions is listed once, until there are enough" (seed: u64) {
+  var rng = random.new(seed)
+  streets = random_map(edit rng, 6)
+  for node in 0..streets.node_count() {
+    least = rng.between(3, 8)
+    most = rng.between(least, 12)
+    rings = rings_from(streets, [node], most).filter(ring => ring.size >= least)
+    all = Set.of(rings.map(ring => ring.sorted()))
+    expect found_rings(streets, node, Wanted { least, most, enough: all.size + 1 }) == all
+    enough = rng.below(all.size + 1)
+    expect found_rings(streets, node, Wanted { least, most, enough }).size == enough
+  }
+}
+
+test "a few rings of any size are found or ruled out for every junction of a town" (seed: u64) {
+  var rng = random.new(seed)
+  streets = random_map(edit rng, 20)
+  for node in 0..streets.node_count() {
+    enough = rng.between(2, 4)
+    expect found_rings(streets, node, Wanted { least: 3, most: 1_000_000, enough }).size
+      >= found_rings(streets, node, Wanted { least: 3, most: 10, enough }).size
   }
 }
