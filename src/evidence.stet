@@ -1,6 +1,6 @@
 // Why a rule matched a node.
 import ./graphs { Graph, Node }
-import ./rules { Pattern, Rule, Test }
+import ./rules { Pattern, Ring, Rule, Test }
 
 // `rule` is the rule's position in its set, and `pattern` the position in that rule of the pattern
 // that fitted. The evidence follows that pattern as it's written, so the matched node comes first.
@@ -60,7 +60,8 @@ pub type Fact =
   | degree(Size)          // How many neighbors the node has in all.
   | counted(Neighbors)    // These neighbors pass a count's test. If it has a maximum, no others do.
   | uncounted(Neighbors)  // These don't, and so a count that has only a maximum stays under it.
-  | ring(List<Node>)      // In order around the ring, from the node itself.
+  | ring(List<Node>)      // In order around the ring, from the node itself. One for each counted.
+  | few_rings(Ring)       // A count of rings that has only a maximum stays under it.
   | has_type(Text)        // For this and the next, the node's own report has the evidence.
   | matches(Text)
   | unmet(Test)

@@ -20,12 +20,20 @@ pub spec fn test_needs(test: Test, other: Rule, is_absent: Bool) -> Bool {
     :has_type(name) => if is_absent { other.overrides.has(name) } else { other.name == name }
     :unless(inner) => test_needs(inner, other, not is_absent)
     :all_of(tests) | :any_of(tests) => any inner in tests { test_needs(inner, other, is_absent) }
-    :ring(ring) => test_needs(ring.test, other, is_absent)
-    :neighbors(count) => {
-      has_maximum = count.most is not none
-      has_minimum = count.least > 0 or not has_maximum
-      (has_minimum and test_needs(count.test, other, is_absent))
-        or (has_maximum and test_needs(count.test, other, not is_absent))
+    :ring(ring) => any is_gone: Bool {
+      count_needs(ring.count.least, ring.count.most, is_absent, is_gone)
+        and test_needs(ring.test, other, is_gone)
+    }
+    :neighbors(count) => any is_gone: Bool {
+      count_needs(count.least, count.most, is_absent, is_gone)
+        and test_needs(count.test, other, is_gone)
     }
   }
+}
+
+// A minimum needs what the things that it counts need, and a maximum needs the opposite.
+pub spec fn count_needs(least: Size, most: Size?, is_absent: Bool, is_gone: Bool) -> Bool {
+  has_maximum = most is not none
+  has_minimum = least > 0 or not has_maximum
+  if is_gone == is_absent { has_minimum } else { has_maximum }
 }

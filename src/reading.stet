@@ -1,6 +1,6 @@
 // Reads rules from text. README.md has the grammar.
 import scan { ParseError, Scanner }
-import ./rules { Branch, NeighborCount, Pattern, Ring, Rule, Test }
+import ./rules { Branch, Count, NeighborCount, Pattern, Ring, Rule, Test, one_or_more }
 import ./words { digits, is_bare, word_bytes }
 
 // Keeps hostile text from overflowing the stack.
@@ -105,9 +105,14 @@ fn read_term(edit input: Scanner) -> Test {
   if eat_keyword(edit input, "not") { return :unless(read_term(edit input)) }
   if eat_keyword(edit input, "type") { return :has_type(read_word(edit input, "a name")) }
   if eat_keyword(edit input, "matches") { return :matches(read_word(edit input, "a name")) }
-  if eat_keyword(edit input, "ring") { return :ring(read_ring(edit input)) }
+  if eat_keyword(edit input, "ring") { return :ring(read_ring(edit input, one_or_more)) }
   if skip_to_token(edit input) is some(next) and next.is_digit() {
-    return :neighbors(read_neighbor_count(edit input))
+    count = read_count(edit input)
+    if eat_noun(edit input, "neighbor") { return :neighbors(read_neighbors(edit input, count)) }
+    if eat_noun(edit input, "ring") { return :ring(read_ring(edit input, count)) }
+    fail input.error(
+      "expected \"neighbors\" or \"rings\" (a label that starts with a digit needs quotes)"
+    )
   }
 
   if eat_token(edit input, "(") {
@@ -119,13 +124,8 @@ fn read_term(edit input: Scanner) -> Test {
   :label(read_word(edit input, "a label or a test"))
 }
 
-fn read_neighbor_count(edit input: Scanner) -> NeighborCount {
-  least = read_number(edit input)
-  most: Size? = if eat_token(edit input, "+") { none } else { read_upper_end(edit input, least) }
-  if not (eat_keyword(edit input, "neighbors") or eat_keyword(edit input, "neighbor")) {
-    fail input.error("expected \"neighbors\" (a label that starts with a digit needs quotes)")
-  }
-
+fn read_neighbors(edit input: Scanner, count: Count) -> NeighborCount {
+  Count { least, most } = count
   if not eat_token(edit input, "(") { return NeighborCount { least, most } }
   via = read_via(edit input)
   test = read_test(edit input)
@@ -133,21 +133,27 @@ fn read_neighbor_count(edit input: Scanner) -> NeighborCount {
   NeighborCount { least, most, test, via }
 }
 
-fn read_ring(edit input: Scanner) -> Ring {
+fn read_ring(edit input: Scanner, count: Count) -> Ring {
   start = token_start(edit input)
   least = read_number(edit input)
   if least < 3 { fail input.error_at(start, "a ring has at least 3 nodes") }
   most = read_upper_end(edit input, least)
-  if not eat_token(edit input, "(") { return Ring { least, most } }
+  if not eat_token(edit input, "(") { return Ring { least, most, count } }
   test = read_test(edit input)
   expect_token(edit input, ")")
-  Ring { least, most, test }
+  Ring { least, most, test, count }
 }
 
-// Reads the "to 6" of "5 to 6". Without one, the range is of just one number.
-fn read_upper_end(edit input: Scanner, least: Size) -> Size {
-  claim if succeeds { result >= least }
+fn read_count(edit input: Scanner) -> Count {
+  least = read_number(edit input)
+  Count { least, most: read_upper_end(edit input, least) }
+}
 
+// Reads the "to 6" of "5 to 6", or the "+" of "5+". Without either, the range is of one number.
+fn read_upper_end(edit input: Scanner, least: Size) -> Size? {
+  claim if succeeds { (result else least) >= least }
+
+  if eat_token(edit input, "+") { return none }
   if not eat_keyword(edit input, "to") { return least }
   start = token_start(edit input)
   most = read_number(edit input)
@@ -218,6 +224,11 @@ fn expect_token(edit input: Scanner, token: Str) {
 fn eat_keyword(edit input: Scanner, keyword: Str) -> Bool {
   _ = skip_to_token(edit input)
   input.eat_keyword(keyword, word_bytes)
+}
+
+// What's counted may be singular or plural, whatever the count.
+fn eat_noun(edit input: Scanner, singular: Str) -> Bool {
+  eat_keyword(edit input, singular) or eat_keyword(edit input, "{singular}s")
 }
 
 fn token_start(edit input: Scanner) -> Size {

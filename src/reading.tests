@@ -41,6 +41,16 @@ test "a ring has a size or a range, and may have a test for its nodes" {
   expect complaint("rule a = ring 2 to 6") == "1:15 a ring has at least 3 nodes"
 }
 
+test "rings may be counted, and their size may be open" {
+  expect parsed("ring 6") == parsed("1+ rings 6") and parsed("2 ring 6") == parsed("2 rings 6")
+  expect parsed("1 to 2 rings 3+ (C)")
+    == :ring(Ring { least: 3, most: none, test: :label("C"), count: Count { least: 1, most: 2 } })
+  expect complaint("rule a = 2 rings") == "1:17 expected a number"
+  expect complaint("rule a = 2 rings 2") == "1:18 a ring has at least 3 nodes"
+  expect complaint("rule a = 3 to 2 rings 6") == "1:15 no number is in the range 3 to 2"
+  expect complaint("rule a = rings 6") == `1:16 expected "rule" or "helper"`
+}
+
 test "branches belong to the whole test before them" {
   oxygen = Branch { pattern: Pattern { test: :label("O") }, via: "double" }
   expect read_rules("rule a = C or S with (via double O)")[0].patterns

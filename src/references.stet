@@ -1,6 +1,6 @@
 // Finds where a rule asks about other rules.
 import ./needs { needs, pattern_needs, test_needs }
-import ./rules { NeighborCount, Pattern, Rule, Test }
+import ./rules { Count, Pattern, Rule, Test }
 
 pub data Reference {
   name: Text,
@@ -8,6 +8,9 @@ pub data Reference {
   effect: Effect,    // What a yes does for the asking rule.
   distance: Int,     // It asks about nodes at most this many edges from the one that's being typed.
 }
+
+// No graph can have this many nodes.
+const any_distance: Int = Size.largest()
 
 // Whether a node that passes a test thereby helps the rule to match, hinders it, or could do both.
 pub type Effect = helps | hinders | both
@@ -73,8 +76,11 @@ fn in_test(test: Test, effect: Effect, distance: Int) -> List<Reference> {
     :anything | :label(_) => []
     :has_type(name) => [Reference { name, is_to_type: true, effect, distance }]
     :matches(name) => [Reference { name, is_to_type: false, effect, distance }]
-    :neighbors(count) => in_test(count.test, counted_effect(count, effect), distance + 1)
-    :ring(ring) => in_test(ring.test, effect, distance + ring.most / 2)
+    :neighbors(count) => in_test(count.test, counted_effect(count.range(), effect), distance + 1)
+    :ring(ring) => {
+      farthest = if ring.most is some(most) { distance + most / 2 } else { any_distance }
+      in_test(ring.test, counted_effect(ring.count, effect), farthest)
+    }
     :unless(inner) => in_test(inner, opposite(effect), distance)
     :all_of(tests) | :any_of(tests) => {
       var found = List<Reference>()
@@ -95,7 +101,7 @@ fn in_test(test: Test, effect: Effect, distance: Int) -> List<Reference> {
   }
 }
 
-// One more neighbor helps to reach a minimum, and hinders staying under a maximum.
-fn counted_effect(count: NeighborCount, effect: Effect) -> Effect {
+// One more of what's counted helps to reach a minimum, and hinders staying under a maximum.
+fn counted_effect(count: Count, effect: Effect) -> Effect {
   if count.most is none { effect } else if count.least == 0 { opposite(effect) } else { :both }
 }

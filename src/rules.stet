@@ -50,8 +50,18 @@ pub data NeighborCount { least: Size, most: Size?, test: Test = :anything, via: 
 
 pub fn NeighborCount.counts_all(self) -> Bool { @test is :anything and @via is none }
 
-pub fn NeighborCount.allows(self, count: Size) -> Bool { @least <= count <= (@most else count) }
+pub fn NeighborCount.range(self) -> Count { Count { least: @least, most: @most } }
 
-// A closed path through the node, with no edge across it. It has `least` to `most` nodes, and all
-// of them pass the test.
-pub data Ring { least: Size, most: Size, test: Test = :anything } where 3 <= least <= most
+// How many of something there have to be.
+pub data Count { least: Size, most: Size? } where least <= (most else least)
+
+pub fn Count.allows(self, number: Size) -> Bool { @least <= number <= (@most else number) }
+
+pub fn Count.is_only_maximum(self) -> Bool { @least == 0 and @most is not none }
+
+pub const one_or_more = Count { least: 1, most: none }
+
+// How many rings go through a node. A ring is a closed path with no edge across it. It's counted if
+// it has `least` to `most` nodes, and all of them pass the test.
+pub data Ring { least: Size, most: Size?, test: Test = :anything, count: Count = one_or_more }
+  where 3 <= least <= (most else least)

@@ -12,8 +12,8 @@ pub fn Surroundings.passes(self, node: Node, test: Test) -> Bool {
   match test {
     :anything => true
     :label(label) => @graph.labels[node] == label
-    :neighbors(count) => count.allows(@tally(node, count))
-    :ring(ring) => @ring_through(node, ring) is not none
+    :neighbors(count) => count.range().allows(@tally(node, count))
+    :ring(ring) => ring.count.allows(@counted_rings(node, ring).size)
     :has_type(name) => @has_match(node, name) and not is_overridden(@rules, @found[node], name)
     :matches(name) => @has_match(node, name)
     :unless(inner) => not @passes(node, inner)
@@ -28,7 +28,10 @@ pub fn Surroundings.facts(self, node: Node, test: Test) -> List<Fact> {
     :anything => []
     :label(label) => [:label(label)]
     :neighbors(count) => [@count_fact(node, count)]
-    :ring(ring) => [:ring(@ring_through(node, ring) else panic("the node is in a ring"))]
+    :ring(ring) => {
+      if ring.count.is_only_maximum() { return [:few_rings(ring)] }
+      @counted_rings(node, ring).map(nodes => Fact.ring(nodes))
+    }
     :has_type(name) => [:has_type(name)]
     :matches(name) => [:matches(name)]
     :unless(inner) => [:unmet(inner)]
@@ -44,10 +47,17 @@ fn Surroundings.has_match(self, node: Node, name: Str) -> Bool {
   @found[node].any(found => found.name == name)
 }
 
-fn Surroundings.ring_through(self, node: Node, ring: Ring) -> List<Node>? {
-  wanted = Wanted { least: ring.least, most: ring.most, enough: 1 }
-  var rings = rings_through(@graph, node, wanted, member => @passes(member, ring.test))
-  rings.pop()
+fn Surroundings.counted_rings(self, node: Node, ring: Ring) -> List<List<Node>> {
+  rings_through(@graph, node, @wanted(ring), member => @passes(member, ring.test))
+}
+
+// There may be far too many rings to list, so this asks for just enough to settle the count.
+fn Surroundings.wanted(self, ring: Ring) -> Wanted {
+  Wanted {
+    least: ring.least,
+    most: ring.most else @graph.node_count(),
+    enough: if ring.count.most is some(most) { most + 1 } else { ring.count.least },
+  }
 }
 
 fn Surroundings.tally(self, node: Node, count: NeighborCount) -> Size {
@@ -61,7 +71,7 @@ fn Surroundings.count_fact(self, node: Node, count: NeighborCount) -> Fact {
 
   // Under a maximum, a neighbor that counts now may stop counting as a type spreads. Those that
   // don't count never start to, so they're the evidence that stays true.
-  is_maximum = count.least == 0 and count.most is not none
+  is_maximum = count.range().is_only_maximum()
   nodes = links.filter_map(link => if @counts(link, count) != is_maximum { link.to } else { none })
   neighbors = Neighbors { nodes, test: count.test, via: count.via }
   if is_maximum { :uncounted(neighbors) } else { :counted(neighbors) }

@@ -1,7 +1,7 @@
 // Puts reports into words. Tests are written as they would be in a rule.
 import ./evidence { Fact, Finding, Match, Neighbors }
 import ./graphs { Node }
-import ./rules { NeighborCount, Ring, Test }
+import ./rules { Count, NeighborCount, Ring, Test, one_or_more }
 import ./verdicts { Report }
 import ./words { written }
 
@@ -51,6 +51,7 @@ fn fact_text(fact: Fact) -> Text {
     :counted(some_of) => "neighbors {some_of.nodes} pass {filter_text(some_of.via, some_of.test)}"
     :uncounted(some_of) => "neighbors {some_of.nodes} fail {filter_text(some_of.via, some_of.test)}"
     :ring(nodes) => "ring {nodes}"
+    :few_rings(ring) => ring_text(ring)
     :has_type(name) => test_text(:has_type(name))
     :matches(name) => test_text(:matches(name))
     :unmet(test) => "not {term_text(test)}"
@@ -62,7 +63,7 @@ pub fn test_text(test: Test) -> Text {
     :anything | :all_of([]) => "any"
     :any_of([]) => "not any"
     :label(label) => written(label)
-    :neighbors(count) => count_text(count)
+    :neighbors(count) => neighbors_text(count)
     :ring(ring) => ring_text(ring)
     :has_type(name) => "type {written(name)}"
     :matches(name) => "matches {written(name)}"
@@ -76,23 +77,26 @@ fn term_text(test: Test) -> Text {
   if test is :all_of(_) | :any_of(_) { "({test_text(test)})" } else { test_text(test) }
 }
 
-fn count_text(count: NeighborCount) -> Text {
-  range = if count.most is some(most) { range_text(count.least, most) } else { "{count.least}+" }
-  noun = if range == "1" { "neighbor" } else { "neighbors" }
-  if count.counts_all() {
-    "{range} {noun}"
-  } else {
-    "{range} {noun}{filter_text(count.via, count.test)}"
-  }
+fn neighbors_text(count: NeighborCount) -> Text {
+  counted = count_text(count.range(), "neighbor")
+  if count.counts_all() { counted } else { "{counted}{filter_text(count.via, count.test)}" }
 }
 
 fn ring_text(ring: Ring) -> Text {
-  sized = "ring {range_text(ring.least, ring.most)}"
-  if ring.test is :anything { sized } else { "{sized} ({test_text(ring.test)})" }
+  var text = if ring.count == one_or_more { "ring" } else { count_text(ring.count, "ring") }
+  text.add(" {range_text(ring.least, ring.most)}")
+  if ring.test is not :anything { text.add(" ({test_text(ring.test)})") }
+  text
 }
 
-fn range_text(least: Size, most: Size) -> Text {
-  if least == most { "{least}" } else { "{least} to {most}" }
+fn count_text(count: Count, singular: Str) -> Text {
+  range = range_text(count.least, count.most)
+  if range == "1" { "1 {singular}" } else { "{range} {singular}s" }
+}
+
+fn range_text(least: Size, most: Size?) -> Text {
+  upper = most else return "{least}+"
+  if least == upper { "{least}" } else { "{least} to {upper}" }
 }
 
 fn filter_text(via: Str?, test: Test) -> Text {

@@ -8,6 +8,7 @@ test "a test is written as it was read" {
     `not (C or "not") and (type a or not matches "b c")`,
     "1 neighbor or 2+ neighbors(H or F) or 0 to 1 neighbors(via double any)",
     "ring 3 and ring 5 to 6 (C and 3 neighbors)",
+    "ring 3+ or 1 ring 6 or 2+ rings 3+ (C) or 0 to 1 rings 5 to 6",
   )
 
   expect test_text(read_back(text)) == text
@@ -20,6 +21,11 @@ test "any label reads back the same" (label: Text) {
 const awkward_words: List<Text> = ["C", "not", "via", "3-way", "", "a b", `"\`, "#", "Straße"]
 
 fn random_word(edit rng: Rng) -> Text { awkward_words[rng.below(awkward_words.size)] }
+
+fn random_count(edit rng: Rng) -> Count {
+  least = rng.below(3)
+  Count { least, most: if rng.chance(0.5) { least + rng.below(3) } else { none } }
+}
 
 // An `and` or an `or` has at least two parts, as one that's read does.
 fn random_test(edit rng: Rng, depth: Int) -> Test {
@@ -37,8 +43,9 @@ fn random_test(edit rng: Rng, depth: Int) -> Test {
     })
     5 => :ring(Ring {
       least: least + 3,
-      most: least + rng.between(3, 5),
+      most: if rng.chance(0.7) { least + rng.between(3, 5) } else { none },
       test: random_test(edit rng, depth - 1),
+      count: random_count(edit rng),
     })
     6 => :unless(random_test(edit rng, depth - 1))
     7 => :all_of(List.filled_by(rng.between(2, 5), _ => random_test(edit rng, depth - 1)))

@@ -56,6 +56,8 @@ fn check_streets(side: Int) {
     """
 
   check("street grid", graph, rules, [("inner", (side - 2).pow(2)), ("-", 0)])
+  check("junctions on two loops", graph, "rule a = 2+ rings 3+", [("a", side * side)])
+  check("junctions of four blocks", graph, "rule a = 4 rings 4", [("a", (side - 2).pow(2))])
 }
 
 // The type has to spread one node at a time, from the far end.

@@ -1,7 +1,7 @@
 // Compares the package with the model, on random graphs and rules.
-import nodetypes { Match, Pattern, Report, Ring, Rule, RuleSet, assign }
+import nodetypes { Count, Match, Pattern, Report, Ring, Rule, RuleSet, assign }
 import random
-import ./model { View, all_matches }
+import ./model { View, all_matches, rings_of }
 import ./worlds { World, random_rules, random_tree, random_world }
 
 pub fn survivors(report: Report) -> List<Match> {
@@ -18,7 +18,8 @@ pub fn survivors(report: Report) -> List<Match> {
 pub fn expect_agreement(world: World, rule_set: RuleSet) {
   rules = rule_set.rules
   matches = all_matches(world, rules)
-  view = View { world, rules, known: matches, possible: matches }
+  all_rings = rings_of(world)
+  view = View { world, all_rings, rules, known: matches, possible: matches }
   reports = assign(rule_set, world.graph()).reports
   expect reports.size == world.labels.size
   for node, report in reports {
@@ -61,6 +62,17 @@ test "a ring is found exactly where the model finds it" (seed: u64) {
   world = random_world(edit rng)
   for least in 3..=7 {
     ring = Ring { least, most: least + rng.below(2) }
+    expect_agreement(world, only(Pattern { test: :ring(ring) }))
+  }
+}
+
+test "a node has just as many rings as the model counts" (seed: u64) {
+  var rng = random.new(seed)
+  world = random_world(edit rng)
+  least = rng.between(3, 5)
+  most: Size? = if rng.chance(0.5) { least + rng.below(2) } else { none }
+  for number in 0..8 {
+    ring = Ring { least, most, count: Count { least: number, most: number } }
     expect_agreement(world, only(Pattern { test: :ring(ring) }))
   }
 }

@@ -1,10 +1,10 @@
 // Has the model check the package's evidence.
 import nodetypes {
-  Fact, Finding, Match, NeighborCount, Pattern, Report, Ring, RuleSet, Test, assign,
+  Count, Fact, Finding, Match, NeighborCount, Pattern, Report, Ring, RuleSet, Test, assign,
 }
 import random
 import ./agreement { only, survivors }
-import ./model { Matches, View, all_matches, is_ring, neighbors }
+import ./model { Matches, View, all_matches, is_ring, neighbors, rings_of }
 import ./worlds { World, random_rules, random_world }
 
 fn is_true(view: View, node: Int, fact: Fact) -> Bool {
@@ -13,6 +13,7 @@ fn is_true(view: View, node: Int, fact: Fact) -> Bool {
     :has_type(name) => view.passes(:has_type(name), node)
     :matches(name) => view.passes(:matches(name), node)
     :unmet(test) => view.passes(:unless(test), node)
+    :few_rings(ring) => view.passes(:ring(ring), node)
     :degree(count) => neighbors(view.world, node).size == count
     :counted(each) => each.nodes.all(other => {
       neighbors(view.world, node, each.via).has(other) and view.passes(each.test, other)
@@ -54,6 +55,22 @@ fn settles_count(view: View, node: Int, count: NeighborCount, fact: Fact) -> Boo
     and (count.most is none or unlisted.all(other => view.passes(:unless(count.test), other)))
 }
 
+// Whether the facts list enough different rings that fit, and under a maximum, all that could.
+fn settles_rings(view: View, node: Int, ring: Ring, facts: [Fact]) -> Bool {
+  Count { least, most } = ring.count
+  if least == 0 and most is not none { return facts == [Fact.few_rings(ring)] }
+  fitting = view.rings(ring, node)
+  var listed = Set<List<Int>>()
+  for fact in facts {
+    :ring(members) = fact else return false
+    nodes = members.map(member => Int(member)).sorted()
+    if not (fitting.has(nodes) and listed.add(nodes)) { return false }
+  }
+
+  limit = most else return listed.size == least
+  least <= listed.size <= limit and listed.size == view.opposite().rings(ring, node).size
+}
+
 // Whether these facts, if they're true, show that the node passes the test, with none to spare.
 fn are_enough(view: View, node: Int, test: Test, facts: [Fact]) -> Bool {
   match test {
@@ -63,10 +80,7 @@ fn are_enough(view: View, node: Int, test: Test, facts: [Fact]) -> Bool {
     :matches(name) => facts == [Fact.matches(name)]
     :unless(inner) => facts == [Fact.unmet(inner)]
     :neighbors(count) => facts is [fact] and settles_count(view, node, count, fact)
-    :ring(ring) => facts is [:ring(members)]
-      and has_no_repeats(members)
-      and ring.least <= members.size <= ring.most
-      and members.all(member => view.passes(ring.test, member))
+    :ring(ring) => settles_rings(view, node, ring, facts)
     :any_of(tests) => tests.any(inner => are_enough(view, node, inner, facts))
     :all_of(tests) => any split in 0..=facts.size {
       are_enough(view, node, tests[0], facts[..split])
@@ -105,12 +119,13 @@ fn matches_in(report: Report) -> List<Match> {
 fn expect_convincing_evidence(world: World, rule_set: RuleSet) {
   reports = assign(rule_set, world.graph()).reports
   possible = all_matches(world, rule_set.rules)
+  all_rings = rings_of(world)
 
   // A match is believed once its evidence needs only matches that are believed already.
   var believed = Matches()
   while believed != possible {
     known = copy believed
-    view = View { world, rules: rule_set.rules, known, possible }
+    view = View { world, all_rings, rules: rule_set.rules, known, possible }
     for node, report in reports {
       for found in matches_in(report) {
         if is_convincing(view, node, found) { believed.add((found.name, node)) }
@@ -149,6 +164,18 @@ test "the evidence for a ring, a count or an alternative is enough" (seed: u64) 
     )
     for test in counts + [ring, alternatives] {
       expect_convincing_evidence(world, only(Pattern { test }))
+    }
+  }
+}
+
+test "the evidence for a count of rings has each that was counted" (seed: u64) {
+  var rng = random.new(seed)
+  world = random_world(edit rng)
+  for least in 0..4 {
+    maximums: List<Size?> = [none, least, least + 3]
+    for most in maximums {
+      ring = Ring { least: 3, most: none, count: Count { least, most } }
+      expect_convincing_evidence(world, only(Pattern { test: :ring(ring) }))
     }
   }
 }

@@ -12,14 +12,23 @@ fn wishes_of_test(test: Test, answer: Bool) -> List<Wish> {
     :matches(name) => [Wish { name, is_for_type: false, answer }]
     :unless(inner) => wishes_of_test(inner, not answer)
     :all_of(tests) | :any_of(tests) => tests.flat_map(inner => wishes_of_test(inner, answer))
-    :ring(ring) => wishes_of_test(ring.test, answer)
+    :ring(ring) => {
+      answers(ring.count.least, ring.count.most, answer)
+        .flat_map(counts => wishes_of_test(ring.test, counts))
+    }
     :neighbors(count) => {
-      var wishes = List<Wish>()
-      if count.least > 0 or count.most is none { wishes += wishes_of_test(count.test, answer) }
-      if count.most is not none { wishes += wishes_of_test(count.test, not answer) }
-      wishes
+      answers(count.least, count.most, answer)
+        .flat_map(counts => wishes_of_test(count.test, counts))
     }
   }
+}
+
+// Whether it could help a count to give this answer if a thing is counted, if it isn't, or both.
+fn answers(least: Size, most: Size?, answer: Bool) -> List<Bool> {
+  var helpful = List<Bool>()
+  if least > 0 or most is none { helpful.push(answer) }
+  if most is not none { helpful.push(not answer) }
+  helpful
 }
 
 fn wishes_of_pattern(pattern: Pattern) -> List<Wish> {

@@ -1,20 +1,27 @@
 // What the rules mean, worked out by brute force. It takes only data types from the package, and
 // knows nothing of dependency order.
-import nodetypes { Branch, Pattern, Rule, Test }
+import nodetypes { Branch, Pattern, Ring, Rule, Test }
 import ./worlds { World }
 
 // Which rules match which nodes.
 pub type Matches = Set<(Text, Int)>
 
 // A test passes on the strength of `known` matches, and the absence of any that aren't `possible`.
-pub data View { world: read World, rules: [Rule], known: read Matches, possible: read Matches }
+pub data View {
+  world: read World,
+  all_rings: [List<Int>],
+  rules: [Rule],
+  known: read Matches,
+  possible: read Matches,
+}
 
 // Closes in from both sides on the matches that the rules force, and checks that none is left open.
 pub fn all_matches(world: World, rules: [Rule]) -> Matches {
+  all_rings = rings_of(world)
   var known = Matches()
   loop {
-    possible = derive(world, rules, known)
-    next = derive(world, rules, possible)
+    possible = derive(world, all_rings, rules, known)
+    next = derive(world, all_rings, rules, possible)
     if next == known {
       expect possible == known
       return known
@@ -24,10 +31,10 @@ pub fn all_matches(world: World, rules: [Rule]) -> Matches {
   }
 }
 
-fn derive(world: World, rules: [Rule], possible: Matches) -> Matches {
+fn derive(world: World, all_rings: [List<Int>], rules: [Rule], possible: Matches) -> Matches {
   var known = Matches()
   loop {
-    view = View { world, rules, known, possible }
+    view = View { world, all_rings, rules, known, possible }
     var next = Matches()
     for rule in rules {
       for node in 0..world.labels.size {
@@ -48,18 +55,11 @@ pub fn View.passes(self, test: Test, node: Int) -> Bool {
   match test {
     :anything => true
     :label(label) => @world.labels[node] == label
-    :neighbors(count) => {
-      around = neighbors(@world, node, count.via)
-      at_most = around.count(other => @opposite().passes(count.test, other))
-      around.count(other => @passes(count.test, other)) >= count.least
-        and (count.most is none or count.most is some(most) and at_most <= most)
-    }
-    :ring(ring) => subsets(@world.labels.size).any(nodes => {
-      nodes.has(node)
-        and ring.least <= nodes.size <= ring.most
-        and is_ring(@world, nodes)
-        and nodes.all(member => @passes(ring.test, member))
+    :neighbors(count) => @is_in_range(count.least, count.most, view => {
+      neighbors(@world, node, count.via).count(other => view.passes(count.test, other))
     })
+    :ring(ring) =>
+      @is_in_range(ring.count.least, ring.count.most, view => { view.rings(ring, node).size })
     :matches(name) => @known.has((name, node))
     :has_type(name) => @known.has((name, node))
       and not @rules.any(rule => rule.overrides.has(name) and @possible.has((rule.name, node)))
@@ -67,6 +67,20 @@ pub fn View.passes(self, test: Test, node: Int) -> Bool {
     :all_of(tests) => tests.all(inner => @passes(inner, node))
     :any_of(tests) => tests.any(inner => @passes(inner, node))
   }
+}
+
+// A minimum has to be met by what's known, and a maximum by all that's possible.
+fn View.is_in_range(self, least: Size, most: Size?, tally: fn(View) -> Int) -> Bool {
+  tally(self) >= least and (most is none or most is some(limit) and tally(@opposite()) <= limit)
+}
+
+// The sorted nodes of each ring that has this node and fits the test, whatever its count.
+pub fn View.rings(self, ring: Ring, node: Int) -> List<List<Int>> {
+  @all_rings.filter(nodes => {
+    nodes.has(node)
+      and ring.least <= nodes.size <= (ring.most else nodes.size)
+      and nodes.all(member => @passes(ring.test, member))
+  })
 }
 
 // Tries every way to place the pattern at the node, and then the branches that are still waiting.
@@ -82,6 +96,11 @@ pub fn neighbors(world: World, node: Int, via: Str? = none) -> List<Int> {
   world.edges
     .filter(edge => (edge.a == node or edge.b == node) and (via is none or via == edge.label))
     .map(edge => edge.a + edge.b - node)
+}
+
+// The sorted nodes of each ring.
+pub fn rings_of(world: World) -> List<List<Int>> {
+  subsets(world.labels.size).filter(nodes => nodes.size >= 3 and is_ring(world, nodes))
 }
 
 fn subsets(size: Int) -> List<List<Int>> {

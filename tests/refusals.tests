@@ -1,5 +1,5 @@
 // The package has to refuse the rules that have a fault, and accept all the others.
-import nodetypes { NeighborCount, Pattern, Ring, Rule, RuleSet, Test }
+import nodetypes { Count, NeighborCount, Pattern, Ring, Rule, RuleSet, Test }
 import random
 import ./agreement { expect_agreement }
 import ./faults { are_sound, have_fault }
@@ -36,6 +36,8 @@ fn around(test: Test) -> List<Test> {
     :all_of([:label("x"), test]),
     :any_of([test, :label("y")]),
     :ring(Ring { least: 3, most: 4, test }),
+    :ring(Ring { least: 3, most: none, test, count: Count { least: 0, most: 1 } }),
+    :ring(Ring { least: 3, most: 4, test, count: Count { least: 1, most: 2 } }),
     :neighbors(NeighborCount { least: 0, most: none, test }),
     :neighbors(NeighborCount { least: 1, most: none, test }),
     :neighbors(NeighborCount { least: 0, most: 1, test }),

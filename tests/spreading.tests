@@ -95,6 +95,11 @@ test "a type spreads from the far side of a long ring" {
   expect_spread(route, "rule a = source | p1 with (matches a) | p0 and {far}")
 }
 
+test "a type spreads from the far side of a ring whose size is open" {
+  far = "ring 3+ (p0 or filler or p1 and matches a)"
+  expect_spread([:ring(3, 10_000)], "rule a = source | p1 with (matches a) | p0 and {far}")
+}
+
 test "the rule that sees farthest decides, wherever it is in a circle of rules" {
   is_far_first = each(true, false)
   for route in routes() {

@@ -1,5 +1,5 @@
 // Small random graphs and rules, with few labels and names so that they often meet.
-import nodetypes { Branch, Graph, NeighborCount, Pattern, Ring, Rule, RuleSet, Test }
+import nodetypes { Branch, Count, Graph, NeighborCount, Pattern, Ring, Rule, RuleSet, Test }
 import random { Rng }
 import ./faults { are_sound }
 
@@ -136,18 +136,26 @@ fn random_test(edit rng: Rng, names: [Text], depth: Int) -> Test {
       test = random_test(edit rng, names, depth - 1)
       :neighbors(NeighborCount { least, most, test, via: random_via(edit rng) })
     }
-    7 => {
-      least = rng.between(3, 5)
-      :ring(Ring {
-        least,
-        most: least + rng.below(3),
-        test: random_test(edit rng, names, depth - 1),
-      })
-    }
+    7 => :ring(random_ring(edit rng, names, depth - 1))
     8 => :unless(random_test(edit rng, names, depth - 1))
     9 => :all_of(List.filled_by(2, _ => random_test(edit rng, names, depth - 1)))
     else => :any_of(List.filled_by(2, _ => random_test(edit rng, names, depth - 1)))
   }
+}
+
+fn random_ring(edit rng: Rng, names: [Text], depth: Int) -> Ring {
+  least = rng.between(3, 5)
+  Ring {
+    least,
+    most: if rng.chance(0.8) { least + rng.below(3) } else { none },
+    test: random_test(edit rng, names, depth),
+    count: if rng.chance(0.5) { Count { least: 1, most: none } } else { random_count(edit rng) },
+  }
+}
+
+fn random_count(edit rng: Rng) -> Count {
+  least = rng.below(3)
+  Count { least, most: if rng.chance(0.5) { least + rng.below(3) } else { none } }
 }
 
 fn random_label(edit rng: Rng) -> Test { :label(either(edit rng, "x", "y")) }

@@ -1,0 +1,87 @@
+// Counts of rings, what rings hold and which edges are on them, in graphs whose answers are known.
+import nodetypes { Fact, Finding, Graph, RuleSet, assign }
+
+// A graph with edges along each path. Nodes are labeled C and edges aren't, unless they're listed.
+fn graph_of(paths: [List<Int>], labels: [(Int, Str)] = [], doubles: [(Int, Int)] = []) -> Graph {
+  var names = List<Str>.filled((paths.join([]).max() else 0) + 1, "C")
+  for (node, label) in labels { names[node] = label }
+  var graph = Graph.of(names, [])
+  for path in paths {
+    for at in 1..path.size {
+      (a, b) = (path[at - 1], path[at])
+      graph.connect(a, b, if doubles.has((a, b)) { "double" } else { "" })
+    }
+  }
+
+  graph
+}
+
+fn naphthalene(labels: [(Int, Str)] = []) -> Graph {
+  graph_of([[0, 1, 2, 3, 4, 5, 0], [0, 6, 7, 8, 9, 1]], labels)
+}
+
+fn biphenyl() -> Graph { graph_of([[0, 1, 2, 3, 4, 5, 0, 6, 7, 8, 9, 10, 11, 6]]) }
+
+// A ladder of three squares, and one pipe from it to another square.
+fn network() -> Graph {
+  graph_of([[0, 1, 2, 3, 7, 6, 5, 4, 0], [1, 5], [2, 6], [7, 8, 9, 10, 11, 8]], [(0, "source")])
+}
+
+fn nodes_in(from: Int, to: Int) -> List<Int> { List.filled_by(to - from + 1, at => from + at) }
+
+fn passing(patterns: Str, graph: Graph) -> List<Int> {
+  typing = assign(RuleSet.parse("rule a = {patterns}"), graph)
+  nodes_in(0, graph.node_count() - 1).filter(node => typing.type_of(node) == "a")
+}
+
+// Node 0's evidence in words, with a line for each place of the pattern.
+fn reasons(pattern: Str, graph: Graph) -> List<Text> {
+  assign(RuleSet.parse("rule a = {pattern}"), graph)
+    .explain(0)
+    .lines()[2..]
+    .map(line => { Text(line.trim()) })
+}
+
+fn evidence(pattern: Str, graph: Graph) -> List<Finding> {
+  verdict = assign(RuleSet.parse("rule a = {pattern}"), graph).reports[0].verdict
+  :typed(found) = verdict else panic("node 0 should pass")
+  found.evidence
+}
+
+fn refusal(patterns: Str) -> Text {
+  _ = RuleSet.parse("rule a = {patterns}") catch e { return "{e}" }
+  "accepted"
+}
+
+const own_absence = "a rule depends on its own absence: a needs the absence of a"
+
+test "only the atoms where rings fuse are on two of them" {
+  expect passing("2 rings 6", naphthalene()) == [0, 1]
+  expect passing("1 ring 3+", naphthalene()) == nodes_in(2, 9)
+  expect passing("2+ rings 3+", biphenyl()).is_empty()
+}
+
+test "every ring counts, and not just a smallest set" {
+  norbornane = graph_of([[0, 1, 2, 3], [0, 4, 5, 3], [0, 6, 3]])
+  expect passing("3 rings 3+", norbornane) == [0, 3]
+  expect passing("2 rings 5", norbornane) == [0, 3, 6]
+  expect passing("0 rings 6", norbornane) == [6]
+  cube = graph_of([[0, 1, 2, 3, 0, 4, 5, 6, 7, 4], [1, 5], [2, 6], [3, 7]])
+  expect passing(each("3 rings 4", "3 rings 6", "6 rings 3+"), cube) == nodes_in(0, 7)
+}
+
+test "the evidence lists the counted rings, and just states a maximum" {
+  facts: List<Fact> = [:ring([0, 1, 2, 3, 4, 5]), :ring([0, 1, 9, 8, 7, 6])]
+  expect evidence("2 rings 6", naphthalene()) == [Finding { node: 0, facts }]
+  expect reasons("1 to 5 rings 6", naphthalene())
+    == ["node 0: ring [0, 1, 2, 3, 4, 5], ring [0, 1, 9, 8, 7, 6]"]
+  expect reasons("1+ rings 6", naphthalene()) == ["node 0: ring [0, 1, 2, 3, 4, 5]"]
+  expect reasons("0 to 2 rings 6 and 0 rings 7+", naphthalene())
+    == ["node 0: 0 to 2 rings 6, 0 rings 7+"]
+}
+
+test "a maximum on a count of rings asks for an absence, and one on their size doesn't" {
+  expect passing("source | 0 rings 4 (not matches a)", network()) == [0, 4]
+  expect refusal(each("1 ring 6 (matches a)", "0 rings 6 (type a)")) == own_absence
+  expect refusal("2+ rings 3 to 6 (matches a)") == "accepted"
+}
