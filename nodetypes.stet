@@ -25,6 +25,7 @@ pub type Pattern = rules.Pattern
 pub type Branch = rules.Branch
 pub type Test = rules.Test
 pub type Ring = rules.Ring
+pub type Holding = rules.Holding
 pub type Count = rules.Count
 pub type NeighborCount = rules.NeighborCount
 

@@ -1,6 +1,6 @@
 // What it means for a rule to depend on another, or on its absence. This is only for claims, and
 // references.stet has the code that they check.
-import ./rules { Pattern, Rule, Test }
+import ./rules { Holding, Pattern, Rule, Test }
 
 // Whether a rule could match because `other` matches some node, or with `is_absent`, because it
 // doesn't.
@@ -22,11 +22,20 @@ pub spec fn test_needs(test: Test, other: Rule, is_absent: Bool) -> Bool {
     :all_of(tests) | :any_of(tests) => any inner in tests { test_needs(inner, other, is_absent) }
     :ring(ring) => any is_gone: Bool {
       count_needs(ring.count.least, ring.count.most, is_absent, is_gone)
-        and test_needs(ring.test, other, is_gone)
+        and (test_needs(ring.test, other, is_gone)
+          or any holding in ring.having { holding_needs(holding, other, is_gone) })
     }
     :neighbors(count) => any is_gone: Bool {
       count_needs(count.least, count.most, is_absent, is_gone)
         and test_needs(count.test, other, is_gone)
+    }
+  }
+}
+
+pub spec fn holding_needs(holding: Holding, other: Rule, is_absent: Bool) -> Bool {
+  match holding {
+    :nodes(count, test) => any is_gone: Bool {
+      count_needs(count.least, count.most, is_absent, is_gone) and test_needs(test, other, is_gone)
     }
   }
 }

@@ -1,6 +1,6 @@
 // Reads rules from text. README.md has the grammar.
 import scan { ParseError, Scanner }
-import ./rules { Branch, Count, NeighborCount, Pattern, Ring, Rule, Test, one_or_more }
+import ./rules { Branch, Count, Holding, NeighborCount, Pattern, Ring, Rule, Test, one_or_more }
 import ./words { digits, is_bare, word_bytes }
 
 // Keeps hostile text from overflowing the stack.
@@ -115,13 +115,15 @@ fn read_term(edit input: Scanner) -> Test {
     )
   }
 
-  if eat_token(edit input, "(") {
-    test = read_test(edit input)
-    expect_token(edit input, ")")
-    return test
-  }
-
+  if skip_to_token(edit input) == '(' { return read_enclosed(edit input) }
   :label(read_word(edit input, "a label or a test"))
+}
+
+fn read_enclosed(edit input: Scanner) -> Test {
+  expect_token(edit input, "(")
+  test = read_test(edit input)
+  expect_token(edit input, ")")
+  test
 }
 
 fn read_neighbors(edit input: Scanner, count: Count) -> NeighborCount {
@@ -138,10 +140,23 @@ fn read_ring(edit input: Scanner, count: Count) -> Ring {
   least = read_number(edit input)
   if least < 3 { fail input.error_at(start, "a ring has at least 3 nodes") }
   most = read_upper_end(edit input, least)
-  if not eat_token(edit input, "(") { return Ring { least, most, count } }
-  test = read_test(edit input)
+  test: Test = if skip_to_token(edit input) == '(' { read_enclosed(edit input) } else { :anything }
+  Ring { least, most, test, count, having: read_having(edit input) }
+}
+
+fn read_having(edit input: Scanner) -> List<Holding> {
+  if not eat_keyword(edit input, "having") { return [] }
+  expect_token(edit input, "(")
+  var having: List<Holding> = [read_holding(edit input)]
+  while eat_token(edit input, ",") { having.push(read_holding(edit input)) }
   expect_token(edit input, ")")
-  Ring { least, most, test, count }
+  having
+}
+
+fn read_holding(edit input: Scanner) -> Holding {
+  count = read_count(edit input)
+  if eat_noun(edit input, "node") { return :nodes(count, read_enclosed(edit input)) }
+  fail input.error("expected \"nodes\"")
 }
 
 fn read_count(edit input: Scanner) -> Count {

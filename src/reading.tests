@@ -51,6 +51,20 @@ test "rings may be counted, and their size may be open" {
   expect complaint("rule a = rings 6") == `1:16 expected "rule" or "helper"`
 }
 
+test "having takes one or more counts, each with a test" {
+  having: List<Holding> = [
+    :nodes(Count { least: 1, most: 1 }, :label("N")),
+    :nodes(Count { least: 2, most: none }, :anything),
+  ]
+
+  expect parsed("ring 6 having (1 nodes(N), 2+ node(any))")
+    == :ring(Ring { least: 6, most: 6, having })
+  expect complaint("rule a = ring 6 having ()") == "1:25 expected a number"
+  expect complaint("rule a = ring 6 having (2 nodes)").starts_with("1:32 expected")
+  expect complaint("rule a = ring 6 having (2 neighbors(C))").starts_with(`1:27 expected "nodes"`)
+  expect complaint("rule a = 2 nodes(C)").starts_with(`1:12 expected "neighbors" or "rings"`)
+}
+
 test "branches belong to the whole test before them" {
   oxygen = Branch { pattern: Pattern { test: :label("O") }, via: "double" }
   expect read_rules("rule a = C or S with (via double O)")[0].patterns
@@ -78,7 +92,7 @@ test "an error says where and why" {
 }
 
 test "deep nesting is refused before it can overflow the stack" {
-  opener = each("(", "not ", "1 neighbor(", "ring 3 (", "C with (")
+  opener = each("(", "not ", "1 neighbor(", "ring 3 (", "ring 3 having (1 node(", "C with (")
   expect complaint("rule a = {opener.repeat(100_000)}").ends_with("nested more than 100 deep")
   expect parsed("{"(".repeat(100)}C{")".repeat(100)}") == :label("C")
 }

@@ -1,6 +1,6 @@
 // Finds where a rule asks about other rules.
 import ./needs { needs, pattern_needs, test_needs }
-import ./rules { Count, Pattern, Rule, Test }
+import ./rules { Count, Holding, Pattern, Rule, Test }
 
 pub data Reference {
   name: Text,
@@ -79,7 +79,9 @@ fn in_test(test: Test, effect: Effect, distance: Int) -> List<Reference> {
     :neighbors(count) => in_test(count.test, counted_effect(count.range(), effect), distance + 1)
     :ring(ring) => {
       farthest = if ring.most is some(most) { distance + most / 2 } else { any_distance }
-      in_test(ring.test, counted_effect(ring.count, effect), farthest)
+      each_ring = counted_effect(ring.count, effect)
+      in_test(ring.test, each_ring, farthest)
+        + ring.having.flat_map(holding => in_holding(holding, each_ring, farthest))
     }
     :unless(inner) => in_test(inner, opposite(effect), distance)
     :all_of(tests) | :any_of(tests) => {
@@ -99,6 +101,11 @@ fn in_test(test: Test, effect: Effect, distance: Int) -> List<Reference> {
       found
     }
   }
+}
+
+fn in_holding(holding: Holding, effect: Effect, distance: Int) -> List<Reference> {
+  :nodes(count, test) = holding
+  in_test(test, counted_effect(count, effect), distance)
 }
 
 // One more of what's counted helps to reach a minimum, and hinders staying under a maximum.

@@ -6,12 +6,14 @@ import ./ways { shortest_way }
 // Asks for rings of `least` to `most` nodes. The search stops once it has `enough` of them.
 pub data Wanted { least: Size, most: Size, enough: Int }
 
-// Returns different rings whose nodes all pass `is_member`, each in order from `start`.
+// Returns different rings whose nodes all pass `is_member`, each in order from `start`. Any that
+// fail `fits` are passed over.
 pub fn rings_through(
   graph: Graph,
   start: Node,
   wanted: Wanted,
   is_member: fn(Node) -> Bool,
+  fits: fn([Node]) -> Bool,
 ) -> List<List<Node>> {
   if not is_member(start) { return [] }
   exits = graph.links_of(start)
@@ -24,7 +26,7 @@ pub fn rings_through(
   for at in 1..exits.size {
     if found.size >= wanted.enough { break }
     search = Search.new(start, exits[at - 1], exits[..at - 1])
-    search.add_rings(graph, wanted, is_member, edit found)
+    search.add_rings(graph, wanted, is_member, fits, edit found)
   }
 
   found
@@ -52,6 +54,7 @@ fn Search.add_rings(
   graph: Graph,
   wanted: Wanted,
   is_member: fn(Node) -> Bool,
+  fits: fn([Node]) -> Bool,
   edit found: List<List<Node>>,
 ) {
   var is_closed = false
@@ -61,7 +64,8 @@ fn Search.add_rings(
       if @size() + rest.size < wanted.least {
         @fork(graph, @narrow_arm(graph), none, wanted.least, is_member)
       } else {
-        found.push([@arms[0][0]] + @arms[1] + rest + @arms[0][1..].reversed())
+        ring = [@arms[0][0]] + @arms[1] + rest + @arms[0][1..].reversed()
+        if fits(ring) { found.push(ring) }
         if found.size < wanted.enough { @fork_along(graph, rest, wanted.least, is_member) }
       }
     }

@@ -9,7 +9,7 @@ fn find_ring(
   most: Size,
   is_member: fn(Node) -> Bool,
 ) -> List<Node>? {
-  rings = rings_through(graph, start, Wanted { least, most, enough: 1 }, is_member)
+  rings = rings_through(graph, start, Wanted { least, most, enough: 1 }, is_member, _ => true)
   expect rings.size <= 1
   copy try rings.first()
 }
@@ -113,10 +113,14 @@ test "a ring is found between any two of a hub's spokes" {
   }
 }
 
+fn any_rings(graph: Graph, start: Node, wanted: Wanted) -> List<List<Node>> {
+  rings_through(graph, start, wanted, _ => true, _ => true)
+}
+
 test "every ring of a complete graph is a triangle, and each is listed once" {
   var edges = List<(Int, Int)>()
   for b in 0..5 { edges += List.filled_by(b, a => (a, b)) }
-  rings = rings_through(unlabeled(5, edges), 0, Wanted { least: 3, most: 5, enough: 99 }, _ => true)
+  rings = any_rings(unlabeled(5, edges), 0, Wanted { least: 3, most: 5, enough: 99 })
   expect rings.sorted() == [[0, 1, 2], [0, 1, 3], [0, 1, 4], [0, 2, 3], [0, 2, 4], [0, 3, 4]]
 }
 
@@ -125,12 +129,7 @@ test "a second ring that's not there is soon ruled out beside a grid" {
   var grid = square_grid(30)
   (a, b, c) = (grid.add_node(""), grid.add_node(""), grid.add_node(""))
   for (from, to) in [(465, a), (a, b), (b, c), (c, 465)] { grid.connect(from, to) }
-  expect rings_through(
-    grid,
-    each(a, b, c),
-    Wanted { least: 3, most: 999, enough: 2 },
-    _ => true,
-  ).size == 1
+  expect any_rings(grid, each(a, b, c), Wanted { least: 3, most: 999, enough: 2 }).size == 1
 }
 
 test "a second ring is soon ruled out on a long main with a spur at each node" {
@@ -141,6 +140,5 @@ test "a second ring is soon ruled out on a long main with a spur at each node" {
   }
 
   wanted = Wanted { least: 3, most: 3 * size, enough: 2 }
-  expect rings_through(unlabeled(3 * size, edges), 0, wanted, _ => true).map(ring => ring.size)
-    == [size]
+  expect any_rings(unlabeled(3 * size, edges), 0, wanted).map(ring => ring.size) == [size]
 }

@@ -62,6 +62,14 @@ pub fn Count.is_only_maximum(self) -> Bool { @least == 0 and @most is not none }
 pub const one_or_more = Count { least: 1, most: none }
 
 // How many rings go through a node. A ring is a closed path with no edge across it. It's counted if
-// it has `least` to `most` nodes, and all of them pass the test.
-pub data Ring { least: Size, most: Size?, test: Test = :anything, count: Count = one_or_more }
-  where 3 <= least <= (most else least)
+// it has `least` to `most` nodes, all of them pass the test, and it holds all that's in `having`.
+pub data Ring {
+  least: Size,
+  most: Size?,
+  test: Test = :anything,
+  count: Count = one_or_more,
+  having: List<Holding> = [],
+} where 3 <= least <= (most else least)
+
+// How many of a ring's nodes pass a test.
+pub type Holding = | nodes(Count, Test)

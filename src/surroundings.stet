@@ -2,7 +2,7 @@
 import ./evidence { Fact, Match, Neighbors }
 import ./graphs { Graph, Link, Node }
 import ./rings { Wanted, rings_through }
-import ./rules { NeighborCount, Ring, Rule, Test }
+import ./rules { Holding, NeighborCount, Ring, Rule, Test }
 import ./verdicts { is_overridden }
 
 // All that a test can see. `found` has each node's matches so far.
@@ -48,7 +48,19 @@ fn Surroundings.has_match(self, node: Node, name: Str) -> Bool {
 }
 
 fn Surroundings.counted_rings(self, node: Node, ring: Ring) -> List<List<Node>> {
-  rings_through(@graph, node, @wanted(ring), member => @passes(member, ring.test))
+  rings_through(
+    @graph,
+    node,
+    @wanted(ring),
+    member => @passes(member, ring.test),
+    nodes => { ring.having.all(holding => @holds(nodes, holding)) },
+  )
+}
+
+fn Surroundings.holds(self, ring: [Node], holding: Holding) -> Bool {
+  match holding {
+    :nodes(count, test) => count.allows(ring.count(node => @passes(node, test)))
+  }
 }
 
 // There may be far too many rings to list, so this asks for just enough to settle the count.

@@ -1,7 +1,7 @@
 // Puts reports into words. Tests are written as they would be in a rule.
 import ./evidence { Fact, Finding, Match, Neighbors }
 import ./graphs { Node }
-import ./rules { Count, NeighborCount, Ring, Test, one_or_more }
+import ./rules { Count, Holding, NeighborCount, Ring, Test, one_or_more }
 import ./verdicts { Report }
 import ./words { written }
 
@@ -86,7 +86,17 @@ fn ring_text(ring: Ring) -> Text {
   var text = if ring.count == one_or_more { "ring" } else { count_text(ring.count, "ring") }
   text.add(" {range_text(ring.least, ring.most)}")
   if ring.test is not :anything { text.add(" ({test_text(ring.test)})") }
+  if not ring.having.is_empty() {
+    text.add(" having ({ring.having.map(holding => holding_text(holding)).join(", ")})")
+  }
+
   text
+}
+
+fn holding_text(holding: Holding) -> Text {
+  match holding {
+    :nodes(count, test) => "{count_text(count, "node")}({test_text(test)})"
+  }
 }
 
 fn count_text(count: Count, singular: Str) -> Text {

@@ -9,6 +9,7 @@ test "a test is written as it was read" {
     "1 neighbor or 2+ neighbors(H or F) or 0 to 1 neighbors(via double any)",
     "ring 3 and ring 5 to 6 (C and 3 neighbors)",
     "ring 3+ or 1 ring 6 or 2+ rings 3+ (C) or 0 to 1 rings 5 to 6",
+    "ring 6 (C or N) having (1 node(N), 0 to 2 nodes(not type a))",
   )
 
   expect test_text(read_back(text)) == text
@@ -25,6 +26,10 @@ fn random_word(edit rng: Rng) -> Text { awkward_words[rng.below(awkward_words.si
 fn random_count(edit rng: Rng) -> Count {
   least = rng.below(3)
   Count { least, most: if rng.chance(0.5) { least + rng.below(3) } else { none } }
+}
+
+fn random_holding(edit rng: Rng, depth: Int) -> Holding {
+  :nodes(random_count(edit rng), random_test(edit rng, depth))
 }
 
 // An `and` or an `or` has at least two parts, as one that's read does.
@@ -46,6 +51,7 @@ fn random_test(edit rng: Rng, depth: Int) -> Test {
       most: if rng.chance(0.7) { least + rng.between(3, 5) } else { none },
       test: random_test(edit rng, depth - 1),
       count: random_count(edit rng),
+      having: List.filled_by(rng.below(3), _ => random_holding(edit rng, depth - 1)),
     })
     6 => :unless(random_test(edit rng, depth - 1))
     7 => :all_of(List.filled_by(rng.between(2, 5), _ => random_test(edit rng, depth - 1)))

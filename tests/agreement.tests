@@ -2,7 +2,7 @@
 import nodetypes { Count, Match, Pattern, Report, Ring, Rule, RuleSet, assign }
 import random
 import ./model { View, all_matches, rings_of }
-import ./worlds { World, random_rules, random_tree, random_world }
+import ./worlds { World, random_count, random_holding, random_rules, random_tree, random_world }
 
 pub fn survivors(report: Report) -> List<Match> {
   match report.verdict {
@@ -73,6 +73,16 @@ test "a node has just as many rings as the model counts" (seed: u64) {
   most: Size? = if rng.chance(0.5) { least + rng.below(2) } else { none }
   for number in 0..8 {
     ring = Ring { least, most, count: Count { least: number, most: number } }
+    expect_agreement(world, only(Pattern { test: :ring(ring) }))
+  }
+}
+
+test "rings of any size hold just what the model says" (seed: u64) {
+  var rng = random.new(seed)
+  world = random_world(edit rng)
+  for _ in 0..10 {
+    having = List.filled_by(rng.between(1, 2), _ => random_holding(edit rng, [], 1))
+    ring = Ring { least: 3, most: none, count: random_count(edit rng), having }
     expect_agreement(world, only(Pattern { test: :ring(ring) }))
   }
 }

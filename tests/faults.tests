@@ -1,6 +1,6 @@
 // Which sets of rules are to be refused, going by README.md and NOTES.md. It takes only data types
 // from the package.
-import nodetypes { Mention, Need, NeedKind, Pattern, Rule, RuleError, Test }
+import nodetypes { Holding, Mention, Need, NeedKind, Pattern, Rule, RuleError, Test }
 
 // A `type` or a `matches` in a rule, and an answer to it that could help the rule to match.
 data Wish { name: Text, is_for_type: Bool, answer: Bool }
@@ -12,15 +12,19 @@ fn wishes_of_test(test: Test, answer: Bool) -> List<Wish> {
     :matches(name) => [Wish { name, is_for_type: false, answer }]
     :unless(inner) => wishes_of_test(inner, not answer)
     :all_of(tests) | :any_of(tests) => tests.flat_map(inner => wishes_of_test(inner, answer))
-    :ring(ring) => {
-      answers(ring.count.least, ring.count.most, answer)
-        .flat_map(counts => wishes_of_test(ring.test, counts))
-    }
+    :ring(ring) => answers(ring.count.least, ring.count.most, answer).flat_map(fits => {
+      wishes_of_test(ring.test, fits) + ring.having.flat_map(each => wishes_of_holding(each, fits))
+    })
     :neighbors(count) => {
       answers(count.least, count.most, answer)
         .flat_map(counts => wishes_of_test(count.test, counts))
     }
   }
+}
+
+fn wishes_of_holding(holding: Holding, answer: Bool) -> List<Wish> {
+  :nodes(count, test) = holding
+  answers(count.least, count.most, answer).flat_map(counts => wishes_of_test(test, counts))
 }
 
 // Whether it could help a count to give this answer if a thing is counted, if it isn't, or both.

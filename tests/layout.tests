@@ -13,7 +13,7 @@ const sample_rules: List<Text> = [
   "rule b overrides a , \"c\r\" = ring 3 to 6 ( type d ) with ( via \"#\" ( O ) , H )",
   "rule \"c\r\" = \"{mark}é\r\n\\\"\n\r\" or ring 5",
   "rule d = C",
-  "rule e = 2 + rings 3 + or 0 to 1 ring 5 ( C )",
+  "rule e = 2 + rings 3 + or 0 to 1 ring 5 ( C ) having ( 1 node ( N ) , 2 + nodes ( C ) )",
 ]
 
 // Any of these may take a token's place, which leads to all sorts of errors and refusals.

@@ -39,7 +39,7 @@ fn rings_from(streets: Graph, path: [Node], most: Int) -> List<List<Node>> {
 // The sorted nodes of each ring that's found. They have to be real, and all different.
 fn found_rings(streets: Graph, start: Node, wanted: Wanted) -> Set<List<Node>> {
   var found = Set<List<Node>>()
-  for ring in rings_through(streets, start, wanted, node => is_open(streets, node)) {
+  for ring in rings_through(streets, start, wanted, node => is_open(streets, node), _ => true) {
     expect ring[0] == start and wanted.least <= ring.size <= wanted.most
     expect Set.of(ring).size == ring.size
     for j, node in ring {

@@ -1,6 +1,6 @@
 // What the rules mean, worked out by brute force. It takes only data types from the package, and
 // knows nothing of dependency order.
-import nodetypes { Branch, Pattern, Ring, Rule, Test }
+import nodetypes { Branch, Holding, Pattern, Ring, Rule, Test }
 import ./worlds { World }
 
 // Which rules match which nodes.
@@ -80,7 +80,16 @@ pub fn View.rings(self, ring: Ring, node: Int) -> List<List<Int>> {
     nodes.has(node)
       and ring.least <= nodes.size <= (ring.most else nodes.size)
       and nodes.all(member => @passes(ring.test, member))
+      and ring.having.all(holding => @holds(holding, nodes))
   })
+}
+
+fn View.holds(self, holding: Holding, nodes: [Int]) -> Bool {
+  match holding {
+    :nodes(count, test) => @is_in_range(count.least, count.most, view => {
+      nodes.count(node => view.passes(test, node))
+    })
+  }
 }
 
 // Tries every way to place the pattern at the node, and then the branches that are still waiting.

@@ -29,6 +29,8 @@ test "random rules are refused exactly if they have a fault, and for one that th
   }
 }
 
+const few = Count { least: 0, most: 1 }
+
 // Each way to put a test inside another.
 fn around(test: Test) -> List<Test> {
   [
@@ -36,8 +38,12 @@ fn around(test: Test) -> List<Test> {
     :all_of([:label("x"), test]),
     :any_of([test, :label("y")]),
     :ring(Ring { least: 3, most: 4, test }),
-    :ring(Ring { least: 3, most: none, test, count: Count { least: 0, most: 1 } }),
+    :ring(Ring { least: 3, most: none, test, count: few }),
     :ring(Ring { least: 3, most: 4, test, count: Count { least: 1, most: 2 } }),
+    :ring(Ring { least: 3, most: 4, having: [:nodes(Count { least: 1, most: none }, test)] }),
+    :ring(Ring { least: 3, most: 4, having: [:nodes(Count { least: 1, most: 2 }, test)] }),
+    :ring(Ring { least: 3, most: 4, having: [:nodes(few, test)] }),
+    :ring(Ring { least: 3, most: 4, having: [:nodes(few, test)], count: few }),
     :neighbors(NeighborCount { least: 0, most: none, test }),
     :neighbors(NeighborCount { least: 1, most: none, test }),
     :neighbors(NeighborCount { least: 0, most: 1, test }),
@@ -47,15 +53,17 @@ fn around(test: Test) -> List<Test> {
 
 // The model fails if rules leave a match open, so this checks what `are_sound` lets through too.
 test "a rule may ask about itself, up to three tests deep, unless it needs its own absence" {
-  var rng = random.new(1)
-  var tests: List<Test> = [
-    each(:matches("a"), :has_type("a"), :matches("loser"), :has_type("loser")),
-  ]
-  for _ in 0..3 {
+  question: Test = each(:matches("a"), :has_type("a"), :matches("loser"), :has_type("loser"))
+
+  // There are thousands of these, so each run takes those with one innermost test.
+  innermost = each(0..around(question).size)
+  var rng = random.new(u64(innermost))
+  var tests = copy around(question)[innermost..innermost + 1]
+  for _ in 0..2 {
     tests = tests.first_items(1) + tests.flat_map(test => around(test))
   }
 
-  for test in tests {
+  for test in [question] + tests {
     rules: List<Rule> = [
       Rule {
         name: "a",

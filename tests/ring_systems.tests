@@ -85,3 +85,30 @@ test "a maximum on a count of rings asks for an absence, and one on their size d
   expect refusal(each("1 ring 6 (matches a)", "0 rings 6 (type a)")) == own_absence
   expect refusal("2+ rings 3 to 6 (matches a)") == "accepted"
 }
+
+fn quinoline() -> Graph { naphthalene([(6, "N")]) }
+
+test "all the counts in having have to be true of the same ring" {
+  expect passing("ring 6 having (1 node(N))", quinoline()) == [0, 1, 6, 7, 8, 9]
+  expect passing("ring 6 having (0 nodes(N))", quinoline()) == nodes_in(0, 5)
+  expect passing("ring 6 having (1 node(N), 6 nodes(C))", quinoline()).is_empty()
+}
+
+test "one node may serve several counts, and a ring uses up none of a pattern's nodes" {
+  pattern = "ring 6 having (1 node(N), 6 nodes(C or N)) with (N)"
+  expect passing(pattern, quinoline()) == [0, 7]
+}
+
+test "a type spreads through what a ring holds, and a maximum there asks for an absence" {
+  expect passing("source | ring 4 having (1+ nodes(matches a))", network()) == nodes_in(0, 7)
+  expect passing("source | ring 4 having (2+ nodes(matches a))", network()) == [0]
+  expect refusal("ring 6 having (0 to 2 nodes(matches a))") == own_absence
+  expect refusal("0 rings 6 having (0 to 2 nodes(matches a))") == "accepted"
+}
+
+test "the new words still need no quotes" {
+  rules = RuleSet.parse("rule rings = having or edges  rule nodes = node or edge and not ring 3")
+  typing = assign(rules, Graph.of(["having", "edge"], []))
+  expect typing.type_of(0) == "rings" and typing.type_of(1) == "nodes"
+  expect typing.explain(0) == "node 0 has type rings\n  rings matches\n    node 0: having"
+}

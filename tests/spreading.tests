@@ -4,7 +4,7 @@
 import nodetypes { Graph, Node, RuleSet, assign }
 
 // A way for a rule to ask about a node that's farther off.
-type Hop = branch | minimum | maximum | ring(Int, Int)
+type Hop = branch | minimum | maximum | ring(Int, Int) | holding(Int)
 
 const hops: List<Hop> = [
   :branch,
@@ -15,6 +15,7 @@ const hops: List<Hop> = [
   :ring(5, 5),
   :ring(3, 8),
   :ring(4, 9),
+  :holding(6),
 ]
 
 // A pattern that takes the hops in turn, and then asks `question`. The node that it has got to
@@ -28,6 +29,7 @@ fn pattern_text(route: [Hop], question: Str, done: Int = 0) -> Text {
     :minimum => "1+ neighbors({next} and {rest})"
     :maximum => "0 neighbors({next} and not {rest})"
     :ring(least, most) => "ring {least} to {most} (p{done} or filler or {next} and {rest})"
+    :holding(size) => "ring {size} having (1+ nodes({next} and {rest}))"
   }
 }
 
@@ -43,7 +45,7 @@ fn graph_along(route: [Hop], source: Str) -> Graph {
   var here = graph.add_node("p0")
   for done, hop in route {
     next = "p{done + 1}"
-    if hop is :ring(_, size) {
+    if hop is :ring(_, size) | :holding(size) {
       var ring: List<Node> = [here]
       for at in 1..size {
         ring.push(

@@ -1,5 +1,7 @@
 // Small random graphs and rules, with few labels and names so that they often meet.
-import nodetypes { Branch, Count, Graph, NeighborCount, Pattern, Ring, Rule, RuleSet, Test }
+import nodetypes {
+  Branch, Count, Graph, Holding, NeighborCount, Pattern, Ring, Rule, RuleSet, Test,
+}
 import random { Rng }
 import ./faults { are_sound }
 
@@ -84,9 +86,10 @@ pub fn draft_rules(edit rng: Rng, should_spread: Bool) -> List<Rule> {
 fn spreading_pattern(edit rng: Rng, name: Str) -> Pattern {
   var test: Test = :matches(name)
   for _ in 0..rng.below(3) {
-    test = match rng.below(3) {
+    test = match rng.below(4) {
       0 => :neighbors(NeighborCount { least: rng.between(1, 2), most: none, test })
       1 => :neighbors(NeighborCount { least: 0, most: rng.below(2), test: :unless(test) })
+      2 => :ring(Ring { least: 3, most: 5, having: [:nodes(Count { least: 1, most: none }, test)] })
       else => {
         is_plain = Test.neighbors(NeighborCount { least: 2, most: 2 })
         :ring(Ring { least: 3, most: rng.between(3, 5), test: :any_of([is_plain, test]) })
@@ -128,6 +131,7 @@ fn random_test(edit rng: Rng, names: [Text], depth: Int) -> Test {
   match rng.below(if depth > 0 { 11 } else { 5 }) {
     0 | 1 => :anything
     2 => random_label(edit rng)
+    3 | 4 if names.is_empty() => random_label(edit rng)
     3 => :has_type(names[rng.below(names.size)])
     4 => :matches(names[rng.below(names.size)])
     5 | 6 => {
@@ -143,17 +147,28 @@ fn random_test(edit rng: Rng, names: [Text], depth: Int) -> Test {
   }
 }
 
+// `having` may be slow with an open size, which the large worlds can't afford. So that pair has a
+// test of its own, in small ones.
 fn random_ring(edit rng: Rng, names: [Text], depth: Int) -> Ring {
   least = rng.between(3, 5)
+  having = List.filled_by(if rng.chance(0.6) { 0 } else { rng.between(1, 2) }, _ => {
+    random_holding(edit rng, names, depth)
+  })
+
   Ring {
     least,
-    most: if rng.chance(0.8) { least + rng.below(3) } else { none },
+    most: if having.is_empty() and rng.chance(0.3) { none } else { least + rng.below(3) },
     test: random_test(edit rng, names, depth),
     count: if rng.chance(0.5) { Count { least: 1, most: none } } else { random_count(edit rng) },
+    having,
   }
 }
 
-fn random_count(edit rng: Rng) -> Count {
+pub fn random_holding(edit rng: Rng, names: [Text], depth: Int) -> Holding {
+  :nodes(random_count(edit rng), random_test(edit rng, names, depth))
+}
+
+pub fn random_count(edit rng: Rng) -> Count {
   least = rng.below(3)
   Count { least, most: if rng.chance(0.5) { least + rng.below(3) } else { none } }
 }
