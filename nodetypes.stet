@@ -24,6 +24,7 @@ pub type Rule = rules.Rule
 pub type Pattern = rules.Pattern
 pub type Branch = rules.Branch
 pub type Test = rules.Test
+pub type EdgeTest = rules.EdgeTest
 pub type Ring = rules.Ring
 pub type Holding = rules.Holding
 pub type Count = rules.Count

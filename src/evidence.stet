@@ -1,6 +1,6 @@
 // Why a rule matched a node.
 import ./graphs { Graph, Node }
-import ./rules { Pattern, Ring, Rule, Test }
+import ./rules { EdgeTest, Pattern, Ring, Rule, Test }
 
 // `rule` is the rule's position in its set, and `pattern` the position in that rule of the pattern
 // that fitted. The evidence follows that pattern as it's written, so the matched node comes first.
@@ -67,4 +67,4 @@ pub type Fact =
   | unmet(Test)
 
 // Some of a node's neighbors, and what a count asked of them.
-pub data Neighbors { nodes: List<Node>, test: Test, via: Text? }
+pub data Neighbors { nodes: List<Node>, test: Test, via: Text?, edge: EdgeTest = :anything }

@@ -27,15 +27,18 @@ pub spec fn test_needs(test: Test, other: Rule, is_absent: Bool) -> Bool {
     }
     :neighbors(count) => any is_gone: Bool {
       count_needs(count.least, count.most, is_absent, is_gone)
-        and test_needs(count.test, other, is_gone)
+        and (test_needs(count.test, other, is_gone) or test_needs(count.edge, other, is_gone))
     }
   }
 }
 
 pub spec fn holding_needs(holding: Holding, other: Rule, is_absent: Bool) -> Bool {
-  match holding {
-    :nodes(count, test) => any is_gone: Bool {
-      count_needs(count.least, count.most, is_absent, is_gone) and test_needs(test, other, is_gone)
+  any is_gone: Bool {
+    match holding {
+      :nodes(count, test) => count_needs(count.least, count.most, is_absent, is_gone)
+        and test_needs(test, other, is_gone)
+      :edges(count, test) => count_needs(count.least, count.most, is_absent, is_gone)
+        and test_needs(test, other, is_gone)
     }
   }
 }

@@ -1,6 +1,9 @@
 // Reads rules from text. README.md has the grammar.
 import scan { ParseError, Scanner }
-import ./rules { Branch, Count, Holding, NeighborCount, Pattern, Ring, Rule, Test, one_or_more }
+import ./rules {
+  Branch, Count, EdgeTest, Holding, NeighborCount, Pattern, Ring, Rule, Test, one_or_more,
+  suits_an_edge,
+}
 import ./words { digits, is_bare, word_bytes }
 
 // Keeps hostile text from overflowing the stack.
@@ -8,6 +11,9 @@ const max_nesting = 100
 
 const line_ends = ascii_set("\r\n")
 const byte_order_mark = "\u{feff}"
+
+// What a test asks about.
+type Subject = node | edge
 
 pub fn read_rules(text: Str) -> List<Rule> fails ParseError {
   var input = scan.new(text)
@@ -61,7 +67,7 @@ fn read_overrides(edit input: Scanner) -> List<Text> {
 fn read_pattern(edit input: Scanner) -> Pattern {
   max_depth max_nesting + 1
 
-  test = read_test(edit input)
+  test = read_test(edit input, :node)
   if not eat_keyword(edit input, "with") { return Pattern { test } }
   expect_token(edit input, "(")
   var branches: List<Branch> = [read_branch(edit input)]
@@ -78,31 +84,47 @@ fn read_pattern(edit input: Scanner) -> Pattern {
 }
 
 fn read_branch(edit input: Scanner) -> Branch {
-  via = read_via(edit input)
+  via: Text? = if eat_keyword(edit input, "via") {
+    read_word(edit input, "an edge's label")
+  } else {
+    none
+  }
+
   Branch { pattern: read_pattern(edit input), via }
 }
 
-fn read_test(edit input: Scanner) -> Test {
-  first = read_conjunction(edit input)
+fn read_test(edit input: Scanner, subject: Subject) -> Test {
+  first = read_conjunction(edit input, subject)
   if not eat_keyword(edit input, "or") { return first }
-  var tests: List<Test> = [first, read_conjunction(edit input)]
-  while eat_keyword(edit input, "or") { tests.push(read_conjunction(edit input)) }
+  var tests: List<Test> = [first, read_conjunction(edit input, subject)]
+  while eat_keyword(edit input, "or") { tests.push(read_conjunction(edit input, subject)) }
   :any_of(tests)
 }
 
-fn read_conjunction(edit input: Scanner) -> Test {
-  first = read_term(edit input)
+fn read_conjunction(edit input: Scanner, subject: Subject) -> Test {
+  first = read_term(edit input, subject)
   if not eat_keyword(edit input, "and") { return first }
-  var tests: List<Test> = [first, read_term(edit input)]
-  while eat_keyword(edit input, "and") { tests.push(read_term(edit input)) }
+  var tests: List<Test> = [first, read_term(edit input, subject)]
+  while eat_keyword(edit input, "and") { tests.push(read_term(edit input, subject)) }
   :all_of(tests)
 }
 
-fn read_term(edit input: Scanner) -> Test {
+fn read_term(edit input: Scanner, subject: Subject) -> Test {
   max_depth max_nesting + 1
 
+  start = token_start(edit input)
   if eat_keyword(edit input, "any") { return :anything }
-  if eat_keyword(edit input, "not") { return :unless(read_term(edit input)) }
+  if eat_keyword(edit input, "not") { return :unless(read_term(edit input, subject)) }
+  if skip_to_token(edit input) == '(' { return read_enclosed(edit input, subject) }
+  test = read_question(edit input)
+  if subject is :edge and not suits_an_edge(test) {
+    fail input.error_at(start, "this asks about a node, and an edge only has a label and rings")
+  }
+
+  test
+}
+
+fn read_question(edit input: Scanner) -> Test {
   if eat_keyword(edit input, "type") { return :has_type(read_word(edit input, "a name")) }
   if eat_keyword(edit input, "matches") { return :matches(read_word(edit input, "a name")) }
   if eat_keyword(edit input, "ring") { return :ring(read_ring(edit input, one_or_more)) }
@@ -115,13 +137,12 @@ fn read_term(edit input: Scanner) -> Test {
     )
   }
 
-  if skip_to_token(edit input) == '(' { return read_enclosed(edit input) }
   :label(read_word(edit input, "a label or a test"))
 }
 
-fn read_enclosed(edit input: Scanner) -> Test {
+fn read_enclosed(edit input: Scanner, subject: Subject) -> Test {
   expect_token(edit input, "(")
-  test = read_test(edit input)
+  test = read_test(edit input, subject)
   expect_token(edit input, ")")
   test
 }
@@ -129,10 +150,10 @@ fn read_enclosed(edit input: Scanner) -> Test {
 fn read_neighbors(edit input: Scanner, count: Count) -> NeighborCount {
   Count { least, most } = count
   if not eat_token(edit input, "(") { return NeighborCount { least, most } }
-  via = read_via(edit input)
-  test = read_test(edit input)
+  Via { via, edge } = read_via(edit input)
+  test = read_test(edit input, :node)
   expect_token(edit input, ")")
-  NeighborCount { least, most, test, via }
+  NeighborCount { least, most, test, via, edge }
 }
 
 fn read_ring(edit input: Scanner, count: Count) -> Ring {
@@ -140,7 +161,12 @@ fn read_ring(edit input: Scanner, count: Count) -> Ring {
   least = read_number(edit input)
   if least < 3 { fail input.error_at(start, "a ring has at least 3 nodes") }
   most = read_upper_end(edit input, least)
-  test: Test = if skip_to_token(edit input) == '(' { read_enclosed(edit input) } else { :anything }
+  test: Test = if skip_to_token(edit input) == '(' {
+    read_enclosed(edit input, :node)
+  } else {
+    :anything
+  }
+
   Ring { least, most, test, count, having: read_having(edit input) }
 }
 
@@ -155,8 +181,9 @@ fn read_having(edit input: Scanner) -> List<Holding> {
 
 fn read_holding(edit input: Scanner) -> Holding {
   count = read_count(edit input)
-  if eat_noun(edit input, "node") { return :nodes(count, read_enclosed(edit input)) }
-  fail input.error("expected \"nodes\"")
+  if eat_noun(edit input, "node") { return :nodes(count, read_enclosed(edit input, :node)) }
+  if eat_noun(edit input, "edge") { return :edges(count, read_edge_test(edit input)) }
+  fail input.error("expected \"nodes\" or \"edges\"")
 }
 
 fn read_count(edit input: Scanner) -> Count {
@@ -179,8 +206,17 @@ fn read_upper_end(edit input: Scanner, least: Size) -> Size? {
   most
 }
 
-fn read_via(edit input: Scanner) -> Text? {
-  if eat_keyword(edit input, "via") { read_word(edit input, "an edge's label") } else { none }
+// What `via` asks of an edge, which in text is either a label or a test.
+data Via { via: Text? = none, edge: EdgeTest = :anything }
+
+fn read_via(edit input: Scanner) -> Via {
+  if not eat_keyword(edit input, "via") { return Via {} }
+  if skip_to_token(edit input) == '(' { return Via { edge: read_edge_test(edit input) } }
+  Via { via: read_word(edit input, "an edge's label") }
+}
+
+fn read_edge_test(edit input: Scanner) -> EdgeTest {
+  EdgeTest.of(read_enclosed(edit input, :edge)) else panic("each of its terms suited an edge")
 }
 
 fn read_number(edit input: Scanner) -> Size {

@@ -65,6 +65,17 @@ test "having takes one or more counts, each with a test" {
   expect complaint("rule a = 2 nodes(C)").starts_with(`1:12 expected "neighbors" or "rings"`)
 }
 
+test "an edge test can only ask about nodes inside a ring" {
+  edge: EdgeTest = :all_of([:label("double"), :unless(parsed("ring 3+ (type a or 2 neighbors)"))])
+  expect parsed("1 neighbor(via (double and not ring 3+ (type a or 2 neighbors)) O)")
+    == :neighbors(NeighborCount { least: 1, most: 1, test: :label("O"), edge })
+  question = each("matches a", "type a", "2 neighbors")
+  message = "this asks about a node, and an edge only has a label and rings"
+  expect complaint("rule a = 1 neighbor(via ({question}) any)") == "1:26 {message}"
+  expect complaint("rule a = ring 6 having (1 edge(x or not ({question})))") == "1:42 {message}"
+  expect EdgeTest.of(parsed("x or not {question}")) is none
+}
+
 test "branches belong to the whole test before them" {
   oxygen = Branch { pattern: Pattern { test: :label("O") }, via: "double" }
   expect read_rules("rule a = C or S with (via double O)")[0].patterns
@@ -92,7 +103,15 @@ test "an error says where and why" {
 }
 
 test "deep nesting is refused before it can overflow the stack" {
-  opener = each("(", "not ", "1 neighbor(", "ring 3 (", "ring 3 having (1 node(", "C with (")
+  opener = each(
+    "(",
+    "not ",
+    "1 neighbor(",
+    "ring 3 (",
+    "ring 3 having (1 node(",
+    "ring 3 having (1 edge(",
+    "C with (",
+  )
   expect complaint("rule a = {opener.repeat(100_000)}").ends_with("nested more than 100 deep")
   expect parsed("{"(".repeat(100)}C{")".repeat(100)}") == :label("C")
 }

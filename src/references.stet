@@ -76,7 +76,12 @@ fn in_test(test: Test, effect: Effect, distance: Int) -> List<Reference> {
     :anything | :label(_) => []
     :has_type(name) => [Reference { name, is_to_type: true, effect, distance }]
     :matches(name) => [Reference { name, is_to_type: false, effect, distance }]
-    :neighbors(count) => in_test(count.test, counted_effect(count.range(), effect), distance + 1)
+    :neighbors(count) => {
+      // An edge's rings all go through its near end.
+      each_neighbor = counted_effect(count.range(), effect)
+      in_test(count.test, each_neighbor, distance + 1)
+        + in_test(count.edge, each_neighbor, distance)
+    }
     :ring(ring) => {
       farthest = if ring.most is some(most) { distance + most / 2 } else { any_distance }
       each_ring = counted_effect(ring.count, effect)
@@ -104,8 +109,10 @@ fn in_test(test: Test, effect: Effect, distance: Int) -> List<Reference> {
 }
 
 fn in_holding(holding: Holding, effect: Effect, distance: Int) -> List<Reference> {
-  :nodes(count, test) = holding
-  in_test(test, counted_effect(count, effect), distance)
+  match holding {
+    :nodes(count, test) => in_test(test, counted_effect(count, effect), distance)
+    :edges(count, test) => in_test(test, counted_effect(count, effect), distance)
+  }
 }
 
 // One more of what's counted helps to reach a minimum, and hinders staying under a maximum.

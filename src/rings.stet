@@ -1,5 +1,5 @@
-// Finds the rings through a node. A ring is a closed path with no edge across it, which unlike a
-// "smallest set of rings" doesn't depend on how the nodes are numbered.
+// Finds the rings through a node or along an edge. A ring is a closed path with no edge across it,
+// which unlike a "smallest set of rings" doesn't depend on how the nodes are numbered.
 import ./graphs { Graph, Node }
 import ./ways { shortest_way }
 
@@ -27,6 +27,23 @@ pub fn rings_through(
     if found.size >= wanted.enough { break }
     search = Search.new(start, exits[at - 1], exits[..at - 1])
     search.add_rings(graph, wanted, is_member, fits, edit found)
+  }
+
+  found
+}
+
+// The same for the rings that run along an edge. Each begins with `from` and `to`.
+pub fn rings_along(
+  graph: Graph,
+  from: Node,
+  to: Node,
+  wanted: Wanted,
+  is_member: fn(Node) -> Bool,
+  fits: fn([Node]) -> Bool,
+) -> List<List<Node>> {
+  var found = List<List<Node>>()
+  if is_member(from) and is_member(to) {
+    Search.new(from, to, []).add_rings(graph, wanted, is_member, fits, edit found)
   }
 
   found

@@ -44,11 +44,31 @@ pub type Test =
   | all_of(List<Test>)
   | any_of(List<Test>)
 
-// How many of a node's neighbors pass a test, counting only edges labeled `via` if that's given.
-pub data NeighborCount { least: Size, most: Size?, test: Test = :anything, via: Text? = none }
-  where least <= (most else least)
+// A question about an edge, where a label is the edge's, and a ring has to run along it.
+pub type EdgeTest = Test where suits_an_edge(it)
 
-pub fn NeighborCount.counts_all(self) -> Bool { @test is :anything and @via is none }
+pub fn suits_an_edge(test: Test) -> Bool {
+  match test {
+    :anything | :label(_) | :ring(_) => true
+    :neighbors(_) | :has_type(_) | :matches(_) => false
+    :unless(inner) => suits_an_edge(inner)
+    :all_of(tests) | :any_of(tests) => tests.all(inner => suits_an_edge(inner))
+  }
+}
+
+// How many of a node's neighbors pass a test. The edge to each has to pass `edge`, and have the
+// label `via` if that's given.
+pub data NeighborCount {
+  least: Size,
+  most: Size?,
+  test: Test = :anything,
+  via: Text? = none,
+  edge: EdgeTest = :anything,
+} where least <= (most else least)
+
+pub fn NeighborCount.counts_all(self) -> Bool {
+  @test is :anything and @via is none and @edge is :anything
+}
 
 pub fn NeighborCount.range(self) -> Count { Count { least: @least, most: @most } }
 
@@ -61,8 +81,9 @@ pub fn Count.is_only_maximum(self) -> Bool { @least == 0 and @most is not none }
 
 pub const one_or_more = Count { least: 1, most: none }
 
-// How many rings go through a node. A ring is a closed path with no edge across it. It's counted if
-// it has `least` to `most` nodes, all of them pass the test, and it holds all that's in `having`.
+// How many rings go through a node, or along an edge. A ring is a closed path with no edge across
+// it. It's counted if it has `least` to `most` nodes, all of them pass the test, and it holds all
+// that's in `having`.
 pub data Ring {
   least: Size,
   most: Size?,
@@ -71,5 +92,5 @@ pub data Ring {
   having: List<Holding> = [],
 } where 3 <= least <= (most else least)
 
-// How many of a ring's nodes pass a test.
-pub type Holding = | nodes(Count, Test)
+// How many of a ring's nodes, or of the edges around it, pass a test.
+pub type Holding = nodes(Count, Test) | edges(Count, EdgeTest)

@@ -1,8 +1,8 @@
-// Answers tests about single nodes.
+// Answers tests about single nodes and edges.
 import ./evidence { Fact, Match, Neighbors }
 import ./graphs { Graph, Link, Node }
-import ./rings { Wanted, rings_through }
-import ./rules { Holding, NeighborCount, Ring, Rule, Test }
+import ./rings { Wanted, rings_along, rings_through }
+import ./rules { EdgeTest, Holding, NeighborCount, Ring, Rule, Test }
 import ./verdicts { is_overridden }
 
 // All that a test can see. `found` has each node's matches so far.
@@ -43,6 +43,23 @@ pub fn Surroundings.facts(self, node: Node, test: Test) -> List<Fact> {
   }
 }
 
+// Whether the edge between two neighbors passes a test. It's always asked from the same end.
+pub fn Surroundings.edge_passes(self, a: Node, b: Node, test: EdgeTest) -> Bool {
+  @passes_along(min(a, b), max(a, b), test)
+}
+
+fn Surroundings.passes_along(self, from: Node, to: Node, test: Test) -> Bool {
+  match test {
+    :anything => true
+    :label(label) => @graph.are_joined(from, to, label)
+    :ring(ring) => ring.count.allows(@counted_rings_along(from, to, ring).size)
+    :unless(inner) => not @passes_along(from, to, inner)
+    :all_of(tests) => tests.all(inner => @passes_along(from, to, inner))
+    :any_of(tests) => tests.any(inner => @passes_along(from, to, inner))
+    :neighbors(_) | :has_type(_) | :matches(_) => panic("an edge test doesn't ask about a node")
+  }
+}
+
 fn Surroundings.has_match(self, node: Node, name: Str) -> Bool {
   @found[node].any(found => found.name == name)
 }
@@ -53,14 +70,29 @@ fn Surroundings.counted_rings(self, node: Node, ring: Ring) -> List<List<Node>> 
     node,
     @wanted(ring),
     member => @passes(member, ring.test),
-    nodes => { ring.having.all(holding => @holds(nodes, holding)) },
+    nodes => @holds_all(nodes, ring.having),
   )
 }
 
-fn Surroundings.holds(self, ring: [Node], holding: Holding) -> Bool {
-  match holding {
+fn Surroundings.counted_rings_along(self, from: Node, to: Node, ring: Ring) -> List<List<Node>> {
+  rings_along(
+    @graph,
+    from,
+    to,
+    @wanted(ring),
+    member => @passes(member, ring.test),
+    nodes => @holds_all(nodes, ring.having),
+  )
+}
+
+fn Surroundings.holds_all(self, ring: [Node], having: [Holding]) -> Bool {
+  having.all(holding => match holding {
     :nodes(count, test) => count.allows(ring.count(node => @passes(node, test)))
-  }
+    :edges(count, test) => {
+      edges = List.filled_by(ring.size, at => (ring[at], ring[(at + 1) % ring.size]))
+      count.allows(edges.count(((a, b)) => @edge_passes(a, b, test)))
+    }
+  })
 }
 
 // There may be far too many rings to list, so this asks for just enough to settle the count.
@@ -74,7 +106,7 @@ fn Surroundings.wanted(self, ring: Ring) -> Wanted {
 
 fn Surroundings.tally(self, node: Node, count: NeighborCount) -> Size {
   links = @graph.links_of(node)
-  if count.counts_all() { links.size } else { links.count(link => @counts(link, count)) }
+  if count.counts_all() { links.size } else { links.count(link => @counts(node, link, count)) }
 }
 
 fn Surroundings.count_fact(self, node: Node, count: NeighborCount) -> Fact {
@@ -84,11 +116,14 @@ fn Surroundings.count_fact(self, node: Node, count: NeighborCount) -> Fact {
   // Under a maximum, a neighbor that counts now may stop counting as a type spreads. Those that
   // don't count never start to, so they're the evidence that stays true.
   is_maximum = count.range().is_only_maximum()
-  nodes = links.filter_map(link => if @counts(link, count) != is_maximum { link.to } else { none })
-  neighbors = Neighbors { nodes, test: count.test, via: count.via }
+  nodes =
+    links.filter_map(link => if @counts(node, link, count) != is_maximum { link.to } else { none })
+  neighbors = Neighbors { nodes, test: count.test, via: count.via, edge: count.edge }
   if is_maximum { :uncounted(neighbors) } else { :counted(neighbors) }
 }
 
-fn Surroundings.counts(self, link: Link, count: NeighborCount) -> Bool {
-  link.is_via(count.via) and @passes(link.to, count.test)
+fn Surroundings.counts(self, node: Node, link: Link, count: NeighborCount) -> Bool {
+  link.is_via(count.via)
+    and @passes(link.to, count.test)
+    and @edge_passes(node, link.to, count.edge)
 }

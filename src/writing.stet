@@ -1,7 +1,7 @@
 // Puts reports into words. Tests are written as they would be in a rule.
 import ./evidence { Fact, Finding, Match, Neighbors }
 import ./graphs { Node }
-import ./rules { Count, Holding, NeighborCount, Ring, Test, one_or_more }
+import ./rules { Count, EdgeTest, Holding, NeighborCount, Ring, Test, one_or_more }
 import ./verdicts { Report }
 import ./words { written }
 
@@ -48,8 +48,10 @@ fn fact_text(fact: Fact) -> Text {
   match fact {
     :label(label) => written(label)
     :degree(count) => count.with_noun("neighbor", "neighbors")
-    :counted(some_of) => "neighbors {some_of.nodes} pass {filter_text(some_of.via, some_of.test)}"
-    :uncounted(some_of) => "neighbors {some_of.nodes} fail {filter_text(some_of.via, some_of.test)}"
+    :counted(some_of) =>
+      "neighbors {some_of.nodes} pass {filter_text(some_of.via, some_of.edge, some_of.test)}"
+    :uncounted(some_of) =>
+      "neighbors {some_of.nodes} fail {filter_text(some_of.via, some_of.edge, some_of.test)}"
     :ring(nodes) => "ring {nodes}"
     :few_rings(ring) => ring_text(ring)
     :has_type(name) => test_text(:has_type(name))
@@ -79,7 +81,11 @@ fn term_text(test: Test) -> Text {
 
 fn neighbors_text(count: NeighborCount) -> Text {
   counted = count_text(count.range(), "neighbor")
-  if count.counts_all() { counted } else { "{counted}{filter_text(count.via, count.test)}" }
+  if count.counts_all() {
+    counted
+  } else {
+    "{counted}{filter_text(count.via, count.edge, count.test)}"
+  }
 }
 
 fn ring_text(ring: Ring) -> Text {
@@ -96,6 +102,7 @@ fn ring_text(ring: Ring) -> Text {
 fn holding_text(holding: Holding) -> Text {
   match holding {
     :nodes(count, test) => "{count_text(count, "node")}({test_text(test)})"
+    :edges(count, test) => "{count_text(count, "edge")}({test_text(test)})"
   }
 }
 
@@ -109,7 +116,16 @@ fn range_text(least: Size, most: Size?) -> Text {
   if least == upper { "{least}" } else { "{least} to {upper}" }
 }
 
-fn filter_text(via: Str?, test: Test) -> Text {
-  edge = if via is some(label) { "via {written(label)} " } else { "" }
-  "({edge}{test_text(test)})"
+fn filter_text(via: Str?, edge: EdgeTest, test: Test) -> Text {
+  "({via_text(via, edge)}{test_text(test)})"
+}
+
+// Only a rule that was built as data can have both a label and an edge test.
+fn via_text(via: Str?, edge: EdgeTest) -> Text {
+  if via is some(label) {
+    if edge is :anything { return "via {written(label)} " }
+    return "via ({written(label)} and {term_text(edge)}) "
+  }
+
+  if edge is :anything { "" } else { "via ({test_text(edge)}) " }
 }

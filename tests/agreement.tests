@@ -1,8 +1,10 @@
 // Compares the package with the model, on random graphs and rules.
-import nodetypes { Count, Match, Pattern, Report, Ring, Rule, RuleSet, assign }
+import nodetypes { Count, Match, NeighborCount, Pattern, Report, Ring, Rule, RuleSet, assign }
 import random
 import ./model { View, all_matches, rings_of }
-import ./worlds { World, random_count, random_holding, random_rules, random_tree, random_world }
+import ./worlds {
+  World, random_count, random_edge_test, random_holding, random_rules, random_tree, random_world,
+}
 
 pub fn survivors(report: Report) -> List<Match> {
   match report.verdict {
@@ -84,5 +86,15 @@ test "rings of any size hold just what the model says" (seed: u64) {
     having = List.filled_by(rng.between(1, 2), _ => random_holding(edit rng, [], 1))
     ring = Ring { least: 3, most: none, count: random_count(edit rng), having }
     expect_agreement(world, only(Pattern { test: :ring(ring) }))
+  }
+}
+
+test "just the edges that the model says pass a test, from either end" (seed: u64) {
+  var rng = random.new(seed)
+  world = random_world(edit rng)
+  edge = random_edge_test(edit rng, [], 2)
+  for number in 0..8 {
+    count = NeighborCount { least: number, most: number, edge }
+    expect_agreement(world, only(Pattern { test: :neighbors(count) }))
   }
 }

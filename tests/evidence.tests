@@ -1,6 +1,7 @@
 // Has the model check the package's evidence.
 import nodetypes {
-  Count, Fact, Finding, Match, NeighborCount, Pattern, Report, Ring, RuleSet, Test, assign,
+  Count, Fact, Finding, Match, NeighborCount, Neighbors, Pattern, Report, Ring, RuleSet, Test,
+  assign,
 }
 import random
 import ./agreement { only, survivors }
@@ -16,17 +17,21 @@ fn is_true(view: View, node: Int, fact: Fact) -> Bool {
     :few_rings(ring) => view.passes(:ring(ring), node)
     :degree(count) => neighbors(view.world, node).size == count
     :counted(each) => each.nodes.all(other => {
-      neighbors(view.world, node, each.via).has(other) and view.passes(each.test, other)
+      neighbors(view.world, node, each.via).has(other) and is_counted(view, node, other, each)
     })
     :uncounted(each) => each.nodes.all(other => {
       is_via = neighbors(view.world, node, each.via).has(other)
       neighbors(view.world, node).has(other)
-        and (not is_via or view.passes(:unless(each.test), other))
+        and not (is_via and is_counted(view.opposite(), node, other, each))
     })
     :ring(nodes) => nodes[0] == node
       and is_ring(view.world, nodes.map(member => Int(member)))
       and every at in 1..nodes.size { neighbors(view.world, nodes[at - 1]).has(nodes[at]) }
   }
+}
+
+fn is_counted(view: View, node: Int, other: Int, asked: Neighbors) -> Bool {
+  view.passes(asked.test, other) and view.edge_passes(asked.edge, node, other)
 }
 
 fn has_no_repeats(nodes: [Size]) -> Bool { Set.of(nodes).size == nodes.size }
@@ -36,11 +41,13 @@ fn settles_count(view: View, node: Int, count: NeighborCount, fact: Fact) -> Boo
   around = neighbors(view.world, node)
   most = count.most else around.size
   if fact is :degree(degree) {
-    return count.test is :anything and count.via is none and count.least <= degree <= most
+    return (count.test, count.via, count.edge) is (:anything, none, :anything)
+      and count.least <= degree <= most
   }
 
   :counted(listed) | :uncounted(listed) = fact else return false
-  if (listed.test, listed.via) != (count.test, count.via) or not has_no_repeats(listed.nodes) {
+  if (listed.test, listed.via, listed.edge) != (count.test, count.via, count.edge)
+      or not has_no_repeats(listed.nodes) {
     return false
   }
 
@@ -52,14 +59,15 @@ fn settles_count(view: View, node: Int, count: NeighborCount, fact: Fact) -> Boo
   unlisted =
     neighbors(view.world, node, count.via).filter(other => not listed.nodes.has(Size(other)))
   count.least <= listed.nodes.size <= most
-    and (count.most is none or unlisted.all(other => view.passes(:unless(count.test), other)))
+    and (count.most is none
+      or not unlisted.any(other => is_counted(view.opposite(), node, other, listed)))
 }
 
 // Whether the facts list enough different rings that fit, and under a maximum, all that could.
 fn settles_rings(view: View, node: Int, ring: Ring, facts: [Fact]) -> Bool {
   Count { least, most } = ring.count
   if least == 0 and most is not none { return facts == [Fact.few_rings(ring)] }
-  fitting = view.rings(ring, node)
+  fitting = view.rings(ring, [node])
   var listed = Set<List<Int>>()
   for fact in facts {
     :ring(members) = fact else return false
@@ -68,7 +76,7 @@ fn settles_rings(view: View, node: Int, ring: Ring, facts: [Fact]) -> Bool {
   }
 
   limit = most else return listed.size == least
-  least <= listed.size <= limit and listed.size == view.opposite().rings(ring, node).size
+  least <= listed.size <= limit and listed.size == view.opposite().rings(ring, [node]).size
 }
 
 // Whether these facts, if they're true, show that the node passes the test, with none to spare.

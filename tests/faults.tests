@@ -17,13 +17,17 @@ fn wishes_of_test(test: Test, answer: Bool) -> List<Wish> {
     })
     :neighbors(count) => {
       answers(count.least, count.most, answer)
-        .flat_map(counts => wishes_of_test(count.test, counts))
+        .flat_map(counts => wishes_of_test(count.test, counts) + wishes_of_test(count.edge, counts))
     }
   }
 }
 
 fn wishes_of_holding(holding: Holding, answer: Bool) -> List<Wish> {
-  :nodes(count, test) = holding
+  (count, test) = match holding {
+    :nodes(count, test) => (count, test)
+    :edges(count, test) => (count, test)
+  }
+
   answers(count.least, count.most, answer).flat_map(counts => wishes_of_test(test, counts))
 }
 

@@ -2,7 +2,7 @@
 // try them all. A search that does try them runs out of time here.
 import random { Rng }
 import /src/graphs { Graph, Node }
-import /src/rings { Wanted, rings_through }
+import /src/rings { Wanted, rings_along, rings_through }
 
 // A grid with some of its streets missing, and a few that cut across a block. Some junctions are
 // shut, and can't be on a ring.
@@ -101,5 +101,18 @@ test "a few rings of any size are found or ruled out for every junction of a tow
     enough = rng.between(2, 4)
     expect found_rings(streets, node, Wanted { least: 3, most: 1_000_000, enough }).size
       >= found_rings(streets, node, Wanted { least: 3, most: 10, enough }).size
+  }
+}
+
+test "each ring along a street is listed once, from either end" (seed: u64) {
+  var rng = random.new(seed)
+  streets = random_map(edit rng, 6)
+  wanted = Wanted { least: rng.between(3, 8), most: 10, enough: 1_000_000 }
+  for from in 0..streets.node_count() {
+    all = rings_from(streets, [from], wanted.most).filter(ring => ring.size >= wanted.least)
+    for link in streets.links_of(from) {
+      found = rings_along(streets, from, link.to, wanted, node => is_open(streets, node), _ => true)
+      expect found.sorted() == all.filter(ring => ring[1] == link.to).sorted()
+    }
   }
 }

@@ -56,10 +56,12 @@ pub fn View.passes(self, test: Test, node: Int) -> Bool {
     :anything => true
     :label(label) => @world.labels[node] == label
     :neighbors(count) => @is_in_range(count.least, count.most, view => {
-      neighbors(@world, node, count.via).count(other => view.passes(count.test, other))
+      neighbors(@world, node, count.via).count(other => {
+        view.passes(count.test, other) and view.edge_passes(count.edge, node, other)
+      })
     })
     :ring(ring) =>
-      @is_in_range(ring.count.least, ring.count.most, view => { view.rings(ring, node).size })
+      @is_in_range(ring.count.least, ring.count.most, view => { view.rings(ring, [node]).size })
     :matches(name) => @known.has((name, node))
     :has_type(name) => @known.has((name, node))
       and not @rules.any(rule => rule.overrides.has(name) and @possible.has((rule.name, node)))
@@ -69,15 +71,30 @@ pub fn View.passes(self, test: Test, node: Int) -> Bool {
   }
 }
 
+pub fn View.edge_passes(self, test: Test, a: Int, b: Int) -> Bool {
+  match test {
+    :anything => true
+    :label(label) => neighbors(@world, a, label).has(b)
+
+    // No edge goes across a ring, so one that has both ends runs along it.
+    :ring(ring) =>
+      @is_in_range(ring.count.least, ring.count.most, view => { view.rings(ring, [a, b]).size })
+    :unless(inner) => not @opposite().edge_passes(inner, a, b)
+    :all_of(tests) => tests.all(inner => @edge_passes(inner, a, b))
+    :any_of(tests) => tests.any(inner => @edge_passes(inner, a, b))
+    :neighbors(_) | :has_type(_) | :matches(_) => panic("this is no test of an edge")
+  }
+}
+
 // A minimum has to be met by what's known, and a maximum by all that's possible.
 fn View.is_in_range(self, least: Size, most: Size?, tally: fn(View) -> Int) -> Bool {
   tally(self) >= least and (most is none or most is some(limit) and tally(@opposite()) <= limit)
 }
 
-// The sorted nodes of each ring that has this node and fits the test, whatever its count.
-pub fn View.rings(self, ring: Ring, node: Int) -> List<List<Int>> {
+// The sorted nodes of each ring that has these nodes and fits the test, whatever its count.
+pub fn View.rings(self, ring: Ring, through: [Int]) -> List<List<Int>> {
   @all_rings.filter(nodes => {
-    nodes.has(node)
+    through.all(node => nodes.has(node))
       and ring.least <= nodes.size <= (ring.most else nodes.size)
       and nodes.all(member => @passes(ring.test, member))
       and ring.having.all(holding => @holds(holding, nodes))
@@ -88,6 +105,11 @@ fn View.holds(self, holding: Holding, nodes: [Int]) -> Bool {
   match holding {
     :nodes(count, test) => @is_in_range(count.least, count.most, view => {
       nodes.count(node => view.passes(test, node))
+    })
+    :edges(count, test) => @is_in_range(count.least, count.most, view => {
+      @world.edges.count(edge => {
+        nodes.has(edge.a) and nodes.has(edge.b) and view.edge_passes(test, edge.a, edge.b)
+      })
     })
   }
 }

@@ -1,6 +1,6 @@
 // The package has to refuse the rules that have a fault, and accept all the others.
 import nodetypes { Count, NeighborCount, Pattern, Ring, Rule, RuleSet, Test }
-import random
+import random { Rng }
 import ./agreement { expect_agreement }
 import ./faults { are_sound, have_fault }
 import ./worlds { draft_rules, random_world }
@@ -51,9 +51,34 @@ fn around(test: Test) -> List<Test> {
   ]
 }
 
+// Each way to ask a test of the nodes on an edge's rings.
+fn around_an_edge(test: Test) -> List<Test> {
+  on_ring = Test.ring(Ring { least: 3, most: 4, test })
+  [on_ring, :unless(on_ring)].flat_map(edge => [
+    Test.ring(Ring { least: 3, most: 4, having: [:edges(Count { least: 1, most: none }, edge)] }),
+    Test.ring(Ring { least: 3, most: 4, having: [:edges(few, edge)] }),
+    Test.neighbors(NeighborCount { least: 1, most: none, edge }),
+    Test.neighbors(NeighborCount { least: 0, most: 1, edge }),
+    Test.neighbors(NeighborCount { least: 1, most: 2, edge }),
+  ])
+}
+
+const questions: List<Test> = [:matches("a"), :has_type("a"), :matches("loser"), :has_type("loser")]
+
 // The model fails if rules leave a match open, so this checks what `are_sound` lets through too.
+fn try_as_own_pattern(edit rng: Rng, pattern: Pattern) {
+  rules: List<Rule> = [
+    Rule { name: "a", patterns: [Pattern { test: :label("y") }, pattern], overrides: ["loser"] },
+    Rule { name: "loser", patterns: [Pattern { test: :anything }] },
+  ]
+
+  if expect_fair_hearing(rules) is some(rule_set) {
+    expect_agreement(random_world(edit rng), rule_set)
+  }
+}
+
 test "a rule may ask about itself, up to three tests deep, unless it needs its own absence" {
-  question: Test = each(:matches("a"), :has_type("a"), :matches("loser"), :has_type("loser"))
+  question = questions[each(0..questions.size)]
 
   // There are thousands of these, so each run takes those with one innermost test.
   innermost = each(0..around(question).size)
@@ -63,18 +88,14 @@ test "a rule may ask about itself, up to three tests deep, unless it needs its o
     tests = tests.first_items(1) + tests.flat_map(test => around(test))
   }
 
-  for test in [question] + tests {
-    rules: List<Rule> = [
-      Rule {
-        name: "a",
-        patterns: [Pattern { test: :label("y") }, Pattern { test }],
-        overrides: ["loser"],
-      },
-      Rule { name: "loser", patterns: [Pattern { test: :anything }] },
-    ]
+  for test in [question] + tests { try_as_own_pattern(edit rng, Pattern { test }) }
+}
 
-    if expect_fair_hearing(rules) is some(rule_set) {
-      expect_agreement(random_world(edit rng), rule_set)
-    }
-  }
+test "a rule may ask about itself through an edge test, unless it needs its own absence" {
+  var rng = random.new(1)
+  question = questions[each(0..questions.size)]
+  tests = around_an_edge(question)
+    + around_an_edge(question).flat_map(test => around(test))
+    + around(question).flat_map(test => around_an_edge(test))
+  for test in tests { try_as_own_pattern(edit rng, Pattern { test }) }
 }

@@ -106,6 +106,29 @@ test "a type spreads through what a ring holds, and a maximum there asks for an 
   expect refusal("0 rings 6 having (0 to 2 nodes(matches a))") == "accepted"
 }
 
+fn benzoquinone() -> Graph {
+  paths: List<List<Int>> = [[0, 1, 2, 3, 4, 5, 0], [0, 6], [3, 7]]
+  graph_of(paths, [(6, "O"), (7, "O")], [(1, 2), (4, 5), (0, 6), (3, 7)])
+}
+
+test "only the edges around a ring are counted" {
+  expect passing(`ring 6 (C) having (2 edges(double), 4 edges(""))`, benzoquinone())
+    == nodes_in(0, 5)
+  expect passing("ring 6 having (3+ edges(double))", benzoquinone()).is_empty()
+  expect passing("ring 6 having (1 edge(2 rings 6), 1 node(N))", quinoline()) == [0, 1, 6, 7, 8, 9]
+}
+
+test "a count of neighbors may test the edges to them" {
+  expect passing("2 neighbors(via (ring 6) any)", biphenyl()) == nodes_in(0, 11)
+  expect reasons(
+    "2 neighbors(via (ring 6) any) and 0 to 1 neighbors(via (0 rings 6) C)",
+    biphenyl(),
+  )
+    == [
+      "node 0: neighbors [1, 5] pass (via (ring 6) any), neighbors [1, 5] fail (via (0 rings 6) C)",
+    ]
+}
+
 test "the new words still need no quotes" {
   rules = RuleSet.parse("rule rings = having or edges  rule nodes = node or edge and not ring 3")
   typing = assign(rules, Graph.of(["having", "edge"], []))

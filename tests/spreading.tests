@@ -4,7 +4,7 @@
 import nodetypes { Graph, Node, RuleSet, assign }
 
 // A way for a rule to ask about a node that's farther off.
-type Hop = branch | minimum | maximum | ring(Int, Int) | holding(Int)
+type Hop = branch | minimum | maximum | ring(Int, Int) | holding(Int) | edge(Int)
 
 const hops: List<Hop> = [
   :branch,
@@ -16,6 +16,7 @@ const hops: List<Hop> = [
   :ring(3, 8),
   :ring(4, 9),
   :holding(6),
+  :edge(6),
 ]
 
 // A pattern that takes the hops in turn, and then asks `question`. The node that it has got to
@@ -30,6 +31,7 @@ fn pattern_text(route: [Hop], question: Str, done: Int = 0) -> Text {
     :maximum => "0 neighbors({next} and not {rest})"
     :ring(least, most) => "ring {least} to {most} (p{done} or filler or {next} and {rest})"
     :holding(size) => "ring {size} having (1+ nodes({next} and {rest}))"
+    :edge(size) => "1+ neighbors(via (ring {size} having (1+ nodes({next} and {rest}))) any)"
   }
 }
 
@@ -45,7 +47,7 @@ fn graph_along(route: [Hop], source: Str) -> Graph {
   var here = graph.add_node("p0")
   for done, hop in route {
     next = "p{done + 1}"
-    if hop is :ring(_, size) | :holding(size) {
+    if hop is :ring(_, size) | :holding(size) | :edge(size) {
       var ring: List<Node> = [here]
       for at in 1..size {
         ring.push(
@@ -100,6 +102,17 @@ test "a type spreads from the far side of a long ring" {
 test "a type spreads from the far side of a ring whose size is open" {
   far = "ring 3+ (p0 or filler or p1 and matches a)"
   expect_spread([:ring(3, 10_000)], "rule a = source | p1 with (matches a) | p0 and {far}")
+}
+
+test "a type spreads from a ring that's fused to the far side of another" {
+  var graph = graph_along([:ring(6, 6)], "dry")
+  var end: Node = 3
+  for _ in 0..4 { end = add_neighbor(edit graph, end, "filler") }
+  graph.connect(end, 4)
+  _ = add_neighbor(edit graph, end - 2, "source")
+  far = "ring 6 having (1+ edges(ring 6 having (1+ nodes(filler and matches a))))"
+  rules = RuleSet.parse("rule a = source | filler with (matches a and source) | p0 and {far}")
+  expect assign(rules, graph).type_of(0) == "a"
 }
 
 test "the rule that sees farthest decides, wherever it is in a circle of rules" {

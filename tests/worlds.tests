@@ -138,7 +138,8 @@ fn random_test(edit rng: Rng, names: [Text], depth: Int) -> Test {
       least = rng.below(3)
       most: Size? = if rng.chance(0.5) { least + rng.below(3) } else { none }
       test = random_test(edit rng, names, depth - 1)
-      :neighbors(NeighborCount { least, most, test, via: random_via(edit rng) })
+      edge = random_edge(edit rng, names, depth - 1)
+      :neighbors(NeighborCount { least, most, test, via: random_via(edit rng), edge })
     }
     7 => :ring(random_ring(edit rng, names, depth - 1))
     8 => :unless(random_test(edit rng, names, depth - 1))
@@ -165,7 +166,26 @@ fn random_ring(edit rng: Rng, names: [Text], depth: Int) -> Ring {
 }
 
 pub fn random_holding(edit rng: Rng, names: [Text], depth: Int) -> Holding {
-  :nodes(random_count(edit rng), random_test(edit rng, names, depth))
+  count = random_count(edit rng)
+  if rng.chance(0.5) { return :nodes(count, random_test(edit rng, names, depth)) }
+  :edges(count, random_edge_test(edit rng, names, depth))
+}
+
+// Most edges aren't tested.
+fn random_edge(edit rng: Rng, names: [Text], depth: Int) -> Test {
+  if rng.chance(0.25) { random_edge_test(edit rng, names, depth + 1) } else { :anything }
+}
+
+pub fn random_edge_test(edit rng: Rng, names: [Text], depth: Int) -> Test {
+  match rng.below(if depth > 0 { 9 } else { 3 }) {
+    0 => :anything
+    1 => :label(either(edit rng, "", "thick"))
+    2 => :ring(Ring { least: 3, most: rng.between(3, 5) })
+    3..=5 => :ring(random_ring(edit rng, names, depth - 1))
+    6 => :unless(random_edge_test(edit rng, names, depth - 1))
+    7 => :all_of(List.filled_by(2, _ => random_edge_test(edit rng, names, depth - 1)))
+    else => :any_of(List.filled_by(2, _ => random_edge_test(edit rng, names, depth - 1)))
+  }
 }
 
 pub fn random_count(edit rng: Rng) -> Count {
