@@ -127,27 +127,28 @@ fn try_rule(rules: RuleSet, rule: Size, around: Surroundings, node: Node) -> Mat
     }
   }
 
-  // It only gives up if there's no way to fit any of the rule's patterns.
-  claim if result is none and rule < rules.layouts.size {
-    every layout in rules.layouts[rule] {
-      every nodes: List<Node> {
-        not layout.is_fit_at(node, around.graph, nodes, (other, test) => around.passes(other, test))
+  // Each of its edges passes the test of its branch.
+  claim if result is some(new) {
+    rules.layouts[rule].get(new.pattern) is some(layout) and every at, place in layout.places {
+      if place.parent is some(tie) {
+        new.evidence.get(at) is some(finding)
+          and finding.beside is some(parent)
+          and around.edge_passes(parent, finding.node, tie.edge)
       }
     }
   }
 
+  // It only gives up if there's no way to fit any of the rule's patterns.
+  claim if result is none and rule < rules.layouts.size {
+    every layout in rules.layouts[rule] {
+      every nodes: List<Node> { not layout.is_fit_at(node, around, nodes) }
+    }
+  }
+
   for pattern, layout in rules.layouts[rule] {
-    nodes =
-      layout.fit(around.graph, node, (other, test) => around.passes(other, test)) else continue
+    nodes = layout.fit(around, node) else continue
     evidence = findings(layout, nodes, around)
-    proof follows_layout(
-      evidence,
-      0,
-      rules.rules[rule].patterns[pattern],
-      layout,
-      nodes,
-      around.graph,
-    )
+    proof follows_layout(evidence, 0, rules.rules[rule].patterns[pattern], layout, nodes, around)
     return Match.new(rules.rules[rule].name, rule, pattern, evidence)
   }
 
@@ -164,6 +165,10 @@ fn findings(layout: Layout, nodes: [Node], around: Surroundings) -> List<Finding
       facts: around.facts(nodes[at], place.test),
       beside: place.parent.map(tie => nodes[tie.place]),
       via: place.parent?.via,
+      edge_facts: match place.parent {
+        some(tie) => around.edge_facts(nodes[tie.place], nodes[at], tie.edge)
+        none => []
+      },
     }
   })
 }

@@ -52,9 +52,17 @@ pub spec fn follows(evidence: [Finding], here: Int, pattern: Pattern, graph: Gra
 }
 
 // A node that took a place in the pattern, and the facts by which it passed that place's test. Its
-// branch starts from the node `beside`, by an edge that had to be labeled `via` if that's given.
-pub data Finding { node: Node, facts: List<Fact>, beside: Node? = none, via: Text? = none }
+// branch starts from the node `beside`, by an edge that had to be labeled `via` if that's given,
+// and that passed the branch's edge test by `edge_facts`.
+pub data Finding {
+  node: Node,
+  facts: List<Fact>,
+  beside: Node? = none,
+  via: Text? = none,
+  edge_facts: List<Fact> = [],
+}
 
+// Something about a node or an edge. An edge's ring starts at `beside`, and then goes along it.
 pub type Fact =
   | label(Text)
   | degree(Size)          // How many neighbors the node has in all.

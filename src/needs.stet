@@ -1,6 +1,6 @@
 // What it means for a rule to depend on another, or on its absence. This is only for claims, and
 // references.stet has the code that they check.
-import ./rules { Holding, Pattern, Rule, Test }
+import ./rules { Branch, Holding, Pattern, Rule, Test }
 
 // Whether a rule could match because `other` matches some node, or with `is_absent`, because it
 // doesn't.
@@ -10,7 +10,11 @@ pub spec fn needs(rule: Rule, other: Rule, is_absent: Bool) -> Bool {
 
 pub spec fn pattern_needs(pattern: Pattern, other: Rule, is_absent: Bool) -> Bool {
   test_needs(pattern.test, other, is_absent)
-    or any branch in pattern.branches { pattern_needs(branch.pattern, other, is_absent) }
+    or any branch in pattern.branches { branch_needs(branch, other, is_absent) }
+}
+
+pub spec fn branch_needs(branch: Branch, other: Rule, is_absent: Bool) -> Bool {
+  test_needs(branch.edge, other, is_absent) or pattern_needs(branch.pattern, other, is_absent)
 }
 
 pub spec fn test_needs(test: Test, other: Rule, is_absent: Bool) -> Bool {

@@ -1,7 +1,8 @@
 // Fits a branching pattern to a graph, with a different node in each of its places.
 import ./distinct { are_among, are_distinct, choose_distinct, is_choice }
 import ./graphs { Graph, Node }
-import ./rules { Pattern, Test }
+import ./rules { EdgeTest, Pattern, Test }
+import ./surroundings { Surroundings }
 
 part proofs/patterns
 
@@ -13,7 +14,18 @@ pub type Layout { pub readonly places: List<Place> }
 pub data Place { test: Test, parent: Tie?, children: List<Tie> }
 
 // An edge of the pattern, as seen from one of its ends.
-pub data Tie { place: Size, via: Text? }
+pub data Tie { place: Size, via: Text?, edge: EdgeTest }
+
+// Whether the graph has such an edge between two nodes.
+pub spec fn Tie.joins(self, around: Surroundings, a: Node, b: Node) -> Bool {
+  around.graph.joins(a, b, @via) and around.edge_passes(a, b, @edge)
+}
+
+fn Tie.allows(self, around: Surroundings, a: Node, b: Node) -> Bool {
+  claim result == @joins(around, a, b) and result == @joins(around, b, a)
+
+  around.graph.are_joined(a, b, @via) and around.edge_passes(a, b, @edge)
+}
 
 pub fn Layout.of(pattern: Pattern) -> Layout {
   claim result.is_of(pattern)
@@ -39,13 +51,14 @@ fn lay_out(pattern: Pattern, parent: Tie?, edit places: List<Place>) {
         and places[start].parent is some(tie)
         and tie.place == here
         and tie.via == pattern.branches[i].via
+        and tie.edge == pattern.branches[i].edge
         and is_laid_out(pattern.branches[i].pattern, places, start)
     }
 
     spec before = places
-    child = Tie { place: places.size, via: branch.via }
+    child = Tie { place: places.size, via: branch.via, edge: branch.edge }
     places[here].children.push(child)
-    lay_out(branch.pattern, Tie { place: here, via: branch.via }, edit places)
+    lay_out(branch.pattern, Tie { place: here, via: branch.via, edge: branch.edge }, edit places)
     prove every i in 0..done {
       is_laid_out(pattern.branches[i].pattern, places, here + pattern.places_before(i))
     } by {
@@ -70,67 +83,64 @@ pub spec fn is_laid_out(pattern: Pattern, places: [Place], here: Int) -> Bool {
         and places[start].parent is some(tie)
         and tie.place == here
         and tie.via == branch.via
+        and tie.edge == branch.edge
         and is_laid_out(branch.pattern, places, start)
     }
 }
 
 // Returns a node for each place, starting with `root`, or none if the pattern can't be fitted.
-pub fn Layout.fit(self, graph: Graph, root: Node, passes: fn(Node, Test) -> Bool) -> List<Node>? {
-  claim if result is some(nodes) { @is_fit_at(root, graph, nodes, passes) }
+pub fn Layout.fit(self, around: Surroundings, root: Node) -> List<Node>? {
+  claim if result is some(nodes) { @is_fit_at(root, around, nodes) }
   claim if result is none {
-    every nodes: List<Node> { not @is_fit_at(root, graph, nodes, passes) }
+    every nodes: List<Node> { not @is_fit_at(root, around, nodes) }
   }
 
-  if not passes(root, @places[0].test) { return none }
+  if not around.passes(root, @places[0].test) { return none }
 
-  // For each place, the nodes that might take it, in increasing order.
+  // For each place, the nodes that might take it, in increasing order. An edge test may be slow,
+  // so those are left to the search, which only asks them between candidates.
   var candidates: List<List<Node>> = [[root]]
   for done, place in @places[1..] {
     invariant candidates.size == done + 1 and candidates[0] == [root] and are_increasing(candidates)
     invariant every at, nodes in candidates {
-      every node in nodes { passes(node, @places[at].test) }
+      every node in nodes { around.passes(node, @places[at].test) }
     }
 
     invariant every nodes: List<Node> {
-      if @is_fit_at(root, graph, nodes, passes) {
+      if @is_fit_at(root, around, nodes) {
         every at, wanted in candidates { wanted.has(nodes[at]) }
       }
     }
 
     parent = place.parent else panic("only the first place has no parent")
-    var nodes = neighbors_of(graph, candidates[parent.place], parent.via)
-    nodes.retain(node => node != root and passes(node, place.test))
+    var nodes = neighbors_of(around.graph, candidates[parent.place], parent.via)
+    nodes.retain(node => node != root and around.passes(node, place.test))
     if nodes.is_empty() { return none }
     candidates.push(nodes)
   }
 
-  @search(graph, candidates)
+  @search(around, candidates)
 }
 
 // Whether the nodes fit the layout, starting with `root`, and each passes the test of its place.
-pub spec fn Layout.is_fit_at(
-  self,
-  root: Node,
-  graph: Graph,
-  nodes: [Node],
-  passes: fn(Node, Test) -> Bool,
-) -> Bool {
-  @is_fitted(graph, nodes)
+pub spec fn Layout.is_fit_at(self, root: Node, around: Surroundings, nodes: [Node]) -> Bool {
+  @is_fitted(around, nodes)
     and nodes[0] == root
-    and every at, place in @places { passes(nodes[at], place.test) }
+    and every at, place in @places { around.passes(nodes[at], place.test) }
 }
 
 // Whether each place has a node of its own, which is joined to its parent's as the pattern says.
-pub spec fn Layout.is_fitted(self, graph: Graph, nodes: [Node]) -> Bool {
-  nodes.size == @places.size and nodes.size > 0 and are_distinct(nodes) and @has_edges(graph, nodes)
+pub spec fn Layout.is_fitted(self, around: Surroundings, nodes: [Node]) -> Bool {
+  nodes.size == @places.size
+    and nodes.size > 0
+    and are_distinct(nodes)
+    and @has_edges(around, nodes)
 }
 
-spec fn Layout.has_edges(self, graph: Graph, nodes: [Node]) -> Bool {
+spec fn Layout.has_edges(self, around: Surroundings, nodes: [Node]) -> Bool {
   every at, place in @places {
     if place.parent is some(tie) {
-      at < nodes.size
-        and tie.place < nodes.size
-        and graph.joins(nodes[tie.place], nodes[at], tie.via)
+      at < nodes.size and tie.place < nodes.size and tie.joins(around, nodes[tie.place], nodes[at])
     }
   }
 }
@@ -157,47 +167,47 @@ fn neighbors_of(graph: Graph, nodes: [Node], via: Str?) -> List<Node> {
 
 // Guesses separate nodes for all the places at once, without regard to edges. While the guess lacks
 // an edge, it drops candidates that can't work, and only branches when there are none to drop.
-fn Layout.search(self, graph: Graph, take candidates: List<List<Node>>) -> List<Node>? {
+fn Layout.search(self, around: Surroundings, take candidates: List<List<Node>>) -> List<Node>? {
   proved require candidates.size == @places.size and candidates.size > 0
   proved require are_increasing(candidates)
   claim if result is some(nodes) {
-    @is_fitted(graph, nodes) and are_among(nodes, old candidates)
+    @is_fitted(around, nodes) and are_among(nodes, old candidates)
   }
 
   claim if result is none {
-    every nodes: List<Node> { not @is_way(graph, nodes, old candidates) }
+    every nodes: List<Node> { not @is_way(around, nodes, old candidates) }
   }
 
   loop {
     invariant are_within(candidates, old candidates) and are_increasing(candidates)
-    invariant @keeps_ways(graph, candidates, old candidates)
+    invariant @keeps_ways(around, candidates, old candidates)
 
     guess = try choose_distinct(candidates)
-    loose = @parent_of_missing_edge(graph, guess) else return guess
-    if @narrow(graph, edit candidates) { continue }
+    loose = @parent_of_missing_edge(around, guess) else return guess
+    if @narrow(around, edit candidates) { continue }
 
     // `loose` has several candidates, or narrowing would have left its children only neighbors.
     fork = @first_open_place(loose, candidates)
     for done, node in candidates[fork] {
       invariant every nodes: List<Node> {
-        if @is_way(graph, nodes, candidates) {
+        if @is_way(around, nodes, candidates) {
           every i in 0..done { nodes[fork] != candidates[fork][i] }
         }
       }
 
       // allow(may-not-terminate): Each call leaves one more place with a single candidate.
-      if @search(graph, pinned(candidates, fork, node)) is some(nodes) { return nodes }
+      if @search(around, pinned(candidates, fork, node)) is some(nodes) { return nodes }
     }
 
     return none
   }
 }
 
-fn Layout.parent_of_missing_edge(self, graph: Graph, nodes: [Node]) -> Size? {
-  claim if result is none { @has_edges(graph, nodes) }
+fn Layout.parent_of_missing_edge(self, around: Surroundings, nodes: [Node]) -> Size? {
+  claim if result is none { @has_edges(around, nodes) }
 
   for at, place in @places {
-    if place.parent is some(tie) and not graph.are_joined(nodes[at], nodes[tie.place], tie.via) {
+    if place.parent is some(tie) and not tie.allows(around, nodes[at], nodes[tie.place]) {
       return tie.place
     }
   }
@@ -219,24 +229,24 @@ fn Layout.first_open_place(self, last: Size, candidates: [List<Node>]) -> Size {
 
 // Drops each candidate that another place needs, or that lacks separate neighbors for the places
 // around its own, and returns whether there were any.
-fn Layout.narrow(self, graph: Graph, edit candidates: List<List<Node>>) -> Bool {
+fn Layout.narrow(self, around: Surroundings, edit candidates: List<List<Node>>) -> Bool {
   proved require candidates.size == @places.size and are_increasing(candidates)
   claim are_within(candidates, old candidates) and are_increasing(candidates)
-  claim @keeps_ways(graph, candidates, old candidates)
+  claim @keeps_ways(around, candidates, old candidates)
 
   var has_dropped = false
   for at in reverse 0..@places.size {
     ties = @ties_of(at)
     kept = candidates[at].filter(node => {
       not is_needed_elsewhere(node, at, candidates)
-        and has_neighbors_for(graph, node, ties, candidates)
+        and has_neighbors_for(around, node, ties, candidates)
     })
 
     // A node that has this place in some fit is kept, since that fit has the neighbors for it.
     prove every nodes: List<Node> {
-      if @is_way(graph, nodes, candidates) { kept.has(nodes[at]) }
+      if @is_way(around, nodes, candidates) { kept.has(nodes[at]) }
     } by {
-      prove serves(nodes, graph, nodes[at], ties, candidates)
+      prove serves(nodes, around, nodes[at], ties, candidates)
     }
 
     if kept.size < candidates[at].size { has_dropped = true }
@@ -260,10 +270,10 @@ fn Layout.ties_of(self, at: Size) -> List<Tie> {
     every i in 0..j { result[i].place != result[j].place }
   }
 
-  claim every nodes: List<Node>, graph: Graph {
-    if @is_fitted(graph, nodes) {
+  claim every nodes: List<Node>, around: Surroundings {
+    if @is_fitted(around, nodes) {
       at < nodes.size and every tie in result {
-        tie.place < nodes.size and graph.joins(nodes[at], nodes[tie.place], tie.via)
+        tie.place < nodes.size and tie.joins(around, nodes[at], nodes[tie.place])
       }
     }
   }
@@ -273,14 +283,19 @@ fn Layout.ties_of(self, at: Size) -> List<Tie> {
   ties
 }
 
-fn has_neighbors_for(graph: Graph, node: Node, ties: [Tie], candidates: [List<Node>]) -> Bool {
+fn has_neighbors_for(
+  around: Surroundings,
+  node: Node,
+  ties: [Tie],
+  candidates: [List<Node>],
+) -> Bool {
   claim if are_increasing(candidates) and not result {
-    every nodes: List<Node> { not serves(nodes, graph, node, ties, candidates) }
+    every nodes: List<Node> { not serves(nodes, around, node, ties, candidates) }
   }
 
-  options = ties.map(tie => neighbors_among(graph, node, tie.via, candidates[tie.place]))
+  options = ties.map(tie => neighbors_among(around, node, tie, candidates[tie.place]))
   prove every nodes: List<Node> {
-    if are_increasing(candidates) and serves(nodes, graph, node, ties, candidates) {
+    if are_increasing(candidates) and serves(nodes, around, node, ties, candidates) {
       is_choice(ties.map(tie => nodes.get(tie.place) else 0), options)
     }
   }
@@ -289,21 +304,22 @@ fn has_neighbors_for(graph: Graph, node: Node, ties: [Tie], candidates: [List<No
 }
 
 // Goes through the shorter of the node's edges and the sorted list.
-fn neighbors_among(graph: Graph, node: Node, via: Str?, sorted: [Node]) -> List<Node> {
+fn neighbors_among(around: Surroundings, node: Node, tie: Tie, sorted: [Node]) -> List<Node> {
   claim if is_increasing(sorted) {
     every other in sorted {
-      if graph.joins(node, other, via) { result.has(other) }
+      if tie.joins(around, node, other) { result.has(other) }
     }
   }
 
-  links = graph.links_of(node)
+  links = around.graph.links_of(node)
   if sorted.size < links.size {
-    return sorted.filter(other => graph.are_joined(node, other, via))
+    return sorted.filter(other => tie.allows(around, node, other))
   }
 
   links.filter_map(link => {
     is_listed = sorted.get(sorted.partition_point(other => other < link.to)) == link.to
-    if is_listed and link.is_via(via) { link.to } else { none }
+    is_wanted = is_listed and link.is_via(tie.via) and around.edge_passes(node, link.to, tie.edge)
+    if is_wanted { link.to } else { none }
   })
 }
 

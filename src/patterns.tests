@@ -1,9 +1,9 @@
 import ./reading { read_rules }
 
-// The pattern's tests can only be labels and `any`.
+// The pattern's tests can't ask about other rules.
 fn fitted(pattern: Str, graph: Graph, root: Node = 0) -> List<Node>? {
   layout = Layout.of(read_rules("rule a = {pattern}")[0].patterns[0])
-  layout.fit(graph, root, (node, test) => test is :anything or test == :label(graph.labels[node]))
+  layout.fit(Surroundings { graph, rules: [], found: [] }, root)
 }
 
 test "one neighbor can't serve two branches" {

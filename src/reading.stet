@@ -84,13 +84,8 @@ fn read_pattern(edit input: Scanner) -> Pattern {
 }
 
 fn read_branch(edit input: Scanner) -> Branch {
-  via: Text? = if eat_keyword(edit input, "via") {
-    read_word(edit input, "an edge's label")
-  } else {
-    none
-  }
-
-  Branch { pattern: read_pattern(edit input), via }
+  Via { via, edge } = read_via(edit input)
+  Branch { pattern: read_pattern(edit input), via, edge }
 }
 
 fn read_test(edit input: Scanner, subject: Subject) -> Test {

@@ -1,5 +1,5 @@
 // Finds where a rule asks about other rules.
-import ./needs { needs, pattern_needs, test_needs }
+import ./needs { branch_needs, needs, pattern_needs, test_needs }
 import ./rules { Count, Holding, Pattern, Rule, Test }
 
 pub data Reference {
@@ -50,12 +50,12 @@ fn in_pattern(pattern: Pattern, distance: Int) -> List<Reference> {
   for done, branch in pattern.branches {
     invariant every other: Rule, is_absent: Bool {
       if test_needs(pattern.test, other, is_absent)
-          or any i in 0..done { pattern_needs(pattern.branches[i].pattern, other, is_absent) } {
+          or any i in 0..done { branch_needs(pattern.branches[i], other, is_absent) } {
         any_leads_to(found, other, is_absent)
       }
     }
 
-    found += in_pattern(branch.pattern, distance + 1)
+    found += in_test(branch.edge, :helps, distance) + in_pattern(branch.pattern, distance + 1)
   }
 
   found

@@ -29,8 +29,8 @@ pub spec fn Pattern.places_before(self, branch: Int) -> Int {
   1 + @branches[..branch].sum(earlier => earlier.pattern.place_count())
 }
 
-// If `via` is given, the edge to the neighbor has to have that label.
-pub data Branch { pattern: Pattern, via: Text? = none }
+// The edge to the neighbor has to pass `edge`, and have the label `via` if that's given.
+pub data Branch { pattern: Pattern, via: Text? = none, edge: EdgeTest = :anything }
 
 // A question about one node. Its answer is the same wherever in a pattern the node is.
 pub type Test =

@@ -28,10 +28,7 @@ pub fn Surroundings.facts(self, node: Node, test: Test) -> List<Fact> {
     :anything => []
     :label(label) => [:label(label)]
     :neighbors(count) => [@count_fact(node, count)]
-    :ring(ring) => {
-      if ring.count.is_only_maximum() { return [:few_rings(ring)] }
-      @counted_rings(node, ring).map(nodes => Fact.ring(nodes))
-    }
+    :ring(ring) => ring_facts(ring, () => @counted_rings(node, ring))
     :has_type(name) => [:has_type(name)]
     :matches(name) => [:matches(name)]
     :unless(inner) => [:unmet(inner)]
@@ -45,7 +42,7 @@ pub fn Surroundings.facts(self, node: Node, test: Test) -> List<Fact> {
 
 // Whether the edge between two neighbors passes a test. It's always asked from the same end.
 pub fn Surroundings.edge_passes(self, a: Node, b: Node, test: EdgeTest) -> Bool {
-  @passes_along(min(a, b), max(a, b), test)
+  test is :anything or @passes_along(min(a, b), max(a, b), test)
 }
 
 fn Surroundings.passes_along(self, from: Node, to: Node, test: Test) -> Bool {
@@ -58,6 +55,28 @@ fn Surroundings.passes_along(self, from: Node, to: Node, test: Test) -> Bool {
     :any_of(tests) => tests.any(inner => @passes_along(from, to, inner))
     :neighbors(_) | :has_type(_) | :matches(_) => panic("an edge test doesn't ask about a node")
   }
+}
+
+// Returns the reasons that an edge passes a test. It has to pass.
+pub fn Surroundings.edge_facts(self, from: Node, to: Node, test: Test) -> List<Fact> {
+  match test {
+    :anything => []
+    :label(label) => [:label(label)]
+    :ring(ring) => ring_facts(ring, () => @counted_rings_along(from, to, ring))
+    :unless(inner) => [:unmet(inner)]
+    :all_of(tests) => tests.flat_map(inner => @edge_facts(from, to, inner))
+    :any_of(tests) => {
+      passed =
+        tests.first_where(inner => @passes_along(from, to, inner)) else panic("it passed one")
+      @edge_facts(from, to, passed)
+    }
+    :neighbors(_) | :has_type(_) | :matches(_) => panic("an edge test doesn't ask about a node")
+  }
+}
+
+fn ring_facts(ring: Ring, counted: fn() -> List<List<Node>>) -> List<Fact> {
+  if ring.count.is_only_maximum() { return [:few_rings(ring)] }
+  counted().map(nodes => Fact.ring(nodes))
 }
 
 fn Surroundings.has_match(self, node: Node, name: Str) -> Bool {

@@ -37,12 +37,12 @@ fn finding_text(finding: Finding) -> Text {
   var text = "node {finding.node}"
   if finding.beside is some(parent) { text.add(" beside {parent}") }
   if finding.via is some(label) { text.add(" via {written(label)}") }
-  if not finding.facts.is_empty() {
-    text.add(": {finding.facts.map(fact => fact_text(fact)).join(", ")}")
-  }
-
+  if not finding.edge_facts.is_empty() { text.add(" via ({facts_text(finding.edge_facts)})") }
+  if not finding.facts.is_empty() { text.add(": {facts_text(finding.facts)}") }
   text
 }
+
+fn facts_text(facts: [Fact]) -> Text { facts.map(fact => fact_text(fact)).join(", ") }
 
 fn fact_text(fact: Fact) -> Text {
   match fact {

@@ -1,12 +1,12 @@
 // Has the model check the package's evidence.
 import nodetypes {
-  Count, Fact, Finding, Match, NeighborCount, Neighbors, Pattern, Report, Ring, RuleSet, Test,
-  assign,
+  Branch, Count, Fact, Finding, Match, NeighborCount, Neighbors, Pattern, Report, Ring, RuleSet,
+  Test, assign,
 }
 import random
 import ./agreement { only, survivors }
 import ./model { Matches, View, all_matches, is_ring, neighbors, rings_of }
-import ./worlds { World, random_rules, random_world }
+import ./worlds { World, random_edge_test, random_rules, random_world }
 
 fn is_true(view: View, node: Int, fact: Fact) -> Bool {
   match fact {
@@ -64,10 +64,10 @@ fn settles_count(view: View, node: Int, count: NeighborCount, fact: Fact) -> Boo
 }
 
 // Whether the facts list enough different rings that fit, and under a maximum, all that could.
-fn settles_rings(view: View, node: Int, ring: Ring, facts: [Fact]) -> Bool {
+fn settles_rings(view: View, through: [Int], ring: Ring, facts: [Fact]) -> Bool {
   Count { least, most } = ring.count
   if least == 0 and most is not none { return facts == [Fact.few_rings(ring)] }
-  fitting = view.rings(ring, [node])
+  fitting = view.rings(ring, through)
   var listed = Set<List<Int>>()
   for fact in facts {
     :ring(members) = fact else return false
@@ -76,7 +76,7 @@ fn settles_rings(view: View, node: Int, ring: Ring, facts: [Fact]) -> Bool {
   }
 
   limit = most else return listed.size == least
-  least <= listed.size <= limit and listed.size == view.opposite().rings(ring, [node]).size
+  least <= listed.size <= limit and listed.size == view.opposite().rings(ring, through).size
 }
 
 // Whether these facts, if they're true, show that the node passes the test, with none to spare.
@@ -88,12 +88,27 @@ fn are_enough(view: View, node: Int, test: Test, facts: [Fact]) -> Bool {
     :matches(name) => facts == [Fact.matches(name)]
     :unless(inner) => facts == [Fact.unmet(inner)]
     :neighbors(count) => facts is [fact] and settles_count(view, node, count, fact)
-    :ring(ring) => settles_rings(view, node, ring, facts)
+    :ring(ring) => settles_rings(view, [node], ring, facts)
     :any_of(tests) => tests.any(inner => are_enough(view, node, inner, facts))
     :all_of(tests) => any split in 0..=facts.size {
       are_enough(view, node, tests[0], facts[..split])
         and are_enough(view, node, :all_of(tests[1..]), facts[split..])
     }
+  }
+}
+
+// Whether these facts are true of the edge, and show that it passes the test with none to spare.
+fn show_edge(view: View, from: Int, to: Int, test: Test, facts: [Fact]) -> Bool {
+  view.edge_passes(test, from, to) and match test {
+    :ring(ring) => settles_rings(view, [from, to], ring, facts) and facts.all(fact => {
+      if fact is :ring(nodes) { is_true(view, from, fact) and nodes[1] == to } else { true }
+    })
+    :any_of(tests) => tests.any(inner => show_edge(view, from, to, inner, facts))
+    :all_of(tests) if not tests.is_empty() => any split in 0..=facts.size {
+      show_edge(view, from, to, tests[0], facts[..split])
+        and show_edge(view, from, to, :all_of(tests[1..]), facts[split..])
+    }
+    else => are_enough(view, from, test, facts)
   }
 }
 
@@ -107,6 +122,7 @@ fn shows(view: View, pattern: Pattern, edit findings: List<Finding>) -> Bool {
       findings[0].beside == here.node
         and findings[0].via == branch.via
         and neighbors(view.world, here.node, branch.via).has(findings[0].node)
+        and show_edge(view, here.node, findings[0].node, branch.edge, findings[0].edge_facts)
         and shows(view, branch.pattern, edit findings)
     })
 }
@@ -185,5 +201,18 @@ test "the evidence for a count of rings has each that was counted" (seed: u64) {
       ring = Ring { least: 3, most: none, count: Count { least, most } }
       expect_convincing_evidence(world, only(Pattern { test: :ring(ring) }))
     }
+  }
+}
+
+test "a branch's evidence shows that its edge passes" (seed: u64) {
+  var rng = random.new(seed)
+  world = random_world(edit rng)
+  for _ in 0..10 {
+    branch = Branch {
+      pattern: Pattern { test: :anything },
+      edge: random_edge_test(edit rng, [], 2),
+    }
+
+    expect_convincing_evidence(world, only(Pattern { test: :anything, branches: [branch] }))
   }
 }

@@ -40,8 +40,9 @@ fn answers(least: Size, most: Size?, answer: Bool) -> List<Bool> {
 }
 
 fn wishes_of_pattern(pattern: Pattern) -> List<Wish> {
-  wishes_of_test(pattern.test, true)
-    + pattern.branches.flat_map(branch => wishes_of_pattern(branch.pattern))
+  wishes_of_test(pattern.test, true) + pattern.branches.flat_map(
+    branch => wishes_of_test(branch.edge, true) + wishes_of_pattern(branch.pattern)
+  )
 }
 
 fn wishes_of(rule: Rule) -> List<Wish> {

@@ -3,6 +3,7 @@
 import /src/graphs { Graph }
 import /src/patterns { Layout }
 import /src/rules { Branch, Pattern }
+import /src/surroundings { Surroundings }
 
 // Every way to arrange this many places, with tests that any node passes.
 fn shapes(places: Int) -> List<Pattern> {
@@ -37,6 +38,10 @@ fn rows(count: Int, length: Int, far_end: Int) -> Graph {
   graph
 }
 
+fn fits(layout: Layout, graph: Graph) -> Bool {
+  layout.fit(Surroundings { graph, rules: [], found: [] }, 2) is not none
+}
+
 test "a small pattern fits among thousands of rows just if it does among a few" {
   (length, far_end) = each((2, 0), (3, 0), (1, 1), (2, 1), (3, 1))
 
@@ -44,8 +49,7 @@ test "a small pattern fits among thousands of rows just if it does among a few" 
   (few, many) = (rows(6, length, far_end), rows(5000, length, far_end))
   for places in 1..=6 {
     for layout in shapes(places).map(pattern => Layout.of(pattern)) {
-      expect (layout.fit(many, 2, (_, _) => true) is none)
-        == (layout.fit(few, 2, (_, _) => true) is none)
+      expect fits(layout, many) == fits(layout, few)
     }
   }
 }

@@ -14,7 +14,7 @@ const sample_rules: List<Text> = [
   "rule \"c\r\" = \"{mark}é\r\n\\\"\n\r\" or ring 5",
   "rule d = C",
   "rule e = 2 + rings 3 + or 0 to 1 ring 5 ( C ) having ( 1 node ( N ) , 2 + nodes ( C ) )",
-  "rule f = 1 neighbor ( via ( e or not ring 3 having ( 2 edges ( e ) ) ) any )",
+  "rule f = 1 neighbor ( via ( e or not ring 3 having ( 2 edges ( e ) ) ) any ) with ( via ( e ) C )",
 ]
 
 // Any of these may take a token's place, which leads to all sorts of errors and refusals.

@@ -119,8 +119,10 @@ fn View.fits(self, pattern: Pattern, node: Int, used: [Int], waiting: [(Int, Bra
   if used.has(node) or not @passes(pattern.test, node) { return false }
   left = pattern.branches.map(branch => (node, branch)) + waiting
   (parent, branch) = left.first() else return true
-  neighbors(@world, parent, branch.via)
-    .any(next => { @fits(branch.pattern, next, used + [node], left[1..]) })
+  neighbors(@world, parent, branch.via).any(next => {
+    @edge_passes(branch.edge, parent, next)
+      and @fits(branch.pattern, next, used + [node], left[1..])
+  })
 }
 
 pub fn neighbors(world: World, node: Int, via: Str? = none) -> List<Int> {

@@ -1,5 +1,5 @@
 // The package has to refuse the rules that have a fault, and accept all the others.
-import nodetypes { Count, NeighborCount, Pattern, Ring, Rule, RuleSet, Test }
+import nodetypes { Branch, Count, NeighborCount, Pattern, Ring, Rule, RuleSet, Test }
 import random { Rng }
 import ./agreement { expect_agreement }
 import ./faults { are_sound, have_fault }
@@ -98,4 +98,11 @@ test "a rule may ask about itself through an edge test, unless it needs its own 
     + around_an_edge(question).flat_map(test => around(test))
     + around(question).flat_map(test => around_an_edge(test))
   for test in tests { try_as_own_pattern(edit rng, Pattern { test }) }
+  for test in [question] + around(question) {
+    on_ring = Test.ring(Ring { least: 3, most: 4, test })
+    for edge in [on_ring, :unless(on_ring), :unless(:unless(on_ring))] {
+      branch = Branch { pattern: Pattern { test: :anything }, edge }
+      try_as_own_pattern(edit rng, Pattern { test: :anything, branches: [branch] })
+    }
+  }
 }

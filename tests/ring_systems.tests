@@ -1,5 +1,5 @@
 // Counts of rings, what rings hold and which edges are on them, in graphs whose answers are known.
-import nodetypes { Fact, Finding, Graph, RuleSet, assign }
+import nodetypes { Fact, Finding, Graph, ParseError, RuleSet, assign }
 
 // A graph with edges along each path. Nodes are labeled C and edges aren't, unless they're listed.
 fn graph_of(paths: [List<Int>], labels: [(Int, Str)] = [], doubles: [(Int, Int)] = []) -> Graph {
@@ -127,6 +127,35 @@ test "a count of neighbors may test the edges to them" {
     == [
       "node 0: neighbors [1, 5] pass (via (ring 6) any), neighbors [1, 5] fail (via (0 rings 6) C)",
     ]
+}
+
+test "a branch may test its edge" {
+  expect passing("any with (via (2 rings 6) any)", naphthalene()) == [0, 1]
+  expect passing("any with (via (not ring 3+) any)", biphenyl()) == [0, 6]
+  expect passing("ring 6 (C) with (via (ring 6 having (1 node(N))) any)", quinoline()) == [0, 1]
+  expect passing("C with (via (double and not ring 3+) O)", benzoquinone()) == [0, 3]
+}
+
+test "a branch's evidence has the rings by which its edge passed" {
+  pattern = "any with (via (2 rings 6) any)"
+  edge_facts: List<Fact> = [:ring([0, 1, 2, 3, 4, 5]), :ring([0, 1, 9, 8, 7, 6])]
+  expect evidence(pattern, naphthalene())[1]
+    == Finding { node: 1, facts: [], beside: 0, edge_facts }
+  expect reasons(pattern, naphthalene())
+    == ["node 0", "node 1 beside 0 via (ring [0, 1, 2, 3, 4, 5], ring [0, 1, 9, 8, 7, 6])"]
+  expect reasons("C with (via (double and not ring 3+) O)", benzoquinone())
+    == ["node 0: C", "node 6 beside 0 via (double, not ring 3+): O"]
+}
+
+test "a type spreads along tested edges, and not in an edge test asks for an absence" {
+  expect passing("source | any with (via (ring 3+) matches a)", network()) == nodes_in(0, 7)
+  expect refusal("any with (via (not ring 6 (matches a)) any)") == own_absence
+  expect refusal("any with (via (ring 6 (matches a)) any)") == "accepted"
+}
+
+test "an edge test can't ask about a node" {
+  test = each("matches a", "2 neighbors")
+  expect RuleSet.parse("rule a = any with (via ({test}) any)") fails ParseError { column: 25, .. }
 }
 
 test "the new words still need no quotes" {

@@ -104,6 +104,11 @@ test "a type spreads from the far side of a ring whose size is open" {
   expect_spread([:ring(3, 10_000)], "rule a = source | p1 with (matches a) | p0 and {far}")
 }
 
+test "a type spreads from the far side of the ring that a branch's edge is on" {
+  far = "any with (via (ring 8 having (1+ nodes(p1 and matches a))) any)"
+  expect_spread([:ring(8, 8)], "rule a = source | p1 with (matches a) | p0 and {far}")
+}
+
 test "a type spreads from a ring that's fused to the far side of another" {
   var graph = graph_along([:ring(6, 6)], "dry")
   var end: Node = 3

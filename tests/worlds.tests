@@ -98,6 +98,15 @@ fn spreading_pattern(edit rng: Rng, name: Str) -> Pattern {
   }
 
   var pattern = Pattern { test }
+  if rng.chance(0.2) {
+    edge =
+      Test.ring(Ring { least: 3, most: 4, having: [:nodes(Count { least: 1, most: none }, test)] })
+    pattern = Pattern {
+      test: :anything,
+      branches: [Branch { pattern: Pattern { test: :anything }, edge }],
+    }
+  }
+
   for _ in 0..rng.below(3) {
     pattern = Pattern { test: :anything, branches: [Branch { pattern, via: random_via(edit rng) }] }
   }
@@ -110,7 +119,8 @@ pub fn random_tree(edit rng: Rng, places: Int) -> Pattern {
   var branches = List<Branch>(), left = places - 1
   while left > 0 {
     size = rng.between(1, left)
-    branches.push(Branch { pattern: random_tree(edit rng, size), via: random_via(edit rng) })
+    pattern = random_tree(edit rng, size)
+    branches.push(Branch { pattern, via: random_via(edit rng), edge: random_edge(edit rng, [], 0) })
     left -= size
   }
 
@@ -122,7 +132,8 @@ fn random_pattern(edit rng: Rng, names: [Text], depth: Int) -> Pattern {
   Pattern {
     test: random_test(edit rng, names, 2),
     branches: List.filled_by(branch_count, _ => {
-      Branch { pattern: random_pattern(edit rng, names, depth - 1), via: random_via(edit rng) }
+      pattern = random_pattern(edit rng, names, depth - 1)
+      Branch { pattern, via: random_via(edit rng), edge: random_edge(edit rng, names, 0) }
     }),
   }
 }

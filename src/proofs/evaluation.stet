@@ -29,16 +29,16 @@ proof fn follows_layout(
   pattern: Pattern,
   layout: Layout,
   nodes: [Node],
-  graph: Graph,
+  around: Surroundings,
 ) {
-  require is_laid_out(pattern, layout.places, here), layout.is_fitted(graph, nodes)
+  require is_laid_out(pattern, layout.places, here), layout.is_fitted(around, nodes)
   require are_findings_of(evidence, layout, nodes)
-  claim follows(evidence, here, pattern, graph)
+  claim follows(evidence, here, pattern, around.graph)
 
   prove every i, branch in pattern.branches {
-    follows(evidence, here + pattern.places_before(i), branch.pattern, graph)
+    follows(evidence, here + pattern.places_before(i), branch.pattern, around.graph)
   } by {
-    follows_layout(evidence, here + pattern.places_before(i), branch.pattern, layout, nodes, graph)
+    follows_layout(evidence, here + pattern.places_before(i), branch.pattern, layout, nodes, around)
   }
 }
 

@@ -12,6 +12,7 @@ spec fn are_tied(places: [Place], first: Int) -> Bool {
             and places[tie.place].parent is some(back)
             and back.place == at
             and back.via == tie.via
+            and back.edge == tie.edge
         })
         and every j in 0..place.children.size {
           every i in 0..j { place.children[i].place != place.children[j].place }
@@ -33,13 +34,18 @@ proof fn stays_laid_out(pattern: Pattern, before: [Place], after: [Place], here:
 }
 
 // Whether the nodes fit the layout, and each is a candidate for its place.
-spec fn Layout.is_way(self, graph: Graph, nodes: [Node], candidates: [List<Node>]) -> Bool {
-  @is_fitted(graph, nodes) and is_choice(nodes, candidates)
+spec fn Layout.is_way(self, around: Surroundings, nodes: [Node], candidates: [List<Node>]) -> Bool {
+  @is_fitted(around, nodes) and is_choice(nodes, candidates)
 }
 
-spec fn Layout.keeps_ways(self, graph: Graph, fewer: [List<Node>], more: [List<Node>]) -> Bool {
+spec fn Layout.keeps_ways(
+  self,
+  around: Surroundings,
+  fewer: [List<Node>],
+  more: [List<Node>],
+) -> Bool {
   every nodes: List<Node> {
-    if @is_way(graph, nodes, more) { @is_way(graph, nodes, fewer) }
+    if @is_way(around, nodes, more) { @is_way(around, nodes, fewer) }
   }
 }
 
@@ -53,7 +59,7 @@ spec fn are_within(fewer: [List<Node>], more: [List<Node>]) -> Bool {
 // Whether `nodes` has a separate neighbor of `node` for each tie, from its place's candidates.
 spec fn serves(
   nodes: [Node],
-  graph: Graph,
+  around: Surroundings,
   node: Node,
   ties: [Tie],
   candidates: [List<Node>],
@@ -64,7 +70,7 @@ spec fn serves(
       every i in 0..j { ties[i].place != ties[j].place }
     })
     and every tie in ties {
-      tie.place < nodes.size and graph.joins(node, nodes[tie.place], tie.via)
+      tie.place < nodes.size and tie.joins(around, node, nodes[tie.place])
     }
 }
 
