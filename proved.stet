@@ -1,7 +1,9 @@
 // Laws that are only here for their proofs. The package's users can't import this file.
+import ./src/graphs { Node }
 import ./src/needs { needs }
 import ./src/rule_sets { RuleSet }
-import ./src/rules { Rule }
+import ./src/rules { EdgeTest, Rule }
+import ./src/surroundings { Surroundings }
 
 // Whether each rule needs the next, or its absence.
 spec fn is_chain(rules: [Rule], chain: [Size]) -> Bool {
@@ -38,4 +40,9 @@ proof fn chain_descends(rule_set: RuleSet, chain: [Size], last: Int) {
   claim rule_set.stage_of(chain[last]) <= rule_set.stage_of(chain[0])
 
   if last > 0 { chain_descends(rule_set, chain, last - 1) }
+}
+
+// An edge test gives the same answer from either end of the edge.
+pub proof fn either_end_agrees(around: Surroundings, a: Node, b: Node, test: EdgeTest) {
+  claim around.edge_passes(a, b, test) == around.edge_passes(b, a, test)
 }

@@ -1,6 +1,6 @@
 // Finds where a rule asks about other rules.
-import ./needs { branch_needs, needs, pattern_needs, test_needs }
-import ./rules { Count, Holding, Pattern, Rule, Test }
+import ./needs { branch_needs, holding_needs, needs, pattern_needs, test_needs }
+import ./rules { Count, Holding, Pattern, Ring, Rule, Test }
 
 pub data Reference {
   name: Text,
@@ -82,12 +82,7 @@ fn in_test(test: Test, effect: Effect, distance: Int) -> List<Reference> {
       in_test(count.test, each_neighbor, distance + 1)
         + in_test(count.edge, each_neighbor, distance)
     }
-    :ring(ring) => {
-      farthest = if ring.most is some(most) { distance + most / 2 } else { any_distance }
-      each_ring = counted_effect(ring.count, effect)
-      in_test(ring.test, each_ring, farthest)
-        + ring.having.flat_map(holding => in_holding(holding, each_ring, farthest))
-    }
+    :ring(ring) => in_ring(ring, counted_effect(ring.count, effect), distance)
     :unless(inner) => in_test(inner, opposite(effect), distance)
     :all_of(tests) | :any_of(tests) => {
       var found = List<Reference>()
@@ -108,7 +103,32 @@ fn in_test(test: Test, effect: Effect, distance: Int) -> List<Reference> {
   }
 }
 
+// The effect is that of one more ring that fits.
+fn in_ring(ring: Ring, effect: Effect, distance: Int) -> List<Reference> {
+  claim every other: Rule, is_absent: Bool {
+    if needs_with(effect, ring.test, other, is_absent)
+        or any holding in ring.having { holding_needs_with(effect, holding, other, is_absent) } {
+      any_leads_to(result, other, is_absent)
+    }
+  }
+
+  farthest = if ring.most is some(most) { distance + most / 2 } else { any_distance }
+  in_test(ring.test, effect, farthest)
+    + ring.having.flat_map(holding => in_holding(holding, effect, farthest))
+}
+
+spec fn holding_needs_with(effect: Effect, holding: Holding, other: Rule, is_absent: Bool) -> Bool {
+  (effect is not :hinders and holding_needs(holding, other, is_absent))
+    or (effect is not :helps and holding_needs(holding, other, not is_absent))
+}
+
 fn in_holding(holding: Holding, effect: Effect, distance: Int) -> List<Reference> {
+  claim every other: Rule, is_absent: Bool {
+    if holding_needs_with(effect, holding, other, is_absent) {
+      any_leads_to(result, other, is_absent)
+    }
+  }
+
   match holding {
     :nodes(count, test) => in_test(test, counted_effect(count, effect), distance)
     :edges(count, test) => in_test(test, counted_effect(count, effect), distance)

@@ -76,6 +76,7 @@ fn Search.add_rings(
 ) {
   var is_closed = false
   while found.size < wanted.enough {
+    // allow(may-not-terminate): `is_member` and `fits` only search again for a smaller test.
     way: List<Node>? = if is_closed { [] } else { @way_to_close(graph, wanted.most, is_member) }
     if way is some(rest) {
       if @size() + rest.size < wanted.least {

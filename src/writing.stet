@@ -65,6 +65,7 @@ pub fn test_text(test: Test) -> Text {
     :anything | :all_of([]) => "any"
     :any_of([]) => "not any"
     :label(label) => written(label)
+    // allow(may-not-terminate): Each call writes a smaller part of the test.
     :neighbors(count) => neighbors_text(count)
     :ring(ring) => ring_text(ring)
     :has_type(name) => "type {written(name)}"
