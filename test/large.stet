@@ -58,6 +58,16 @@ fn check_streets(side: Int) {
   check("street grid", graph, rules, [("inner", (side - 2).pow(2)), ("-", 0)])
   check("junctions on two loops", graph, "rule a = 2+ rings 3+", [("a", side * side)])
   check("junctions of four blocks", graph, "rule a = 4 rings 4", [("a", (side - 2).pow(2))])
+
+  // Only the streets around the border are beside just one block.
+  rules_of_edges = """
+    rule border = any with (via (1 ring 4) any, via (1 ring 4) any)
+    rule inside = 4 rings 4 having (0 to 1 nodes(2 neighbors), 2+ edges(2 rings 4)) and 4 neighbors
+    rule wrong = any with (via (not ring 3+) any)
+    """
+
+  expected: List<(Str, Int)> = [("border", 4 * (side - 1)), ("inside", (side - 2).pow(2))]
+  check("streets by their blocks", graph, rules_of_edges, expected)
 }
 
 // The type has to spread one node at a time, from the far end.
@@ -81,6 +91,8 @@ fn check_ring_main(size: Int) {
     """
 
   check("ring main", graph, rules, [("looped", 1)])
+  counted = "rule a = pump and 1 ring 3+ having ({size} edges(any)) with (via (1 ring 3+) pipe)"
+  check("ring main, counted", graph, counted, [("a", 1)])
 }
 
 fn check_hub(spokes: Int) {

@@ -107,6 +107,8 @@ test "a type spreads from the far side of a ring whose size is open" {
 test "a type spreads from the far side of the ring that a branch's edge is on" {
   far = "any with (via (ring 8 having (1+ nodes(p1 and matches a))) any)"
   expect_spread([:ring(8, 8)], "rule a = source | p1 with (matches a) | p0 and {far}")
+  farther = "any with (p1 with (via (ring 8 having (1+ nodes(p2 and matches a))) any))"
+  expect_spread([:branch, :ring(8, 8)], "rule a = source | p2 with (matches a) | p0 and {farther}")
 }
 
 test "a type spreads from a ring that's fused to the far side of another" {
