@@ -64,7 +64,7 @@ A rule gives the type that it's named for to each node that fits one of its patt
 
 A comment runs from `#` to the end of its line. LF, CR LF and a lone CR each end one line, in any mix. In quotes, they're part of the label or name, exactly as written. One byte order mark at the very start of the text is ignored, and takes up no column.
 
-A pattern is a test, and may go on `with` some branches. Each branch is a pattern for a neighbor, and may begin with `via` and the label of the edge to it:
+A pattern is a test, and may go on `with` some branches. Each branch is a pattern for a neighbor, and may begin with `via` and the label of the edge to it, or an [edge test](#edge-tests):
 ```text
 C and 3 neighbors with (via double O, O with (H))
 ```
@@ -76,14 +76,43 @@ No node is used twice in a pattern, so `O with (C with (O))` needs a second O. T
 | `any` | Always. |
 | `3 neighbors`, `1 to 2 neighbors`, `2+ neighbors` | It has that many neighbors. |
 | `0 neighbors(H)`, `1 neighbor(via double O or S)` | That many of its neighbors pass the test. All are counted, including any that the pattern uses. |
-| `ring 6`, `ring 3 to 5`, `ring 6 (C or N)` | It's on a closed path of that many nodes with no edge across it, and they all pass the test. |
+| `ring 6`, `ring 3 to 5`, `ring 3+`, `ring 6 (C or N)` | It's on a closed path of that many nodes with no edge across it, and they all pass the test. |
+| `2 rings 6`, `0 to 1 rings 5`, `2+ rings 3+ (C)` | It's on that many such rings. `ring 6` means `1+ rings 6`. |
+| `ring 6 having (1 node(N), 3 edges(double))` | It's on a ring of which all those counts are true. |
 | `matches tap` | That rule or helper matches it, even if it's overridden there. |
 | `type tap` | That rule matches it, and none that overrides `tap` does. It may have rivals. |
 | `not`, `and`, `or`, `( )` | `not` binds tightest, then `and`, then `or`. `with` applies to the whole test before it. |
 
 To say that a pattern is absent, name it in a helper and ask `not matches` that helper.
 
-A rule may depend on itself, as `wet` does above, and then spreads from the nodes that have another reason to match. It may not depend on its own absence, even through other rules. `not`, a maximum on a count, and the rules that override a `type` all ask for an absence, and two of those in one test cancel out. So to refine a type that you override, ask `matches tap` and not `type tap`.
+A rule may depend on itself, as `wet` does above, and then spreads from the nodes that have another reason to match. It may not depend on its own absence, even through other rules. `not` in a test of a node or an edge, a maximum on any count, and the rules that override a `type` all ask for an absence, and two of those in one test cancel out. A maximum on a ring's size doesn't ask for one. So to refine a type that you override, ask `matches tap` and not `type tap`.
+
+### Rings
+```text
+COUNT rings SIZE (TEST) having (COUNT nodes(TEST), COUNT edges(EDGE TEST), ...)
+
+rule fusion = C and 2 rings 6
+rule pyridine = ring 6 (C or N) having (1 node(N), 3 edges(double))
+```
+The count, `(TEST)` and `having` are each optional. After a count, `ring`, `node` and `edge` may be singular or plural. `rings`, `having`, `node`, `nodes`, `edge` and `edges` need no quotes as labels or names.
+
+Every ring counts, and not just a smallest set, so each corner of a cube is on three rings of 4 and three of 6. Two rings are the same if they have the same nodes. A ring uses up none of a pattern's nodes.
+
+`having` takes one or more counts, in any order, and all must be true of the same ring. `nodes` includes the node that's being asked about, and `edges` counts only those around the ring. One node or edge may serve several counts.
+
+### Edge tests
+```text
+rule link = any with (via (not ring 3+) any)      # It has an edge that's on no loop.
+rule exo = C with (via (double and not ring 3+) O)
+rule on_one = 2 neighbors(via (ring 6) any)
+```
+Wherever `via LABEL` is allowed, so is `via (EDGE TEST)`. An edge test is made of edge labels, `any` and ring tests, with `not`, `and`, `or` and parentheses. An edge with no label passes `""`, and a ring test counts the rings that run along the edge. Counts of neighbors, `type` and `matches` ask about nodes, so here they're syntax errors, except within a ring's tests of its nodes.
+
+The evidence lists each ring that was counted, and a branch's has those by which its edge passed. A count that has only a maximum is just stated. In naphthalene, `2 rings 6 and 0 rings 5 with (via (2 rings 6) C)` gives:
+```text
+node 0: ring [0, 1, 2, 3, 4, 5], ring [0, 1, 9, 8, 7, 6], 0 rings 5
+node 1 beside 0 via (ring [0, 1, 2, 3, 4, 5], ring [0, 1, 9, 8, 7, 6]): C
+```
 
 ## Calls
 | Call | What it does |
@@ -91,14 +120,16 @@ A rule may depend on itself, as `wet` does above, and then spreads from the node
 | `Graph.of(labels, edges)` | Builds a graph whose nodes are numbered from 0. |
 | `Graph.new()`, `add_node(label)`, `connect(a, b, label)` | Build one a step at a time. An edge's label is optional. Edges have no direction. A missing node, a loop or a second edge between two nodes fails with `GraphError`. |
 | `RuleSet.parse(text)` | Reads and checks rules, for use on any number of graphs. It fails with `ParseError`, or with a `RuleError` that names the rules at fault. Its text writes each name as a rule would, in quotes if it needs them, and its data has the names unquoted. |
-| `RuleSet.new(rules)` | The same, for `Rule` values that your program builds ([src/rules.stet](src/rules.stet)). |
+| `RuleSet.new(rules)` | The same, for `Rule` values that your program builds ([src/rules.stet](src/rules.stet)). A `Ring` has a `count` and `having`, and a `Branch` or a `NeighborCount` has an `edge` test. Building an `EdgeTest` that asks about a node panics, and `EdgeTest.of(test)` returns none for one. |
 | `assign(rules, graph)` | Returns a `Typing`. |
 | `type_of(node)` | The node's type, or none if it's ambiguous or untyped. |
 | `ambiguous_nodes()`, `untyped_nodes()` | The nodes that your rules didn't settle. |
 | `explain(node)` | The node's report in words. |
 | `reports[node]` | The same as data: a `verdict` of `:typed(match)`, `:ambiguous(matches)` or `:untyped`, what was `overridden`, and the `helpers` that matched. Each `Match` has its `evidence` ([src/evidence.stet](src/evidence.stet)). |
 
-With six rules, a molecule of a million atoms takes about 1.5 seconds and 900 MB. Time can grow exponentially with the size of a pattern or the lower end of a ring's range, so keep those small. The upper end costs much less, so `ring 3 to 1000` is a fair way to ask whether a node is on a loop. That takes 0.3 seconds on a street map of 90,000 junctions, and 9 on as many in long runs with no loops.
+With six rules, a molecule of a million atoms takes about 1.5 seconds and 1 GB. Time can grow exponentially with the size of a pattern or the lower end of a ring's range, so keep those small. The upper end costs much less, so `ring 3+` is a fair way to ask whether a node or an edge is on a loop. That takes 0.3 seconds on a street map of 90,000 junctions. On a long run with no loops, the time grows with the square of its length, and is about a second for 10,000. A limit helps there: `ring 3 to 1000` takes 9 seconds for 90,000.
+
+A count looks for only as many rings as it takes to settle it, so `2+ rings 3+` takes about a second on that street map. **A large count, or `having` with a wide range of sizes, may be slow,** since those go through the rings one by one, and a map can have far too many. A type that spreads through rings of any size is also slow on a large graph, as the rule is tried everywhere again after each step.
 
 Beside a hub, time usually grows with the square of its number of neighbors. It can grow faster if a pattern passes through the hub and then nearly fits around a small ring on each spoke, or if a ring that isn't there could pass through several hubs.
 
@@ -106,13 +137,13 @@ Beside a hub, time usually grows with the square of its number of neighbors. It 
 **Of what `assign` returns,** for any graph and any rule set:
 - A node's report has all the matches that were found for it, and no others. Its verdict has exactly those that aren't helpers and that none of them overrides. It's ambiguous exactly if two or more are left, and those are different rules. `type_of`, `ambiguous_nodes` and `untyped_nodes` agree with the verdicts.
 - A type is only lost to a matching rule that names it, and overrides never take all of a node's types away.
-- A match's evidence starts at its own node, and has a different node for each place of its pattern. Each branch's node is a neighbor of its parent's, by an edge that has the label that the branch asks for.
+- A match's evidence starts at its own node, and has a different node for each place of its pattern. Each branch's node is a neighbor of its parent's, by an edge that has the label in any `via LABEL`.
 
-Those don't say that the right matches are found. That's proved of one step: when a rule is tried on a node, its pattern is fitted exactly if there are separate nodes, joined as it says, that pass its tests. What the tests answer, and trying each rule on the right nodes at the right time, are only tested.
+Those don't say that the right matches are found. That's proved of one step: when a rule is tried on a node, its pattern is fitted exactly if there are separate nodes that pass its tests and are joined by edges that pass its `via`s. An edge test gives the same answer from either end, since it's always asked from the lower-numbered one. What the tests answer, including how many rings there are, and trying each rule on the right nodes at the right time, are only tested.
 
 **Of a graph:** it has exactly the labels and edges that you gave it, and `connect` refuses just a missing node, a loop or a second edge. Every edge is seen from both ends with the same label, and no node is its own neighbor or has a neighbor twice.
 
-**Of a rule set,** whether from `RuleSet.new` or `RuleSet.parse`: no rule depends on its own absence, however long the circle ([proved.stet](proved.stet)), and no overrides go in a circle. Each rule's stage is no earlier than those of the rules that it depends on, and later than those whose absence it needs. [src/needs.stet](src/needs.stet) says what counts as depending.
+**Of a rule set,** whether from `RuleSet.new` or `RuleSet.parse`: no rule depends on its own absence, however long the circle, and whether through neighbors, rings, what they hold or edge tests ([proved.stet](proved.stet)), and no overrides go in a circle. Each rule's stage is no earlier than those of the rules that it depends on, and later than those whose absence it needs. [src/needs.stet](src/needs.stet) says what counts as depending.
 - The stages come from Stet's graph package, so their order is **checked on every call**. It's proved that the check covers every dependency in the rules.
 - That sound rules are accepted, and that the stages are run in order, are only tested.
 
@@ -120,10 +151,11 @@ The proofs are about calls that return. They don't rule out a panic or a search 
 
 ## What's only tested
 On random graphs and rules:
-- Counts, rings and types that spread match exactly where a brute-force model says, on graphs of up to 8 nodes. Rings of up to 10 nodes are also compared on street maps of 64.
+- Counts, rings, what they hold, edge tests and types that spread match exactly where a brute-force model says, on graphs of up to 8 nodes. Rings of up to 10 nodes are also compared on street maps of 64.
+- Each ring is counted exactly once. On street maps of 36, those of up to 12 nodes through a node, and up to 10 along an edge from either end, are compared with a list of all that there are.
 - Renumbering the nodes, or reordering the edges or rules, changes no type, on graphs of up to 60 nodes.
 - The facts in the evidence are true, are enough to show that the rule matches, and are never circular.
-- Rules are refused exactly if a separate model finds a fault in them, and the error names a fault that they have. That's also tried on every way to nest up to three tests around a rule's own name.
+- Rules are refused exactly if a separate model finds a fault in them, and the error names a fault that they have. That's also tried on every way to nest up to three tests of nodes around a rule's own name, and on edge tests with one more test inside or outside them.
 - A test that's written in a report reads back as the same test, and a name in a refusal as the same name.
 - Blanks, comments and line endings between tokens, and a byte order mark before them all, never change the rules that are read, or why they're refused. A syntax error stays at its token, with the right line, column and offset.
 

@@ -158,6 +158,12 @@ test "an edge test can't ask about a node" {
   expect RuleSet.parse("rule a = any with (via ({test}) any)") fails ParseError { column: 25, .. }
 }
 
+test "the evidence in README.md is as it's shown" {
+  rings = "ring [0, 1, 2, 3, 4, 5], ring [0, 1, 9, 8, 7, 6]"
+  expect reasons("2 rings 6 and 0 rings 5 with (via (2 rings 6) C)", naphthalene())
+    == ["node 0: {rings}, 0 rings 5", "node 1 beside 0 via ({rings}): C"]
+}
+
 test "the new words still need no quotes" {
   rules = RuleSet.parse("rule rings = having or edges  rule nodes = node or edge and not ring 3")
   typing = assign(rules, Graph.of(["having", "edge"], []))
