@@ -1,9 +1,11 @@
+import ./evidence { Match }
 import ./reading { read_rules }
 
-// The pattern's tests can't ask about other rules.
+// No rule has matched any node.
 fn fitted(pattern: Str, graph: Graph, root: Node = 0) -> List<Node>? {
   layout = Layout.of(read_rules("rule a = {pattern}")[0].patterns[0])
-  layout.fit(Surroundings { graph, rules: [], found: [] }, root)
+  found = graph.labels.map(_ => List<Match>())
+  layout.fit(Surroundings { graph, rules: [], found }, root)
 }
 
 test "one neighbor can't serve two branches" {
