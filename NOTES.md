@@ -1,23 +1,28 @@
 # Notes
 
 ## Open questions about the spec
-None.
+- Should a `rule` be able to ask about a fallback, as in `rule h = H with (type carbon)`? The ticket says that `type` and `matches` can ask about one. But a fallback needs the absence of every `rule`, so that rule would depend on its own absence, which 5 below refuses. For now, only fallbacks, and helpers that no `rule` depends on, can ask. Allowing more would take a check that the two can never match the same node, and refusals go by the rules alone.
 
 ## What must always hold
 1. Renumbering my nodes, or reordering my edges or rules, never changes a node's type or its rivals.
 2. Separate branches of a pattern are always matched by separate nodes, and if there is a way to match them, it's found.
 3. A node with two surviving types is reported as ambiguous, with all of its rivals. No winner is picked for me.
 4. A node loses a type only to a rule that matches it and says that it overrides that type, and it never loses them all.
-5. Rules that depend on their own absence are refused, even through a count of rings, what a ring holds or an edge test, and rules with no fault are accepted. Each rule sees the finished answers of those that it depends on.
+5. Rules that depend on their own absence are refused, even through a count of rings, what a ring holds, an edge test or a fallback, and rules with no fault are accepted. Each rule sees the finished answers of those that it depends on.
 6. The evidence for a type is true of my graph, is enough to show that the rule matches, and never goes in a circle.
 7. Outside quotes, which line endings my rules have, and whether they begin with a byte order mark, never changes a type, a refusal, or an error's line and column.
 8. A name that I copy from a refusal into a rule reads back as that same name.
 9. A ring whose size is in the range that I asked for is found, however long it is.
 10. Each ring is counted exactly once, however my nodes are numbered or my edges ordered. Two rings are the same if they have the same nodes.
 11. An edge test gives the same answer from either end of the edge.
+12. A fallback never gives its type to a node that a `rule` matches.
+13. Rules with no fallback keep the meaning and reports that they had before there were fallbacks.
 
 ## Other rules
 - A rule that is itself overridden still overrides. If a overrides b and b overrides c, a node that matches all three gets a, and one that matches just a and c is ambiguous.
+- A fallback matches a node that fits one of its patterns and that no `rule` matches. Elsewhere it isn't in the report, and `matches` says no. Helpers and other fallbacks don't stand in its way.
+- An override between a fallback and a `rule`, in either direction, is refused, and the refusal names both.
+- A rule that's built as data is refused if it's both a helper and a fallback.
 - For the rules that ask, an ambiguous node has each of its rivals as a type.
 - A type that depends on its own presence never appears from nothing. Nodes that only have each other as a reason don't get it.
 - A node may have any number of neighbors. It's accepted that a hub with hundreds or thousands can be slow.
