@@ -112,7 +112,7 @@ test "a byte order mark at the very start is ignored, and takes up no column" {
 }
 
 test "a byte order mark anywhere else is an ordinary character" {
-  message = `expected "rule" or "helper"`
+  message = `expected "rule", "helper" or "fallback"`
   expect RuleSet.parse("rule c = C\n\u{feff}rule o = O") fails ParseError {
     message,
     line: 2,
@@ -394,4 +394,89 @@ test "a report can be put into words" {
     """
 
   expect typing.explain(4) == "node 4 has no type"
+}
+
+const with_carbon = """
+  fallback carbon = C
+  rule end_c = C and 1 neighbor
+  rule o = O
+  """
+
+fn chain() -> Graph { row("C C O S") }
+
+test "a fallback types just the nodes that no rule matches, wherever it's written" {
+  expect types(with_carbon, chain()) == "end_c carbon o -"
+  expect types(with_carbon.lines().reversed().join("\n"), chain()) == "end_c carbon o -"
+  expect not assign(RuleSet.parse(with_carbon), chain()).explain(0).contains("carbon")
+  expect types("fallback a = C", chain()) == "a a - -"
+}
+
+test "a helper doesn't stand in a fallback's way" {
+  text = "{with_carbon} helper organic = C"
+  expect types(text, chain()) == "end_c carbon o -"
+  for report in assign(RuleSet.parse(text), chain()).reports[..2] {
+    expect report.helpers.map(found => found.name) == ["organic"]
+  }
+}
+
+test "a fallback is no rival on a node that's ambiguous between rules" {
+  expect types("{with_carbon} rule tip = 1 neighbor", chain()) == "end_c/tip carbon o tip"
+}
+
+test "two fallbacks are rivals, unless one overrides the other" {
+  text = "{with_carbon} fallback unknown = any"
+  expect types(text, chain()) == "end_c carbon/unknown o unknown"
+  settled = text.replace("fallback carbon", "fallback carbon overrides unknown")
+  expect types(settled, chain()) == "end_c carbon o unknown"
+  before = assign(RuleSet.parse(with_carbon), chain())
+  after = assign(RuleSet.parse(each(text, settled)), chain())
+  expect after.explain(0) == before.explain(0) and after.explain(2) == before.explain(2)
+}
+
+test "a fallback or a helper may ask about a fallback" {
+  expect types("{with_carbon} fallback thio = S with (type o with (type carbon))", chain())
+    == "end_c carbon o thio"
+  typing = assign(RuleSet.parse("{with_carbon} helper generic = matches carbon"), chain())
+  expect typing.reports.map(report => report.helpers.size) == [0, 1, 0, 0]
+}
+
+test "a fallback doesn't spread through a node that a rule matches" {
+  text = "rule valve = valve  fallback fed = source | any with (matches fed)"
+  expect types(text, row("source pipe pipe valve pipe")) == "fed fed fed valve -"
+}
+
+test "a fallback waits for a rule that spreads" {
+  text = "fallback dry = pipe  rule wet = source | pipe with (type wet)"
+  expect types(text, row("source pipe pipe pipe shut pipe")) == "wet wet wet wet - dry"
+}
+
+test "a rule that asks about a fallback depends on its own absence" {
+  start = "a rule depends on its own absence: carbon is a fallback, so it needs the absence of h; "
+  expect refusal("{with_carbon} rule h = H with (type carbon)") == "{start}h needs carbon"
+  expect refusal("{with_carbon} rule h = not matches carbon")
+    == "{start}h needs the absence of carbon"
+  expect refusal("{with_carbon} helper near = any with (matches carbon)  rule h = matches near")
+    == "{start}h needs near; near needs carbon"
+}
+
+expect refusal("{with_carbon} fallback o = S") == "two rules are named o"
+
+test "fallback is only a keyword where a rule begins" {
+  expect types(each("rule fallback = fallback", "fallback fallback = fallback"), row("fallback C"))
+    == "fallback -"
+  expect types("rule a = C fallback b = any", chain()) == "a a b b"
+  expect RuleSet.parse("fallback = C") fails ParseError {
+    message: "expected a name",
+    offset: 9,
+    ..,
+  }
+
+  expect RuleSet.parse("helper fallback a = C") fails ParseError { offset: 16, .. }
+}
+
+test "a rule that's built as data can be a fallback" {
+  rules = [Rule { ..rule("b", :anything), is_fallback: true }, rule("a", :label("C"))]
+  expect RuleSet.parse("fallback b = any  rule a = C").rules == rules[..]
+  typing = assign(RuleSet.new(rules), chain())
+  expect typing.type_of(1) == "a" and typing.type_of(2) == "b"
 }

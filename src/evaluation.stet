@@ -4,7 +4,7 @@ import ./evidence { Finding, Match, follows }
 import ./graphs { Graph, Node }
 import ./patterns { Layout, is_laid_out }
 import ./rule_sets { RuleSet, Stage }
-import ./rules { Pattern }
+import ./rules { Pattern, Rule }
 import ./surroundings { Surroundings }
 import ./verdicts { Report, report_on, survives }
 
@@ -83,6 +83,7 @@ fn run_round(
       }
 
       if found[node].any(earlier => earlier.rule == rule) { continue }
+      if gives_way(rules.rules, rule, found[node]) { continue }
       if try_rule(rules, rule, around, node) is some(new) { fresh.push((node, new)) }
     }
   }
@@ -97,6 +98,11 @@ fn run_round(
   }
 
   changed
+}
+
+// Whether a rule is a fallback, and one of a node's matches keeps it from that node.
+fn gives_way(rules: [Rule], rule: Size, matches: [Match]) -> Bool {
+  rules[rule].is_fallback and matches.any(each => rules[each.rule].is_ordinary())
 }
 
 // The nodes that are at most `reach` edges from one of the centers.

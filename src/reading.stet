@@ -45,8 +45,9 @@ fn read_to_end(edit input: Scanner) -> List<Rule> {
 
 fn read_rule(edit input: Scanner) -> Rule {
   is_helper = eat_keyword(edit input, "helper")
-  if not (is_helper or eat_keyword(edit input, "rule")) {
-    fail input.error("expected \"rule\" or \"helper\"")
+  is_fallback = not is_helper and eat_keyword(edit input, "fallback")
+  if not (is_helper or is_fallback or eat_keyword(edit input, "rule")) {
+    fail input.error("expected \"rule\", \"helper\" or \"fallback\"")
   }
 
   name = read_word(edit input, "a name")
@@ -54,7 +55,7 @@ fn read_rule(edit input: Scanner) -> Rule {
   expect_token(edit input, "=")
   var patterns: List<Pattern> = [read_pattern(edit input)]
   while eat_token(edit input, "|") { patterns.push(read_pattern(edit input)) }
-  Rule { name, patterns, overrides, is_helper }
+  Rule { name, patterns, overrides, is_helper, is_fallback }
 }
 
 fn read_overrides(edit input: Scanner) -> List<Text> {

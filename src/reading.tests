@@ -48,7 +48,7 @@ test "rings may be counted, and their size may be open" {
   expect complaint("rule a = 2 rings") == "1:17 expected a number"
   expect complaint("rule a = 2 rings 2") == "1:18 a ring has at least 3 nodes"
   expect complaint("rule a = 3 to 2 rings 6") == "1:15 no number is in the range 3 to 2"
-  expect complaint("rule a = rings 6") == `1:16 expected "rule" or "helper"`
+  expect complaint("rule a = rings 6") == `1:16 expected "rule", "helper" or "fallback"`
 }
 
 test "having takes one or more counts, each with a test" {
@@ -89,8 +89,8 @@ test "any text can be a label" {
 }
 
 test "an error says where and why" {
-  expect complaint("a = C") == `1:1 expected "rule" or "helper"`
-  expect complaint("rule a = C N") == `1:12 expected "rule" or "helper"`
+  expect complaint("a = C") == `1:1 expected "rule", "helper" or "fallback"`
+  expect complaint("rule a = C N") == `1:12 expected "rule", "helper" or "fallback"`
   expect complaint("rule a =\n  C and") == "2:8 expected a label or a test"
   expect complaint("rule ring = C")
     == `1:6 expected a name, and "ring" is only one if it's in quotes`

@@ -15,8 +15,9 @@ pub data Mention { rule: Text, name: Text }
 // How one rule depends on another.
 pub data Need { rule: Text, on: Text, kind: NeedKind }
 
-// With `overriding`, the rule asks about that type, which the other rule would take away.
-pub type NeedKind = presence | absence | overriding(Text)
+// With `overriding`, the rule asks about that type, which the other rule would take away. With
+// `fallback`, it needs the other's absence just because it's a fallback.
+pub type NeedKind = presence | absence | overriding(Text) | fallback
 
 // Names are written as in a rule, so that they can be copied into one.
 RuleError is Shown {
@@ -47,5 +48,6 @@ fn Need.sentence(self) -> Text {
       advice = "to ignore overrides, write: matches {written(name)}"
       "{rule} asks for type {written(name)}, which {on} overrides ({advice})"
     }
+    :fallback => "{rule} is a fallback, so it needs the absence of {on}"
   }
 }

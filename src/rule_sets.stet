@@ -202,6 +202,8 @@ fn uses_of(rules: [Rule], positions: Map<Text, Size>, overriders: [List<Size>]) 
         overriders,
       )
     }
+
+    if rule.is_fallback { found += uses_by_fallback(position, rules) }
   }
 
   found
@@ -229,6 +231,18 @@ fn uses_by(reference: Reference, rule: Size, on: Size, overriders: [List<Size>])
   }
 
   [direct] + overriders[on].map(overrider => Use { ..direct, on: overrider, kind: overriding })
+}
+
+// A fallback has to wait until it's known which nodes the ordinary rules leave.
+fn uses_by_fallback(fallback: Size, rules: [Rule]) -> List<Use> {
+  var found = List<Use>()
+  for on, other in rules {
+    if other.is_ordinary() {
+      found.push(Use { rule: fallback, on, kind: :fallback, distance: 0 })
+    }
+  }
+
+  found
 }
 
 // Returns as many stages as there are rules, so some may be empty.

@@ -2,13 +2,17 @@
 
 // Gives the type `name` to each node that fits one of the patterns, and takes away from those
 // nodes the types in `overrides`. A helper gives no type, and is only there for other rules to ask
-// whether it matches.
+// whether it matches. A fallback only matches nodes that no ordinary rule does.
 pub data Rule {
   name: Text,
   patterns: List<Pattern>,
   overrides: List<Text> = [],
   is_helper: Bool = false,
+  is_fallback: Bool = false,
 }
+
+// Whether it would be written with `rule`.
+pub fn Rule.is_ordinary(self) -> Bool { not @is_helper and not @is_fallback }
 
 // Fits a node that passes the test and has a neighbor that fits each branch. No node is used twice
 // in one pattern, however deep its branches go.

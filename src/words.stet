@@ -4,6 +4,7 @@ pub const digits = ascii_set("0123456789")
 pub const word_bytes = ascii_set_where(c => c is 'a'..='z' | 'A'..='Z' | '0'..='9' | '_')
 
 // The words that only have a meaning after a count or a ring, such as "rings", aren't reserved.
+// Nor is "fallback", which only has one where a rule begins.
 const keywords: List<Text> = [
   "and", "any", "helper", "matches", "neighbor", "neighbors", "not", "or", "overrides", "ring",
   "rule", "to", "type", "via", "with",

@@ -13,6 +13,7 @@ const sample_rules: List<Text> = [
   "rule b overrides a , \"c\r\" = ring 3 to 6 ( type d ) with ( via \"#\" ( O ) , H )",
   "rule \"c\r\" = \"{mark}é\r\n\\\"\n\r\" or ring 5",
   "rule d = C",
+  "fallback g = fallback | type d",
   "rule e = 2 + rings 3 + or 0 to 1 ring 5 ( C ) having ( 1 node ( N ) , 2 + nodes ( C ) )",
   "rule f = 1 neighbor ( via ( e or not ring 3 having ( 2 edges ( e ) ) ) any ) with ( via ( e ) C )",
 ]
@@ -23,6 +24,7 @@ const slips: List<Text> = [
   ")",
   "and",
   "rule",
+  "fallback",
   "a",
   "b",
   "h",

@@ -12,6 +12,7 @@ const faulty_rules: List<Text> = [
   "rule NAME0 overrides NAME1 = C  rule NAME1 overrides NAME2 = C  rule NAME2 overrides NAME0 = C",
   "rule NAME0 = not matches NAME1  rule NAME1 = matches NAME0",
   "rule NAME0 = C  rule NAME1 overrides NAME0 = type NAME2  rule NAME2 = H with (type NAME0)",
+  "fallback NAME0 = C  rule NAME1 = H with (type NAME0)",
 ]
 
 // Puts words in place of NAME0, NAME1 and NAME2.
@@ -35,6 +36,7 @@ const pieces: List<Text> = [
   "é",
   "ring",
   "matches",
+  "fallback",
 ]
 
 // Three different names, some of which may be empty or plain.
@@ -67,7 +69,7 @@ fn names_in(error: RuleError) -> List<Text> {
     :unknown_name(mention) | :helper_as_type(mention) => [mention.rule, mention.name]
     :override_cycle(names) => names
     :own_absence(needs) => needs.flat_map(need => match need.kind {
-      :presence | :absence => [need.rule, need.on]
+      :presence | :absence | :fallback => [need.rule, need.on]
       :overriding(name) => [need.rule, need.on, name]
     })
   }
