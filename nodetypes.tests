@@ -480,3 +480,24 @@ test "a rule that's built as data can be a fallback" {
   typing = assign(RuleSet.new(rules), chain())
   expect typing.type_of(1) == "a" and typing.type_of(2) == "b"
 }
+
+test "an override between a fallback and a rule is refused, in either direction" {
+  expect refusal(with_carbon.replace("rule o", "rule o overrides carbon"))
+    == "o can't override carbon, since only one of them is a fallback"
+  expect RuleSet.parse(
+    with_carbon.replace("fallback carbon", "fallback carbon overrides o")
+  ) fails :mixed_override(Mention { rule: "carbon", name: "o" })
+}
+
+test "a fallback's overrides are checked as any rule's are" {
+  expect refusal("helper h = C  fallback a overrides h = C")
+    == "a uses the helper h as a type, but it only has matches"
+  expect refusal("fallback a overrides b = C  fallback b overrides a = C")
+    == "these rules would cancel each other: a overrides b overrides a"
+}
+
+test "a helper can't be a fallback" {
+  both = Rule { ..rule("a b", :anything), is_helper: true, is_fallback: true }
+  expect RuleSet.new([both]) fails :helper_as_fallback("a b")
+  expect "{RuleError.helper_as_fallback("a b")}" == `"a b" is a helper, so it can't be a fallback`
+}

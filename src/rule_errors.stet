@@ -6,8 +6,10 @@ pub type RuleError =
   | unknown_name(Mention)
   | helper_as_type(Mention)  // The rule overrides a helper, or asks for its type.
   | helper_overrides(Text)
+  | helper_as_fallback(Text)  // Only a rule that was built as data can say that it's both.
+  | mixed_override(Mention)  // The rule overrides another, and just one of the two is a fallback.
   | override_cycle(List<Text>)  // Each rule overrides the next, and the last overrides the first.
-  | own_absence(List<Need>)     // Each need is on the next one's rule, and the last on the first's.
+  | own_absence(List<Need>)  // Each need is on the next one's rule, and the last on the first's.
 
 // A name, and the rule that uses it.
 pub data Mention { rule: Text, name: Text }
@@ -29,6 +31,9 @@ RuleError is Shown {
       :helper_as_type(Mention { rule, name }) =>
         "{written(rule)} uses the helper {written(name)} as a type, but it only has matches"
       :helper_overrides(name) => "{written(name)} is a helper, so it can't override a type"
+      :helper_as_fallback(name) => "{written(name)} is a helper, so it can't be a fallback"
+      :mixed_override(Mention { rule, name }) =>
+        "{written(rule)} can't override {written(name)}, since only one of them is a fallback"
       :override_cycle(names) => {
         circle = (names + names.first_items(1)).map(name => written(name))
         "these rules would cancel each other: {circle.join(" overrides ")}"

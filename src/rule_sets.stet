@@ -84,6 +84,7 @@ pub fn RuleSet.new(take rules: List<Rule>) -> RuleSet fails RuleError {
 
   positions = positions_by_name(rules)
   check_helpers(rules, positions)
+  check_fallbacks(rules, positions)
   overriders = overriders_of(rules, positions)
   precedence = precedence_of(rules, overriders)
   stages = stages_of(rules, uses_of(rules, positions, overriders))
@@ -125,6 +126,17 @@ fn check_helpers(rules: [Rule], positions: Map<Text, Size>) fails RuleError {
     for name in rule.overrides + asked {
       if rules[position_of(name, rule, positions)].is_helper {
         fail :helper_as_type(Mention { rule: rule.name, name })
+      }
+    }
+  }
+}
+
+fn check_fallbacks(rules: [Rule], positions: Map<Text, Size>) fails RuleError {
+  for rule in rules {
+    if rule.is_fallback and rule.is_helper { fail :helper_as_fallback(rule.name) }
+    for name in rule.overrides {
+      if rules[position_of(name, rule, positions)].is_fallback != rule.is_fallback {
+        fail :mixed_override(Mention { rule: rule.name, name })
       }
     }
   }

@@ -3,7 +3,7 @@
 import nodetypes { RuleError, RuleSet }
 import random { Rng }
 
-// Rules for each kind of refusal, and for each kind of need in a circle.
+// Rules for each kind of refusal that text can get, and for each kind of need in a circle.
 const faulty_rules: List<Text> = [
   "rule NAME0 = C  rule NAME0 = O",
   "rule NAME0 = type NAME1",
@@ -12,6 +12,7 @@ const faulty_rules: List<Text> = [
   "rule NAME0 overrides NAME1 = C  rule NAME1 overrides NAME2 = C  rule NAME2 overrides NAME0 = C",
   "rule NAME0 = not matches NAME1  rule NAME1 = matches NAME0",
   "rule NAME0 = C  rule NAME1 overrides NAME0 = type NAME2  rule NAME2 = H with (type NAME0)",
+  "fallback NAME0 = C  rule NAME1 overrides NAME0 = C",
   "fallback NAME0 = C  rule NAME1 = H with (type NAME0)",
 ]
 
@@ -65,8 +66,11 @@ fn refusal(text: Str) -> RuleError {
 // A new kind of refusal has to be added here, and then needs a line in `faulty_rules` too.
 fn names_in(error: RuleError) -> List<Text> {
   match error {
-    :repeated_name(name) | :helper_overrides(name) => [name]
-    :unknown_name(mention) | :helper_as_type(mention) => [mention.rule, mention.name]
+    :repeated_name(name) | :helper_overrides(name) | :helper_as_fallback(name) => [name]
+    :unknown_name(mention) | :helper_as_type(mention) | :mixed_override(mention) => [
+      mention.rule,
+      mention.name,
+    ]
     :override_cycle(names) => names
     :own_absence(needs) => needs.flat_map(need => match need.kind {
       :presence | :absence | :fallback => [need.rule, need.on]
