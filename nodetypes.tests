@@ -501,3 +501,36 @@ test "a helper can't be a fallback" {
   expect RuleSet.new([both]) fails :helper_as_fallback("a b")
   expect "{RuleError.helper_as_fallback("a b")}" == `"a b" is a helper, so it can't be a fallback`
 }
+
+test "a fallback's match says that it's one, as data and in words" {
+  typing = assign(RuleSet.parse(with_carbon), chain())
+  expect typing.reports[0].verdict is :typed(found) and not found.is_fallback
+  expect typing.reports[1].verdict is :typed(found) and found.is_fallback
+  expect typing.explain(1) == """
+    node 1 has type carbon
+      carbon matches as a fallback
+        node 1: C
+    """
+}
+
+test "rival fallbacks are each headed as one, and one that's overridden is reported as any rule is" {
+  text = "{with_carbon} fallback unknown = any"
+  expect assign(RuleSet.parse(text), chain()).explain(1) == """
+    node 1 is ambiguous: carbon or unknown
+      carbon matches as a fallback
+        node 1: C
+      unknown matches as a fallback
+        node 1
+    """
+
+  settled = text.replace("fallback carbon", "fallback carbon overrides unknown")
+  typing = assign(RuleSet.parse(settled), chain())
+  expect typing.reports[1].overridden is [only] and only.loser.is_fallback
+  expect typing.explain(1) == """
+    node 1 has type carbon
+      carbon matches as a fallback
+        node 1: C
+      unknown is overridden by carbon
+        node 1
+    """
+}

@@ -155,7 +155,7 @@ fn try_rule(rules: RuleSet, rule: Size, around: Surroundings, node: Node) -> Mat
     nodes = layout.fit(around, node) else continue
     evidence = findings(layout, nodes, around)
     proof follows_layout(evidence, 0, rules.rules[rule].patterns[pattern], layout, nodes, around)
-    return Match.new(rules.rules[rule].name, rule, pattern, evidence)
+    return Match.new(rules.rules, rule, pattern, evidence)
   }
 
   none

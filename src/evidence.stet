@@ -6,16 +6,22 @@ import ./rules { EdgeTest, Pattern, Ring, Rule, Test }
 // that fitted. The evidence follows that pattern as it's written, so the matched node comes first.
 pub type Match {
   pub readonly name: Text,
+  pub readonly is_fallback: Bool,
   pub readonly rule: Size,
   pub readonly pattern: Size,
   pub readonly evidence: List<Finding>,
 }
   claim uses_no_node_twice(@evidence)
 
-internal fn Match.new(name: Str, rule: Size, pattern: Size, take evidence: List<Finding>) -> Match {
+internal fn Match.new(
+  rules: [Rule],
+  rule: Size,
+  pattern: Size,
+  take evidence: List<Finding>,
+) -> Match {
   proved require uses_no_node_twice(evidence)
 
-  Match { name, rule, pattern, evidence }
+  Match { name: rules[rule].name, is_fallback: rules[rule].is_fallback, rule, pattern, evidence }
 }
 
 spec fn uses_no_node_twice(evidence: [Finding]) -> Bool {

@@ -8,10 +8,10 @@ import ./words { written }
 // A line with the verdict, and then the evidence for each rule that matched.
 pub fn report_text(node: Node, report: Report) -> Text {
   var lines: List<Text> = match report.verdict {
-    :typed(found) => ["node {node} has type {written(found.name)}", match_text(found, "matches")]
+    :typed(found) => ["node {node} has type {written(found.name)}", survivor_text(found)]
     :ambiguous(rivals) => {
       names = listed(rivals.map(rival => rival.name), " or ")
-      ["node {node} is ambiguous: {names}"] + rivals.map(rival => match_text(rival, "matches"))
+      ["node {node} is ambiguous: {names}"] + rivals.map(rival => survivor_text(rival))
     }
     :untyped => ["node {node} has no type"]
   }
@@ -26,6 +26,10 @@ pub fn report_text(node: Node, report: Report) -> Text {
 
 fn listed(names: [Text], separator: Str) -> Text {
   names.map(name => written(name)).join(separator)
+}
+
+fn survivor_text(found: Match) -> Text {
+  match_text(found, if found.is_fallback { "matches as a fallback" } else { "matches" })
 }
 
 fn match_text(found: Match, outcome: Str) -> Text {
