@@ -3,7 +3,8 @@ import nodetypes { Count, Match, NeighborCount, Pattern, Report, Ring, Rule, Rul
 import random
 import ./model { View, all_matches, rings_of }
 import ./worlds {
-  World, random_count, random_edge_test, random_holding, random_rules, random_tree, random_world,
+  World, random_count, random_edge_test, random_holding, random_rules, random_rules_with_fallbacks,
+  random_tree, random_world,
 }
 
 pub fn survivors(report: Report) -> List<Match> {
@@ -49,6 +50,13 @@ test "any sound rules give the model's types" (seed: u64) {
   var rng = random.new(seed)
   for _ in 0..10 {
     expect_agreement(random_world(edit rng), random_rules(edit rng))
+  }
+}
+
+test "rules with fallbacks give the model's types" (seed: u64) {
+  var rng = random.new(seed)
+  for _ in 0..10 {
+    expect_agreement(random_world(edit rng), random_rules_with_fallbacks(edit rng))
   }
 }
 

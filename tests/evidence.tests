@@ -6,7 +6,7 @@ import nodetypes {
 import random
 import ./agreement { only, survivors }
 import ./model { Matches, View, all_matches, is_ring, neighbors, rings_of }
-import ./worlds { World, random_edge_test, random_rules, random_world }
+import ./worlds { World, random_edge_test, random_rules, random_rules_with_fallbacks, random_world }
 
 fn is_true(view: View, node: Int, fact: Fact) -> Bool {
   match fact {
@@ -130,6 +130,8 @@ fn shows(view: View, pattern: Pattern, edit findings: List<Finding>) -> Bool {
 fn is_convincing(view: View, node: Int, found: Match) -> Bool {
   var findings = copy found.evidence
   view.rules[found.rule].name == found.name
+    and view.rules[found.rule].is_fallback == found.is_fallback
+    and (not found.is_fallback or view.is_left_over(node))
     and findings[0].node == node
     and Set.of(findings.map(finding => finding.node)).size == findings.size
     and shows(view, view.rules[found.rule].patterns[found.pattern], edit findings)
@@ -166,6 +168,13 @@ test "evidence is true and enough, uses separate nodes, and rests only on earlie
   var rng = random.new(seed)
   for _ in 0..10 {
     expect_convincing_evidence(random_world(edit rng), random_rules(edit rng))
+  }
+}
+
+test "a fallback's evidence is as good as any rule's" (seed: u64) {
+  var rng = random.new(seed)
+  for _ in 0..10 {
+    expect_convincing_evidence(random_world(edit rng), random_rules_with_fallbacks(edit rng))
   }
 }
 

@@ -64,6 +64,12 @@ fn all_needs(rules: [Rule]) -> List<Need> {
         needs.push(Need { rule: rule.name, on: other.name, kind })
       }
     }
+
+    for other in rules {
+      if rule.is_fallback and not (other.is_helper or other.is_fallback) {
+        needs.push(Need { rule: rule.name, on: other.name, kind: :fallback })
+      }
+    }
   }
 
   needs
@@ -97,6 +103,7 @@ fn slips(rules: [Rule]) -> List<RuleError> {
   for rule in rules {
     if rules.count(other => other.name == rule.name) > 1 { found.push(:repeated_name(rule.name)) }
     if rule.is_helper and not rule.overrides.is_empty() { found.push(:helper_overrides(rule.name)) }
+    if rule.is_helper and rule.is_fallback { found.push(:helper_as_fallback(rule.name)) }
     wishes = wishes_of(rule)
     for name in rule.overrides + wishes.map(wish => wish.name) {
       mention = Mention { rule: rule.name, name }
@@ -105,6 +112,9 @@ fn slips(rules: [Rule]) -> List<RuleError> {
       named = rules.filter(other => other.name == name)
       if named.is_empty() { found.push(:unknown_name(mention)) }
       if is_type and named.any(other => other.is_helper) { found.push(:helper_as_type(mention)) }
+      if rule.overrides.has(name) and named.any(other => other.is_fallback != rule.is_fallback) {
+        found.push(:mixed_override(mention))
+      }
     }
   }
 

@@ -38,6 +38,7 @@ fn derive(world: World, all_rings: [List<Int>], rules: [Rule], possible: Matches
     var next = Matches()
     for rule in rules {
       for node in 0..world.labels.size {
+        if rule.is_fallback and not view.is_left_over(node) { continue }
         if rule.patterns.any(pattern => view.fits(pattern, node, [], [])) {
           next.add((rule.name, node))
         }
@@ -50,6 +51,11 @@ fn derive(world: World, all_rings: [List<Int>], rules: [Rule], possible: Matches
 }
 
 pub fn View.opposite(self) -> View { View { ..self, known: @possible, possible: @known } }
+
+// Whether nothing that's written with `rule` could match the node.
+pub fn View.is_left_over(self, node: Int) -> Bool {
+  @rules.all(rule => rule.is_helper or rule.is_fallback or not @possible.has((rule.name, node)))
+}
 
 pub fn View.passes(self, test: Test, node: Int) -> Bool {
   match test {

@@ -29,6 +29,24 @@ test "random rules are refused exactly if they have a fault, and for one that th
   }
 }
 
+test "rules with fallbacks are refused exactly if they have a fault, or else have one meaning" (
+  seed: u64,
+) {
+  var rng = random.new(seed)
+  world = random_world(edit rng)
+  for _ in 0..50 {
+    var rules = draft_rules(edit rng, should_spread: rng.chance(0.5))
+    for edit rule in rules {
+      rule.is_fallback = rng.chance(0.5)
+
+      // Or else nearly all would be refused for an override.
+      if rng.chance(0.7) { rule.overrides.clear() }
+    }
+
+    if expect_fair_hearing(rules) is some(rule_set) { expect_agreement(world, rule_set) }
+  }
+}
+
 const few = Count { least: 0, most: 1 }
 
 // Each way to put a test inside another.

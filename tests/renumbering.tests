@@ -1,7 +1,9 @@
 import nodetypes { Report, RuleSet, assign }
 import random { Rng }
 import ./agreement { survivors }
-import ./worlds { Edge, World, random_large_world, random_rules, random_world }
+import ./worlds {
+  Edge, World, random_large_world, random_rules, random_rules_with_fallbacks, random_world,
+}
 
 fn outcome(report: Report) -> [List<Text>; 3] {
   [
@@ -11,8 +13,7 @@ fn outcome(report: Report) -> [List<Text>; 3] {
   ]
 }
 
-fn expect_order_is_ignored(edit rng: Rng, world: World) {
-  rule_set = random_rules(edit rng)
+fn expect_order_is_ignored(edit rng: Rng, world: World, rule_set: RuleSet) {
   var numbers = List.filled_by(world.labels.size, node => node)
   rng.shuffle(edit numbers)
   var labels = copy world.labels
@@ -29,12 +30,26 @@ fn expect_order_is_ignored(edit rng: Rng, world: World) {
 
 test "the order of nodes, edges and rules never changes a type" (seed: u64) {
   var rng = random.new(seed)
-  for _ in 0..20 { expect_order_is_ignored(edit rng, random_world(edit rng)) }
+  for _ in 0..20 {
+    world = random_world(edit rng)
+    rule_set = random_rules(edit rng)
+    expect_order_is_ignored(edit rng, world, rule_set)
+  }
 }
 
 test "order changes no type in a graph of dozens of nodes" (seed: u64) {
   var rng = random.new(seed)
   for _ in 0..4 {
-    expect_order_is_ignored(edit rng, random_large_world(edit rng))
+    world = random_large_world(edit rng)
+    rule_set = random_rules(edit rng)
+    expect_order_is_ignored(edit rng, world, rule_set)
+  }
+}
+
+test "order changes no type that a fallback gives" (seed: u64) {
+  var rng = random.new(seed)
+  for world in [random_world(edit rng), random_large_world(edit rng)] {
+    rule_set = random_rules_with_fallbacks(edit rng)
+    expect_order_is_ignored(edit rng, world, rule_set)
   }
 }

@@ -82,6 +82,42 @@ pub fn draft_rules(edit rng: Rng, should_spread: Bool) -> List<Rule> {
   rules
 }
 
+// Sound rules, and then fallbacks and helpers that may ask about them and each other, in any order.
+// In half of the sets, a fallback spreads.
+pub fn random_rules_with_fallbacks(edit rng: Rng) -> RuleSet {
+  ordinary = random_rules(edit rng).rules
+  should_spread = rng.chance(0.5)
+  for _ in 0..10_000 {
+    var rules = ordinary + draft_fallbacks(edit rng, ordinary, should_spread)
+    rng.shuffle(edit rules)
+    if are_sound(rules) { return RuleSet.new(rules) }
+  }
+
+  panic("nearly all fallbacks have a fault")
+}
+
+fn draft_fallbacks(edit rng: Rng, others: [Rule], should_spread: Bool) -> List<Rule> {
+  names = List.filled_by(rng.between(1, 3), position => "f{position}")
+  all_names = names + others.map(other => other.name)
+  var rules = names.map(name => {
+    is_helper = name != names[0] and rng.chance(0.2)
+    Rule {
+      name,
+      patterns: List.filled_by(rng.between(1, 2), _ => random_pattern(edit rng, all_names, 1)),
+      overrides: names.filter(other => other != name and rng.chance(0.25)),
+      is_helper,
+      is_fallback: not is_helper,
+    }
+  })
+
+  if should_spread {
+    seed = Pattern { test: random_test(edit rng, [], 1) }
+    rules[0].patterns = [seed, spreading_pattern(edit rng, names[0])]
+  }
+
+  rules
+}
+
 // Asks about a rule's matches some way from the node.
 fn spreading_pattern(edit rng: Rng, name: Str) -> Pattern {
   var test: Test = :matches(name)
