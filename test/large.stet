@@ -40,6 +40,15 @@ fn check_polystyrene(units: Int) {
 
   expected: List<(Str, Int)> = [("ipso", units), ("ortho_h", 2 * units), ("-", 0)]
   check("polystyrene", graph, rules, expected)
+
+  fallbacks = """
+    fallback atom = any
+    fallback carbon overrides atom = C
+    rule aromatic = C and ring 6 (C and 3 neighbors)
+    """
+
+  left_over: List<(Str, Int)> = [("carbon", 2 * units), ("atom", 8 * units), ("-", 0)]
+  check("polystyrene, with fallbacks", graph, fallbacks, left_over)
 }
 
 fn check_streets(side: Int) {
@@ -78,6 +87,10 @@ fn check_pipeline(length: Int) {
   }
 
   check("pipeline", graph, "rule wet = source | pipe with (type wet)", [("wet", length)])
+
+  // Only the node at the near end has a rule of its own.
+  rules = "fallback wet = source | pipe with (type wet)  rule tap = pipe and 1 neighbor"
+  check("pipeline, by a fallback", graph, rules, [("wet", length - 1), ("tap", 1)])
 }
 
 // Only one node asks, since each that did would get the whole ring as its evidence.
