@@ -37,6 +37,7 @@ pub spec fn Match.is_rooted_at(self, node: Int, rules: [Rule], graph: Graph) -> 
 
   rules.get(@rule) is some(rule)
     and rule.name == @name
+    and rule.is_fallback == @is_fallback
     and rule.patterns.get(@pattern) is some(pattern)
     and @evidence.size == pattern.place_count()
     and @evidence[0].node == node

@@ -1,10 +1,19 @@
 // What it means for a rule to depend on another, or on its absence. This is only for claims, and
-// references.stet has the code that they check.
+// references.stet and rule_sets.stet have the code that they check.
 import ./rules { Branch, Holding, Pattern, Rule, Test }
 
 // Whether a rule could match because `other` matches some node, or with `is_absent`, because it
 // doesn't.
 pub spec fn needs(rule: Rule, other: Rule, is_absent: Bool) -> Bool {
+  patterns_need(rule, other, is_absent) or (is_absent and stands_back_for(rule, other))
+}
+
+// Whether one is a fallback, and the other is written with `rule`.
+pub spec fn stands_back_for(rule: Rule, other: Rule) -> Bool {
+  rule.is_fallback and not other.is_fallback and not other.is_helper
+}
+
+pub spec fn patterns_need(rule: Rule, other: Rule, is_absent: Bool) -> Bool {
   any pattern in rule.patterns { pattern_needs(pattern, other, is_absent) }
 }
 

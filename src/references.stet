@@ -1,5 +1,5 @@
 // Finds where a rule asks about other rules.
-import ./needs { branch_needs, holding_needs, needs, pattern_needs, test_needs }
+import ./needs { branch_needs, holding_needs, pattern_needs, patterns_need, test_needs }
 import ./rules { Count, Holding, Pattern, Ring, Rule, Test }
 
 pub data Reference {
@@ -35,7 +35,7 @@ pub spec fn any_leads_to(references: [Reference], other: Rule, is_absent: Bool) 
 
 pub fn references_of(rule: Rule) -> List<Reference> {
   claim every other: Rule, is_absent: Bool {
-    if needs(rule, other, is_absent) { any_leads_to(result, other, is_absent) }
+    if patterns_need(rule, other, is_absent) { any_leads_to(result, other, is_absent) }
   }
 
   rule.patterns.flat_map(pattern => in_pattern(pattern, 0))

@@ -31,6 +31,8 @@ pub type RuleSet {
   claim every rule in @rules {
     if rule.is_helper { rule.overrides.is_empty() }
   }
+  // No override is between a fallback and a rule that isn't one.
+  claim have_no_mixed_override(@rules)
 
 // Rules that are evaluated together. If they depend on themselves, `reach` is how many edges away a
 // new match can lead to another.
@@ -72,6 +74,14 @@ spec fn is_precedence(precedence: [u32], rules: [Rule]) -> Bool {
   every winner, rule in rules {
     every loser, other in rules {
       if rule.overrides.has(other.name) { rank_of(precedence, loser) < rank_of(precedence, winner) }
+    }
+  }
+}
+
+spec fn have_no_mixed_override(rules: [Rule]) -> Bool {
+  every rule in rules {
+    every other in rules {
+      if rule.overrides.has(other.name) { rule.is_fallback == other.is_fallback }
     }
   }
 }
@@ -132,6 +142,9 @@ fn check_helpers(rules: [Rule], positions: Map<Text, Size>) fails RuleError {
 }
 
 fn check_fallbacks(rules: [Rule], positions: Map<Text, Size>) fails RuleError {
+  proved require are_positions(positions, rules)
+  claim if succeeds { have_no_mixed_override(rules) }
+
   for rule in rules {
     if rule.is_fallback and rule.is_helper { fail :helper_as_fallback(rule.name) }
     for name in rule.overrides {
@@ -247,6 +260,10 @@ fn uses_by(reference: Reference, rule: Size, on: Size, overriders: [List<Size>])
 
 // A fallback has to wait until it's known which nodes the ordinary rules leave.
 fn uses_by_fallback(fallback: Size, rules: [Rule]) -> List<Use> {
+  claim every on, other in rules {
+    if not other.is_fallback and not other.is_helper { has_use(result, fallback, on, true) }
+  }
+
   var found = List<Use>()
   for on, other in rules {
     if other.is_ordinary() {
