@@ -76,5 +76,14 @@ pub fn assign(rule_set: RuleSet, graph: Graph) -> Typing {
     evaluation.untyped_has_only_helpers(rule_set, graph, node, found[node], report)
   }
 
+  // A report that has a fallback's match has none but those of fallbacks and helpers.
+  claim every report in result.reports {
+    every one: Match, other: Match {
+      if report.has(one) and report.has(other) and one.is_fallback {
+        other.is_fallback or rule_set.rules[other.rule].is_helper
+      }
+    }
+  }
+
   Typing { reports: evaluation.reports(rule_set, evaluation.find_matches(rule_set, graph)) }
 }

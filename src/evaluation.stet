@@ -2,6 +2,7 @@
 import ./distinct { are_distinct }
 import ./evidence { Finding, Match, follows }
 import ./graphs { Graph, Node }
+import ./needs { stands_back_for }
 import ./patterns { Layout, is_laid_out }
 import ./rule_sets { RuleSet, Stage }
 import ./rules { Pattern, Rule }
@@ -23,14 +24,19 @@ pub fn reports(rules: RuleSet, take found: List<List<Match>>) -> List<Report> {
 // Returns each node's matches, in the order of the rules.
 pub fn find_matches(rules: RuleSet, graph: Graph) -> List<List<Match>> {
   claim result.size == graph.node_count() and are_rooted(result, rules, graph)
-  claim have_no_rule_twice(result)
+  claim have_no_rule_twice(result) and have_fallbacks_apart(result, rules.rules)
 
   everywhere = List.filled_by(graph.node_count(), node => Node(node))
   var found = List.filled(graph.node_count(), List<Match>())
-  for stage in rules.stages {
+  for done, stage in rules.stages {
+    invariant are_before_stage(found, rules, done) and have_fallbacks_apart(found, rules.rules)
+
     var changed = run_round(rules, stage, graph, everywhere, edit found)
     reach = stage.reach else continue
     while not changed.is_empty() {
+      invariant are_before_stage(found, rules, done + 1)
+        and have_fallbacks_apart(found, rules.rules)
+
       changed = run_round(rules, stage, graph, nodes_near(graph, changed, reach), edit found)
     }
   }
@@ -53,6 +59,13 @@ pub spec fn have_no_rule_twice(found: [List<Match>]) -> Bool {
   }
 }
 
+// Whether no node is matched by both a fallback and an ordinary rule.
+pub spec fn have_fallbacks_apart(found: [List<Match>], rules: [Rule]) -> Bool {
+  every matches in found {
+    every each in matches { not is_kept_out(rules, each.rule, matches) }
+  }
+}
+
 // Tries a stage's rules on some nodes, and returns those that got a new match. The round sees only
 // the matches from before it, so the order of the nodes can't matter, and evidence can't be
 // circular.
@@ -67,6 +80,7 @@ fn run_round(
   proved require have_no_rule_twice(found) and are_distinct(nodes) and are_distinct(stage.rules)
   claim found.size == old found.size and are_rooted(found, rules, graph)
   claim have_no_rule_twice(found)
+  claim are_grown_from(found, old found, rules.rules, stage)
 
   around = Surroundings { graph, rules: rules.rules, found }
   var fresh = List<(Node, Match)>()
@@ -74,6 +88,7 @@ fn run_round(
     invariant every (at, new) in fresh { new.is_rooted_at(at, rules.rules, graph) }
     invariant are_new(fresh, found)
     invariant every (_, new) in fresh { stage.rules[..rules_done].has(new.rule) }
+    invariant every (at, new) in fresh { not is_kept_out(rules.rules, new.rule, found[at]) }
 
     for nodes_done, node in nodes {
       invariant every (at, new) in fresh { new.is_rooted_at(at, rules.rules, graph) }
@@ -81,6 +96,8 @@ fn run_round(
       invariant every (at, new) in fresh {
         stage.rules[..rules_done].has(new.rule) or new.rule == rule and nodes[..nodes_done].has(at)
       }
+
+      invariant every (at, new) in fresh { not is_kept_out(rules.rules, new.rule, found[at]) }
 
       if found[node].any(earlier => earlier.rule == rule) { continue }
       if gives_way(rules.rules, rule, found[node]) { continue }
@@ -93,6 +110,7 @@ fn run_round(
   for done, (node, new) in take fresh {
     invariant have_no_rule_twice(found) and are_new(all_fresh[done..], found)
     invariant found.size == old found.size and are_rooted(found, rules, graph)
+    invariant are_grown_from(found, old found, rules.rules, stage)
 
     found[node].push(new)
   }
@@ -102,6 +120,8 @@ fn run_round(
 
 // Whether a rule is a fallback, and one of a node's matches keeps it from that node.
 fn gives_way(rules: [Rule], rule: Size, matches: [Match]) -> Bool {
+  claim result == is_kept_out(rules, rule, matches)
+
   rules[rule].is_fallback and matches.any(each => rules[each.rule].is_ordinary())
 }
 

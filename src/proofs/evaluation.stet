@@ -13,6 +13,34 @@ spec fn are_new(fresh: [(Node, Match)], found: [List<Match>]) -> Bool {
     }
 }
 
+// Whether the rule is a fallback, and one of these matches is an ordinary rule's.
+spec fn is_kept_out(rules: [Rule], rule: Int, matches: [Match]) -> Bool {
+  rules.get(rule) is some(own) and any each in matches {
+    rules.get(each.rule) is some(other) and stands_back_for(own, other)
+  }
+}
+
+spec fn are_before_stage(found: [List<Match>], rules: RuleSet, stage: Int) -> Bool {
+  every matches in found {
+    every each in matches { rules.stage_of(each.rule) < stage }
+  }
+}
+
+// Whether each new match is of one of the stage's rules, which the old matches didn't keep out.
+spec fn are_grown_from(
+  found: [List<Match>],
+  before: [List<Match>],
+  rules: [Rule],
+  stage: Stage,
+) -> Bool {
+  found.size == before.size and every node, matches in found {
+    every each in matches {
+      before[node].has(each)
+        or stage.rules.has(each.rule) and not is_kept_out(rules, each.rule, before[node])
+    }
+  }
+}
+
 spec fn are_findings_of(evidence: [Finding], layout: Layout, nodes: [Node]) -> Bool {
   evidence.size == nodes.size and every at, finding in evidence {
     finding.node == nodes[at] and at < layout.places.size and match layout.places[at].parent {
