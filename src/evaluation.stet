@@ -29,6 +29,7 @@ pub fn find_matches(rules: RuleSet, graph: Graph) -> List<List<Match>> {
   everywhere = List.filled_by(graph.node_count(), node => Node(node))
   var found = List.filled(graph.node_count(), List<Match>())
   for done, stage in rules.stages {
+    // Every ordinary rule's stage is over before a fallback's begins, so none can join one later.
     invariant are_before_stage(found, rules, done) and have_fallbacks_apart(found, rules.rules)
 
     var changed = run_round(rules, stage, graph, everywhere, edit found)
@@ -85,9 +86,6 @@ fn run_round(
   around = Surroundings { graph, rules: rules.rules, found }
   var fresh = List<(Node, Match)>()
   for rules_done, rule in stage.rules {
-    invariant every (at, new) in fresh { new.is_rooted_at(at, rules.rules, graph) }
-    invariant are_new(fresh, found)
-    invariant every (_, new) in fresh { stage.rules[..rules_done].has(new.rule) }
     invariant every (at, new) in fresh { not is_kept_out(rules.rules, new.rule, found[at]) }
 
     for nodes_done, node in nodes {
@@ -96,8 +94,6 @@ fn run_round(
       invariant every (at, new) in fresh {
         stage.rules[..rules_done].has(new.rule) or new.rule == rule and nodes[..nodes_done].has(at)
       }
-
-      invariant every (at, new) in fresh { not is_kept_out(rules.rules, new.rule, found[at]) }
 
       if found[node].any(earlier => earlier.rule == rule) { continue }
       if gives_way(rules.rules, rule, found[node]) { continue }
@@ -109,8 +105,6 @@ fn run_round(
   spec all_fresh = fresh
   for done, (node, new) in take fresh {
     invariant have_no_rule_twice(found) and are_new(all_fresh[done..], found)
-    invariant found.size == old found.size and are_rooted(found, rules, graph)
-    invariant are_grown_from(found, old found, rules.rules, stage)
 
     found[node].push(new)
   }
