@@ -59,6 +59,7 @@ Writing `valve_run overrides run, loop_run` settles node 3. [demo/](demo/main.st
 ```text
 rule NAME overrides NAME, NAME = PATTERN | PATTERN   # The overrides and the second pattern are optional.
 helper NAME = PATTERN                                # Gives no type. It's for other rules to ask about.
+fallback NAME overrides NAME = PATTERN | PATTERN     # Only matches nodes that no `rule` does.
 ```
 A rule gives the type that it's named for to each node that fits one of its patterns. It takes the types that it overrides away from those nodes. Overrides don't chain, so list each one. The order of the rules doesn't matter, and nor do line breaks.
 
@@ -86,6 +87,33 @@ No node is used twice in a pattern, so `O with (C with (O))` needs a second O. T
 To say that a pattern is absent, name it in a helper and ask `not matches` that helper.
 
 A rule may depend on itself, as `wet` does above, and then spreads from the nodes that have another reason to match. It may not depend on its own absence, even through other rules. `not` in a test of a node or an edge, a maximum on any count, and the rules that override a `type` all ask for an absence, and two of those in one test cancel out. A maximum on a ring's size doesn't ask for one. So to refine a type that you override, ask `matches tap` and not `type tap`.
+
+### Fallbacks
+```text
+fallback carbon = C
+rule end_c = C and 1 neighbor
+rule o = O
+```
+A fallback matches a node that fits one of its patterns and that no `rule` matches. Helpers and other fallbacks don't stand in its way. Where a `rule` matches, the fallback isn't in the report at all. So in the chain C, C, O, S, node 0 is just `end_c`, and:
+```text
+node 1 has type carbon
+  carbon matches as a fallback
+    node 1: C
+```
+Two fallbacks that match one node are rivals, unless one overrides the other. An override between a fallback and a `rule` is refused, in either direction. `fallback` needs no quotes as a label or a name.
+
+Fallbacks and helpers can ask about a fallback, and one may spread as any rule does. **A `rule` can't ask about a fallback,** even through a helper. The fallback needs that rule's absence, so the rule would depend on its own. Write the rule as a fallback too, or put the pattern that they share in a helper.
+
+As data, a `Rule` and a `Match` each have `is_fallback`:
+```stet
+carbon = Rule { name: "carbon", patterns: [Pattern { test: :label("C") }], is_fallback: true }
+typing = assign(RuleSet.new(other_rules + [carbon]), graph)
+for node, report in typing.reports {
+  if report.verdict is :typed(found) and found.is_fallback {
+    Console.print("node {node} still needs a rule of its own")
+  }
+}
+```
 
 ### Rings
 ```text
@@ -131,29 +159,33 @@ With six rules, a molecule of a million atoms takes about 1.5 seconds and 1 GB. 
 
 A count looks for only as many rings as it takes to settle it, so `2+ rings 3+` takes about a second on that street map. **A large count, or `having` with a wide range of sizes, may be slow,** since those go through the rings one by one, and a map can have far too many. A type that spreads through rings of any size is also slow on a large graph, as the rule is tried everywhere again after each step.
 
+A fallback costs about what a rule does on a graph. Checking the rules takes time and memory for each pair of a fallback and a `rule`, which comes to 0.15 seconds for a thousand of each.
+
 Beside a hub, time usually grows with the square of its number of neighbors. It can grow faster if a pattern passes through the hub and then nearly fits around a small ring on each spoke, or if a ring that isn't there could pass through several hubs.
 
 ## What's proved
 **Of what `assign` returns,** for any graph and any rule set:
 - A node's report has all the matches that were found for it, and no others. Its verdict has exactly those that aren't helpers and that none of them overrides. It's ambiguous exactly if two or more are left, and those are different rules. `type_of`, `ambiguous_nodes` and `untyped_nodes` agree with the verdicts.
 - A type is only lost to a matching rule that names it, and overrides never take all of a node's types away.
+- No node's report has both a fallback's match and a `rule`'s, and a match's `is_fallback` is that of its rule.
 - A match's evidence starts at its own node, and has a different node for each place of its pattern. Each branch's node is a neighbor of its parent's, by an edge that has the label in any `via LABEL`.
 
 Those don't say that the right matches are found. That's proved of one step: when a rule is tried on a node, its pattern is fitted exactly if there are separate nodes that pass its tests and are joined by edges that pass its `via`s. An edge test gives the same answer from either end, since it's always asked from the lower-numbered one. What the tests answer, including how many rings there are, and trying each rule on the right nodes at the right time, are only tested.
 
 **Of a graph:** it has exactly the labels and edges that you gave it, and `connect` refuses just a missing node, a loop or a second edge. Every edge is seen from both ends with the same label, and no node is its own neighbor or has a neighbor twice.
 
-**Of a rule set,** whether from `RuleSet.new` or `RuleSet.parse`: no rule depends on its own absence, however long the circle, and whether through neighbors, rings, what they hold or edge tests ([proved.stet](proved.stet)), and no overrides go in a circle. Each rule's stage is no earlier than those of the rules that it depends on, and later than those whose absence it needs. [src/needs.stet](src/needs.stet) says what counts as depending.
+**Of a rule set,** whether from `RuleSet.new` or `RuleSet.parse`: no rule depends on its own absence, however long the circle, and whether through neighbors, rings, what they hold, edge tests or fallbacks ([proved.stet](proved.stet)). No overrides go in a circle, and none is between a fallback and a `rule`. Each rule's stage is no earlier than those of the rules that it depends on, and later than those whose absence it needs. [src/needs.stet](src/needs.stet) says what counts as depending.
 - The stages come from Stet's graph package, so their order is **checked on every call**. It's proved that the check covers every dependency in the rules.
-- That sound rules are accepted, and that the stages are run in order, are only tested.
+- That sound rules are accepted, and that each stage has found all its matches before the next begins, are only tested.
 
 The proofs are about calls that return. They don't rule out a panic or a search that never ends, and they take the claims of Stet's own packages as given.
 
 ## What's only tested
 On random graphs and rules:
-- Counts, rings, what they hold, edge tests and types that spread match exactly where a brute-force model says, on graphs of up to 8 nodes. Rings of up to 10 nodes are also compared on street maps of 64.
+- Counts, rings, what they hold, edge tests, fallbacks and types that spread match exactly where a brute-force model says, on graphs of up to 8 nodes. Rings of up to 10 nodes are also compared on street maps of 64.
 - Each ring is counted exactly once. On street maps of 36, those of up to 12 nodes through a node, and up to 10 along an edge from either end, are compared with a list of all that there are.
 - Renumbering the nodes, or reordering the edges or rules, changes no type, on graphs of up to 60 nodes.
+- Adding fallbacks changes neither the type nor the rivals of a node that a `rule` matches, on graphs of up to 60 nodes.
 - The facts in the evidence are true, are enough to show that the rule matches, and are never circular.
 - Rules are refused exactly if a separate model finds a fault in them, and the error names a fault that they have. That's also tried on every way to nest up to three tests of nodes around a rule's own name, and on edge tests with one more test inside or outside them.
 - A test that's written in a report reads back as the same test, and a name in a refusal as the same name.
