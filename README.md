@@ -164,19 +164,32 @@ A fallback costs about what a rule does on a graph. Checking the rules takes tim
 Beside a hub, time usually grows with the square of its number of neighbors. It can grow faster if a pattern passes through the hub and then nearly fits around a small ring on each spoke, or if a ring that isn't there could pass through several hubs.
 
 ## What's proved
+**It isn't proved that the right rules match a node.** These steps are only tested, and the proofs below take their results as they come:
+- reading your rules from text
+- answering each test, such as a count of neighbors or rings
+- trying each rule on every node where it could match, once the rules that it needs have finished
+
 **Of what `assign` returns,** for any graph and any rule set:
-- A node's report has all the matches that were found for it, and no others. Its verdict has exactly those that aren't helpers and that none of them overrides. It's ambiguous exactly if two or more are left, and those are different rules. `type_of`, `ambiguous_nodes` and `untyped_nodes` agree with the verdicts.
-- A type is only lost to a matching rule that names it, and overrides never take all of a node's types away.
-- No node's report has both a fallback's match and a `rule`'s, and a match's `is_fallback` is that of its rule.
-- A match's evidence starts at its own node, and has a different node for each place of its pattern. Each branch's node is a neighbor of its parent's, by an edge that has the label in any `via LABEL`.
+- A node's report has all the matches that were found for it, and no others.
+- Its type or rivals are exactly those matches that aren't helpers, and that no other match overrides. It's ambiguous exactly if two or more different rules are left. `type_of`, `ambiguous_nodes` and `untyped_nodes` agree with the reports.
+- A node only loses a type to a matching rule that says it overrides that type, and it never loses them all.
+- No node's report has both a fallback's match and a `rule`'s. A match's `is_fallback` is that of its rule.
+- A match's evidence starts at its own node, and uses no node twice. Each branch has a neighbor of its parent's node, by an edge with the right label if it says `via LABEL`. The facts that are given about those nodes and edges are only tested.
 
-Those don't say that the right matches are found. That's proved of one step: when a rule is tried on a node, its pattern is fitted exactly if there are separate nodes that pass its tests and are joined by edges that pass its `via`s. An edge test gives the same answer from either end, since it's always asked from the lower-numbered one. What the tests answer, including how many rings there are, and trying each rule on the right nodes at the right time, are only tested.
+**Of trying one rule on one node:**
+- If separate nodes can fit one of its patterns, passing all its tests of nodes and edges, the rule matches. Otherwise it doesn't.
+- An edge test gives the same answer from either end, since it's always asked from the lower-numbered one.
 
-**Of a graph:** it has exactly the labels and edges that you gave it, and `connect` refuses just a missing node, a loop or a second edge. Every edge is seen from both ends with the same label, and no node is its own neighbor or has a neighbor twice.
+**Of a graph:**
+- It has exactly the labels and edges that you gave it, and each edge is the same from both ends.
+- No node is its own neighbor, or has a neighbor twice. `connect` refuses just those edges, and ones to a missing node.
 
-**Of a rule set,** whether from `RuleSet.new` or `RuleSet.parse`: no rule depends on its own absence, however long the circle, and whether through neighbors, rings, what they hold, edge tests or fallbacks ([proved.stet](proved.stet)). No overrides go in a circle, and none is between a fallback and a `rule`. Each rule's stage is no earlier than those of the rules that it depends on, and later than those whose absence it needs. [src/needs.stet](src/needs.stet) says what counts as depending.
-- The stages come from Stet's graph package, so their order is **checked on every call**. It's proved that the check covers every dependency in the rules.
-- That sound rules are accepted, and that each stage has found all its matches before the next begins, are only tested.
+**Of rules that are accepted,** by `RuleSet.new` or `RuleSet.parse`:
+- No rule depends on its own absence, however long the circle, and whether through neighbors, rings, what they hold, edge tests or fallbacks ([proved.stet](proved.stet)). [src/needs.stet](src/needs.stet) says what counts as depending.
+- No overrides go in a circle, and none is between a fallback and a `rule`.
+- No rule is put before one that it depends on, and each is put after those whose absence it needs. Stet's graph package finds that order, and it's **checked on every call** of `new` or `parse`. It's proved that the check misses no dependency.
+
+That rules with no fault are accepted is only tested.
 
 The proofs are about calls that return. They don't rule out a panic or a search that never ends, and they take the claims of Stet's own packages as given.
 
