@@ -1,0 +1,68 @@
+// Runs rules that a plain search would take minutes over, and checks each answer and its time.
+import nodetypes { Graph, Node, RuleSet, Typing, assign }
+import random
+import ./networks { Edges, branching, chain, pipes, without_dead_ends }
+
+const time_limit = 10s
+
+data TooSlow { title: Text }
+data WrongNode { title: Text, node: Int }
+
+fn timed(title: Str, graph: Graph, rules: Str) -> Typing {
+  start = Clock.monotonic()
+  typing = assign(RuleSet.parse(rules), graph)
+  time = Clock.monotonic() - start
+  Console.print("{title}: {graph.node_count()} nodes in {time}")
+  if time > time_limit { fail TooSlow { title } }
+  typing
+}
+
+fn check(title: Str, graph: Graph, rule: Str, has_type: fn(Node) -> Bool) {
+  typing = timed(title, graph, rule)
+  for node in 0..graph.node_count() {
+    if (typing.type_of(node) is not none) != has_type(node) { fail WrongNode { title, node } }
+  }
+}
+
+fn check_branching_pipes(side: Size) {
+  var rng = random.new(1)
+  (edges, spare) = branching(edit rng, side)
+  tree = pipes(side * side, edges)
+  link = "rule link = any with (via (not ring 3+) any)"
+  on_loop = "rule a = ring 3+"
+  near_loop = "rule a = any with (via (not ring 3+) any with (via (ring 3+) any))"
+  check("links of branching pipes", tree, link, _ => true)
+  check("loops of branching pipes", tree, on_loop, _ => false)
+  check("links to loops of branching pipes", tree, near_loop, _ => false)
+
+  one_loop = pipes(side * side, edges + spare[spare.size - 1..])
+  is_on_loop = without_dead_ends(one_loop)
+  check("pipes with one loop", one_loop, on_loop, node => is_on_loop[node])
+
+  // An edge to a node in a dead end is a link, and no such node is on a loop.
+  looped = pipes(side * side, edges + spare[..400])
+  is_left = without_dead_ends(looped)
+  links = timed("links of pipes with 400 loops", looped, link)
+  loops = timed("pipes with 400 loops", looped, on_loop)
+  for node in 0..looped.node_count() {
+    is_right = if is_left[node] {
+      links.type_of(node) is not none or loops.type_of(node) is not none
+    } else {
+      links.type_of(node) is not none and loops.type_of(node) is none
+    }
+
+    if not is_right { fail WrongNode { title: "pipes with 400 loops", node } }
+  }
+}
+
+fn check_chains() {
+  check("chain", pipes(90_000, chain(90_000)), "rule a = ring 3+", _ => false)
+  shortcuts: Edges = List.filled_by(20_000, at => (4 * at, 4 * at + 2))
+  triangles = pipes(80_000, chain(80_000) + shortcuts)
+  check("chain of triangles", triangles, "rule a = ring 3+", node => node % 4 != 3)
+}
+
+fn main() {
+  check_branching_pipes(600)
+  check_chains()
+}

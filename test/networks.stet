@@ -1,0 +1,51 @@
+// Networks of any size, for the scripts here and for the tests of speed in tests/.
+import graph { UnionFind }
+import nodetypes { Graph }
+import random { Rng }
+
+pub type Edges = List<(Int, Int)>
+
+// Each node is a `pipe`, apart from those that are listed.
+pub fn pipes(size: Size, edges: [(Int, Int)], others: [(Int, Str)] = []) -> Graph {
+  var labels = List<Str>.filled(size, "pipe")
+  for (node, label) in others { labels[node] = label }
+  Graph.of(labels, edges)
+}
+
+pub fn chain(size: Size) -> Edges { List.filled_by(size - 1, node => (node, node + 1)) }
+
+// A node's number is its row times `side`, plus its column.
+pub fn grid(side: Size) -> Edges {
+  var edges = Edges()
+  for node in 0..side * side {
+    if node % side > 0 { edges.push((node - 1, node)) }
+    if node >= side { edges.push((node - side, node)) }
+  }
+
+  edges
+}
+
+// Splits a grid's edges into those of a random tree that reaches every node, and the rest.
+pub fn branching(edit rng: Rng, side: Size) -> (Edges, Edges) {
+  var edges = grid(side), parts = UnionFind.new(), kept = Edges(), spare = Edges()
+  rng.shuffle(edit edges)
+  for (a, b) in edges {
+    if parts.union(a, b) { kept.push((a, b)) } else { spare.push((a, b)) }
+  }
+
+  (kept, spare)
+}
+
+// Marks the nodes that are left once dead ends have been cut back as far as they go.
+pub fn without_dead_ends(network: Graph) -> List<Bool> {
+  var degrees = List.filled_by(network.node_count(), node => Int(network.links_of(node).size))
+  var ends = List.filled_by(degrees.size, node => node).filter(node => degrees[node] == 1)
+  while ends.pop() is some(end) {
+    for link in network.links_of(end) {
+      degrees[link.to] -= 1
+      if degrees[link.to] == 1 { ends.push(link.to) }
+    }
+  }
+
+  degrees.map(degree => degree >= 2)
+}
