@@ -1,7 +1,7 @@
 // Runs rules that a plain search would take minutes over, and checks each answer and its time.
 import nodetypes { Graph, Node, RuleSet, Typing, assign }
 import random
-import ./networks { Edges, branching, chain, pipes, without_dead_ends }
+import ./networks { Edges, branching, chain, grown, pipes, without_dead_ends }
 
 const time_limit = 10s
 
@@ -62,7 +62,25 @@ fn check_chains() {
   check("chain of triangles", triangles, "rule a = ring 3+", node => node % 4 != 3)
 }
 
+// However the rest of a network is shaped, it's no part of the search for a loop.
+fn check_any_shape(size: Int) {
+  var rng = random.new(2)
+  for recent in [1, 30, size] {
+    for loop_chance in [0.0, 0.01, 0.3, 1.0] {
+      network = grown(edit rng, size, recent, loop_chance)
+      graph = pipes(network.has_link.size, network.edges)
+      ring = ["ring 3+", "ring 3 to 50000"][rng.below(2)]
+      shape = "grown from {recent} with loops at {loop_chance}"
+      check("{shape}, loops", graph, "rule a = {ring}", node => network.loop_counts[node] > 0)
+      check("{shape}, one loop", graph, "rule a = 1 {ring}", node => network.loop_counts[node] == 1)
+      link = "rule a = any with (via (not {ring}) any)"
+      check("{shape}, links", graph, link, node => network.has_link[node])
+    }
+  }
+}
+
 fn main() {
+  check_any_shape(50_000)
   check_branching_pipes(600)
   check_chains()
 }

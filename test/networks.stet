@@ -49,3 +49,33 @@ pub fn without_dead_ends(network: Graph) -> List<Bool> {
 
   degrees.map(degree => degree >= 2)
 }
+
+// A network, with how many loops each node is on, and whether it has an edge that's on none.
+pub data Grown { edges: Edges, loop_counts: List<Int>, has_link: List<Bool> }
+
+// Grows a network a piece at a time. Each is one edge or a small loop, and hangs from one of the
+// `recent` last nodes. With few of those the network is long and thin, and with many it's bushy.
+pub fn grown(edit rng: Rng, size: Int, recent: Int, loop_chance: F64) -> Grown {
+  var network = Grown { edges: [], loop_counts: [0], has_link: [false] }
+  while network.has_link.size < size {
+    first = network.has_link.size
+    base = rng.between(max(first - recent, 0), first - 1)
+    is_loop = rng.chance(loop_chance)
+    added = if is_loop { rng.between(2, 12) } else { 1 }
+    for node in first..first + added {
+      network.edges.push((if node == first { base } else { node - 1 }, node))
+      network.loop_counts.push(if is_loop { 1 } else { 0 })
+      network.has_link.push(not is_loop)
+    }
+
+    if is_loop {
+      network.edges.push((first + added - 1, base))
+      network.loop_counts[base] += 1
+    } else {
+      network.has_link[base] = true
+    }
+  }
+
+  rng.shuffle(edit network.edges)
+  network
+}
