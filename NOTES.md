@@ -12,7 +12,7 @@
 6. The evidence for a type is true of my graph, is enough to show that the rule matches, and never goes in a circle.
 7. Outside quotes, which line endings my rules have, and whether they begin with a byte order mark, never changes a type, a refusal, or an error's line and column.
 8. A name that I copy from a refusal into a rule reads back as that same name.
-9. A ring whose size is in the range that I asked for is found, however long it is.
+9. A ring whose size is in the range that I asked for is found, however long it is, and even while a type is spreading.
 10. Each ring is counted exactly once, however my nodes are numbered or my edges ordered. Two rings are the same if they have the same nodes.
 11. An edge test gives the same answer from either end of the edge.
 12. A fallback never gives its type to a node that a `rule` matches.

@@ -155,7 +155,7 @@ node 1 beside 0 via (ring [0, 1, 2, 3, 4, 5], ring [0, 1, 9, 8, 7, 6]): C
 | `explain(node)` | The node's report in words. |
 | `reports[node]` | The same as data: a `verdict` of `:typed(match)`, `:ambiguous(matches)` or `:untyped`, what was `overridden`, and the `helpers` that matched. Each `Match` has its `evidence` ([src/evidence.stet](src/evidence.stet)). |
 
-With six rules, a molecule of a million atoms takes about 1.5 seconds and 1 GB. Time can grow exponentially with the size of a pattern or the lower end of a ring's range, so keep those small. The upper end costs much less, so `ring 3+` is a fair way to ask whether a node or an edge is on a loop. That takes 0.3 seconds on a street map of 90,000 junctions. On a long run with no loops, the time grows with the square of its length, and is about a second for 10,000. A limit helps there: `ring 3 to 1000` takes 9 seconds for 90,000.
+With six rules, a molecule of a million atoms takes about 1.5 seconds and 1 GB. Time can grow exponentially with the size of a pattern or the lower end of a ring's range, so keep those small. The upper end costs much less, so `ring 3+` is a fair way to ask whether a node or an edge is on a loop. That takes 0.3 seconds on a street map of 90,000 junctions, and the same on branching pipes of 360,000. Finding that a node or an edge is on no loop is quick on a network of any shape.
 
 A count looks for only as many rings as it takes to settle it, so `2+ rings 3+` takes about a second on that street map. **A large count, or `having` with a wide range of sizes, may be slow,** since those go through the rings one by one, and a map can have far too many. A type that spreads through rings of any size is also slow on a large graph, as the rule is tried everywhere again after each step.
 

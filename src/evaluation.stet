@@ -1,4 +1,5 @@
 // Applies rules to a graph.
+import ./blocks { Blocks }
 import ./distinct { are_distinct }
 import ./evidence { Finding, Match, follows }
 import ./graphs { Graph, Node }
@@ -26,19 +27,21 @@ pub fn find_matches(rules: RuleSet, graph: Graph) -> List<List<Match>> {
   claim result.size == graph.node_count() and are_rooted(result, rules, graph)
   claim have_no_rule_twice(result) and have_fallbacks_apart(result, rules.rules)
 
+  blocks = Blocks.of(graph)
   everywhere = List.filled_by(graph.node_count(), node => Node(node))
   var found = List.filled(graph.node_count(), List<Match>())
   for done, stage in rules.stages {
     // Every ordinary rule's stage is over before a fallback's begins, so none can join one later.
     invariant are_before_stage(found, rules, done) and have_fallbacks_apart(found, rules.rules)
 
-    var changed = run_round(rules, stage, graph, everywhere, edit found)
+    var changed = run_round(rules, stage, graph, blocks, everywhere, edit found)
     reach = stage.reach else continue
     while not changed.is_empty() {
       invariant are_before_stage(found, rules, done + 1)
         and have_fallbacks_apart(found, rules.rules)
 
-      changed = run_round(rules, stage, graph, nodes_near(graph, changed, reach), edit found)
+      changed =
+        run_round(rules, stage, graph, blocks, nodes_near(graph, changed, reach), edit found)
     }
   }
 
@@ -74,6 +77,7 @@ fn run_round(
   rules: RuleSet,
   stage: Stage,
   graph: Graph,
+  blocks: Blocks,
   nodes: [Node],
   edit found: List<List<Match>>,
 ) -> List<Node> {
@@ -83,7 +87,7 @@ fn run_round(
   claim have_no_rule_twice(found)
   claim are_grown_from(found, old found, rules.rules, stage)
 
-  around = Surroundings { graph, rules: rules.rules, found }
+  around = Surroundings { graph, blocks, rules: rules.rules, found }
   var fresh = List<(Node, Match)>()
   for rules_done, rule in stage.rules {
     invariant every (at, new) in fresh { not is_kept_out(rules.rules, new.rule, found[at]) }

@@ -1,3 +1,4 @@
+import ./blocks { Blocks }
 import ./evidence { Match }
 import ./reading { read_rules }
 
@@ -5,7 +6,8 @@ import ./reading { read_rules }
 fn fitted(pattern: Str, graph: Graph, root: Node = 0) -> List<Node>? {
   layout = Layout.of(read_rules("rule a = {pattern}")[0].patterns[0])
   found = graph.labels.map(_ => List<Match>())
-  layout.fit(Surroundings { graph, rules: [], found }, root)
+  blocks = Blocks.of(graph)
+  layout.fit(Surroundings { graph, blocks, rules: [], found }, root)
 }
 
 test "one neighbor can't serve two branches" {

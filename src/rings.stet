@@ -1,5 +1,6 @@
 // Finds the rings through a node or along an edge. A ring is a closed path with no edge across it,
 // which unlike a "smallest set of rings" doesn't depend on how the nodes are numbered.
+import ./blocks { Block, Blocks }
 import ./graphs { Graph, Node }
 import ./ways { shortest_way }
 
@@ -10,12 +11,13 @@ pub data Wanted { least: Size, most: Size, enough: Int }
 // fail `fits` are passed over.
 pub fn rings_through(
   graph: Graph,
+  blocks: Blocks,
   start: Node,
   wanted: Wanted,
   is_member: fn(Node) -> Bool,
   fits: fn([Node]) -> Bool,
 ) -> List<List<Node>> {
-  if not is_member(start) { return [] }
+  if not blocks.is_on_loop(graph, start) or not is_member(start) { return [] }
   exits = graph.links_of(start)
     .map(link => link.to)
     .filter(node => graph.links_of(node).size >= 2 and is_member(node))
@@ -25,7 +27,8 @@ pub fn rings_through(
   var found = List<List<Node>>()
   for at in 1..exits.size {
     if found.size >= wanted.enough { break }
-    search = Search.new(start, exits[at - 1], exits[..at - 1])
+    block = blocks.of_edge(start, exits[at - 1]) else continue
+    search = Search.new(blocks, block, start, exits[at - 1], exits[..at - 1])
     search.add_rings(graph, wanted, is_member, fits, edit found)
   }
 
@@ -35,15 +38,18 @@ pub fn rings_through(
 // The same for the rings that run along an edge. Each begins with `from` and `to`.
 pub fn rings_along(
   graph: Graph,
+  blocks: Blocks,
   from: Node,
   to: Node,
   wanted: Wanted,
   is_member: fn(Node) -> Bool,
   fits: fn([Node]) -> Bool,
 ) -> List<List<Node>> {
+  block = blocks.of_edge(from, to) else return []
   var found = List<List<Node>>()
   if is_member(from) and is_member(to) {
-    Search.new(from, to, []).add_rings(graph, wanted, is_member, fits, edit found)
+    search = Search.new(blocks, block, from, to, [])
+    search.add_rings(graph, wanted, is_member, fits, edit found)
   }
 
   found
@@ -51,6 +57,8 @@ pub fn rings_along(
 
 // Grows a path from one edge, at either end, in each way that leads to a ring.
 type Search {
+  blocks: read Blocks,
+  block: Block,           // That edge's block, which has all of its rings.
   arms: [List<Node>; 2],  // The path, as it goes outward from each end of that edge.
   barred: Set<Node>,      // These include the path's nodes, and the neighbors of all but its ends.
   pending: List<Attempt>,
@@ -59,8 +67,14 @@ type Search {
 // A node to try at the end of one arm, and how far the search had got when it was put off.
 data Attempt { arm: Int, node: Node, closes_path: Bool, arm_sizes: [Size; 2], barred_count: Size }
 
-fn Search.new(start: Node, next: Node, avoided: [Node]) -> Search {
-  Search { arms: [[start], [next]], barred: Set.of([start, next] + avoided), pending: [] }
+fn Search.new(blocks: Blocks, block: Block, start: Node, next: Node, avoided: [Node]) -> Search {
+  Search {
+    blocks,
+    block,
+    arms: [[start], [next]],
+    barred: Set.of([start, next] + avoided),
+    pending: [],
+  }
 }
 
 // The shortest way to close a path has no edge across it, and a path that has none is dropped. So
@@ -103,10 +117,19 @@ fn Search.narrow_arm(self, graph: Graph) -> Int {
   if graph.links_of(@tip(0)).size < graph.links_of(@tip(1)).size { 0 } else { 1 }
 }
 
+// How many edges outside its block a search for a way may look at. It finds no way there, but what
+// it sees decides which of two equally short ways comes first. Allowing a little keeps the order in
+// which reports have always listed small rings.
+const max_stray = 256
+
 // The way goes from the tip of the second arm to that of the first.
 fn Search.way_to_close(self, graph: Graph, most: Size, is_member: fn(Node) -> Bool) -> List<Node>? {
+  var strayed = 0
   shortest_way(graph, @tip(1), @tip(0), most - @size(), node => {
-    not @barred.has(node) and is_member(node)
+    if @barred.has(node) { return false }
+    if @blocks.has(@block, node) { return is_member(node) }
+    strayed += graph.links_of(node).size
+    strayed <= max_stray and is_member(node)
   })
 }
 
@@ -124,7 +147,7 @@ fn Search.fork(
   @barred.extend(onward)
   arm_sizes: [Size; 2] = [@arms[0].size, @arms[1].size]
   for node in reverse onward {
-    if node == taken { continue }
+    if node == taken or not @blocks.has(@block, node) { continue }
     closes_path = graph.are_joined(node, @tip(1 - arm))
     if (closes_path and @size() + 1 < least) or not is_member(node) { continue }
     @pending.push(Attempt { arm, node, closes_path, arm_sizes, barred_count: @barred.size })

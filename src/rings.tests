@@ -9,7 +9,14 @@ fn find_ring(
   most: Size,
   is_member: fn(Node) -> Bool,
 ) -> List<Node>? {
-  rings = rings_through(graph, start, Wanted { least, most, enough: 1 }, is_member, _ => true)
+  rings = rings_through(
+    graph,
+    Blocks.of(graph),
+    start,
+    Wanted { least, most, enough: 1 },
+    is_member,
+    _ => true,
+  )
   expect rings.size <= 1
   copy try rings.first()
 }
@@ -56,8 +63,11 @@ fn square_grid(side: Size) -> Graph {
 
 test "a wide range of sizes is quick on a grid, and on a road that leads out of it" {
   var grid = square_grid(200)
+  blocks = Blocks.of(grid)
+  wanted = Wanted { least: 3, most: 1000, enough: 1 }
   for node in 0..grid.node_count() {
-    expect find_ring(grid, node, 3, 1000, _ => true) is some(ring) and ring.size == 4
+    expect rings_through(grid, blocks, node, wanted, _ => true, _ => true) is [ring]
+      and ring.size == 4
   }
 
   road = grid.add_node("")
@@ -114,7 +124,7 @@ test "a ring is found between any two of a hub's spokes" {
 }
 
 fn any_rings(graph: Graph, start: Node, wanted: Wanted) -> List<List<Node>> {
-  rings_through(graph, start, wanted, _ => true, _ => true)
+  rings_through(graph, Blocks.of(graph), start, wanted, _ => true, _ => true)
 }
 
 test "every ring of a complete graph is a triangle, and each is listed once" {

@@ -1,4 +1,5 @@
 // Answers tests about single nodes and edges.
+import ./blocks { Blocks }
 import ./evidence { Fact, Match, Neighbors }
 import ./graphs { Graph, Link, Node }
 import ./rings { Wanted, rings_along, rings_through }
@@ -6,7 +7,12 @@ import ./rules { EdgeTest, Holding, NeighborCount, Ring, Rule, Test }
 import ./verdicts { is_overridden }
 
 // All that a test can see. `found` has each node's matches so far.
-pub data Surroundings { graph: read Graph, rules: [Rule], found: [List<Match>] }
+pub data Surroundings {
+  graph: read Graph,
+  blocks: read Blocks,
+  rules: [Rule],
+  found: [List<Match>],
+}
 
 pub fn Surroundings.passes(self, node: Node, test: Test) -> Bool {
   match test {
@@ -86,6 +92,7 @@ fn Surroundings.has_match(self, node: Node, name: Str) -> Bool {
 fn Surroundings.counted_rings(self, node: Node, ring: Ring) -> List<List<Node>> {
   rings_through(
     @graph,
+    @blocks,
     node,
     @wanted(ring),
     member => @passes(member, ring.test),
@@ -96,6 +103,7 @@ fn Surroundings.counted_rings(self, node: Node, ring: Ring) -> List<List<Node>> 
 fn Surroundings.counted_rings_along(self, from: Node, to: Node, ring: Ring) -> List<List<Node>> {
   rings_along(
     @graph,
+    @blocks,
     from,
     to,
     @wanted(ring),

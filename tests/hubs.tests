@@ -1,5 +1,6 @@
 // Fits every small shape of pattern beside a hub that has thousands of branches. A search that goes
 // over the hub again for each branch runs out of time here.
+import /src/blocks { Blocks }
 import /src/graphs { Graph }
 import /src/patterns { Layout }
 import /src/rules { Branch, Pattern }
@@ -39,7 +40,8 @@ fn rows(count: Int, length: Int, far_end: Int) -> Graph {
 }
 
 fn fits(layout: Layout, graph: Graph) -> Bool {
-  layout.fit(Surroundings { graph, rules: [], found: [] }, 2) is not none
+  blocks = Blocks.of(graph)
+  layout.fit(Surroundings { graph, blocks, rules: [], found: [] }, 2) is not none
 }
 
 test "a small pattern fits among thousands of rows just if it does among a few" {

@@ -1,6 +1,7 @@
 // Looks for rings in street maps, which are too large for the model and have far too many paths to
 // try them all. A search that does try them runs out of time here.
 import random { Rng }
+import /src/blocks { Blocks }
 import /src/graphs { Graph, Node }
 import /src/rings { Wanted, rings_along, rings_through }
 
@@ -37,9 +38,16 @@ fn rings_from(streets: Graph, path: [Node], most: Int) -> List<List<Node>> {
 }
 
 // The sorted nodes of each ring that's found. They have to be real, and all different.
-fn found_rings(streets: Graph, start: Node, wanted: Wanted) -> Set<List<Node>> {
+fn found_rings(streets: Graph, blocks: Blocks, start: Node, wanted: Wanted) -> Set<List<Node>> {
   var found = Set<List<Node>>()
-  for ring in rings_through(streets, start, wanted, node => is_open(streets, node), _ => true) {
+  for ring in rings_through(
+    streets,
+    blocks,
+    start,
+    wanted,
+    node => is_open(streets, node),
+    _ => true,
+  ) {
     expect ring[0] == start and wanted.least <= ring.size <= wanted.most
     expect Set.of(ring).size == ring.size
     for j, node in ring {
@@ -55,63 +63,77 @@ fn found_rings(streets: Graph, start: Node, wanted: Wanted) -> Set<List<Node>> {
   found
 }
 
-fn finds_ring(streets: Graph, start: Node, least: Size, most: Size) -> Bool {
-  not found_rings(streets, start, Wanted { least, most, enough: 1 }).is_empty()
+fn finds_ring(streets: Graph, blocks: Blocks, start: Node, least: Size, most: Size) -> Bool {
+  not found_rings(streets, blocks, start, Wanted { least, most, enough: 1 }).is_empty()
 }
 
 test "a ring of up to 10 junctions is found exactly where there is one" (seed: u64) {
   var rng = random.new(seed)
   streets = random_map(edit rng, 8)
+  blocks = Blocks.of(streets)
   for node in 0..streets.node_count() {
     sizes = rings_from(streets, [node], 10).map(ring => ring.size)
     least = rng.between(3, 10)
     most = rng.between(least, 10)
-    expect finds_ring(streets, node, least, most) == sizes.any(size => least <= size <= most)
+    expect finds_ring(streets, blocks, node, least, most)
+      == sizes.any(size => least <= size <= most)
   }
 }
 
 test "a range with no real upper end is answered for every junction of a town" (seed: u64) {
   var rng = random.new(seed)
   streets = random_map(edit rng, 30)
+  blocks = Blocks.of(streets)
   for node in 0..streets.node_count() {
     least = rng.between(3, 8)
-    has_close_ring = finds_ring(streets, node, least, least + 4)
-    expect finds_ring(streets, node, least, 1_000_000) or not has_close_ring
+    has_close_ring = finds_ring(streets, blocks, node, least, least + 4)
+    expect finds_ring(streets, blocks, node, least, 1_000_000) or not has_close_ring
   }
 }
 
 test "each ring of up to 12 junctions is listed once, until there are enough" (seed: u64) {
   var rng = random.new(seed)
   streets = random_map(edit rng, 6)
+  blocks = Blocks.of(streets)
   for node in 0..streets.node_count() {
     least = rng.between(3, 8)
     most = rng.between(least, 12)
     rings = rings_from(streets, [node], most).filter(ring => ring.size >= least)
     all = Set.of(rings.map(ring => ring.sorted()))
-    expect found_rings(streets, node, Wanted { least, most, enough: all.size + 1 }) == all
+    expect found_rings(streets, blocks, node, Wanted { least, most, enough: all.size + 1 }) == all
     enough = rng.below(all.size + 1)
-    expect found_rings(streets, node, Wanted { least, most, enough }).size == enough
+    expect found_rings(streets, blocks, node, Wanted { least, most, enough }).size == enough
   }
 }
 
 test "a few rings of any size are found or ruled out for every junction of a town" (seed: u64) {
   var rng = random.new(seed)
   streets = random_map(edit rng, 20)
+  blocks = Blocks.of(streets)
   for node in 0..streets.node_count() {
     enough = rng.between(2, 4)
-    expect found_rings(streets, node, Wanted { least: 3, most: 1_000_000, enough }).size
-      >= found_rings(streets, node, Wanted { least: 3, most: 10, enough }).size
+    expect found_rings(streets, blocks, node, Wanted { least: 3, most: 1_000_000, enough }).size
+      >= found_rings(streets, blocks, node, Wanted { least: 3, most: 10, enough }).size
   }
 }
 
 test "each ring along a street is listed once, from either end" (seed: u64) {
   var rng = random.new(seed)
   streets = random_map(edit rng, 6)
+  blocks = Blocks.of(streets)
   wanted = Wanted { least: rng.between(3, 8), most: 10, enough: 1_000_000 }
   for from in 0..streets.node_count() {
     all = rings_from(streets, [from], wanted.most).filter(ring => ring.size >= wanted.least)
     for link in streets.links_of(from) {
-      found = rings_along(streets, from, link.to, wanted, node => is_open(streets, node), _ => true)
+      found = rings_along(
+        streets,
+        blocks,
+        from,
+        link.to,
+        wanted,
+        node => is_open(streets, node),
+        _ => true,
+      )
       expect found.sorted() == all.filter(ring => ring[1] == link.to).sorted()
     }
   }

@@ -80,6 +80,12 @@ test "the evidence lists the counted rings, and just states a maximum" {
     == ["node 0: 0 to 2 rings 6, 0 rings 7+"]
 }
 
+// A search that kept strictly to the rings would list these two the other way around.
+test "two rings of one size keep their order in a report, with side groups beside them" {
+  graph = graph_of([[0, 1, 2, 3, 4, 5], [1, 9, 8, 7, 6, 0, 5], [1, 10], [0, 11]])
+  expect reasons("2 rings 6", graph) == ["node 0: ring [0, 1, 9, 8, 7, 6], ring [0, 1, 2, 3, 4, 5]"]
+}
+
 test "a maximum on a count of rings asks for an absence, and one on their size doesn't" {
   expect passing("source | 0 rings 4 (not matches a)", network()) == [0, 4]
   expect refusal(each("1 ring 6 (matches a)", "0 rings 6 (type a)")) == own_absence
