@@ -55,6 +55,15 @@ fn check_branching_pipes(side: Size) {
   }
 }
 
+// A ring main with a spur at every other node. No report lists the main, so no rule need follow it.
+fn check_spurs(size: Size) {
+  spurs: Edges = List.filled_by(size / 2, at => (2 * at, size + at))
+  graph = pipes(size + spurs.size, chain(size) + [(size - 1, 0)] + spurs)
+  link = "rule link = any with (via (not ring 3+) any)"
+  check("links of a ring main", graph, link, node => node >= size or node % 2 == 0)
+  check("spurs of a ring main", graph, "rule a = 0 rings 3+", node => node >= size)
+}
+
 fn check_chains() {
   check("chain", pipes(90_000, chain(90_000)), "rule a = ring 3+", _ => false)
   shortcuts: Edges = List.filled_by(20_000, at => (4 * at, 4 * at + 2))
@@ -82,5 +91,6 @@ fn check_any_shape(size: Int) {
 fn main() {
   check_any_shape(50_000)
   check_branching_pipes(600)
+  check_spurs(30_000)
   check_chains()
 }
