@@ -3,7 +3,7 @@ import ./blocks { Blocks }
 import ./evidence { Fact, Match, Neighbors }
 import ./graphs { Graph, Link, Node }
 import ./rings { Wanted, rings_along, rings_through }
-import ./rules { EdgeTest, Holding, NeighborCount, Ring, Rule, Test }
+import ./rules { Count, EdgeTest, Holding, NeighborCount, Ring, Rule, Test }
 import ./verdicts { is_overridden }
 
 // All that a test can see. `found` has each node's matches so far.
@@ -19,6 +19,8 @@ pub fn Surroundings.passes(self, node: Node, test: Test) -> Bool {
     :anything => true
     :label(label) => @graph.labels[node] == label
     :neighbors(count) => count.range().allows(@tally(node, count))
+    :ring(ring) if asks_for_any_loop(ring) =>
+      ring.count.allows(if @blocks.is_on_loop(@graph, node) { 1 } else { 0 })
     :ring(ring) => ring.count.allows(@counted_rings(node, ring).size)
     :has_type(name) => @has_match(node, name) and not is_overridden(@rules, @found[node], name)
     :matches(name) => @has_match(node, name)
@@ -55,6 +57,8 @@ fn Surroundings.passes_along(self, from: Node, to: Node, test: Test) -> Bool {
   match test {
     :anything => true
     :label(label) => @graph.are_joined(from, to, label)
+    :ring(ring) if asks_for_any_loop(ring) =>
+      ring.count.allows(if @blocks.of_edge(from, to) is not none { 1 } else { 0 })
     :ring(ring) => ring.count.allows(@counted_rings_along(from, to, ring).size)
     :unless(inner) => not @passes_along(from, to, inner)
     :all_of(tests) => tests.all(inner => @passes_along(from, to, inner))
@@ -78,6 +82,13 @@ pub fn Surroundings.edge_facts(self, from: Node, to: Node, test: Test) -> List<F
     }
     :neighbors(_) | :has_type(_) | :matches(_) => panic("an edge test doesn't ask about a node")
   }
+}
+
+// Whether any one ring settles the test. That needs no search, since the shortest loop through a
+// node or along an edge has no edge across it.
+fn asks_for_any_loop(ring: Ring) -> Bool {
+  ring is Ring { least: 3, most: none, test: :anything, having: [], .. }
+    and enough_for(ring.count) == 1
 }
 
 fn ring_facts(ring: Ring, counted: fn() -> List<List<Node>>) -> List<Fact> {
@@ -122,13 +133,17 @@ fn Surroundings.holds_all(self, ring: [Node], having: [Holding]) -> Bool {
   })
 }
 
-// There may be far too many rings to list, so this asks for just enough to settle the count.
 fn Surroundings.wanted(self, ring: Ring) -> Wanted {
   Wanted {
     least: ring.least,
     most: ring.most else @graph.node_count(),
-    enough: if ring.count.most is some(most) { most + 1 } else { ring.count.least },
+    enough: enough_for(ring.count),
   }
+}
+
+// There may be far too many rings to list, so a search is for just enough to settle the count.
+fn enough_for(count: Count) -> Int {
+  if count.most is some(most) { most + 1 } else { count.least }
 }
 
 fn Surroundings.tally(self, node: Node, count: NeighborCount) -> Size {
