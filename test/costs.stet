@@ -1,7 +1,7 @@
 // Runs rules that a plain search would take minutes over, and checks each answer and its time.
 import nodetypes { Graph, Node, RuleSet, Typing, assign }
 import random
-import ./networks { Edges, branching, chain, grown, pipes, without_dead_ends }
+import ./networks { Edges, branching, chain, grid, grown, pipes, without_dead_ends }
 
 const time_limit = 10s
 
@@ -88,9 +88,28 @@ fn check_any_shape(size: Int) {
   }
 }
 
+fn check_nested_rings(size: Size) {
+  main = chain(size) + [(size - 1, 0)]
+  lone_loop = "rule a = ring 3+ (1 ring 3+)"
+  check("a loop that touches no other", pipes(size, main), lone_loop, _ => true)
+  touched = pipes(size + 2, main + [(0, size), (size, size + 1), (size + 1, 0)])
+  check("two loops that touch", touched, lone_loop, _ => false)
+}
+
+fn check_nested_counts() {
+  var test = "source"
+  for _ in 0..10 { test = "source or 1+ neighbors({test})" }
+  streets = pipes(10_000, grid(100), [(5050, "source")])
+  check("within ten steps", streets, "rule a = {test}", node => {
+    (node / 100 - 50).abs() + (node % 100 - 50).abs() <= 10
+  })
+}
+
 fn main() {
   check_any_shape(50_000)
   check_branching_pipes(600)
   check_spurs(30_000)
   check_chains()
+  check_nested_rings(1000)
+  check_nested_counts()
 }

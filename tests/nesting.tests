@@ -1,0 +1,24 @@
+// A test that's inside another means what it would in a helper, but its report shows no helper.
+import nodetypes { RuleSet, assign }
+import /test/networks { chain, pipes }
+
+test "a count inside a count is stated as it was written" {
+  rules = RuleSet.parse("rule near = source or 1+ neighbors(source or 1+ neighbors(source))")
+  typing = assign(rules, pipes(4, chain(4), [(0, "source")]))
+  expect typing.untyped_nodes() == [3]
+  expect typing.explain(2) == """
+    node 2 has type near
+      near matches
+        node 2: neighbors [1] pass (source or 1+ neighbors(source))
+    """
+}
+
+test "a ring inside a ring adds no helper to a report" {
+  typing = assign(RuleSet.parse("rule a = ring 3+ (1 ring 3+)"), pipes(4, chain(4) + [(3, 0)]))
+  expect typing.explain(0) == "node 0 has type a\n  a matches\n    node 0: ring [0, 1, 2, 3]"
+}
+
+test "a type spreads through a count inside a count" {
+  rules = RuleSet.parse("rule wet = source | pipe and 1+ neighbors(1+ neighbors(matches wet))")
+  expect assign(rules, pipes(7, chain(7), [(0, "source")])).untyped_nodes() == [1, 3, 5]
+}
