@@ -105,6 +105,61 @@ fn check_nested_counts() {
   })
 }
 
+// Each way for a test to hold another, which stands for T.
+const nestings: List<Text> = [
+  "source or 1+ neighbors(T)",
+  "not 0 to 1 neighbors(source or T)",
+  "not ring 4 (not (T))",
+  "ring 4 having (1+ nodes(T))",
+  "ring 4 having (2+ edges(ring 4 having (1+ nodes(T))))",
+  "1+ neighbors(via (not ring 4 (not (T))) any)",
+]
+
+// Wherever a deep test is in a rule, it's quick, and it passes the nodes that helpers would.
+fn check_any_nesting(depth: Int) {
+  var rng = random.new(3)
+  streets = pipes(3600, grid(60), [(1830, "source"), (1832, "source"), (1891, "source")])
+  for use in [
+    "T",
+    "any with (pipe with (T))",
+    "any with (via (ring 4 (T)) any)",
+    "source | T with (matches a)",
+  ] {
+    for seed in ["source", "source or matches a"] {
+      var nested = Text(seed), helpers = "helper h0 = {seed}"
+      for level in 1..=depth {
+        nesting = nestings[rng.below(nestings.size)]
+        nested = nesting.replace("T", nested)
+        helpers.add(" helper h{level} = {nesting.replace("T", "matches h{level - 1}")}")
+      }
+
+      title = "{use}, from {seed}"
+      helped = "{helpers} rule a = {use.replace("T", "matches h{depth}")}"
+      expected = timed("{title}, with helpers", streets, helped)
+      check("{title}, nested", streets, "rule a = {use.replace("T", nested)}", node => {
+        expected.type_of(node) is not none
+      })
+    }
+  }
+}
+
+// An inner test is only worked out where it's asked, and only again if its answer could change.
+fn check_nested_work() {
+  size = 200_000
+  spurred =
+    pipes(size + 2, chain(size) + [(size - 1, 0), (0, size), (size, size + 1)], [(size, "pump")])
+  rule = "rule a = pump and 1+ neighbors(1 ring 3+) | any with (pump, 1+ neighbors(1 ring 3+))"
+  check("a slow test beside one pump", spurred, rule, node => node == size or node == 0)
+
+  rules = """
+    helper open = not shut
+    rule wet = source | 1+ neighbors(matches wet) and ring 3+ (1 ring 3+ (matches open))
+    """
+
+  main = pipes(1000, chain(1000) + [(999, 0)], [(0, "source")])
+  check("spreading around a loop that touches no other", main, rules, _ => true)
+}
+
 fn main() {
   check_any_shape(50_000)
   check_branching_pipes(600)
@@ -112,4 +167,6 @@ fn main() {
   check_chains()
   check_nested_rings(1000)
   check_nested_counts()
+  check_any_nesting(12)
+  check_nested_work()
 }
