@@ -159,6 +159,8 @@ With six rules, a molecule of a million atoms takes about 1.5 seconds and 1 GB. 
 
 A count looks for only as many rings as it takes to settle it, so `2+ rings 3+` takes about a second on that street map. **A large count, or `having` with a wide range of sizes, may be slow,** since those go through the rings one by one, and a map can have far too many. A type that spreads through rings of any size is also slow on a large graph, as the rule is tried everywhere again after each step.
 
+A test inside a count or a ring takes about as long as it would in a helper, however deep it is. It's worked out only where it's asked, and its answers are kept until a spreading type could change them.
+
 A fallback costs about what a rule does on a graph. Checking the rules takes time and memory for each pair of a fallback and a `rule`, which comes to 0.15 seconds for a thousand of each.
 
 Beside a hub, time usually grows with the square of its number of neighbors. It can grow faster if a pattern passes through the hub and then nearly fits around a small ring on each spoke, or if a ring that isn't there could pass through several hubs.
@@ -166,7 +168,7 @@ Beside a hub, time usually grows with the square of its number of neighbors. It 
 ## What's proved
 **It isn't proved that the right rules match a node.** These steps are only tested, and the proofs below take their results as they come:
 - reading your rules from text
-- answering each test, such as a count of neighbors or rings
+- answering each test, such as a count of neighbors or rings, and keeping the answers of those that are inside others
 - trying each rule on every node where it could match, once the rules that it needs have finished
 
 **Of what `assign` returns,** for any graph and any rule set:

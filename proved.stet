@@ -1,8 +1,9 @@
 // Laws that are only here for their proofs. The package's users can't import this file.
 import ./src/graphs { Node }
 import ./src/needs { needs }
+import ./src/questions { Question }
 import ./src/rule_sets { RuleSet }
-import ./src/rules { EdgeTest, Rule }
+import ./src/rules { Rule }
 import ./src/surroundings { Surroundings }
 
 // Whether each rule needs the next, or its absence.
@@ -43,6 +44,6 @@ proof fn chain_descends(rule_set: RuleSet, chain: [Size], last: Int) {
 }
 
 // An edge test gives the same answer from either end of the edge.
-pub proof fn either_end_agrees(around: Surroundings, a: Node, b: Node, test: EdgeTest) {
+pub proof fn either_end_agrees(around: Surroundings, a: Node, b: Node, test: Question) {
   claim around.edge_passes(a, b, test) == around.edge_passes(b, a, test)
 }

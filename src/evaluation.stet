@@ -1,4 +1,5 @@
 // Applies rules to a graph.
+import ./answers { Answers }
 import ./blocks { Blocks }
 import ./distinct { are_distinct }
 import ./evidence { Finding, Match, follows }
@@ -34,14 +35,16 @@ pub fn find_matches(rules: RuleSet, graph: Graph) -> List<List<Match>> {
     // Every ordinary rule's stage is over before a fallback's begins, so none can join one later.
     invariant are_before_stage(found, rules, done) and have_fallbacks_apart(found, rules.rules)
 
-    var changed = run_round(rules, stage, graph, blocks, everywhere, edit found)
+    // Each pattern of each of the stage's rules keeps its own answers.
+    var answers = stage.rules.map(rule => rules.layouts[rule].map(_ => Answers.new()))
+    var changed = run_round(rules, stage, graph, blocks, everywhere, edit answers, edit found)
     reach = stage.reach else continue
     while not changed.is_empty() {
       invariant are_before_stage(found, rules, done + 1)
         and have_fallbacks_apart(found, rules.rules)
 
-      changed =
-        run_round(rules, stage, graph, blocks, nodes_near(graph, changed, reach), edit found)
+      near = nodes_near(graph, changed, reach)
+      changed = run_round(rules, stage, graph, blocks, near, edit answers, edit found)
     }
   }
 
@@ -79,6 +82,7 @@ fn run_round(
   graph: Graph,
   blocks: Blocks,
   nodes: [Node],
+  edit answers: List<List<Answers>>,
   edit found: List<List<Match>>,
 ) -> List<Node> {
   proved require are_rooted(found, rules, graph)
@@ -87,7 +91,8 @@ fn run_round(
   claim have_no_rule_twice(found)
   claim are_grown_from(found, old found, rules.rules, stage)
 
-  around = Surroundings { graph, blocks, rules: rules.rules, found }
+  nothing = Answers.new()
+  around = Surroundings { graph, blocks, rules: rules.rules, found, known: nothing }
   var fresh = List<(Node, Match)>()
   for rules_done, rule in stage.rules {
     invariant every (at, new) in fresh { not is_kept_out(rules.rules, new.rule, found[at]) }
@@ -101,8 +106,12 @@ fn run_round(
 
       if found[node].any(earlier => earlier.rule == rule) { continue }
       if gives_way(rules.rules, rule, found[node]) { continue }
-      if try_rule(rules, rule, around, node) is some(new) { fresh.push((node, new)) }
+      if try_rule(rules, rule, around, node, edit answers[rules_done]) is some(new) {
+        fresh.push((node, new))
+      }
     }
+
+    for edit each in answers[rules_done] { each.forget_changing() }
   }
 
   changed = fresh.map(((node, _)) => node)
@@ -139,7 +148,15 @@ fn nodes_near(graph: Graph, centers: [Node], reach: Int) -> List<Node> {
   near.into_list()
 }
 
-fn try_rule(rules: RuleSet, rule: Size, around: Surroundings, node: Node) -> Match? {
+// `answers` has those that are kept for each of the rule's patterns.
+fn try_rule(
+  rules: RuleSet,
+  rule: Size,
+  around: Surroundings,
+  node: Node,
+  edit answers: [Answers],
+) -> Match? {
+  require answers.size == rules.layouts[rule].size
   claim if result is some(new) {
     new.rule == rule and new.is_rooted_at(node, rules.rules, around.graph)
   }
@@ -147,7 +164,8 @@ fn try_rule(rules: RuleSet, rule: Size, around: Surroundings, node: Node) -> Mat
   // Each node of a match passes the test of its place.
   claim if result is some(new) {
     rules.layouts[rule].get(new.pattern) is some(layout) and every at, place in layout.places {
-      new.evidence.get(at) is some(finding) and around.passes(finding.node, place.test)
+      new.evidence.get(at) is some(finding)
+        and around.knowing(answers[new.pattern]).passes(finding.node, place.question)
     }
   }
 
@@ -157,22 +175,32 @@ fn try_rule(rules: RuleSet, rule: Size, around: Surroundings, node: Node) -> Mat
       if place.parent is some(tie) {
         new.evidence.get(at) is some(finding)
           and finding.beside is some(parent)
-          and around.edge_passes(parent, finding.node, tie.edge)
+          and around.knowing(answers[new.pattern]).edge_passes(parent, finding.node, tie.edge)
       }
     }
   }
 
   // It only gives up if there's no way to fit any of the rule's patterns.
   claim if result is none and rule < rules.layouts.size {
-    every layout in rules.layouts[rule] {
-      every nodes: List<Node> { not layout.is_fit_at(node, around, nodes) }
+    every pattern, layout in rules.layouts[rule] {
+      every nodes: List<Node> {
+        not layout.is_fit_at(node, around.knowing(answers[pattern]), nodes)
+      }
     }
   }
 
   for pattern, layout in rules.layouts[rule] {
-    nodes = layout.fit(around, node) else continue
-    evidence = findings(layout, nodes, around)
-    proof follows_layout(evidence, 0, rules.rules[rule].patterns[pattern], layout, nodes, around)
+    invariant every earlier in 0..pattern {
+      every nodes: List<Node> {
+        not rules.layouts[rule][earlier].is_fit_at(node, around.knowing(answers[earlier]), nodes)
+      }
+    }
+
+    if layout.keeps_answers { layout.ask_ahead(around, node, edit answers[pattern]) }
+    informed = around.knowing(answers[pattern])
+    nodes = layout.fit(informed, node) else continue
+    evidence = findings(layout, nodes, informed)
+    proof follows_layout(evidence, 0, rules.rules[rule].patterns[pattern], layout, nodes, informed)
     return Match.new(rules.rules, rule, pattern, evidence)
   }
 
@@ -186,11 +214,11 @@ fn findings(layout: Layout, nodes: [Node], around: Surroundings) -> List<Finding
     place = layout.places[at]
     Finding {
       node: nodes[at],
-      facts: around.facts(nodes[at], place.test),
+      facts: around.facts(:node(nodes[at]), place.question),
       beside: place.parent.map(tie => nodes[tie.place]),
       via: place.parent?.via,
       edge_facts: match place.parent {
-        some(tie) => around.edge_facts(nodes[tie.place], nodes[at], tie.edge)
+        some(tie) => around.facts(:edge(nodes[tie.place], nodes[at]), tie.edge)
         none => []
       },
     }

@@ -1,20 +1,22 @@
 // Fits a branching pattern to a graph, with a different node in each of its places.
+import ./answers { Answers }
 import ./distinct { are_among, are_distinct, choose_distinct, is_choice }
 import ./graphs { Graph, Node }
-import ./rules { EdgeTest, Pattern, Test }
-import ./surroundings { Surroundings }
+import ./questions { Planner, Question }
+import ./rules { Pattern, Test }
+import ./surroundings { Surroundings, edge_between }
 
 part proofs/patterns
 
 // A pattern as a list of places, in the order that they're written. The first is for the node
 // that's being typed.
-pub type Layout { pub readonly places: List<Place> }
+pub type Layout { pub readonly places: List<Place>, pub readonly keeps_answers: Bool }
   claim are_tied(@places, 0)
 
-pub data Place { test: Test, parent: Tie?, children: List<Tie> }
+pub data Place { question: Question, parent: Tie?, children: List<Tie> }
 
 // An edge of the pattern, as seen from one of its ends.
-pub data Tie { place: Size, via: Text?, edge: EdgeTest }
+pub data Tie { place: Size, via: Text?, edge: Question }
 
 // Whether the graph has such an edge between two nodes.
 pub spec fn Tie.joins(self, around: Surroundings, a: Node, b: Node) -> Bool {
@@ -27,22 +29,24 @@ fn Tie.allows(self, around: Surroundings, a: Node, b: Node) -> Bool {
   around.graph.are_joined(a, b, @via) and around.edge_passes(a, b, @edge)
 }
 
-pub fn Layout.of(pattern: Pattern) -> Layout {
+// `changing` has each `matches` and `type` whose answer may change while the pattern is being
+// tried.
+pub fn Layout.of(pattern: Pattern, changing: Set<Test>) -> Layout {
   claim result.is_of(pattern)
 
-  var places = List<Place>()
-  lay_out(pattern, none, edit places)
-  Layout { places }
+  var places = List<Place>(), planner = Planner.new(changing)
+  lay_out(pattern, none, edit planner, edit places)
+  Layout { places, keeps_answers: planner.slot_count > 0 }
 }
 
-fn lay_out(pattern: Pattern, parent: Tie?, edit places: List<Place>) {
+fn lay_out(pattern: Pattern, parent: Tie?, edit planner: Planner, edit places: List<Place>) {
   proved require if parent is some(tie) { tie.place < places.size }
   claim places.size == old places.size + pattern.place_count() and are_tied(places, old places.size)
   claim every at in 0..old places.size { places[at] == (old places)[at] }
   claim places[old places.size].parent == parent and is_laid_out(pattern, places, old places.size)
 
   here = places.size
-  places.push(Place { test: pattern.test, parent, children: [] })
+  places.push(Place { question: planner.question(pattern.test), parent, children: [] })
   for done, branch in pattern.branches {
     invariant places.size == here + pattern.places_before(done) and are_tied(places, here)
     invariant every i in 0..done {
@@ -51,14 +55,15 @@ fn lay_out(pattern: Pattern, parent: Tie?, edit places: List<Place>) {
         and places[start].parent is some(tie)
         and tie.place == here
         and tie.via == pattern.branches[i].via
-        and tie.edge == pattern.branches[i].edge
+        and tie.edge.test == pattern.branches[i].edge
         and is_laid_out(pattern.branches[i].pattern, places, start)
     }
 
     spec before = places
-    child = Tie { place: places.size, via: branch.via, edge: branch.edge }
+    edge = planner.question(branch.edge)
+    child = Tie { place: places.size, via: branch.via, edge }
     places[here].children.push(child)
-    lay_out(branch.pattern, Tie { place: here, via: branch.via, edge: branch.edge }, edit places)
+    lay_out(branch.pattern, Tie { place: here, via: branch.via, edge }, edit planner, edit places)
     prove every i in 0..done {
       is_laid_out(pattern.branches[i].pattern, places, here + pattern.places_before(i))
     } by {
@@ -76,14 +81,14 @@ pub spec fn Layout.is_of(self, pattern: Pattern) -> Bool {
 // Whether the places from `here` on have the pattern's tests and edges.
 pub spec fn is_laid_out(pattern: Pattern, places: [Place], here: Int) -> Bool {
   0 <= here < places.size
-    and places[here].test == pattern.test
+    and places[here].question.test == pattern.test
     and every i, branch in pattern.branches {
       start = here + pattern.places_before(i)
       start < places.size
         and places[start].parent is some(tie)
         and tie.place == here
         and tie.via == branch.via
-        and tie.edge == branch.edge
+        and tie.edge.test == branch.edge
         and is_laid_out(branch.pattern, places, start)
     }
 }
@@ -95,38 +100,109 @@ pub fn Layout.fit(self, around: Surroundings, root: Node) -> List<Node>? {
     every nodes: List<Node> { not @is_fit_at(root, around, nodes) }
   }
 
-  if not around.passes(root, @places[0].test) { return none }
+  @search(around, try @candidates(around, root, (node, question) => around.passes(node, question)))
+}
 
-  // For each place, the nodes that might take it, in increasing order. An edge test may be slow,
-  // so those are left to the search, which only asks them between candidates.
+// Puts in `answers` what `fit` would otherwise work out afresh for each root. It asks no more than
+// `fit` will, since a test that's only needed in one part of a graph may be slow in another.
+pub fn Layout.ask_ahead(self, around: Surroundings, root: Node, edit answers: Answers) {
+  candidates = @candidates(around, root, (node, question) => {
+    around.ask(:node(node), question, edit answers)
+  }) else return
+
+  if @places.any(place => place.parent?.edge.slot is not none) {
+    @ask_edges_ahead(around, candidates, edit answers)
+  }
+}
+
+// The search asks about the edges of its first guess, and only about the others if one fails.
+fn Layout.ask_edges_ahead(
+  self,
+  around: Surroundings,
+  candidates: [List<Node>],
+  edit answers: Answers,
+) {
+  guess = choose_distinct(candidates) else return
+  var is_fit = true
+  for at, place in @places {
+    tie = place.parent else continue
+    is_fit = is_fit
+      and around.graph.are_joined(guess[tie.place], guess[at], tie.via)
+      and around.ask(edge_between(guess[tie.place], guess[at]), tie.edge, edit answers)
+  }
+
+  if is_fit { return }
+  for at, place in @places {
+    tie = place.parent else continue
+    if tie.edge.slot is none { continue }
+    for parent in candidates[tie.place] {
+      for link in around.graph.links_of(parent) {
+        if link.is_via(tie.via) and is_listed(link.to, candidates[at]) {
+          _ = around.ask(edge_between(parent, link.to), tie.edge, edit answers)
+        }
+      }
+    }
+  }
+}
+
+// For each place, the nodes that might take it, in increasing order. An edge test may be slow, so
+// those are left to the search, which only asks them between candidates.
+fn Layout.candidates(
+  self,
+  around: Surroundings,
+  root: Node,
+  passes: fn(Node, Question) -> Bool,
+) -> List<List<Node>>? {
+  claim if result is some(candidates) {
+    candidates.size == @places.size and candidates[0] == [root] and are_increasing(candidates)
+  }
+
+  claim if result is some(candidates) {
+    every at, nodes in candidates {
+      every node in nodes { passes(node, @places[at].question) }
+    }
+  }
+
+  claim every nodes: List<Node> {
+    if @is_fitted(around, nodes)
+        and nodes[0] == root
+        and every at, place in @places { passes(nodes[at], place.question) } {
+      result is some(candidates) and are_among(nodes, candidates)
+    }
+  }
+
+  if not passes(root, @places[0].question) { return none }
+
   var candidates: List<List<Node>> = [[root]]
   for done, place in @places[1..] {
     invariant candidates.size == done + 1 and candidates[0] == [root] and are_increasing(candidates)
     invariant every at, nodes in candidates {
-      every node in nodes { around.passes(node, @places[at].test) }
+      every node in nodes { passes(node, @places[at].question) }
     }
 
     invariant every nodes: List<Node> {
-      if @is_fit_at(root, around, nodes) {
+      if @is_fitted(around, nodes)
+          and nodes[0] == root
+          and every at, each in @places { passes(nodes[at], each.question) } {
         every at, wanted in candidates { wanted.has(nodes[at]) }
       }
     }
 
     parent = place.parent else panic("only the first place has no parent")
     var nodes = neighbors_of(around.graph, candidates[parent.place], parent.via)
-    nodes.retain(node => node != root and around.passes(node, place.test))
+    nodes.retain(node => node != root and passes(node, place.question))
     if nodes.is_empty() { return none }
     candidates.push(nodes)
   }
 
-  @search(around, candidates)
+  candidates
 }
 
 // Whether the nodes fit the layout, starting with `root`, and each passes the test of its place.
 pub spec fn Layout.is_fit_at(self, root: Node, around: Surroundings, nodes: [Node]) -> Bool {
   @is_fitted(around, nodes)
     and nodes[0] == root
-    and every at, place in @places { around.passes(nodes[at], place.test) }
+    and every at, place in @places { around.passes(nodes[at], place.question) }
 }
 
 // Whether each place has a node of its own, which is joined to its parent's as the pattern says.
@@ -317,10 +393,15 @@ fn neighbors_among(around: Surroundings, node: Node, tie: Tie, sorted: [Node]) -
   }
 
   links.filter_map(link => {
-    is_listed = sorted.get(sorted.partition_point(other => other < link.to)) == link.to
-    is_wanted = is_listed and link.is_via(tie.via) and around.edge_passes(node, link.to, tie.edge)
+    is_wanted = is_listed(link.to, sorted)
+      and link.is_via(tie.via)
+      and around.edge_passes(node, link.to, tie.edge)
     if is_wanted { link.to } else { none }
   })
+}
+
+fn is_listed(node: Node, sorted: [Node]) -> Bool {
+  sorted.get(sorted.partition_point(other => other < node)) == node
 }
 
 // The candidates that are left once a node has been given to a place.

@@ -4,10 +4,11 @@ import ./reading { read_rules }
 
 // No rule has matched any node.
 fn fitted(pattern: Str, graph: Graph, root: Node = 0) -> List<Node>? {
-  layout = Layout.of(read_rules("rule a = {pattern}")[0].patterns[0])
+  layout = Layout.of(read_rules("rule a = {pattern}")[0].patterns[0], Set())
   found = graph.labels.map(_ => List<Match>())
   blocks = Blocks.of(graph)
-  layout.fit(Surroundings { graph, blocks, rules: [], found }, root)
+  known = Answers.new()
+  layout.fit(Surroundings { graph, blocks, rules: [], found, known }, root)
 }
 
 test "one neighbor can't serve two branches" {

@@ -7,20 +7,21 @@ import ./ways { shortest_way }
 // Asks for rings of `least` to `most` nodes. The search stops once it has `enough` of them.
 pub data Wanted { least: Size, most: Size, enough: Int }
 
-// Returns different rings whose nodes all pass `is_member`, each in order from `start`. Any that
-// fail `fits` are passed over.
+// What a search asks its caller to allow.
+pub type Candidate = member(Node) | ring([Node])
+
+// Returns different rings, each in order from `start`. Each is allowed, and so are all its members.
 pub fn rings_through(
   graph: Graph,
   blocks: Blocks,
   start: Node,
   wanted: Wanted,
-  is_member: fn(Node) -> Bool,
-  fits: fn([Node]) -> Bool,
+  allows: fn(Candidate) -> Bool,
 ) -> List<List<Node>> {
-  if not blocks.is_on_loop(graph, start) or not is_member(start) { return [] }
+  if not blocks.is_on_loop(graph, start) or not allows(:member(start)) { return [] }
   exits = graph.links_of(start)
     .map(link => link.to)
-    .filter(node => graph.links_of(node).size >= 2 and is_member(node))
+    .filter(node => graph.links_of(node).size >= 2 and allows(:member(node)))
 
   // A ring leaves by one exit and returns by another. Only a later exit is left open to return by,
   // so that no ring is found in both directions.
@@ -29,7 +30,7 @@ pub fn rings_through(
     if found.size >= wanted.enough { break }
     block = blocks.of_edge(start, exits[at - 1]) else continue
     search = Search.new(blocks, block, start, exits[at - 1], exits[..at - 1])
-    search.add_rings(graph, wanted, is_member, fits, edit found)
+    search.add_rings(graph, wanted, allows, edit found)
   }
 
   found
@@ -42,14 +43,13 @@ pub fn rings_along(
   from: Node,
   to: Node,
   wanted: Wanted,
-  is_member: fn(Node) -> Bool,
-  fits: fn([Node]) -> Bool,
+  allows: fn(Candidate) -> Bool,
 ) -> List<List<Node>> {
   block = blocks.of_edge(from, to) else return []
   var found = List<List<Node>>()
-  if is_member(from) and is_member(to) {
+  if allows(:member(from)) and allows(:member(to)) {
     search = Search.new(blocks, block, from, to, [])
-    search.add_rings(graph, wanted, is_member, fits, edit found)
+    search.add_rings(graph, wanted, allows, edit found)
   }
 
   found
@@ -84,21 +84,20 @@ fn Search.add_rings(
   take self,
   graph: Graph,
   wanted: Wanted,
-  is_member: fn(Node) -> Bool,
-  fits: fn([Node]) -> Bool,
+  allows: fn(Candidate) -> Bool,
   edit found: List<List<Node>>,
 ) {
   var is_closed = false
   while found.size < wanted.enough {
-    // allow(may-not-terminate): `is_member` and `fits` only search again for a smaller test.
-    way: List<Node>? = if is_closed { [] } else { @way_to_close(graph, wanted.most, is_member) }
+    // allow(may-not-terminate): `allows` only searches again for a smaller test.
+    way: List<Node>? = if is_closed { [] } else { @way_to_close(graph, wanted.most, allows) }
     if way is some(rest) {
       if @size() + rest.size < wanted.least {
-        @fork(graph, @narrow_arm(graph), none, wanted.least, is_member)
+        @fork(graph, @narrow_arm(graph), none, wanted.least, allows)
       } else {
         ring = [@arms[0][0]] + @arms[1] + rest + @arms[0][1..].reversed()
-        if fits(ring) { found.push(ring) }
-        if found.size < wanted.enough { @fork_along(graph, rest, wanted.least, is_member) }
+        if allows(:ring(ring)) { found.push(ring) }
+        if found.size < wanted.enough { @fork_along(graph, rest, wanted.least, allows) }
       }
     }
 
@@ -123,13 +122,18 @@ fn Search.narrow_arm(self, graph: Graph) -> Int {
 const max_stray = 256
 
 // The way goes from the tip of the second arm to that of the first.
-fn Search.way_to_close(self, graph: Graph, most: Size, is_member: fn(Node) -> Bool) -> List<Node>? {
+fn Search.way_to_close(
+  self,
+  graph: Graph,
+  most: Size,
+  allows: fn(Candidate) -> Bool,
+) -> List<Node>? {
   var strayed = 0
   shortest_way(graph, @tip(1), @tip(0), most - @size(), node => {
     if @barred.has(node) { return false }
-    if @blocks.has(@block, node) { return is_member(node) }
+    if @blocks.has(@block, node) { return allows(:member(node)) }
     strayed += graph.links_of(node).size
-    strayed <= max_stray and is_member(node)
+    strayed <= max_stray and allows(:member(node))
   })
 }
 
@@ -141,7 +145,7 @@ fn Search.fork(
   arm: Int,
   taken: Node?,
   least: Size,
-  is_member: fn(Node) -> Bool,
+  allows: fn(Candidate) -> Bool,
 ) {
   onward = graph.links_of(@tip(arm)).map(link => link.to).filter(node => not @barred.has(node))
   @barred.extend(onward)
@@ -149,7 +153,7 @@ fn Search.fork(
   for node in reverse onward {
     if node == taken or not @blocks.has(@block, node) { continue }
     closes_path = graph.are_joined(node, @tip(1 - arm))
-    if (closes_path and @size() + 1 < least) or not is_member(node) { continue }
+    if (closes_path and @size() + 1 < least) or not allows(:member(node)) { continue }
     @pending.push(Attempt { arm, node, closes_path, arm_sizes, barred_count: @barred.size })
   }
 }
@@ -160,14 +164,14 @@ fn Search.fork_along(
   graph: Graph,
   way: [Node],
   least: Size,
-  is_member: fn(Node) -> Bool,
+  allows: fn(Candidate) -> Bool,
 ) {
   var rest = way
   while not rest.is_empty() {
     arm = @narrow_arm(graph)
     next = if arm == 1 { rest[0] } else { rest[rest.size - 1] }
     rest = if arm == 1 { rest[1..] } else { rest[..rest.size - 1] }
-    @fork(graph, arm, next, least, is_member)
+    @fork(graph, arm, next, least, allows)
     @arms[arm].push(next)
   }
 }

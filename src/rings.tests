@@ -9,14 +9,11 @@ fn find_ring(
   most: Size,
   is_member: fn(Node) -> Bool,
 ) -> List<Node>? {
-  rings = rings_through(
-    graph,
-    Blocks.of(graph),
-    start,
-    Wanted { least, most, enough: 1 },
-    is_member,
-    _ => true,
-  )
+  wanted = Wanted { least, most, enough: 1 }
+  rings = rings_through(graph, Blocks.of(graph), start, wanted, candidate => {
+    if candidate is :member(node) { is_member(node) } else { true }
+  })
+
   expect rings.size <= 1
   copy try rings.first()
 }
@@ -66,8 +63,7 @@ test "a wide range of sizes is quick on a grid, and on a road that leads out of 
   blocks = Blocks.of(grid)
   wanted = Wanted { least: 3, most: 1000, enough: 1 }
   for node in 0..grid.node_count() {
-    expect rings_through(grid, blocks, node, wanted, _ => true, _ => true) is [ring]
-      and ring.size == 4
+    expect rings_through(grid, blocks, node, wanted, _ => true) is [ring] and ring.size == 4
   }
 
   road = grid.add_node("")
@@ -124,7 +120,7 @@ test "a ring is found between any two of a hub's spokes" {
 }
 
 fn any_rings(graph: Graph, start: Node, wanted: Wanted) -> List<List<Node>> {
-  rings_through(graph, Blocks.of(graph), start, wanted, _ => true, _ => true)
+  rings_through(graph, Blocks.of(graph), start, wanted, _ => true)
 }
 
 test "every ring of a complete graph is a triangle, and each is listed once" {

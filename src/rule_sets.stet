@@ -8,7 +8,7 @@ import ./patterns { Layout }
 import ./reading { read_rules }
 import ./references { Reference, references_of }
 import ./rule_errors { Mention, Need, NeedKind, RuleError }
-import ./rules { Rule }
+import ./rules { Rule, Test }
 
 part proofs/rule_sets
 
@@ -98,7 +98,7 @@ pub fn RuleSet.new(take rules: List<Rule>) -> RuleSet fails RuleError {
   overriders = overriders_of(rules, positions)
   precedence = precedence_of(rules, overriders)
   stages = stages_of(rules, uses_of(rules, positions, overriders))
-  layouts = rules.map(rule => rule.patterns.map(pattern => Layout.of(pattern)))
+  layouts = layouts_of(rules, stages)
   RuleSet { rules, layouts, stages, precedence: proof_only(precedence) }
 }
 
@@ -312,6 +312,36 @@ fn stages_of(rules: [Rule], all_uses: [Use]) -> List<Stage> fails RuleError {
   }
 
   stages
+}
+
+fn layouts_of(rules: [Rule], stages: [Stage]) -> List<List<Layout>> {
+  proved require are_partition(stages, rules.size)
+  claim result.size == rules.size and every at, rule in rules { are_layouts_of(result[at], rule) }
+
+  var layouts = List.filled(rules.size, List<Layout>())
+  for done, stage in stages {
+    invariant layouts.size == rules.size and every at, rule in rules {
+      if stage_of(stages, at) < done { are_layouts_of(layouts[at], rule) }
+    }
+
+    changing = Set.of(stage.rules.flat_map(at => tests_changed_by(rules[at])))
+    for rules_done, at in stage.rules {
+      invariant layouts.size == rules.size and every other, rule in rules {
+        if stage_of(stages, other) < done or stage.rules[..rules_done].has(other) {
+          are_layouts_of(layouts[other], rule)
+        }
+      }
+
+      layouts[at] = rules[at].patterns.map(pattern => Layout.of(pattern, changing))
+    }
+  }
+
+  layouts
+}
+
+// The tests that may get a new answer at a node when the rule matches it.
+fn tests_changed_by(rule: Rule) -> List<Test> {
+  [Test.matches(rule.name), :has_type(rule.name)] + rule.overrides.map(name => Test.has_type(name))
 }
 
 fn Use.need(self, rules: [Rule]) -> Need {

@@ -1,87 +1,120 @@
 // Answers tests about single nodes and edges.
+import ./answers { Answers, Subject }
 import ./blocks { Blocks }
 import ./evidence { Fact, Match, Neighbors }
 import ./graphs { Graph, Link, Node }
-import ./rings { Wanted, rings_along, rings_through }
-import ./rules { Count, EdgeTest, Holding, NeighborCount, Ring, Rule, Test }
+import ./questions { Question }
+import ./rings { Candidate, Wanted, rings_along, rings_through }
+import ./rules { Count, Holding, NeighborCount, Ring, Rule }
 import ./verdicts { is_overridden }
 
-// All that a test can see. `found` has each node's matches so far.
+// All that a test can see. `found` has each node's matches so far, and `known` has any answers that
+// needn't be worked out again.
 pub data Surroundings {
   graph: read Graph,
   blocks: read Blocks,
   rules: [Rule],
   found: [List<Match>],
+  known: read Answers,
 }
 
-pub fn Surroundings.passes(self, node: Node, test: Test) -> Bool {
-  match test {
-    :anything => true
-    :label(label) => @graph.labels[node] == label
-    :neighbors(count) => count.range().allows(@tally(node, count))
-    :ring(ring) if asks_for_any_loop(ring) =>
-      ring.count.allows(if @blocks.is_on_loop(@graph, node) { 1 } else { 0 })
-    :ring(ring) => ring.count.allows(@counted_rings(node, ring).size)
-    :has_type(name) => @has_match(node, name) and not is_overridden(@rules, @found[node], name)
-    :matches(name) => @has_match(node, name)
-    :unless(inner) => not @passes(node, inner)
-    :all_of(tests) => tests.all(inner => @passes(node, inner))
-    :any_of(tests) => tests.any(inner => @passes(node, inner))
+pub fn Surroundings.knowing(self, known: Answers) -> Surroundings { Surroundings { ..self, known } }
+
+pub fn Surroundings.passes(self, node: Node, question: Question) -> Bool {
+  // With many rules, most tries end here.
+  if question.label is some(label) and @graph.labels.get(node) is some(own) and own != label {
+    return false
+  }
+
+  var learned = Answers.new()
+  @ask(:node(node), question, edit learned)
+}
+
+// Whether the edge between two neighbors passes a test.
+pub fn Surroundings.edge_passes(self, a: Node, b: Node, question: Question) -> Bool {
+  var learned = Answers.new()
+  question.test is :anything or @ask(edge_between(a, b), question, edit learned)
+}
+
+// An edge is always asked about from the same end.
+pub fn edge_between(a: Node, b: Node) -> Subject { :edge(min(a, b), max(a, b)) }
+
+// Whether a node or an edge passes a test. `learned` gets the new answers that are worth keeping.
+pub fn Surroundings.ask(self, subject: Subject, question: Question, edit learned: Answers) -> Bool {
+  if question.slot is none {
+    @work_out(subject, question, edit learned)
+  } else {
+    @recall(subject, question, edit learned)
   }
 }
 
-// Returns the reasons that a node passes a test. It has to pass.
-pub fn Surroundings.facts(self, node: Node, test: Test) -> List<Fact> {
-  match test {
+fn Surroundings.recall(self, subject: Subject, question: Question, edit learned: Answers) -> Bool {
+  if (@known.get(question, subject) else learned.get(question, subject)) is some(kept) {
+    return kept
+  }
+
+  passes = @work_out(subject, question, edit learned)
+  learned.add(question, subject, passes)
+  passes
+}
+
+fn Surroundings.work_out(
+  self,
+  subject: Subject,
+  question: Question,
+  edit learned: Answers,
+) -> Bool {
+  parts = question.parts
+  match question.test {
+    :anything => true
+    :label(label) => match subject {
+      :node(node) => @graph.labels[node] == label
+      :edge(from, to) => @graph.are_joined(from, to, label)
+    }
+    :neighbors(count) => count.range().allows(@tally(node_of(subject), count, parts, edit learned))
+    :ring(ring) if asks_for_any_loop(ring) =>
+      ring.count.allows(if @is_on_loop(subject) { 1 } else { 0 })
+    :ring(ring) => ring.count.allows(@counted_rings(subject, ring, parts, edit learned).size)
+    :has_type(name) => {
+      node = node_of(subject)
+      @has_match(node, name) and not is_overridden(@rules, @found[node], name)
+    }
+    :matches(name) => @has_match(node_of(subject), name)
+    :unless(_) => not @ask(subject, parts[0], edit learned)
+    :all_of(_) => parts.all(inner => @ask(subject, inner, edit learned))
+    :any_of(_) => parts.any(inner => @ask(subject, inner, edit learned))
+  }
+}
+
+// Returns the reasons that a node or an edge passes a test. It has to pass.
+pub fn Surroundings.facts(self, subject: Subject, question: Question) -> List<Fact> {
+  parts = question.parts
+  var learned = Answers.new()
+  match question.test {
     :anything => []
     :label(label) => [:label(label)]
-    :neighbors(count) => [@count_fact(node, count)]
-    :ring(ring) => ring_facts(ring, () => @counted_rings(node, ring))
+    :neighbors(count) => [@count_fact(node_of(subject), count, parts, edit learned)]
+    :ring(ring) if ring.count.is_only_maximum() => [:few_rings(ring)]
+    :ring(ring) => @counted_rings(subject, ring, parts, edit learned).map(nodes => Fact.ring(nodes))
     :has_type(name) => [:has_type(name)]
     :matches(name) => [:matches(name)]
     :unless(inner) => [:unmet(inner)]
-    :all_of(tests) => tests.flat_map(inner => @facts(node, inner))
-    :any_of(tests) => {
-      passed = tests.first_where(inner => @passes(node, inner)) else panic("the node passed one")
-      @facts(node, passed)
-    }
-  }
-}
-
-// Whether the edge between two neighbors passes a test. It's always asked from the same end.
-pub fn Surroundings.edge_passes(self, a: Node, b: Node, test: EdgeTest) -> Bool {
-  test is :anything or @passes_along(min(a, b), max(a, b), test)
-}
-
-fn Surroundings.passes_along(self, from: Node, to: Node, test: Test) -> Bool {
-  match test {
-    :anything => true
-    :label(label) => @graph.are_joined(from, to, label)
-    :ring(ring) if asks_for_any_loop(ring) =>
-      ring.count.allows(if @blocks.of_edge(from, to) is not none { 1 } else { 0 })
-    :ring(ring) => ring.count.allows(@counted_rings_along(from, to, ring).size)
-    :unless(inner) => not @passes_along(from, to, inner)
-    :all_of(tests) => tests.all(inner => @passes_along(from, to, inner))
-    :any_of(tests) => tests.any(inner => @passes_along(from, to, inner))
-    :neighbors(_) | :has_type(_) | :matches(_) => panic("an edge test doesn't ask about a node")
-  }
-}
-
-// Returns the reasons that an edge passes a test. It has to pass.
-pub fn Surroundings.edge_facts(self, from: Node, to: Node, test: Test) -> List<Fact> {
-  match test {
-    :anything => []
-    :label(label) => [:label(label)]
-    :ring(ring) => ring_facts(ring, () => @counted_rings_along(from, to, ring))
-    :unless(inner) => [:unmet(inner)]
-    :all_of(tests) => tests.flat_map(inner => @edge_facts(from, to, inner))
-    :any_of(tests) => {
+    :all_of(_) => parts.flat_map(inner => @facts(subject, inner))
+    :any_of(_) => {
       passed =
-        tests.first_where(inner => @passes_along(from, to, inner)) else panic("it passed one")
-      @edge_facts(from, to, passed)
+        parts.first_where(inner => @ask(subject, inner, edit learned)) else panic("it passed one")
+      @facts(subject, passed)
     }
-    :neighbors(_) | :has_type(_) | :matches(_) => panic("an edge test doesn't ask about a node")
   }
+}
+
+fn node_of(subject: Subject) -> Node {
+  :node(node) = subject else panic("an edge test doesn't ask about a node")
+  node
+}
+
+fn Surroundings.has_match(self, node: Node, name: Str) -> Bool {
+  @found[node].any(found => found.name == name)
 }
 
 // Whether any one ring settles the test. That needs no search, since the shortest loop through a
@@ -91,46 +124,65 @@ fn asks_for_any_loop(ring: Ring) -> Bool {
     and enough_for(ring.count) == 1
 }
 
-fn ring_facts(ring: Ring, counted: fn() -> List<List<Node>>) -> List<Fact> {
-  if ring.count.is_only_maximum() { return [:few_rings(ring)] }
-  counted().map(nodes => Fact.ring(nodes))
+fn Surroundings.is_on_loop(self, subject: Subject) -> Bool {
+  match subject {
+    :node(node) => @blocks.is_on_loop(@graph, node)
+    :edge(from, to) => @blocks.of_edge(from, to) is not none
+  }
 }
 
-fn Surroundings.has_match(self, node: Node, name: Str) -> Bool {
-  @found[node].any(found => found.name == name)
+// `parts` has the questions for the ring's test, and then for each count in `having`.
+fn Surroundings.counted_rings(
+  self,
+  subject: Subject,
+  ring: Ring,
+  parts: [Question],
+  edit learned: Answers,
+) -> List<List<Node>> {
+  match subject {
+    :node(node) => rings_through(@graph, @blocks, node, @wanted(ring), candidate => {
+      @allows(candidate, ring, parts, edit learned)
+    })
+    :edge(from, to) => rings_along(@graph, @blocks, from, to, @wanted(ring), candidate => {
+      @allows(candidate, ring, parts, edit learned)
+    })
+  }
 }
 
-fn Surroundings.counted_rings(self, node: Node, ring: Ring) -> List<List<Node>> {
-  rings_through(
-    @graph,
-    @blocks,
-    node,
-    @wanted(ring),
-    member => @passes(member, ring.test),
-    nodes => @holds_all(nodes, ring.having),
-  )
+fn Surroundings.allows(
+  self,
+  candidate: Candidate,
+  ring: Ring,
+  parts: [Question],
+  edit learned: Answers,
+) -> Bool {
+  match candidate {
+    :member(node) => @ask(:node(node), parts[0], edit learned)
+    :ring(nodes) => @holds_all(nodes, ring.having, parts[1..], edit learned)
+  }
 }
 
-fn Surroundings.counted_rings_along(self, from: Node, to: Node, ring: Ring) -> List<List<Node>> {
-  rings_along(
-    @graph,
-    @blocks,
-    from,
-    to,
-    @wanted(ring),
-    member => @passes(member, ring.test),
-    nodes => @holds_all(nodes, ring.having),
-  )
-}
-
-fn Surroundings.holds_all(self, ring: [Node], having: [Holding]) -> Bool {
-  having.all(holding => match holding {
-    :nodes(count, test) => count.allows(ring.count(node => @passes(node, test)))
-    :edges(count, test) => {
-      edges = List.filled_by(ring.size, at => (ring[at], ring[(at + 1) % ring.size]))
-      count.allows(edges.count(((a, b)) => @edge_passes(a, b, test)))
+fn Surroundings.holds_all(
+  self,
+  ring: [Node],
+  having: [Holding],
+  parts: [Question],
+  edit learned: Answers,
+) -> Bool {
+  for at, holding in having {
+    holds = match holding {
+      :nodes(count, _) =>
+        count.allows(ring.count(node => @ask(:node(node), parts[at], edit learned)))
+      :edges(count, _) => {
+        edges = List.filled_by(ring.size, i => edge_between(ring[i], ring[(i + 1) % ring.size]))
+        count.allows(edges.count(edge => @ask(edge, parts[at], edit learned)))
+      }
     }
-  })
+
+    if not holds { return false }
+  }
+
+  true
 }
 
 fn Surroundings.wanted(self, ring: Ring) -> Wanted {
@@ -146,26 +198,49 @@ fn enough_for(count: Count) -> Int {
   if count.most is some(most) { most + 1 } else { count.least }
 }
 
-fn Surroundings.tally(self, node: Node, count: NeighborCount) -> Size {
+// `parts` has the questions for the count's test and for its edge test.
+fn Surroundings.tally(
+  self,
+  node: Node,
+  count: NeighborCount,
+  parts: [Question],
+  edit learned: Answers,
+) -> Size {
   links = @graph.links_of(node)
-  if count.counts_all() { links.size } else { links.count(link => @counts(node, link, count)) }
+  if count.counts_all() { return links.size }
+  links.count(link => @counts(node, link, count, parts, edit learned))
 }
 
-fn Surroundings.count_fact(self, node: Node, count: NeighborCount) -> Fact {
+fn Surroundings.count_fact(
+  self,
+  node: Node,
+  count: NeighborCount,
+  parts: [Question],
+  edit learned: Answers,
+) -> Fact {
   links = @graph.links_of(node)
   if count.counts_all() { return :degree(links.size) }
 
   // Under a maximum, a neighbor that counts now may stop counting as a type spreads. Those that
   // don't count never start to, so they're the evidence that stays true.
   is_maximum = count.range().is_only_maximum()
-  nodes =
-    links.filter_map(link => if @counts(node, link, count) != is_maximum { link.to } else { none })
+  nodes = links.filter_map(link => {
+    if @counts(node, link, count, parts, edit learned) != is_maximum { link.to } else { none }
+  })
+
   neighbors = Neighbors { nodes, test: count.test, via: count.via, edge: count.edge }
   if is_maximum { :uncounted(neighbors) } else { :counted(neighbors) }
 }
 
-fn Surroundings.counts(self, node: Node, link: Link, count: NeighborCount) -> Bool {
+fn Surroundings.counts(
+  self,
+  node: Node,
+  link: Link,
+  count: NeighborCount,
+  parts: [Question],
+  edit learned: Answers,
+) -> Bool {
   link.is_via(count.via)
-    and @passes(link.to, count.test)
-    and @edge_passes(node, link.to, count.edge)
+    and @ask(:node(link.to), parts[0], edit learned)
+    and @ask(edge_between(node, link.to), parts[1], edit learned)
 }

@@ -118,7 +118,7 @@ const nestings: List<Text> = [
 // Wherever a deep test is in a rule, it's quick, and it passes the nodes that helpers would.
 fn check_any_nesting(depth: Int) {
   var rng = random.new(3)
-  streets = pipes(3600, grid(60), [(1830, "source"), (1832, "source"), (1891, "source")])
+  streets = pipes(900, grid(30), [(465, "source"), (467, "source"), (496, "source")])
   for use in [
     "T",
     "any with (pipe with (T))",

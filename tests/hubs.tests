@@ -1,5 +1,6 @@
 // Fits every small shape of pattern beside a hub that has thousands of branches. A search that goes
 // over the hub again for each branch runs out of time here.
+import /src/answers { Answers }
 import /src/blocks { Blocks }
 import /src/graphs { Graph }
 import /src/patterns { Layout }
@@ -41,7 +42,8 @@ fn rows(count: Int, length: Int, far_end: Int) -> Graph {
 
 fn fits(layout: Layout, graph: Graph) -> Bool {
   blocks = Blocks.of(graph)
-  layout.fit(Surroundings { graph, blocks, rules: [], found: [] }, 2) is not none
+  known = Answers.new()
+  layout.fit(Surroundings { graph, blocks, rules: [], found: [], known }, 2) is not none
 }
 
 test "a small pattern fits among thousands of rows just if it does among a few" {
@@ -50,7 +52,7 @@ test "a small pattern fits among thousands of rows just if it does among a few" 
   // A pattern can't reach more rows than it has places.
   (few, many) = (rows(6, length, far_end), rows(5000, length, far_end))
   for places in 1..=6 {
-    for layout in shapes(places).map(pattern => Layout.of(pattern)) {
+    for layout in shapes(places).map(pattern => Layout.of(pattern, Set())) {
       expect fits(layout, many) == fits(layout, few)
     }
   }

@@ -3,7 +3,7 @@
 import random { Rng }
 import /src/blocks { Blocks }
 import /src/graphs { Graph, Node }
-import /src/rings { Wanted, rings_along, rings_through }
+import /src/rings { Candidate, Wanted, rings_along, rings_through }
 
 // A grid with some of its streets missing, and a few that cut across a block. Some junctions are
 // shut, and can't be on a ring.
@@ -23,6 +23,10 @@ fn random_map(edit rng: Rng, side: Int) -> Graph {
 
 fn is_open(streets: Graph, node: Node) -> Bool { streets.labels[node] == "open" }
 
+fn allows(streets: Graph, candidate: Candidate) -> Bool {
+  if candidate is :member(node) { is_open(streets, node) } else { true }
+}
+
 // The rings of up to `most` nodes that begin with this path, by trying every way on.
 fn rings_from(streets: Graph, path: [Node], most: Int) -> List<List<Node>> {
   last = path[path.size - 1]
@@ -40,14 +44,7 @@ fn rings_from(streets: Graph, path: [Node], most: Int) -> List<List<Node>> {
 // The sorted nodes of each ring that's found. They have to be real, and all different.
 fn found_rings(streets: Graph, blocks: Blocks, start: Node, wanted: Wanted) -> Set<List<Node>> {
   var found = Set<List<Node>>()
-  for ring in rings_through(
-    streets,
-    blocks,
-    start,
-    wanted,
-    node => is_open(streets, node),
-    _ => true,
-  ) {
+  for ring in rings_through(streets, blocks, start, wanted, each => allows(streets, each)) {
     expect ring[0] == start and wanted.least <= ring.size <= wanted.most
     expect Set.of(ring).size == ring.size
     for j, node in ring {
@@ -125,15 +122,7 @@ test "each ring along a street is listed once, from either end" (seed: u64) {
   for from in 0..streets.node_count() {
     all = rings_from(streets, [from], wanted.most).filter(ring => ring.size >= wanted.least)
     for link in streets.links_of(from) {
-      found = rings_along(
-        streets,
-        blocks,
-        from,
-        link.to,
-        wanted,
-        node => is_open(streets, node),
-        _ => true,
-      )
+      found = rings_along(streets, blocks, from, link.to, wanted, each => allows(streets, each))
       expect found.sorted() == all.filter(ring => ring[1] == link.to).sorted()
     }
   }

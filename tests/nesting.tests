@@ -22,3 +22,18 @@ test "a type spreads through a count inside a count" {
   rules = RuleSet.parse("rule wet = source | pipe and 1+ neighbors(1+ neighbors(matches wet))")
   expect assign(rules, pipes(7, chain(7), [(0, "source")])).untyped_nodes() == [1, 3, 5]
 }
+
+// An inner test's answers are kept, and each of these changes one after it was first asked.
+test "an inner test sees each way that a spreading type can change its answer" {
+  inner = each("matches wet", "type wet", "not type dry", "matches damp")
+  rules = RuleSet.parse("""
+    rule dry = pipe or source
+    helper damp = matches wet
+    rule wet overrides dry = source | 1+ neighbors(1+ neighbors({inner}))
+    """)
+
+  typing = assign(rules, pipes(7, chain(7), [(0, "source")]))
+  for node in 0..7 {
+    expect typing.type_of(node) == if node % 2 == 0 { "wet" } else { "dry" }
+  }
+}

@@ -41,3 +41,8 @@ spec fn are_grouped(stages: [Stage], numbers: [Size]) -> Bool {
       are_distinct(stage.rules) and every rule in stage.rules { numbers.get(rule) == at }
     }
 }
+
+spec fn are_layouts_of(layouts: [Layout], rule: Rule) -> Bool {
+  layouts.size == rule.patterns.size
+    and every i, pattern in rule.patterns { layouts[i].is_of(pattern) }
+}

@@ -1,0 +1,52 @@
+// Keeps the answers to one pattern's questions.
+import ./graphs { Node }
+import ./questions { Question }
+
+// There's a table for each slot, up to the last that has had an answer.
+pub type Answers { tables: List<Table> }
+
+// What a question is asked of. An edge is given by its ends.
+pub type Subject = node(Node) | edge(Node, Node)
+
+// A page has a bit for each of 64 subjects, so that answers take little room whether they're for a
+// few nodes or for all.
+data Table { may_change: Bool = false, pages: Map<(Node, Size), Page> = Map() }
+data Page { asked: u64 = 0, passed: u64 = 0 }
+
+pub fn Answers.new() -> Answers { Answers { tables: [] } }
+
+pub fn Answers.get(self, question: Question, subject: Subject) -> Bool? {
+  table = try @tables.get(try question.slot)
+  (key, bit) = locate(subject)
+  page = try table.pages.get(key)
+  if (page.asked & bit) == 0 { none } else { (page.passed & bit) != 0 }
+}
+
+// Keeps a new answer, if the question has a slot.
+pub fn Answers.add(edit self, question: Question, subject: Subject, passes: Bool) {
+  slot = question.slot else return
+  @tables.grow_to(slot + 1, Table {})
+  @tables[slot].may_change = question.may_change
+  (key, bit) = locate(subject)
+  edit page = @tables[slot].pages.get_or_insert(key, Page {})
+  page.asked |= bit
+  if passes { page.passed |= bit }
+}
+
+// Drops the answers that a new match could make wrong. Clearing a map would keep its room, and take
+// as long in each small round as in the largest.
+pub fn Answers.forget_changing(edit self) {
+  for edit table in @tables {
+    if table.may_change { table.pages = Map() }
+  }
+}
+
+// A table is either for nodes or for edges, so their keys can't clash.
+fn locate(subject: Subject) -> ((Node, Size), u64) {
+  (from, to) = match subject {
+    :node(node) => (Node(0), node)
+    :edge(from, to) => (from, to)
+  }
+
+  ((from, to / 64), u64(1) << (to % 64))
+}
