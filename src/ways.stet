@@ -11,13 +11,16 @@ pub fn shortest_way(
   most: Int,
   may_enter: fn(Node) -> Bool,
 ) -> List<Node>? {
+  if most < 1 { return none }
   var near = Flood.new(graph, from), far = Flood.new(graph, to)
 
   // Each pass allows for one more node on the way, starting from none.
-  for _ in 0..=most {
+  for length in 0..=most {
     if far.edges_ahead < near.edges_ahead { swap(edit near, edit far) }
     if near.edges_ahead == 0 { return none }
-    way = near.spread(graph, far, may_enter) else continue
+
+    // The last pass only has to meet the other flood, and needn't reach any more nodes.
+    way = near.spread(graph, far, length < most, may_enter) else continue
     return if near.nodes.key_at(0) == from { way } else { way.reversed() }
   }
 
@@ -38,13 +41,19 @@ fn Flood.new(graph: Graph, origin: Node) -> Flood {
 }
 
 // Goes one edge farther. If that meets the other flood, returns the nodes between their origins.
-fn Flood.spread(edit self, graph: Graph, other: Flood, may_enter: fn(Node) -> Bool) -> List<Node>? {
+fn Flood.spread(
+  edit self,
+  graph: Graph,
+  other: Flood,
+  may_grow: Bool,
+  may_enter: fn(Node) -> Bool,
+) -> List<Node>? {
   @edges_ahead = 0
   for at in replace(edit @done, @nodes.size)..@nodes.size {
     for link in graph.links_of(@nodes.key_at(at)) {
       if other.nodes.position(link.to) is some(met) {
         if at > 0 or met > 0 { return @way_back(at).reversed() + other.way_back(met) }
-      } else if not @nodes.has(link.to) and may_enter(link.to) {
+      } else if may_grow and not @nodes.has(link.to) and may_enter(link.to) {
         @nodes.add(link.to)
         @previous.push(at)
         @edges_ahead += graph.links_of(link.to).size
