@@ -157,7 +157,19 @@ node 1 beside 0 via (ring [0, 1, 2, 3, 4, 5], ring [0, 1, 9, 8, 7, 6]): C
 
 With six rules, a molecule of a million atoms takes about 1.5 seconds and 1 GB. Time can grow exponentially with the size of a pattern or the lower end of a ring's range, so keep those small. The upper end costs much less, so `ring 3+` is a fair way to ask whether a node or an edge is on a loop. That takes 0.3 seconds on a street map of 90,000 junctions, and the same on branching pipes of 360,000. Finding that a node or an edge is on no loop is quick on a network of any shape.
 
-A count looks for only as many rings as it takes to settle it, so `2+ rings 3+` takes about a second on that street map. **A large count, or `having` with a wide range of sizes, may be slow,** since those go through the rings one by one, and a map can have far too many. A type that spreads through rings of any size is also slow on a large graph, as the rule is tried everywhere again after each step.
+A count looks for only as many rings as it takes to settle it, so `2+ rings 3+` takes about a second on that street map. A large count, or `having`, goes through the rings one by one, and a map can have far too many. **For `having` with rings of any size, a grid of 8 by 8 is already too large.** The remedy is an upper size, and as small a one as will do. On a square grid with one `valve`, at a corner:
+
+| Test | Nodes | Time |
+|-|-|-|
+| `ring 3+ having (1+ nodes(valve))` | 49 | 0.5 seconds |
+| | 64 | 14 seconds |
+| | 81 | over 4 minutes |
+| `ring 3 to 12 having (1+ nodes(valve))` | 81 | 0.02 seconds |
+| | 10,000 | 6 seconds |
+| `ring 3 to 8 having (1+ nodes(valve))` | 10,000 | 0.4 seconds |
+| `ring 3 to 16 having (1+ nodes(valve))` | 10,000 | 2 minutes |
+
+A type that spreads through rings of any size is also slow on a large graph, as the rule is tried everywhere again after each step.
 
 A test inside a count or a ring takes about as long as it would in a helper, however deep it is. It's worked out only where it's asked, and its answers are kept until a spreading type could change them.
 

@@ -18,8 +18,11 @@ fn timed(title: Str, graph: Graph, rules: Str) -> Typing {
 }
 
 fn check(title: Str, graph: Graph, rule: Str, has_type: fn(Node) -> Bool) {
-  typing = timed(title, graph, rule)
-  for node in 0..graph.node_count() {
+  check_types(title, timed(title, graph, rule), has_type)
+}
+
+fn check_types(title: Str, typing: Typing, has_type: fn(Node) -> Bool) {
+  for node in 0..typing.reports.size {
     if (typing.type_of(node) is not none) != has_type(node) { fail WrongNode { title, node } }
   }
 }
@@ -160,6 +163,16 @@ fn check_nested_work() {
   check("spreading around a loop that touches no other", main, rules, _ => true)
 }
 
+// README.md's remedy for `having`. It takes seconds at best, so a busy machine could miss a limit.
+fn check_loops_with_valve() {
+  rules = RuleSet.parse("rule a = ring 3 to 12 having (1+ nodes(valve))")
+  typing = assign(rules, pipes(10_000, grid(100), [(0, "valve")]))
+  check_types("small loops with a valve", typing, node => {
+    (row, column) = (node / 100, node % 100)
+    row <= 4 and column <= 4 and row + column <= 6
+  })
+}
+
 fn main() {
   check_any_shape(50_000)
   check_branching_pipes(600)
@@ -169,4 +182,5 @@ fn main() {
   check_nested_counts()
   check_any_nesting(12)
   check_nested_work()
+  check_loops_with_valve()
 }
