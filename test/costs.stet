@@ -173,6 +173,23 @@ fn check_loops_with_valve() {
   })
 }
 
+fn check_spreading(size: Size) {
+  rule = "rule wet = source | any with (matches wet) | any with (ring 3+ (matches wet))"
+  check("spreading along a chain", pipes(size, chain(size), [(0, "source")]), rule, _ => true)
+
+  // Twelve tanks make a loop with the chain's end, and twelve more hang from them in another.
+  edges = chain(size + 24) + [(size - 1, size + 11), (size + 12, size + 23)]
+  tanks: List<(Int, Str)> = List.filled_by(24, at => (size + at, "tank"))
+  by_loop =
+    "rule wet = source | pipe with (matches wet) | tank and ring 3+ having (1+ nodes(matches wet))"
+  check(
+    "spreading to tanks",
+    pipes(size + 24, edges, tanks + [(0, "source")]),
+    by_loop,
+    node => node < size + 12,
+  )
+}
+
 fn main() {
   check_any_shape(50_000)
   check_branching_pipes(600)
@@ -183,4 +200,5 @@ fn main() {
   check_any_nesting(12)
   check_nested_work()
   check_loops_with_valve()
+  check_spreading(30_000)
 }
