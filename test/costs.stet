@@ -190,6 +190,27 @@ fn check_spreading(size: Size) {
   )
 }
 
+// Where loops are small, no way of asking about large rings slows a type that has far to spread.
+fn check_any_spreading(size: Int) {
+  var rng = random.new(4)
+  for by_loop in [
+    "ring 3+ having (1+ nodes(matches a))",
+    "ring 3 to 50000 having (1+ nodes(matches a))",
+    "any with (via (ring 3+ having (1+ nodes(matches a))) any)",
+    "ring 3+ having (1+ edges(ring 3+ having (1+ nodes(matches a))))",
+    "not 0 rings 3+ (ring 3+ having (1+ nodes(matches a)))",
+  ] {
+    for loop_chance in [0.0, 0.3, 1.0] {
+      network = grown(edit rng, size, rng.between(1, 5), loop_chance)
+      graph = pipes(network.has_link.size, network.edges, [(0, "source")])
+
+      // The first pattern only crosses links, so each loop has to be crossed by the second.
+      rule = "rule a = source | any with (via (not ring 3+) matches a) | {by_loop}"
+      check("{by_loop}, with loops at {loop_chance}", graph, rule, _ => true)
+    }
+  }
+}
+
 fn main() {
   check_any_shape(50_000)
   check_branching_pipes(600)
@@ -201,4 +222,5 @@ fn main() {
   check_nested_work()
   check_loops_with_valve()
   check_spreading(30_000)
+  check_any_spreading(20_000)
 }
