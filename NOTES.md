@@ -25,6 +25,7 @@
 - A rule that's built as data is refused if it's both a helper and a fallback.
 - For the rules that ask, an ambiguous node has each of its rivals as a type.
 - A type that depends on its own presence never appears from nothing. Nodes that only have each other as a reason don't get it.
+- It's accepted that a type may spread slowly through rings of any size within one large mesh, and that `having` with rings of any size may stall on a small map.
 - A node may have any number of neighbors. It's accepted that a hub with hundreds or thousands can be slow.
 - A syntax error gives its line and column, and its offset in the bytes of the text as it was given. A line ending in quotes counts as a line there, like any other.
 - Anywhere but at the very start, a byte order mark is an ordinary character, and so a syntax error outside quotes and comments.

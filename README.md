@@ -169,7 +169,7 @@ A count looks for only as many rings as it takes to settle it, so `2+ rings 3+` 
 | `ring 3 to 8 having (1+ nodes(valve))` | 10,000 | 0.4 seconds |
 | `ring 3 to 16 having (1+ nodes(valve))` | 10,000 | 2 minutes |
 
-A type that spreads through rings of any size is also slow on a large graph, as the rule is tried everywhere again after each step.
+A rule that spreads through rings of any size is quick where loops are small or there are none, and takes 0.1 seconds on a chain of 30,000. **It's slow within one large mesh,** since it's tried on all of the mesh again after each step there. Loops that share an edge are one mesh, so a long ladder is one, and so is a single long loop. An upper size helps there too.
 
 A test inside a count or a ring takes about as long as it would in a helper, however deep it is. It's worked out only where it's asked, and its answers are kept until a spreading type could change them.
 

@@ -6,6 +6,7 @@ import ./evidence { Finding, Match, follows }
 import ./graphs { Graph, Node }
 import ./needs { stands_back_for }
 import ./patterns { Layout, is_laid_out }
+import ./reach { nodes_near }
 import ./rule_sets { RuleSet, Stage }
 import ./rules { Pattern, Rule }
 import ./surroundings { Surroundings }
@@ -43,7 +44,7 @@ pub fn find_matches(rules: RuleSet, graph: Graph) -> List<List<Match>> {
       invariant are_before_stage(found, rules, done + 1)
         and have_fallbacks_apart(found, rules.rules)
 
-      near = nodes_near(graph, changed, reach)
+      near = nodes_near(graph, blocks, changed, reach)
       changed = run_round(rules, stage, graph, blocks, near, edit answers, edit found)
     }
   }
@@ -130,22 +131,6 @@ fn gives_way(rules: [Rule], rule: Size, matches: [Match]) -> Bool {
   claim result == is_kept_out(rules, rule, matches)
 
   rules[rule].is_fallback and matches.any(each => rules[each.rule].is_ordinary())
-}
-
-// The nodes that are at most `reach` edges from one of the centers.
-fn nodes_near(graph: Graph, centers: [Node], reach: Int) -> List<Node> {
-  claim are_distinct(result)
-
-  var near = Set.of(centers), done = 0, distance = 0
-  while distance < reach and done < near.size {
-    for at in replace(edit done, near.size)..near.size {
-      for link in graph.links_of(near.key_at(at)) { near.add(link.to) }
-    }
-
-    distance += 1
-  }
-
-  near.into_list()
 }
 
 // `answers` has those that are kept for each of the rule's patterns.

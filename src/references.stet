@@ -1,16 +1,14 @@
 // Finds where a rule asks about other rules.
 import ./needs { branch_needs, holding_needs, pattern_needs, patterns_need, test_needs }
+import ./reach { Hop, Route, across_edge, around_ring }
 import ./rules { Count, Holding, Pattern, Ring, Rule, Test }
 
 pub data Reference {
   name: Text,
   is_to_type: Bool,  // It asks whether the type survives, and not just whether its rule matches.
   effect: Effect,    // What a yes does for the asking rule.
-  distance: Int,     // It asks about nodes at most this many edges from the one that's being typed.
+  route: Route,      // How it gets to the nodes that it asks about.
 }
-
-// No graph can have this many nodes.
-const any_distance: Int = Size.largest()
 
 // Whether a node that passes a test thereby helps the rule to match, hinders it, or could do both.
 pub type Effect = helps | hinders | both
@@ -38,15 +36,15 @@ pub fn references_of(rule: Rule) -> List<Reference> {
     if patterns_need(rule, other, is_absent) { any_leads_to(result, other, is_absent) }
   }
 
-  rule.patterns.flat_map(pattern => in_pattern(pattern, 0))
+  rule.patterns.flat_map(pattern => in_pattern(pattern, []))
 }
 
-fn in_pattern(pattern: Pattern, distance: Int) -> List<Reference> {
+fn in_pattern(pattern: Pattern, route: [Hop]) -> List<Reference> {
   claim every other: Rule, is_absent: Bool {
     if pattern_needs(pattern, other, is_absent) { any_leads_to(result, other, is_absent) }
   }
 
-  var found = in_test(pattern.test, :helps, distance)
+  var found = in_test(pattern.test, :helps, route)
   for done, branch in pattern.branches {
     invariant every other: Rule, is_absent: Bool {
       if test_needs(pattern.test, other, is_absent)
@@ -55,7 +53,7 @@ fn in_pattern(pattern: Pattern, distance: Int) -> List<Reference> {
       }
     }
 
-    found += in_test(branch.edge, :helps, distance) + in_pattern(branch.pattern, distance + 1)
+    found += in_test(branch.edge, :helps, route) + in_pattern(branch.pattern, route + [across_edge])
   }
 
   found
@@ -67,23 +65,23 @@ spec fn needs_with(effect: Effect, test: Test, other: Rule, is_absent: Bool) -> 
     or (effect is not :helps and test_needs(test, other, not is_absent))
 }
 
-fn in_test(test: Test, effect: Effect, distance: Int) -> List<Reference> {
+fn in_test(test: Test, effect: Effect, route: [Hop]) -> List<Reference> {
   claim every other: Rule, is_absent: Bool {
     if needs_with(effect, test, other, is_absent) { any_leads_to(result, other, is_absent) }
   }
 
   match test {
     :anything | :label(_) => []
-    :has_type(name) => [Reference { name, is_to_type: true, effect, distance }]
-    :matches(name) => [Reference { name, is_to_type: false, effect, distance }]
+    :has_type(name) => [Reference { name, is_to_type: true, effect, route: copy route }]
+    :matches(name) => [Reference { name, is_to_type: false, effect, route: copy route }]
     :neighbors(count) => {
       // An edge's rings all go through its near end.
       each_neighbor = counted_effect(count.range(), effect)
-      in_test(count.test, each_neighbor, distance + 1)
-        + in_test(count.edge, each_neighbor, distance)
+      in_test(count.test, each_neighbor, route + [across_edge])
+        + in_test(count.edge, each_neighbor, route)
     }
-    :ring(ring) => in_ring(ring, counted_effect(ring.count, effect), distance)
-    :unless(inner) => in_test(inner, opposite(effect), distance)
+    :ring(ring) => in_ring(ring, counted_effect(ring.count, effect), route)
+    :unless(inner) => in_test(inner, opposite(effect), route)
     :all_of(tests) | :any_of(tests) => {
       var found = List<Reference>()
       for done, inner in tests {
@@ -95,7 +93,7 @@ fn in_test(test: Test, effect: Effect, distance: Int) -> List<Reference> {
           }
         }
 
-        found += in_test(inner, effect, distance)
+        found += in_test(inner, effect, route)
       }
 
       found
@@ -104,7 +102,7 @@ fn in_test(test: Test, effect: Effect, distance: Int) -> List<Reference> {
 }
 
 // The effect is that of one more ring that fits.
-fn in_ring(ring: Ring, effect: Effect, distance: Int) -> List<Reference> {
+fn in_ring(ring: Ring, effect: Effect, route: [Hop]) -> List<Reference> {
   claim every other: Rule, is_absent: Bool {
     if needs_with(effect, ring.test, other, is_absent)
         or any holding in ring.having { holding_needs_with(effect, holding, other, is_absent) } {
@@ -112,9 +110,9 @@ fn in_ring(ring: Ring, effect: Effect, distance: Int) -> List<Reference> {
     }
   }
 
-  farthest = if ring.most is some(most) { distance + most / 2 } else { any_distance }
-  in_test(ring.test, effect, farthest)
-    + ring.having.flat_map(holding => in_holding(holding, effect, farthest))
+  onward = route + [around_ring(ring.most)]
+  in_test(ring.test, effect, onward)
+    + ring.having.flat_map(holding => in_holding(holding, effect, onward))
 }
 
 spec fn holding_needs_with(effect: Effect, holding: Holding, other: Rule, is_absent: Bool) -> Bool {
@@ -122,7 +120,7 @@ spec fn holding_needs_with(effect: Effect, holding: Holding, other: Rule, is_abs
     or (effect is not :helps and holding_needs(holding, other, not is_absent))
 }
 
-fn in_holding(holding: Holding, effect: Effect, distance: Int) -> List<Reference> {
+fn in_holding(holding: Holding, effect: Effect, route: [Hop]) -> List<Reference> {
   claim every other: Rule, is_absent: Bool {
     if holding_needs_with(effect, holding, other, is_absent) {
       any_leads_to(result, other, is_absent)
@@ -130,8 +128,8 @@ fn in_holding(holding: Holding, effect: Effect, distance: Int) -> List<Reference
   }
 
   match holding {
-    :nodes(count, test) => in_test(test, counted_effect(count, effect), distance)
-    :edges(count, test) => in_test(test, counted_effect(count, effect), distance)
+    :nodes(count, test) => in_test(test, counted_effect(count, effect), route)
+    :edges(count, test) => in_test(test, counted_effect(count, effect), route)
   }
 }
 

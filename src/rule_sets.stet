@@ -5,6 +5,7 @@ import ./distinct { are_distinct }
 import ./needs { needs }
 import ./ordering { Dependency, stage_numbers }
 import ./patterns { Layout }
+import ./reach { Route, either_route }
 import ./reading { read_rules }
 import ./references { Reference, references_of }
 import ./rule_errors { Mention, Need, NeedKind, RuleError }
@@ -34,9 +35,9 @@ pub type RuleSet {
   // No override is between a fallback and a rule that isn't one.
   claim have_no_mixed_override(@rules)
 
-// Rules that are evaluated together. If they depend on themselves, `reach` is how many edges away a
-// new match can lead to another.
-internal data Stage { rules: List<Size> = [], reach: Int? = none }
+// Rules that are evaluated together. If they depend on themselves, `reach` leads wherever they ask
+// about each other.
+internal data Stage { rules: List<Size> = [], reach: Route? = none }
 
 pub spec fn RuleSet.stage_of(self, rule: Int) -> Int { stage_of(@stages, rule) }
 
@@ -87,7 +88,7 @@ spec fn have_no_mixed_override(rules: [Rule]) -> Bool {
 }
 
 // A dependency, with what's needed to explain it and to follow it through a graph.
-data Use { rule: Size, on: Size, kind: NeedKind, distance: Int }
+data Use { rule: Size, on: Size, kind: NeedKind, route: Route }
 
 pub fn RuleSet.new(take rules: List<Rule>) -> RuleSet fails RuleError {
   claim if succeeds { result.rules == old rules }
@@ -244,7 +245,7 @@ fn uses_by(reference: Reference, rule: Size, on: Size, overriders: [List<Size>])
   }
 
   kind: NeedKind = if reference.effect is :helps { :presence } else { :absence }
-  direct = Use { rule, on, kind, distance: reference.distance }
+  direct = Use { rule, on, kind, route: reference.route }
   if not reference.is_to_type { return [direct] }
 
   // A type survives only in the absence of every rule that overrides it. So a rule that wants the
@@ -267,7 +268,7 @@ fn uses_by_fallback(fallback: Size, rules: [Rule]) -> List<Use> {
   var found = List<Use>()
   for on, other in rules {
     if other.is_ordinary() {
-      found.push(Use { rule: fallback, on, kind: :fallback, distance: 0 })
+      found.push(Use { rule: fallback, on, kind: :fallback, route: [] })
     }
   }
 
@@ -301,7 +302,7 @@ fn stages_of(rules: [Rule], all_uses: [Use]) -> List<Stage> fails RuleError {
 
     if numbers[use.on] == numbers[use.rule] {
       edit stage = stages[numbers[use.rule]]
-      stage.reach = max(stage.reach else 0, use.distance)
+      stage.reach = either_route(stage.reach else [], use.route)
     }
   }
 

@@ -4,7 +4,7 @@
 import nodetypes { Graph, Node, RuleSet, assign }
 
 // A way for a rule to ask about a node that's farther off.
-type Hop = branch | minimum | maximum | ring(Int, Int) | holding(Int) | edge(Int)
+type Hop = branch | minimum | maximum | ring(Int, Int) | holding(Int) | edge(Int) | open(Int)
 
 const hops: List<Hop> = [
   :branch,
@@ -17,6 +17,7 @@ const hops: List<Hop> = [
   :ring(4, 9),
   :holding(6),
   :edge(6),
+  :open(7),
 ]
 
 // A pattern that takes the hops in turn, and then asks `question`. The node that it has got to
@@ -31,6 +32,7 @@ fn pattern_text(route: [Hop], question: Str, done: Int = 0) -> Text {
     :maximum => "0 neighbors({next} and not {rest})"
     :ring(least, most) => "ring {least} to {most} (p{done} or filler or {next} and {rest})"
     :holding(size) => "ring {size} having (1+ nodes({next} and {rest}))"
+    :open(_) => "ring 3+ having (1+ nodes({next} and {rest}))"
     :edge(size) => "1+ neighbors(via (ring {size} having (1+ nodes({next} and {rest}))) any)"
   }
 }
@@ -47,7 +49,7 @@ fn graph_along(route: [Hop], source: Str) -> Graph {
   var here = graph.add_node("p0")
   for done, hop in route {
     next = "p{done + 1}"
-    if hop is :ring(_, size) | :holding(size) | :edge(size) {
+    if hop is :ring(_, size) | :holding(size) | :edge(size) | :open(size) {
       var ring: List<Node> = [here]
       for at in 1..size {
         ring.push(
@@ -128,5 +130,16 @@ test "the rule that sees farthest decides, wherever it is in a circle of rules" 
     far = "rule a = p0 and {pattern_text(route, "type b")}"
     near = "rule b = source | p{route.size} with (matches b) | unused and matches a"
     expect_spread(route, if is_far_first { "{far}  {near}" } else { "{near}  {far}" })
+  }
+}
+
+test "a type spreads by either of two routes, whichever hops each has" {
+  two_hops = routes().filter(route => route.size <= 2)
+  for route in two_hops {
+    for other in two_hops.filter(each => each.all(hop => hop is :branch | :ring(3, 3) | :open(_))) {
+      unused = "unused and {pattern_text(other, "matches a")}"
+      far = "p0 and {pattern_text(route, "matches a")}"
+      expect_spread(route, "rule a = source | p{route.size} with (matches a) | {far} | {unused}")
+    }
   }
 }
