@@ -32,6 +32,23 @@ fn check(graph: Graph, rules: [Str]) {
   }
 }
 
+// Each way for the evidence to state a test.
+const stating_rules: [Str] = [
+  "rule a = not (LIST)",
+  "rule a = 1+ neighbors(pipe or LIST)",
+  "rule a = 0 neighbors(LIST)",
+  "rule a = 1+ neighbors(via (not (LIST)) any)",
+  "rule a = 0 neighbors(via (LIST) any)",
+  "rule a = 0 rings 6 (LIST)",
+  "rule a = 0 rings 6 having (1+ edges(LIST))",
+  "rule a = any with (not (LIST))",
+  "rule a = any with (via (not (LIST)) any)",
+  "rule a = any with (via (0 rings 6 (LIST)) any)",
+  "helper h = not (LIST)  rule a = matches h",
+  "rule a = not (LIST) and 1 neighbor | not (LIST) with (matches a)",
+]
+
 fn main() {
+  check(pipes(100_000, chain(100_000)), stating_rules)
   check(pipes(1_000_000, chain(1_000_000)), ["rule a = not (LIST)", "rule a = 0 neighbors(LIST)"])
 }
