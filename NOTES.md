@@ -37,4 +37,5 @@
 - A branch's evidence gives the facts by which its edge passed. Each of those rings starts at the parent's node, and goes next to the branch's. A count of neighbors states its edge test, and lists no rings.
 - In `having`, `nodes` and `edges` always need a test. `any` counts them all.
 - In rules that are built as data, an edge has to have the `via` label and pass the `edge` test, if both are given.
+- Each fact in the evidence takes memory at its node. So `not (A or B)`, which is one fact however long it is, takes less than `not A and not B`, which is two.
 - Which of several possible pieces of evidence is given may depend on how the nodes are numbered.

@@ -155,6 +155,13 @@ node 1 beside 0 via (ring [0, 1, 2, 3, 4, 5], ring [0, 1, 9, 8, 7, 6]): C
 | `explain(node)` | The node's report in words. |
 | `reports[node]` | The same as data: a `verdict` of `:typed(match)`, `:ambiguous(matches)` or `:untyped`, what was `overridden`, and the `helpers` that matched. Each `Match` has its `evidence` ([src/evidence.stet](src/evidence.stet)). |
 
+Where a fact states a test, all the nodes share one copy of it, so a long list of labels takes no more memory for each node than a short one. That copy is `Frozen`. It's what `:unmet` and `:few_rings` hold, and so are the `test` and `edge` of `Neighbors`. You can match one, read its fields or pass it on as if it were the test itself. To compare it with `==`, use `.value`, and to build such a fact, use `Frozen.of(test)`:
+```stet
+for fact in found.evidence[0].facts {
+  if fact is :unmet(test) and test.value == metals { Console.print("not a metal") }
+}
+```
+
 With six rules, a molecule of a million atoms takes about 1.5 seconds and 1 GB. Time can grow exponentially with the size of a pattern or the lower end of a ring's range, so keep those small. The upper end costs much less, so `ring 3+` is a fair way to ask whether a node or an edge is on a loop. That takes 0.3 seconds on a street map of 90,000 junctions, and the same on branching pipes of 360,000. Finding that a node or an edge is on no loop is quick on a network of any shape.
 
 A count looks for only as many rings as it takes to settle it, so `2+ rings 3+` takes about a second on that street map. A large count, or `having`, goes through the rings one by one, and a map can have far too many. **For `having` with rings of any size, a grid of 8 by 8 is already too large.** The remedy is an upper size, and as small a one as will do. On a square grid with one `valve`, at a corner:

@@ -38,9 +38,9 @@ test "the evidence has a fact for each part of the test that was needed" {
   facts: List<Fact> = [
     :label("C"),
     :degree(3),
-    :counted(Neighbors { nodes: [1, 2], test: :label("H"), via: none }),
-    :counted(Neighbors { nodes: [3], test: :anything, via: "double" }),
-    :unmet(:label("N")),
+    :counted(Neighbors { nodes: [1, 2], test: Frozen.of(:label("H")), via: none }),
+    :counted(Neighbors { nodes: [3], test: Frozen.of(:anything), via: "double" }),
+    :unmet(Frozen.of(:label("N"))),
   ]
 
   typing = assign(RuleSet.new([carbonyl]), sample())
@@ -335,7 +335,7 @@ test "dead ends are found from their tips inward, and the evidence stays true" {
   town.connect(0, 2)
   text = "rule dead_end = 0 to 1 neighbors(not type dead_end)"
   expect types(text, town) == "- - - dead_end dead_end dead_end"
-  beyond = Neighbors { nodes: [5], test: :unless(:has_type("dead_end")), via: none }
+  beyond = Neighbors { nodes: [5], test: Frozen.of(:unless(:has_type("dead_end"))), via: none }
   expect assign(RuleSet.parse(text), town).reports[4].verdict is :typed(found)
     and found.evidence == [Finding { node: 4, facts: [:uncounted(beyond)] }]
 }
@@ -533,4 +533,21 @@ test "rival fallbacks are each headed as one, and one that's overridden is repor
       unknown is overridden by carbon
         node 1
     """
+}
+
+test "a long list is stated in full, in words and as data" {
+  metals = List.filled_by(70, at => "M{at}")
+  list = metals.join(" or ")
+  typing = assign(RuleSet.parse("rule a = not ({list})"), Graph.of(["pipe", "M69"], [(0, 1)]))
+  expect typing.untyped_nodes() == [1]
+  expect typing.explain(0) == "node 0 has type a\n  a matches\n    node 0: not ({list})"
+  expect typing.reports[0].verdict is :typed(found)
+    and found.evidence[0].facts is [:unmet(stated)]
+    and stated.value == :any_of(metals.map(metal => Test.label(metal)))
+}
+
+const fixed_rules: RuleSet = RuleSet.parse("rule a = not H") catch _ { panic("the rule is sound") }
+
+test "a rule set can be a constant" {
+  expect assign(fixed_rules, sample()).untyped_nodes() == [1, 2]
 }

@@ -69,17 +69,23 @@ pub data Finding {
   edge_facts: List<Fact> = [],
 }
 
-// Something about a node or an edge. An edge's ring starts at `beside`, and then goes along it.
+// Something about a node or an edge. An edge's ring starts at `beside`, and then goes along it. A
+// test that's stated is Frozen, so that all the nodes whose evidence has it share one copy.
 pub type Fact =
   | label(Text)
-  | degree(Size)          // How many neighbors the node has in all.
-  | counted(Neighbors)    // These neighbors pass a count's test. If it has a maximum, no others do.
+  | degree(Size)  // How many neighbors the node has in all.
+  | counted(Neighbors)  // These neighbors pass a count's test. If it has a maximum, no others do.
   | uncounted(Neighbors)  // These don't, and so a count that has only a maximum stays under it.
-  | ring(List<Node>)      // In order around the ring, from the node itself. One for each counted.
-  | few_rings(Ring)       // A count of rings that has only a maximum stays under it.
-  | has_type(Text)        // For this and the next, the node's own report has the evidence.
+  | ring(List<Node>)  // In order around the ring, from the node itself. One for each counted.
+  | few_rings(Frozen<Ring>)  // A count of rings that has only a maximum stays under it.
+  | has_type(Text)  // For this and the next, the node's own report has the evidence.
   | matches(Text)
-  | unmet(Test)
+  | unmet(Frozen<Test>)
 
 // Some of a node's neighbors, and what a count asked of them.
-pub data Neighbors { nodes: List<Node>, test: Test, via: Text?, edge: EdgeTest = :anything }
+pub data Neighbors {
+  nodes: List<Node>,
+  test: Frozen<Test>,
+  via: Text?,
+  edge: Frozen<EdgeTest> = Frozen.of(:anything),
+}

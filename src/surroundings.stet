@@ -6,6 +6,7 @@ import ./graphs { Graph, Link, Node }
 import ./questions { Question }
 import ./rings { Candidate, Wanted, rings_along, rings_through }
 import ./rules { Count, Holding, NeighborCount, Ring, Rule }
+import ./statements { Statements }
 import ./verdicts { is_overridden }
 
 // All that a test can see. `found` has each node's matches so far, and `known` has any answers that
@@ -87,23 +88,28 @@ fn Surroundings.work_out(
 }
 
 // Returns the reasons that a node or an edge passes a test. It has to pass.
-pub fn Surroundings.facts(self, subject: Subject, question: Question) -> List<Fact> {
+pub fn Surroundings.facts(
+  self,
+  subject: Subject,
+  question: Question,
+  edit stated: Statements,
+) -> List<Fact> {
   parts = question.parts
   var learned = Answers.new()
   match question.test {
     :anything => []
     :label(label) => [:label(label)]
-    :neighbors(count) => [@count_fact(node_of(subject), count, parts, edit learned)]
-    :ring(ring) if ring.count.is_only_maximum() => [:few_rings(ring)]
+    :neighbors(count) => [@count_fact(node_of(subject), count, parts, edit learned, edit stated)]
+    :ring(ring) if ring.count.is_only_maximum() => [:few_rings(stated.of_ring(ring))]
     :ring(ring) => @counted_rings(subject, ring, parts, edit learned).map(nodes => Fact.ring(nodes))
     :has_type(name) => [:has_type(name)]
     :matches(name) => [:matches(name)]
-    :unless(inner) => [:unmet(inner)]
-    :all_of(_) => parts.flat_map(inner => @facts(subject, inner))
+    :unless(inner) => [:unmet(stated.of_test(inner))]
+    :all_of(_) => parts.flat_map(inner => @facts(subject, inner, edit stated))
     :any_of(_) => {
       passed =
         parts.first_where(inner => @ask(subject, inner, edit learned)) else panic("it passed one")
-      @facts(subject, passed)
+      @facts(subject, passed, edit stated)
     }
   }
 }
@@ -217,6 +223,7 @@ fn Surroundings.count_fact(
   count: NeighborCount,
   parts: [Question],
   edit learned: Answers,
+  edit stated: Statements,
 ) -> Fact {
   links = @graph.links_of(node)
   if count.counts_all() { return :degree(links.size) }
@@ -228,7 +235,13 @@ fn Surroundings.count_fact(
     if @counts(node, link, count, parts, edit learned) != is_maximum { link.to } else { none }
   })
 
-  neighbors = Neighbors { nodes, test: count.test, via: count.via, edge: count.edge }
+  neighbors = Neighbors {
+    nodes,
+    test: stated.of_test(count.test),
+    via: count.via,
+    edge: stated.of_edge_test(count.edge),
+  }
+
   if is_maximum { :uncounted(neighbors) } else { :counted(neighbors) }
 }
 

@@ -46,7 +46,7 @@ fn settles_count(view: View, node: Int, count: NeighborCount, fact: Fact) -> Boo
   }
 
   :counted(listed) | :uncounted(listed) = fact else return false
-  if (listed.test, listed.via, listed.edge) != (count.test, count.via, count.edge)
+  if (listed.test.value, listed.via, listed.edge.value) != (count.test, count.via, count.edge)
       or not has_no_repeats(listed.nodes) {
     return false
   }
@@ -66,7 +66,7 @@ fn settles_count(view: View, node: Int, count: NeighborCount, fact: Fact) -> Boo
 // Whether the facts list enough different rings that fit, and under a maximum, all that could.
 fn settles_rings(view: View, through: [Int], ring: Ring, facts: [Fact]) -> Bool {
   Count { least, most } = ring.count
-  if least == 0 and most is not none { return facts == [Fact.few_rings(ring)] }
+  if least == 0 and most is not none { return facts == [Fact.few_rings(Frozen.of(ring))] }
   fitting = view.rings(ring, through)
   var listed = Set<List<Int>>()
   for fact in facts {
@@ -86,7 +86,7 @@ fn are_enough(view: View, node: Int, test: Test, facts: [Fact]) -> Bool {
     :label(label) => facts == [Fact.label(label)]
     :has_type(name) => facts == [Fact.has_type(name)]
     :matches(name) => facts == [Fact.matches(name)]
-    :unless(inner) => facts == [Fact.unmet(inner)]
+    :unless(inner) => facts == [Fact.unmet(Frozen.of(inner))]
     :neighbors(count) => facts is [fact] and settles_count(view, node, count, fact)
     :ring(ring) => settles_rings(view, [node], ring, facts)
     :any_of(tests) => tests.any(inner => are_enough(view, node, inner, facts))
