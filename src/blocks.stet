@@ -8,7 +8,7 @@ pub type Block = Size
 
 // A block's head is the node by which a walk over the graph came to it, and may be in other blocks
 // too. The block is the home of all its other nodes.
-pub type Blocks { heads: List<Node>, homes: List<Block?> }
+pub type Blocks { heads: List<Node>, homes: List<Block?>, is_head: List<Bool> }
 
 // A node on the walk's path. `lowest` is the least depth that an edge leads to, from this node or
 // from any that the walk has reached through it.
@@ -22,7 +22,12 @@ type Walk {
 }
 
 pub fn Blocks.of(graph: Graph) -> Blocks {
-  var blocks = Blocks { heads: [], homes: List<Block?>.filled(graph.node_count(), none) }
+  var blocks = Blocks {
+    heads: [],
+    homes: List<Block?>.filled(graph.node_count(), none),
+    is_head: List.filled(graph.node_count(), false),
+  }
+
   var walk = Walk { depths: List<Size?>.filled(graph.node_count(), none) }
   for root in 0..graph.node_count() {
     if walk.depths[root] is none { walk.enter(root) }
@@ -65,6 +70,7 @@ fn Blocks.add(edit self, head: Node, others: [Node]) {
   if others.size == 1 { return }  // That's a lone edge, and no loop.
   for node in others { @homes[node] = @heads.size }
   @heads.push(head)
+  @is_head[head] = true
 }
 
 pub fn Blocks.has(self, block: Block, node: Node) -> Bool {
@@ -78,6 +84,4 @@ pub fn Blocks.of_edge(self, a: Node, b: Node) -> Block? {
   none
 }
 
-pub fn Blocks.is_on_loop(self, graph: Graph, node: Node) -> Bool {
-  graph.links_of(node).any(link => @of_edge(node, link.to) is not none)
-}
+pub fn Blocks.is_on_loop(self, node: Node) -> Bool { @homes[node] is not none or @is_head[node] }

@@ -28,6 +28,10 @@ test "an edge's block has just the nodes of the loops that run along it" (seed: 
   edges = random_edges(edit rng, size)
   graph = Graph.of(List<Str>.filled(size, ""), edges)
   blocks = Blocks.of(graph)
+  for node in 0..size {
+    expect blocks.is_on_loop(node) == (loops_from(graph, [Node(node)]).size > 0)
+  }
+
   for (a, b) in edges {
     on_loops = Set.of(loops_from(graph, [Node(a), Node(b)]).flat_map(nodes => nodes))
     block = blocks.of_edge(a, b)

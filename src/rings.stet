@@ -18,7 +18,7 @@ pub fn rings_through(
   wanted: Wanted,
   allows: fn(Candidate) -> Bool,
 ) -> List<List<Node>> {
-  if not blocks.is_on_loop(graph, start) or not allows(:member(start)) { return [] }
+  if not blocks.is_on_loop(start) or not allows(:member(start)) { return [] }
   exits = graph.links_of(start)
     .map(link => link.to)
     .filter(node => graph.links_of(node).size >= 2 and allows(:member(node)))

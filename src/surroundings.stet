@@ -132,7 +132,7 @@ fn asks_for_any_loop(ring: Ring) -> Bool {
 
 fn Surroundings.is_on_loop(self, subject: Subject) -> Bool {
   match subject {
-    :node(node) => @blocks.is_on_loop(@graph, node)
+    :node(node) => @blocks.is_on_loop(node)
     :edge(from, to) => @blocks.of_edge(from, to) is not none
   }
 }

@@ -67,6 +67,12 @@ fn check_spurs(size: Size) {
   check("spurs of a ring main", graph, "rule a = 0 rings 3+", node => node >= size)
 }
 
+// Each spoke asks about the hub.
+fn check_star(size: Size) {
+  star = pipes(size, List.filled_by(size - 1, at => (0, at + 1)))
+  check("star", star, "rule a = any with (via (not ring 3+) not ring 3+)", _ => true)
+}
+
 fn check_chains() {
   check("chain", pipes(90_000, chain(90_000)), "rule a = ring 3+", _ => false)
   shortcuts: Edges = List.filled_by(20_000, at => (4 * at, 4 * at + 2))
@@ -215,6 +221,7 @@ fn main() {
   check_any_shape(50_000)
   check_branching_pipes(600)
   check_spurs(30_000)
+  check_star(200_000)
   check_chains()
   check_nested_rings(1000)
   check_nested_counts()
