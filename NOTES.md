@@ -1,7 +1,7 @@
 # Notes
 
 ## Open questions about the spec
-- Should a `rule` be able to ask about a fallback, as in `rule h = H with (type carbon)`? The ticket says that `type` and `matches` can ask about one. But a fallback needs the absence of every `rule`, so that rule would depend on its own absence, which 5 below refuses. For now, only fallbacks, and helpers that no `rule` depends on, can ask. Allowing more would take a check that the two can never match the same node, and refusals go by the rules alone.
+None.
 
 ## What must always hold
 1. Renumbering my nodes, or reordering my edges or rules, never changes a node's type or its rivals.
@@ -21,6 +21,7 @@
 ## Other rules
 - A rule that is itself overridden still overrides. If a overrides b and b overrides c, a node that matches all three gets a, and one that matches just a and c is ambiguous.
 - A fallback matches a node that fits one of its patterns and that no `rule` matches. Elsewhere it isn't in the report, and `matches` says no. Helpers and other fallbacks don't stand in its way.
+- A `rule` can't ask about a fallback, even through a helper. Only fallbacks, and helpers that no `rule` depends on, can.
 - An override between a fallback and a `rule`, in either direction, is refused, and the refusal names both.
 - A rule that's built as data is refused if it's both a helper and a fallback.
 - For the rules that ask, an ambiguous node has each of its rivals as a type.
@@ -37,5 +38,6 @@
 - A branch's evidence gives the facts by which its edge passed. Each of those rings starts at the parent's node, and goes next to the branch's. A count of neighbors states its edge test, and lists no rings.
 - In `having`, `nodes` and `edges` always need a test. `any` counts them all.
 - In rules that are built as data, an edge has to have the `via` label and pass the `edge` test, if both are given.
+- A report shows only the helpers that I wrote.
 - Each fact in the evidence takes memory at its node. So `not (A or B)`, which is one fact however long it is, takes less than `not A and not B`, which is two.
 - Which of several possible pieces of evidence is given may depend on how the nodes are numbered.
