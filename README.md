@@ -162,7 +162,7 @@ for fact in found.evidence[0].facts {
 }
 ```
 
-With six rules, a molecule of a million atoms takes about 1.5 seconds and 1 GB. Time can grow exponentially with the size of a pattern or the lower end of a ring's range, so keep those small. The upper end costs much less, so `ring 3+` is a fair way to ask whether a node or an edge is on a loop. That takes 0.3 seconds on a street map of 90,000 junctions, and the same on branching pipes of 360,000. Finding that a node or an edge is on no loop is quick on a network of any shape.
+With six rules, a molecule of a million atoms takes about 1.5 seconds and 1 GB. Time can grow exponentially with the size of a pattern or the lower end of a ring's range, so keep those small. The upper end costs much less, so `ring 3+` is a fair way to ask whether a node or an edge is on a loop. That takes 0.3 seconds on a street map of 90,000 junctions, and the same on branching pipes of 360,000. Finding that a node or an edge is on no loop is quick on a network of any shape. For one that is on a loop, a test that asks for more, such as `ring 5+` or `ring 3+ (not shut)`, may search the whole mesh that the loop is part of. A mesh is a set of loops that are joined by sharing edges, so a long ladder is one, and so is a single long loop. There the time can grow with the square of its size, and an upper size helps.
 
 A count looks for only as many rings as it takes to settle it, so `2+ rings 3+` takes about a second on that street map. A large count, or `having`, goes through the rings one by one, and a map can have far too many. **For `having` with rings of any size, a grid of 8 by 8 is already too large.** The remedy is an upper size, and as small a one as will do. On a square grid with one `valve`, at a corner:
 
@@ -170,13 +170,13 @@ A count looks for only as many rings as it takes to settle it, so `2+ rings 3+` 
 |-|-|-|
 | `ring 3+ having (1+ nodes(valve))` | 49 | 0.5 seconds |
 | | 64 | 14 seconds |
-| | 81 | over 4 minutes |
+| | 81 | 10 minutes |
 | `ring 3 to 12 having (1+ nodes(valve))` | 81 | 0.02 seconds |
 | | 10,000 | 6 seconds |
 | `ring 3 to 8 having (1+ nodes(valve))` | 10,000 | 0.4 seconds |
 | `ring 3 to 16 having (1+ nodes(valve))` | 10,000 | 2 minutes |
 
-A rule that spreads through rings of any size is quick where loops are small or there are none, and takes 0.1 seconds on a chain of 30,000. **It's slow within one large mesh,** since it's tried on all of the mesh again after each step there. Loops that share an edge are one mesh, so a long ladder is one, and so is a single long loop. An upper size helps there too.
+A rule that spreads through rings of any size is quick where loops are small or there are none, and takes under 0.1 seconds on a chain of 30,000. **It's slow within one large mesh,** since it's tried on all of the mesh again after each step there. That includes a long ladder or a single long loop, and an upper size helps there too.
 
 A test inside a count or a ring takes about as long as it would in a helper, however deep it is. It's worked out only where it's asked, and its answers are kept until a spreading type could change them.
 
@@ -218,6 +218,7 @@ The proofs are about calls that return. They don't rule out a panic or a search 
 On random graphs and rules:
 - Counts, rings, what they hold, edge tests, fallbacks and types that spread match exactly where a brute-force model says, on graphs of up to 8 nodes. Rings of up to 10 nodes are also compared on street maps of 64.
 - Each ring is counted exactly once. On street maps of 36, those of up to 12 nodes through a node, and up to 10 along an edge from either end, are compared with a list of all that there are.
+- The nodes and edges that are on loops, and which loops share edges, are as a list of all the loops says, on graphs of up to 12 nodes.
 - Renumbering the nodes, or reordering the edges or rules, changes no type, on graphs of up to 60 nodes.
 - Adding fallbacks changes neither the type nor the rivals of a node that a `rule` matches, on graphs of up to 60 nodes.
 - The facts in the evidence are true, are enough to show that the rule matches, and are never circular.
@@ -225,4 +226,4 @@ On random graphs and rules:
 - A test that's written in a report reads back as the same test, and a name in a refusal as the same name.
 - Blanks, comments and line endings between tokens, and a byte order mark before them all, never change the rules that are read, or why they're refused. A syntax error stays at its token, with the right line, column and offset.
 
-On graphs that are built for the purpose: a type spreads across up to three branches, counts or rings in a row, and across a ring of 10,000. Rings of up to about 1,000 nodes are found in just the ranges that have their size, even beside shorter ones. Patterns of up to 6 nodes are quick beside a hub of 5,000 loops. [test/large.stet](test/large.stet) types graphs of a million nodes, one of which is a single ring. The rest of the rule language, and the wording of reports and refusals, are tested by examples.
+On graphs that are built for the purpose: a type spreads across up to three branches, counts or rings in a row, and across a ring of 10,000. Rings of up to about 1,000 nodes are found in just the ranges that have their size, even beside shorter ones. Patterns of up to 6 nodes are quick beside a hub of 5,000 loops. [test/large.stet](test/large.stet) types graphs of a million nodes, one of which is a single ring. [test/costs.stet](test/costs.stet) checks the answers and times of loop tests and spreading on networks of many shapes, and compares tests that are nested twelve deep with the same in helpers. [test/memory.stet](test/memory.stet) checks that a long test in the evidence takes no more memory than a short one. The rest of the rule language, and the wording of reports and refusals, are tested by examples.
