@@ -180,6 +180,7 @@ fn try_rule(
   }
 
   for pattern, layout in rules.layouts[rule] {
+    // Each pattern has its own answers, so those by which an earlier one didn't fit don't change.
     invariant every earlier in 0..pattern {
       every nodes: List<Node> {
         not rules.layouts[rule][earlier].is_fit_at(node, around.knowing(answers[earlier]), nodes)

@@ -321,10 +321,6 @@ fn layouts_of(rules: [Rule], stages: [Stage]) -> List<List<Layout>> {
 
   var layouts = List.filled(rules.size, List<Layout>())
   for done, stage in stages {
-    invariant layouts.size == rules.size and every at, rule in rules {
-      if stage_of(stages, at) < done { are_layouts_of(layouts[at], rule) }
-    }
-
     changing = Set.of(stage.rules.flat_map(at => tests_changed_by(rules[at])))
     for rules_done, at in stage.rules {
       invariant layouts.size == rules.size and every other, rule in rules {
