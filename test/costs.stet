@@ -29,7 +29,11 @@ fn check_types(title: Str, typing: Typing, has_type: fn(Node) -> Bool) {
 
 fn check_branching_pipes(side: Size) {
   var rng = random.new(1)
-  (edges, spare) = branching(edit rng, side)
+  (edges, in_order) = branching(edit rng, side)
+
+  // The edges that were passed over first would all make tiny loops.
+  var spare = copy in_order
+  rng.shuffle(edit spare)
   tree = pipes(side * side, edges)
   link = "rule link = any with (via (not ring 3+) any)"
   on_loop = "rule a = ring 3+"
@@ -38,7 +42,7 @@ fn check_branching_pipes(side: Size) {
   check("loops of branching pipes", tree, on_loop, _ => false)
   check("links to loops of branching pipes", tree, near_loop, _ => false)
 
-  one_loop = pipes(side * side, edges + spare[spare.size - 1..])
+  one_loop = pipes(side * side, edges + in_order[in_order.size - 1..])
   is_on_loop = without_dead_ends(one_loop)
   check("pipes with one loop", one_loop, on_loop, node => is_on_loop[node])
 
