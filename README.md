@@ -162,7 +162,7 @@ for fact in found.evidence[0].facts {
 }
 ```
 
-With six rules, a molecule of a million atoms takes about 1.5 seconds and 1 GB. Time can grow exponentially with the size of a pattern or the lower end of a ring's range, so keep those small. The upper end costs much less, so `ring 3+` is a fair way to ask whether a node or an edge is on a loop. That takes 0.3 seconds on a street map of 90,000 junctions, and the same on branching pipes of 360,000. Finding that a node or an edge is on no loop is quick on a network of any shape. For one that is on a loop, a test that asks for more, such as `ring 5+` or `ring 3+ (not shut)`, may search the whole mesh that the loop is part of. A mesh is a set of loops that are joined by sharing edges, so a long ladder is one, and so is a single long loop. There the time can grow with the square of its size, and an upper size helps.
+With six rules, a molecule of a million atoms takes about 1.5 seconds and 1 GB. Time can grow exponentially with the size of a pattern or the lower end of a ring's range, so keep those small. The upper end costs much less, so `ring 3+` is a fair way to ask whether a node or an edge is on a loop. That takes 0.3 seconds on a street map of 90,000 junctions, and under a second on branching pipes of 360,000 with 400 loops. Each node's evidence lists its whole ring, so one long loop takes time and memory by the square of its length. Finding that a node or an edge is on no loop is quick on a network of any shape. For one that is on a loop, a test that asks for more, such as `ring 5+` or `ring 3+ (not shut)`, may search the whole mesh that the loop is part of. A mesh is a set of loops that are joined by sharing edges, so a long ladder is one, and so is a single long loop. There the time can grow with the square of its size, and an upper size helps.
 
 A count looks for only as many rings as it takes to settle it, so `2+ rings 3+` takes about a second on that street map. A large count, or `having`, goes through the rings one by one, and a map can have far too many. **For `having` with rings of any size, a grid of 8 by 8 is already too large.** The remedy is an upper size, and as small a one as will do. On a square grid with one `valve`, at a corner:
 

@@ -6,6 +6,7 @@ import ./graphs { Graph, Link, Node }
 import ./questions { Question }
 import ./rings { Candidate, Wanted, rings_along, rings_through }
 import ./rules { Count, Holding, NeighborCount, Ring, Rule }
+import ./runs { Runs }
 import ./statements { Statements }
 import ./verdicts { is_overridden }
 
@@ -101,6 +102,9 @@ pub fn Surroundings.facts(
     :label(label) => [:label(label)]
     :neighbors(count) => [@count_fact(node_of(subject), count, parts, edit learned, edit stated)]
     :ring(ring) if ring.count.is_only_maximum() => [:few_rings(stated.of_ring(ring))]
+    :ring(ring) if asks_for_any_loop(ring) => [
+      :ring(@any_ring(subject, ring, parts, edit stated.runs)),
+    ]
     :ring(ring) => @counted_rings(subject, ring, parts, edit learned).map(nodes => Fact.ring(nodes))
     :has_type(name) => [:has_type(name)]
     :matches(name) => [:matches(name)]
@@ -135,6 +139,31 @@ fn Surroundings.is_on_loop(self, subject: Subject) -> Bool {
     :node(node) => @blocks.is_on_loop(node)
     :edge(from, to) => @blocks.of_edge(from, to) is not none
   }
+}
+
+// The evidence for a test that asks for any loop. A node's ring leaves by its first edge that's on
+// one.
+fn Surroundings.any_ring(
+  self,
+  subject: Subject,
+  ring: Ring,
+  parts: [Question],
+  edit runs: Runs,
+) -> List<Node> {
+  (from, to) = match subject {
+    :edge(from, to) => (from, to)
+    :node(node) => {
+      exit = @graph.links_of(node).first_where(link => @blocks.of_edge(node, link.to) is not none)
+      (node, exit?.to else panic("the node is on a loop"))
+    }
+  }
+
+  if runs.ring_along(from, to) is some(kept) { return kept }
+  var learned = Answers.new()
+  var rings = @counted_rings(subject, ring, parts, edit learned)
+  found = rings.pop() else panic("a loop has a ring")
+  runs.keep(@graph, @blocks, found)
+  found
 }
 
 // `parts` has the questions for the ring's test, and then for each count in `having`.

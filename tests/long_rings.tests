@@ -1,6 +1,6 @@
 // A ring is found however long it is. No model can afford graphs of this size, so these are built
 // to have answers that are known.
-import nodetypes { Graph, Node, RuleSet, assign }
+import nodetypes { Finding, Graph, Node, RuleSet, assign }
 import random { Rng }
 
 fn ring_main(size: Size) -> Graph {
@@ -62,5 +62,39 @@ test "a node is on a ring with each pipe that runs beside its own, and on no oth
   for (least, most) in [(size, size), (3, size - 1), (size + 1, size + random_length(edit rng))] {
     is_found = not nodes_passing("here and ring {least} to {most}", graph).is_empty()
     expect is_found == sizes.any(each => least <= each <= most)
+  }
+}
+
+// The ring in a node's evidence, or in that of its branch's edge.
+fn ring_in(finding: Finding) -> List<Node> {
+  [:ring(nodes)] = (finding.facts + finding.edge_facts) else panic("the evidence has one ring")
+  nodes
+}
+
+fn shown_rings(test: Str, graph: Graph) -> List<List<Node>> {
+  rules = RuleSet.parse("rule a = {test} with (via ({test}) any, via ({test}) any)")
+  assign(rules, graph).reports.flat_map(report => {
+    if report.verdict is :typed(found) { found.evidence.map(each => ring_in(each)) } else { [] }
+  })
+}
+
+// A long ring is shared along a run, but `ring 3 to 5000` has each node search for its own.
+test "the ring that a node or an edge shows is a shortest one, from it and by the same way" (
+  seed: u64,
+) {
+  var rng = random.new(seed)
+  lengths = List.filled_by(rng.between(2, 4), _ => rng.between(1, 40))
+  var graph = parallel_pipes(edit rng, lengths)
+  for _ in 0..10 {
+    base = rng.below(graph.node_count())
+    graph.connect(base, graph.add_node("spur"))
+  }
+
+  (shared, own) = (shown_rings("ring 3+", graph), shown_rings("ring 3 to 5000", graph))
+  expect shared.map(ring => (ring[0], ring[1], ring.size))
+    == own.map(ring => (ring[0], ring[1], ring.size))
+  for ring in shared {
+    expect Set.of(ring).size == ring.size
+    for at, node in ring { expect graph.are_joined(node, ring[(at + 1) % ring.size]) }
   }
 }
