@@ -178,11 +178,13 @@ A count looks for only as many rings as it takes to settle it, so `2+ rings 3+` 
 
 A rule that spreads through rings of any size is quick where loops are small or there are none, and takes under 0.1 seconds on a chain of 30,000. **It's slow within one large mesh,** since it's tried on all of the mesh again after each step there. That includes a long ladder or a single long loop, and an upper size helps there too.
 
-A test inside a count or a ring takes about as long as it would in a helper, however deep it is. It's worked out only where it's asked, and its answers are kept until a spreading type could change them.
+A test inside a count or a ring takes about as long as it would in a helper, however deep it is, and it adds no helper to a report. It's worked out only where it's asked, and its answers are kept until a spreading type could change them. In text, branches or tests that are nested more than 100 deep are refused.
+
+Each fact in the evidence takes memory at its node. So `not (A or B)`, which is one fact however long it is, takes less than `not A and not B`, which is two.
 
 A fallback costs about what a rule does on a graph. Checking the rules takes time and memory for each pair of a fallback and a `rule`, which comes to 0.15 seconds for a thousand of each.
 
-Beside a hub, time usually grows with the square of its number of neighbors. It can grow faster if a pattern passes through the hub and then nearly fits around a small ring on each spoke, or if a ring that isn't there could pass through several hubs.
+A node may have any number of neighbors, but a hub with hundreds or thousands can be slow. Beside one, time usually grows with the square of that number. It can grow faster if a pattern passes through the hub and then nearly fits around a small ring on each spoke, or if a ring that isn't there could pass through several hubs.
 
 ## What's proved
 **It isn't proved that the right rules match a node.** These steps are only tested, and the proofs below take their results as they come:
