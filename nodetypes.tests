@@ -1,3 +1,5 @@
+import /test/networks { chain }
+
 fn rule(name: Str, test: Test) -> Rule { Rule { name, patterns: [Pattern { test }] } }
 
 // Formaldehyde, and a stray argon atom.
@@ -203,7 +205,7 @@ test "the evidence says which pattern fitted, and which node took each place" {
 // A row of nodes, with a label for each word.
 fn row(words: Str) -> Graph {
   labels = words.words().list()
-  Graph.of(labels, List.filled_by(labels.size - 1, node => (node, node + 1)))
+  Graph.of(labels, chain(labels.size))
 }
 
 test "a label or a name has to be exactly the one that's asked for" {
@@ -402,41 +404,41 @@ const with_carbon = """
   rule o = O
   """
 
-fn chain() -> Graph { row("C C O S") }
+fn molecule() -> Graph { row("C C O S") }
 
 test "a fallback types just the nodes that no rule matches, wherever it's written" {
-  expect types(with_carbon, chain()) == "end_c carbon o -"
-  expect types(with_carbon.lines().reversed().join("\n"), chain()) == "end_c carbon o -"
-  expect not assign(RuleSet.parse(with_carbon), chain()).explain(0).contains("carbon")
-  expect types("fallback a = C", chain()) == "a a - -"
+  expect types(with_carbon, molecule()) == "end_c carbon o -"
+  expect types(with_carbon.lines().reversed().join("\n"), molecule()) == "end_c carbon o -"
+  expect not assign(RuleSet.parse(with_carbon), molecule()).explain(0).contains("carbon")
+  expect types("fallback a = C", molecule()) == "a a - -"
 }
 
 test "a helper doesn't stand in a fallback's way" {
   text = "{with_carbon} helper organic = C"
-  expect types(text, chain()) == "end_c carbon o -"
-  for report in assign(RuleSet.parse(text), chain()).reports[..2] {
+  expect types(text, molecule()) == "end_c carbon o -"
+  for report in assign(RuleSet.parse(text), molecule()).reports[..2] {
     expect report.helpers.map(found => found.name) == ["organic"]
   }
 }
 
 test "a fallback is no rival on a node that's ambiguous between rules" {
-  expect types("{with_carbon} rule tip = 1 neighbor", chain()) == "end_c/tip carbon o tip"
+  expect types("{with_carbon} rule tip = 1 neighbor", molecule()) == "end_c/tip carbon o tip"
 }
 
 test "two fallbacks are rivals, unless one overrides the other" {
   text = "{with_carbon} fallback unknown = any"
-  expect types(text, chain()) == "end_c carbon/unknown o unknown"
+  expect types(text, molecule()) == "end_c carbon/unknown o unknown"
   settled = text.replace("fallback carbon", "fallback carbon overrides unknown")
-  expect types(settled, chain()) == "end_c carbon o unknown"
-  before = assign(RuleSet.parse(with_carbon), chain())
-  after = assign(RuleSet.parse(each(text, settled)), chain())
+  expect types(settled, molecule()) == "end_c carbon o unknown"
+  before = assign(RuleSet.parse(with_carbon), molecule())
+  after = assign(RuleSet.parse(each(text, settled)), molecule())
   expect after.explain(0) == before.explain(0) and after.explain(2) == before.explain(2)
 }
 
 test "a fallback or a helper may ask about a fallback" {
-  expect types("{with_carbon} fallback thio = S with (type o with (type carbon))", chain())
+  expect types("{with_carbon} fallback thio = S with (type o with (type carbon))", molecule())
     == "end_c carbon o thio"
-  typing = assign(RuleSet.parse("{with_carbon} helper generic = matches carbon"), chain())
+  typing = assign(RuleSet.parse("{with_carbon} helper generic = matches carbon"), molecule())
   expect typing.reports.map(report => report.helpers.size) == [0, 1, 0, 0]
 }
 
@@ -464,7 +466,7 @@ expect refusal("{with_carbon} fallback o = S") == "two rules are named o"
 test "fallback is only a keyword where a rule begins" {
   expect types(each("rule fallback = fallback", "fallback fallback = fallback"), row("fallback C"))
     == "fallback -"
-  expect types("rule a = C fallback b = any", chain()) == "a a b b"
+  expect types("rule a = C fallback b = any", molecule()) == "a a b b"
   expect RuleSet.parse("fallback = C") fails ParseError {
     message: "expected a name",
     offset: 9,
@@ -477,7 +479,7 @@ test "fallback is only a keyword where a rule begins" {
 test "a rule that's built as data can be a fallback" {
   rules = [Rule { ..rule("b", :anything), is_fallback: true }, rule("a", :label("C"))]
   expect RuleSet.parse("fallback b = any  rule a = C").rules == rules[..]
-  typing = assign(RuleSet.new(rules), chain())
+  typing = assign(RuleSet.new(rules), molecule())
   expect typing.type_of(1) == "a" and typing.type_of(2) == "b"
 }
 
@@ -503,7 +505,7 @@ test "a helper can't be a fallback" {
 }
 
 test "a fallback's match says that it's one, as data and in words" {
-  typing = assign(RuleSet.parse(with_carbon), chain())
+  typing = assign(RuleSet.parse(with_carbon), molecule())
   expect typing.reports[0].verdict is :typed(found) and not found.is_fallback
   expect typing.reports[1].verdict is :typed(found) and found.is_fallback
   expect typing.explain(1) == """
@@ -515,7 +517,7 @@ test "a fallback's match says that it's one, as data and in words" {
 
 test "rival fallbacks are each headed as one, and one that's overridden is reported as any rule is" {
   text = "{with_carbon} fallback unknown = any"
-  expect assign(RuleSet.parse(text), chain()).explain(1) == """
+  expect assign(RuleSet.parse(text), molecule()).explain(1) == """
     node 1 is ambiguous: carbon or unknown
       carbon matches as a fallback
         node 1: C
@@ -524,7 +526,7 @@ test "rival fallbacks are each headed as one, and one that's overridden is repor
     """
 
   settled = text.replace("fallback carbon", "fallback carbon overrides unknown")
-  typing = assign(RuleSet.parse(settled), chain())
+  typing = assign(RuleSet.parse(settled), molecule())
   expect typing.reports[1].overridden is [only] and only.loser.is_fallback
   expect typing.explain(1) == """
     node 1 has type carbon

@@ -1,7 +1,7 @@
 // Runs rules that a plain search would take minutes over, and checks each answer and its time.
 import nodetypes { Graph, Node, RuleSet, Typing, assign }
 import random
-import ./networks { Edges, branching, chain, grid, grown, pipes, without_dead_ends }
+import ./networks { Edges, branching, chain, grid, grown, pipes, ring_main, without_dead_ends }
 
 const time_limit = 10s
 
@@ -65,7 +65,7 @@ fn check_branching_pipes(side: Size) {
 // A ring main with a spur at every other node. No report lists the main, so no rule need follow it.
 fn check_spurs(size: Size) {
   spurs: Edges = List.filled_by(size / 2, at => (2 * at, size + at))
-  graph = pipes(size + spurs.size, chain(size) + [(size - 1, 0)] + spurs)
+  graph = pipes(size + spurs.size, ring_main(size) + spurs)
   link = "rule link = any with (via (not ring 3+) any)"
   check("links of a ring main", graph, link, node => node >= size or node % 2 == 0)
   check("spurs of a ring main", graph, "rule a = 0 rings 3+", node => node >= size)
@@ -102,7 +102,7 @@ fn check_any_shape(size: Int) {
 }
 
 fn check_nested_rings(size: Size) {
-  main = chain(size) + [(size - 1, 0)]
+  main = ring_main(size)
   lone_loop = "rule a = ring 3+ (1 ring 3+)"
   check("a loop that touches no other", pipes(size, main), lone_loop, _ => true)
   touched = pipes(size + 2, main + [(0, size), (size, size + 1), (size + 1, 0)])
@@ -159,8 +159,7 @@ fn check_any_nesting(depth: Int) {
 // An inner test is only worked out where it's asked, and only again if its answer could change.
 fn check_nested_work() {
   size = 200_000
-  spurred =
-    pipes(size + 2, chain(size) + [(size - 1, 0), (0, size), (size, size + 1)], [(size, "pump")])
+  spurred = pipes(size + 2, ring_main(size) + [(0, size), (size, size + 1)], [(size, "pump")])
   rule = "rule a = pump and 1+ neighbors(1 ring 3+) | any with (pump, 1+ neighbors(1 ring 3+))"
   check("a slow test beside one pump", spurred, rule, node => node == size or node == 0)
 
@@ -169,7 +168,7 @@ fn check_nested_work() {
     rule wet = source | 1+ neighbors(matches wet) and ring 3+ (1 ring 3+ (matches open))
     """
 
-  main = pipes(1000, chain(1000) + [(999, 0)], [(0, "source")])
+  main = pipes(1000, ring_main(1000), [(0, "source")])
   check("spreading around a loop that touches no other", main, rules, _ => true)
 }
 

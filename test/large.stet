@@ -1,5 +1,6 @@
 // Types large and awkward graphs, checks the answers and prints the times.
 import nodetypes { Graph, RuleSet, assign }
+import ./networks { chain, grid, pipes, ring_main }
 
 data WrongCount { title: Text, name: Text, found: Int }
 
@@ -52,13 +53,7 @@ fn check_polystyrene(units: Int) {
 }
 
 fn check_streets(side: Int) {
-  var graph = Graph.new()
-  for _ in 0..side * side {
-    node = graph.add_node("junction")
-    if node % side > 0 { graph.connect(node, node - 1) }
-    if node >= side { graph.connect(node, node - side) }
-  }
-
+  graph = pipes(side * side, grid(side))
   rules = """
     rule block = ring 4 and not ring 5 to 6
     rule inner overrides block = ring 8 (4 neighbors)
@@ -81,11 +76,7 @@ fn check_streets(side: Int) {
 
 // The type has to spread one node at a time, from the far end.
 fn check_pipeline(length: Int) {
-  var graph = Graph.of(["pipe"], [])
-  for node in 1..length {
-    graph.connect(node - 1, graph.add_node(if node == length - 1 { "source" } else { "pipe" }))
-  }
-
+  graph = pipes(length, chain(length), [(length - 1, "source")])
   check("pipeline", graph, "rule wet = source | pipe with (type wet)", [("wet", length)])
 
   // Only the node at the near end has a rule of its own.
@@ -95,9 +86,7 @@ fn check_pipeline(length: Int) {
 
 // Only one node asks, since each that did would get the whole ring as its evidence.
 fn check_ring_main(size: Int) {
-  var graph = Graph.of(["pump"], [])
-  for node in 1..size { graph.connect(node - 1, graph.add_node("pipe")) }
-  graph.connect(size - 1, 0)
+  graph = pipes(size, ring_main(size), [(0, "pump")])
   rules = """
     rule looped = pump and ring 3 to {size} and ring {size} to {size * 1000}
     rule wrong = pump and ring 3 to {size - 1}

@@ -1,4 +1,4 @@
-// Networks of any size, for the scripts here and for the tests of speed in tests/.
+// Networks of any size, for the scripts here and for the tests in src/ and tests/.
 import graph { UnionFind }
 import nodetypes { Graph }
 import random { Rng }
@@ -13,6 +13,9 @@ pub fn pipes(size: Size, edges: [(Int, Int)], others: [(Int, Str)] = []) -> Grap
 }
 
 pub fn chain(size: Size) -> Edges { List.filled_by(size - 1, node => (node, node + 1)) }
+
+// A chain whose last node is joined back to its first.
+pub fn ring_main(size: Size) -> Edges { chain(size) + [(size - 1, 0)] }
 
 // A node's number is its row times `side`, plus its column.
 pub fn grid(side: Size) -> Edges {

@@ -2,10 +2,7 @@
 // to have answers that are known.
 import nodetypes { Finding, Graph, Node, RuleSet, assign }
 import random { Rng }
-
-fn ring_main(size: Size) -> Graph {
-  Graph.of(List<Str>.filled(size, "x"), List.filled_by(size, node => (node, (node + 1) % size)))
-}
+import /test/networks { pipes, ring_main }
 
 fn nodes_in(from: Int, to: Int) -> List<Int> { List.filled_by(to - from + 1, at => from + at) }
 
@@ -15,7 +12,7 @@ fn nodes_passing(test: Str, graph: Graph) -> List<Int> {
 }
 
 test "a ring of 300 is in just the ranges that have 300" {
-  graph = ring_main(300)
+  graph = pipes(300, ring_main(300))
   for test in ["ring 3 to 1000", "ring 3 to 300", "ring 300"] {
     expect nodes_passing(test, graph) == nodes_in(0, 299)
   }
@@ -24,7 +21,7 @@ test "a ring of 300 is in just the ranges that have 300" {
 }
 
 test "an edge across a ring of 300 leaves rings of 101 and 201" {
-  var graph = ring_main(300)
+  var graph = pipes(300, ring_main(300))
   graph.connect(0, 100)
   expect nodes_passing("ring 101", graph) == nodes_in(0, 100)
   expect nodes_passing("ring 201", graph) == [0] + nodes_in(100, 299)

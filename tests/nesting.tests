@@ -1,6 +1,6 @@
 // A test that's inside another means what it would in a helper, but its report shows no helper.
 import nodetypes { RuleSet, assign }
-import /test/networks { chain, pipes }
+import /test/networks { chain, pipes, ring_main }
 
 test "a count inside a count is stated as it was written" {
   rules = RuleSet.parse("rule near = source or 1+ neighbors(source or 1+ neighbors(source))")
@@ -14,7 +14,7 @@ test "a count inside a count is stated as it was written" {
 }
 
 test "a ring inside a ring adds no helper to a report" {
-  typing = assign(RuleSet.parse("rule a = ring 3+ (1 ring 3+)"), pipes(4, chain(4) + [(3, 0)]))
+  typing = assign(RuleSet.parse("rule a = ring 3+ (1 ring 3+)"), pipes(4, ring_main(4)))
   expect typing.explain(0) == "node 0 has type a\n  a matches\n    node 0: ring [0, 1, 2, 3]"
 }
 
