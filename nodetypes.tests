@@ -1,13 +1,4 @@
-import /test/networks { chain }
-
-fn rule(name: Str, test: Test) -> Rule { Rule { name, patterns: [Pattern { test }] } }
-
-// Formaldehyde, and a stray argon atom.
-fn sample() -> Graph {
-  var graph = Graph.of(["C", "H", "H", "O", "Ar"], [(0, 1), (0, 2)])
-  graph.connect(0, 3, "double")
-  graph
-}
+import ./tests/support { refusal, row, rule, sample, types }
 
 test "a node is typed, ambiguous or untyped" {
   typing = assign(
@@ -57,17 +48,6 @@ test "a graph may be empty, and so may the rules" {
 
 expect RuleSet.new([rule("a", :anything), rule("a", :label("C"))]) fails :repeated_name("a")
 
-// Each node's type, or its rivals with slashes between them, or a dash.
-fn types(rules_text: Str, graph: Graph) -> Text {
-  assign(RuleSet.parse(rules_text), graph).reports
-    .map(report => match report.verdict {
-      :typed(found) => found.name
-      :ambiguous(rivals) => rivals.map(rival => rival.name).join("/")
-      :untyped => "-"
-    })
-    .join(" ")
-}
-
 test "rules can be written as text" {
   text = """
     rule carbonyl = C and 1 neighbor(via double O) and 0 to 2 neighbors(H)
@@ -77,12 +57,10 @@ test "rules can be written as text" {
   expect types(text, sample()) == "carbonyl end end end -"
 }
 
-fn carbon_monoxide() -> Graph { Graph.of(["C", "O"], [(0, 1)]) }
-
 test "a comment ends with its line, however that ends" {
   (first, second) = (each("\r", "\n", "\r\n"), each("\r", "\n", "\r\n"))
   text = "rule c = C # carbon{first}rule co overrides c = C with (O){second}rule o = O"
-  expect types(text, carbon_monoxide()) == "co o"
+  expect types(text, row("C O")) == "co o"
 }
 
 test "each kind of line ending counts as one line in an error" {
@@ -103,7 +81,7 @@ test "each kind of line ending counts as one line in an error" {
 }
 
 test "a byte order mark at the very start is ignored, and takes up no column" {
-  expect types("\u{feff}# atoms\r\nrule c = C", carbon_monoxide()) == "c -"
+  expect types("\u{feff}# atoms\r\nrule c = C", row("C O")) == "c -"
   expect RuleSet.parse("\u{feff}").rules.is_empty()
   expect RuleSet.parse("\u{feff}rule x = =") fails ParseError {
     line: 1,
@@ -140,11 +118,6 @@ test "a byte order mark anywhere else is an ordinary character" {
 test "a line ending or a byte order mark in quotes is part of the label" {
   graph = Graph.of(["x\ry", "x\ny", "\u{feff}z", "z"], [])
   expect types("rule a = \"x\ry\" or \"\u{feff}z\"", graph) == "a - a -"
-}
-
-fn refusal(rules_text: Str) -> Text {
-  _ = RuleSet.parse(rules_text) catch e { return "{e}" }
-  "accepted"
 }
 
 test "an override applies only where its rule matches, and is reported" {
@@ -200,12 +173,6 @@ test "the evidence says which pattern fitted, and which node took each place" {
   expect assign(RuleSet.parse(text), sample()).reports[2].verdict is :typed(found)
     and (found.name, found.rule, found.pattern) == ("aldehyde_h", 0, 1)
     and found.evidence == evidence
-}
-
-// A row of nodes, with a label for each word.
-fn row(words: Str) -> Graph {
-  labels = words.words().list()
-  Graph.of(labels, chain(labels.size))
 }
 
 test "a label or a name has to be exactly the one that's asked for" {
@@ -307,7 +274,7 @@ test "a refusal's advice can be followed as it's written" {
   expect refusal("{start} type \"C.3\" and ring 6")
     == `a rule depends on its own absence: "C.ar" asks for type "C.3", which "C.ar" overrides `
       + `(to ignore overrides, write: matches "C.3")`
-  expect types("{start} matches \"C.3\" and ring 6", carbon_monoxide()) == "C.3 -"
+  expect types("{start} matches \"C.3\" and ring 6", row("C O")) == "C.3 -"
 }
 
 test "a refusal quotes the names that need it, but not in its data" {

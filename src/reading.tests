@@ -1,4 +1,4 @@
-fn parsed(text: Str) -> Test { read_rules("rule a = {text}")[0].patterns[0].test }
+import /tests/support { parsed }
 
 fn complaint(text: Str) -> Text {
   _ = read_rules(text) catch e { return "{e.line}:{e.column} {e.message}" }

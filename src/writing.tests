@@ -1,7 +1,6 @@
 import random { Rng }
-import ./reading { read_rules }
-
-fn read_back(text: Str) -> Test { read_rules("rule a = {text}")[0].patterns[0].test }
+import /tests/support { parsed }
+import /tests/worlds { random_count }
 
 test "a test is written as it was read" {
   text = each(
@@ -14,21 +13,16 @@ test "a test is written as it was read" {
     "2 neighbors(via (double and not ring 3+) any) or 1 neighbor(via (double) O)",
   )
 
-  expect test_text(read_back(text)) == text
+  expect test_text(parsed(text)) == text
 }
 
 test "any label reads back the same" (label: Text) {
-  expect read_back(test_text(:label(label))) == :label(label)
+  expect parsed(test_text(:label(label))) == :label(label)
 }
 
 const awkward_words: List<Text> = ["C", "not", "via", "3-way", "", "a b", `"\`, "#", "Straße"]
 
 fn random_word(edit rng: Rng) -> Text { awkward_words[rng.below(awkward_words.size)] }
-
-fn random_count(edit rng: Rng) -> Count {
-  least = rng.below(3)
-  Count { least, most: if rng.chance(0.5) { least + rng.below(3) } else { none } }
-}
 
 fn random_holding(edit rng: Rng, depth: Int) -> Holding {
   count = random_count(edit rng)
@@ -75,16 +69,12 @@ test "any test reads back the same" (seed: u64) {
   var rng = random.new(seed)
   for _ in 0..10 {
     test = random_test(edit rng, 3)
-    expect read_back(test_text(test)) == test
+    expect parsed(test_text(test)) == test
   }
 }
 
 expect fact_text(:ring([3, 2, 1])) == "ring [3, 2, 1]"
 expect test_text(:all_of([])) == "any" and test_text(:any_of([])) == "not any"
 
-expect test_text(:neighbors(NeighborCount {
-  least: 1,
-  most: 1,
-  via: "a",
-  edge: read_back("b or c"),
-})) == "1 neighbor(via (a and (b or c)) any)"
+expect test_text(:neighbors(NeighborCount { least: 1, most: 1, via: "a", edge: parsed("b or c") }))
+  == "1 neighbor(via (a and (b or c)) any)"

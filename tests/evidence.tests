@@ -4,8 +4,8 @@ import nodetypes {
   Test, assign,
 }
 import random
-import ./agreement { only, survivors }
 import ./model { Matches, View, all_matches, is_ring, neighbors, rings_of }
+import ./support { only, survivors }
 import ./worlds { World, random_edge_test, random_rules, random_rules_with_fallbacks, random_world }
 
 fn is_true(view: View, node: Int, fact: Fact) -> Bool {

@@ -1,7 +1,7 @@
 // Adding fallbacks must never disturb what the other rules say.
 import nodetypes { RuleSet, assign }
 import random
-import ./agreement { survivors }
+import ./support { survivors }
 import ./worlds { random_large_world, random_rules_with_fallbacks, random_world }
 
 test "a node that the rules type has the same type or rivals once fallbacks are added" (seed: u64) {

@@ -1,8 +1,9 @@
 // How rules are laid out on lines never changes what they say, and nor does a byte order mark
 // before them. These tests take some tokens, and compare what's read from any layout of them with
 // what's read when they're on one line.
-import nodetypes { ParseError, Rule, RuleError, RuleSet }
+import nodetypes { ParseError, RuleSet }
 import random { Rng }
+import ./support { Outcome, outcome, quoted }
 
 const mark = "\u{feff}"
 
@@ -87,19 +88,6 @@ fn error_after(before: Str, message: Str) -> ParseError {
   ParseError { message, offset: before.size, line, column }
 }
 
-type Outcome = accepted(List<Rule>) | refused(RuleError) | unreadable(ParseError)
-
-fn outcome(text: Str) -> Outcome {
-  rule_set = RuleSet.parse(text) catch e {
-    return match e {
-      RuleError(error) => :refused(error)
-      ParseError(error) => :unreadable(error)
-    }
-  }
-
-  :accepted(rule_set.rules)
-}
-
 // The same as on one line, except that a syntax error moves with its token.
 fn expected_outcome(tokens: [Text], page: Page) -> Outcome {
   plain = lay_out(tokens, List.filled(tokens.size + 1, " "))
@@ -131,8 +119,7 @@ test "any layout gives the same rules, the same refusal, or an error at the same
 test "whatever could lie between tokens is kept exactly in quotes" (seed: u64) {
   var rng = random.new(seed)
   word = random_gap(edit rng, 1) + random_gap(edit rng, 1)
-  quoted = "\"{word.replace(`\`, `\\`).replace(`"`, `\"`)}\""
-  rule = RuleSet.parse("rule {quoted} = {quoted}").rules[0]
+  rule = RuleSet.parse("rule {quoted(word)} = {quoted(word)}").rules[0]
   expect rule.name == word and rule.patterns[0].test == :label(word)
 }
 

@@ -1,31 +1,25 @@
 // A ring is found however long it is. No model can afford graphs of this size, so these are built
 // to have answers that are known.
-import nodetypes { Finding, Graph, Node, RuleSet, assign }
+import nodetypes { Finding, Graph, Node }
 import random { Rng }
 import /test/networks { pipes, ring_main }
-
-fn nodes_in(from: Int, to: Int) -> List<Int> { List.filled_by(to - from + 1, at => from + at) }
-
-fn nodes_passing(test: Str, graph: Graph) -> List<Int> {
-  typing = assign(RuleSet.parse("rule a = {test}"), graph)
-  nodes_in(0, graph.node_count() - 1).filter(node => typing.type_of(node) == "a")
-}
+import ./support { assign_one, nodes_in, passing }
 
 test "a ring of 300 is in just the ranges that have 300" {
   graph = pipes(300, ring_main(300))
   for test in ["ring 3 to 1000", "ring 3 to 300", "ring 300"] {
-    expect nodes_passing(test, graph) == nodes_in(0, 299)
+    expect passing(test, graph) == nodes_in(0, 299)
   }
 
-  for test in ["ring 3 to 299", "ring 301 to 1000"] { expect nodes_passing(test, graph).is_empty() }
+  for test in ["ring 3 to 299", "ring 301 to 1000"] { expect passing(test, graph).is_empty() }
 }
 
 test "an edge across a ring of 300 leaves rings of 101 and 201" {
   var graph = pipes(300, ring_main(300))
   graph.connect(0, 100)
-  expect nodes_passing("ring 101", graph) == nodes_in(0, 100)
-  expect nodes_passing("ring 201", graph) == [0] + nodes_in(100, 299)
-  expect nodes_passing("ring 300", graph).is_empty()
+  expect passing("ring 101", graph) == nodes_in(0, 100)
+  expect passing("ring 201", graph) == [0] + nodes_in(100, 299)
+  expect passing("ring 300", graph).is_empty()
 }
 
 // From 1 to 512, with as many short ones as long.
@@ -57,7 +51,7 @@ test "a node is on a ring with each pipe that runs beside its own, and on no oth
   sizes = lengths[1..].map(length => lengths[0] + length + 2)
   size = sizes[rng.below(sizes.size)]
   for (least, most) in [(size, size), (3, size - 1), (size + 1, size + random_length(edit rng))] {
-    is_found = not nodes_passing("here and ring {least} to {most}", graph).is_empty()
+    is_found = not passing("here and ring {least} to {most}", graph).is_empty()
     expect is_found == sizes.any(each => least <= each <= most)
   }
 }
@@ -69,8 +63,7 @@ fn ring_in(finding: Finding) -> List<Node> {
 }
 
 fn shown_rings(test: Str, graph: Graph) -> List<List<Node>> {
-  rules = RuleSet.parse("rule a = {test} with (via ({test}) any, via ({test}) any)")
-  assign(rules, graph).reports.flat_map(report => {
+  assign_one("{test} with (via ({test}) any, via ({test}) any)", graph).reports.flat_map(report => {
     if report.verdict is :typed(found) { found.evidence.map(each => ring_in(each)) } else { [] }
   })
 }

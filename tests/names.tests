@@ -2,6 +2,7 @@
 // names are, a refusal spells them as the rules did, if those only used quotes where they had to.
 import nodetypes { RuleError, RuleSet }
 import random { Rng }
+import ./support { outcome, quoted }
 
 // Rules for each kind of refusal that text can get, and for each kind of need in a circle.
 const faulty_rules: List<Text> = [
@@ -53,14 +54,8 @@ fn random_names(edit rng: Rng, other_piece: Str) -> List<Text> {
 
 // It's the reader that decides whether a name needs quotes.
 fn spelling(name: Str) -> Text {
-  quoted = "\"{name.replace(`\`, `\\`).replace(`"`, `\"`)}\""
-  rule_set = RuleSet.parse("rule {name} = C") catch _ { return quoted }
-  if rule_set.rules[0].name == name { name } else { quoted }
-}
-
-fn refusal(text: Str) -> RuleError {
-  _ = RuleSet.parse(text) catch RuleError(error) { return error }
-  panic("these rules have a fault")
+  rule_set = RuleSet.parse("rule {name} = C") catch _ { return quoted(name) }
+  if rule_set.rules[0].name == name { name } else { quoted(name) }
 }
 
 // A new kind of refusal has to be added here, and then needs a line in `faulty_rules` too.
@@ -87,7 +82,8 @@ test "a refusal's text spells each name as a rule would, and its data has the na
   for template in faulty_rules {
     names = random_names(edit rng, other_piece)
     spellings = names.map(name => spelling(name))
-    (plain, error) = (refusal(template), refusal(filled_in(template, spellings)))
+    :refused(plain) = outcome(template) else panic("these rules have a fault")
+    :refused(error) = outcome(filled_in(template, spellings)) else panic("so have these")
     expect names_in(error) == names_in(plain).map(name => filled_in(name, names))
     expect "{error}" == filled_in("{plain}", spellings)
   }

@@ -1,7 +1,7 @@
 // The package has to refuse the rules that have a fault, and accept all the others.
 import nodetypes { Branch, Count, NeighborCount, Pattern, Ring, Rule, RuleSet, Test }
 import random { Rng }
-import ./agreement { expect_agreement }
+import ./comparison { expect_agreement }
 import ./faults { are_sound, have_fault }
 import ./worlds { draft_rules, random_world }
 

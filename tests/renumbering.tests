@@ -1,11 +1,11 @@
 import nodetypes { Report, RuleSet, assign }
 import random { Rng }
-import ./agreement { survivors }
+import ./support { survivors }
 import ./worlds {
   Edge, World, random_large_world, random_rules, random_rules_with_fallbacks, random_world,
 }
 
-fn outcome(report: Report) -> [List<Text>; 3] {
+fn sorted_names(report: Report) -> [List<Text>; 3] {
   [
     survivors(report).map(found => found.name).sorted(),
     report.overridden.map(each => each.loser.name).sorted(),
@@ -25,7 +25,9 @@ fn expect_order_is_ignored(edit rng: Rng, world: World, rule_set: RuleSet) {
 
   before = assign(rule_set, world.graph()).reports
   after = assign(RuleSet.new(rules), World { labels, edges }.graph()).reports
-  for node, number in numbers { expect outcome(after[number]) == outcome(before[node]) }
+  for node, number in numbers {
+    expect sorted_names(after[number]) == sorted_names(before[node])
+  }
 }
 
 test "the order of nodes, edges and rules never changes a type" (seed: u64) {

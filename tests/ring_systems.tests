@@ -1,5 +1,6 @@
 // Counts of rings, what rings hold and which edges are on them, in graphs whose answers are known.
 import nodetypes { Fact, Finding, Graph, ParseError, RuleSet, assign }
+import ./support { assign_one, nodes_in, passing, refusal }
 
 // A graph with edges along each path. Nodes are labeled C and edges aren't, unless they're listed.
 fn graph_of(paths: [List<Int>], labels: [(Int, Str)] = [], doubles: [(Int, Int)] = []) -> Graph {
@@ -27,30 +28,15 @@ fn network() -> Graph {
   graph_of([[0, 1, 2, 3, 7, 6, 5, 4, 0], [1, 5], [2, 6], [7, 8, 9, 10, 11, 8]], [(0, "source")])
 }
 
-fn nodes_in(from: Int, to: Int) -> List<Int> { List.filled_by(to - from + 1, at => from + at) }
-
-fn passing(patterns: Str, graph: Graph) -> List<Int> {
-  typing = assign(RuleSet.parse("rule a = {patterns}"), graph)
-  nodes_in(0, graph.node_count() - 1).filter(node => typing.type_of(node) == "a")
-}
-
 // Node 0's evidence in words, with a line for each place of the pattern.
 fn reasons(pattern: Str, graph: Graph) -> List<Text> {
-  assign(RuleSet.parse("rule a = {pattern}"), graph)
-    .explain(0)
-    .lines()[2..]
-    .map(line => { Text(line.trim()) })
+  assign_one(pattern, graph).explain(0).lines()[2..].map(line => Text(line.trim()))
 }
 
 fn evidence(pattern: Str, graph: Graph) -> List<Finding> {
-  verdict = assign(RuleSet.parse("rule a = {pattern}"), graph).reports[0].verdict
+  verdict = assign_one(pattern, graph).reports[0].verdict
   :typed(found) = verdict else panic("node 0 should pass")
   found.evidence
-}
-
-fn refusal(patterns: Str) -> Text {
-  _ = RuleSet.parse("rule a = {patterns}") catch e { return "{e}" }
-  "accepted"
 }
 
 const own_absence = "a rule depends on its own absence: a needs the absence of a"
@@ -88,8 +74,9 @@ test "two rings of one size keep their order in a report, with side groups besid
 
 test "a maximum on a count of rings asks for an absence, and one on their size doesn't" {
   expect passing("source | 0 rings 4 (not matches a)", network()) == [0, 4]
-  expect refusal(each("1 ring 6 (matches a)", "0 rings 6 (type a)")) == own_absence
-  expect refusal("2+ rings 3 to 6 (matches a)") == "accepted"
+  expect refusal(each("rule a = 1 ring 6 (matches a)", "rule a = 0 rings 6 (type a)"))
+    == own_absence
+  expect refusal("rule a = 2+ rings 3 to 6 (matches a)") == "accepted"
 }
 
 fn quinoline() -> Graph { naphthalene([(6, "N")]) }
@@ -108,8 +95,8 @@ test "one node may serve several counts, and a ring uses up none of a pattern's 
 test "a type spreads through what a ring holds, and a maximum there asks for an absence" {
   expect passing("source | ring 4 having (1+ nodes(matches a))", network()) == nodes_in(0, 7)
   expect passing("source | ring 4 having (2+ nodes(matches a))", network()) == [0]
-  expect refusal("ring 6 having (0 to 2 nodes(matches a))") == own_absence
-  expect refusal("0 rings 6 having (0 to 2 nodes(matches a))") == "accepted"
+  expect refusal("rule a = ring 6 having (0 to 2 nodes(matches a))") == own_absence
+  expect refusal("rule a = 0 rings 6 having (0 to 2 nodes(matches a))") == "accepted"
 }
 
 fn benzoquinone() -> Graph {
@@ -155,8 +142,8 @@ test "a branch's evidence has the rings by which its edge passed" {
 
 test "a type spreads along tested edges, and not in an edge test asks for an absence" {
   expect passing("source | any with (via (ring 3+) matches a)", network()) == nodes_in(0, 7)
-  expect refusal("any with (via (not ring 6 (matches a)) any)") == own_absence
-  expect refusal("any with (via (ring 6 (matches a)) any)") == "accepted"
+  expect refusal("rule a = any with (via (not ring 6 (matches a)) any)") == own_absence
+  expect refusal("rule a = any with (via (ring 6 (matches a)) any)") == "accepted"
 }
 
 test "an edge test can't ask about a node" {
@@ -170,7 +157,7 @@ test "the evidence in README.md is as it's shown" {
     == ["node 0: {rings}, 0 rings 5", "node 1 beside 0 via ({rings}): C"]
 }
 
-test "the new words still need no quotes" {
+test "rings, having, nodes and edges need no quotes as labels or names" {
   rules = RuleSet.parse("rule rings = having or edges  rule nodes = node or edge and not ring 3")
   typing = assign(rules, Graph.of(["having", "edge"], []))
   expect typing.type_of(0) == "rings" and typing.type_of(1) == "nodes"
