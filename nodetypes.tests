@@ -46,8 +46,6 @@ test "a graph may be empty, and so may the rules" {
   expect assign(RuleSet.new([]), sample()).untyped_nodes() == [0, 1, 2, 3, 4]
 }
 
-expect RuleSet.new([rule("a", :anything), rule("a", :label("C"))]) fails :repeated_name("a")
-
 test "rules can be written as text" {
   text = """
     rule carbonyl = C and 1 neighbor(via double O) and 0 to 2 neighbors(H)
@@ -55,69 +53,6 @@ test "rules can be written as text" {
     """
 
   expect types(text, sample()) == "carbonyl end end end -"
-}
-
-test "a comment ends with its line, however that ends" {
-  (first, second) = (each("\r", "\n", "\r\n"), each("\r", "\n", "\r\n"))
-  text = "rule c = C # carbon{first}rule co overrides c = C with (O){second}rule o = O"
-  expect types(text, row("C O")) == "co o"
-}
-
-test "each kind of line ending counts as one line in an error" {
-  message = "expected a label or a test"
-  expect RuleSet.parse("rule c = C\rrule o = O\r\nrule x = =") fails ParseError {
-    message,
-    line: 3,
-    column: 10,
-    offset: 32,
-  }
-
-  expect RuleSet.parse("rule c = C\n\rrule x = =") fails ParseError {
-    message,
-    line: 3,
-    column: 10,
-    offset: 21,
-  }
-}
-
-test "a byte order mark at the very start is ignored, and takes up no column" {
-  expect types("\u{feff}# atoms\r\nrule c = C", row("C O")) == "c -"
-  expect RuleSet.parse("\u{feff}").rules.is_empty()
-  expect RuleSet.parse("\u{feff}rule x = =") fails ParseError {
-    line: 1,
-    column: 10,
-    offset: 12,
-    ..,
-  }
-}
-
-test "a byte order mark anywhere else is an ordinary character" {
-  message = `expected "rule", "helper" or "fallback"`
-  expect RuleSet.parse("rule c = C\n\u{feff}rule o = O") fails ParseError {
-    message,
-    line: 2,
-    column: 1,
-    offset: 11,
-  }
-
-  expect RuleSet.parse("\u{feff}\u{feff}rule c = C") fails ParseError {
-    message,
-    line: 1,
-    column: 1,
-    offset: 3,
-  }
-
-  expect RuleSet.parse(" \u{feff}rule c = C") fails ParseError {
-    message,
-    line: 1,
-    column: 2,
-    offset: 1,
-  }
-}
-
-test "a line ending or a byte order mark in quotes is part of the label" {
-  graph = Graph.of(["x\ry", "x\ny", "\u{feff}z", "z"], [])
-  expect types("rule a = \"x\ry\" or \"\u{feff}z\"", graph) == "a - a -"
 }
 
 test "an override applies only where its rule matches, and is reported" {
@@ -142,13 +77,6 @@ test "overrides don't chain, but an overridden rule still overrides" {
     """
 
   expect types(text, Graph.of(["all", "ends"], [])) == "a a/c"
-}
-
-test "overrides have to name rules, and can't go in a circle" {
-  expect refusal("rule a overrides b = C") == "a mentions b, but no rule has that name"
-  expect refusal("rule a overrides a = C") == "these rules would cancel each other: a overrides a"
-  expect refusal("rule a overrides b = C  rule b overrides c = C  rule c overrides a = C")
-    == "these rules would cancel each other: a overrides b overrides c overrides a"
 }
 
 test "a ring is its own evidence" {
@@ -234,58 +162,6 @@ test "a type spreads across the largest ring that a range allows" {
   expect types(text, octagon) == "a - - - a - - - a"
 }
 
-test "rules that depend on their own absence are refused" {
-  expect refusal(
-    each(
-      "rule a = not type a",
-      "rule a = C with (not matches a)",
-      "rule a = 0 neighbors(type a)",
-      "rule a = 2 neighbors(type a)",
-      "rule a = not 2 neighbors(type a)",
-      "rule a = not ring 3 (type a)",
-    )
-  ) == "a rule depends on its own absence: a needs the absence of a"
-  expect refusal("rule a = not type b  rule b = C with (type a)")
-    == "a rule depends on its own absence: a needs the absence of b; b needs a"
-}
-
-test "two absences in one test cancel out" {
-  expect refusal(
-    each(
-      "rule a = s | not not matches a",
-      "rule a = s | not ring 3 (not matches a)",
-      "rule a = s | not 0 to 1 neighbors(matches a)",
-      "rule a = s | 0 neighbors(not type a)",
-    )
-  ) == "accepted"
-}
-
-test "a rule can't need a type that it would override" {
-  expect RuleSet.parse("rule a = C  rule b overrides a = type a") fails :own_absence([
-    Need { rule: "b", on: "b", kind: :overriding("a") },
-  ])
-  expect refusal("rule a = C  rule b overrides a = type c  rule c = H with (type a)")
-    == "a rule depends on its own absence: c asks for type a, which b overrides "
-      + "(to ignore overrides, write: matches a); b needs c"
-}
-
-test "a refusal's advice can be followed as it's written" {
-  start = "rule \"C.3\" = C\nrule \"C.ar\" overrides \"C.3\" ="
-  expect refusal("{start} type \"C.3\" and ring 6")
-    == `a rule depends on its own absence: "C.ar" asks for type "C.3", which "C.ar" overrides `
-      + `(to ignore overrides, write: matches "C.3")`
-  expect types("{start} matches \"C.3\" and ring 6", row("C O")) == "C.3 -"
-}
-
-test "a refusal quotes the names that need it, but not in its data" {
-  misspelled = "rule tap = C\nrule b = type \"tap \""
-  expect refusal(misspelled) == `b mentions "tap ", but no rule has that name`
-  expect RuleSet.parse(misspelled) fails :unknown_name(Mention { rule: "b", name: "tap " })
-  expect refusal("rule \"ring\" = C\nrule \"ring\" = O") == `two rules are named "ring"`
-  expect refusal(`rule "3\"" overrides "3\"" = C`)
-    == `these rules would cancel each other: "3\"" overrides "3\""`
-}
-
 test "a rule may need a type to be gone, and take it away itself" {
   text = """
     rule dry = pipe or shut
@@ -294,9 +170,6 @@ test "a rule may need a type to be gone, and take it away itself" {
 
   expect types(text, row("source pipe pipe pipe shut pipe pipe")) == "wet wet wet wet dry dry dry"
 }
-
-expect refusal("rule a = C  helper a = N") == "two rules are named a"
-expect refusal("rule a = C with (type b)") == "a mentions b, but no rule has that name"
 
 test "dead ends are found from their tips inward, and the evidence stays true" {
   // A triangle, with a road of three more nodes that leads nowhere.
@@ -320,13 +193,6 @@ test "a helper names a pattern for other rules, and is nobody's rival" {
   expect types(text, graph) == "- carbon - carbon carbon plain_h"
   expect assign(RuleSet.parse(text), graph).reports[1].helpers.map(found => found.name)
     == ["beside_oxygen"]
-}
-
-test "a helper can't be used as a type" {
-  expect refusal(each("helper h = C  rule a = type h", "helper h = C  rule a overrides h = C"))
-    == "a uses the helper h as a type, but it only has matches"
-  expect refusal("rule a = C  helper h overrides a = C")
-    == "h is a helper, so it can't override a type"
 }
 
 test "a report can be put into words" {

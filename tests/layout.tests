@@ -1,9 +1,74 @@
 // How rules are laid out on lines never changes what they say, and nor does a byte order mark
-// before them. These tests take some tokens, and compare what's read from any layout of them with
-// what's read when they're on one line.
-import nodetypes { ParseError, RuleSet }
+// before them.
+import nodetypes { Graph, ParseError, RuleSet }
 import random { Rng }
-import ./support { Outcome, outcome, quoted }
+import ./support { Outcome, outcome, quoted, row, types }
+
+test "a comment ends with its line, however that ends" {
+  (first, second) = (each("\r", "\n", "\r\n"), each("\r", "\n", "\r\n"))
+  text = "rule c = C # carbon{first}rule co overrides c = C with (O){second}rule o = O"
+  expect types(text, row("C O")) == "co o"
+}
+
+test "each kind of line ending counts as one line in an error" {
+  message = "expected a label or a test"
+  expect RuleSet.parse("rule c = C\rrule o = O\r\nrule x = =") fails ParseError {
+    message,
+    line: 3,
+    column: 10,
+    offset: 32,
+  }
+
+  expect RuleSet.parse("rule c = C\n\rrule x = =") fails ParseError {
+    message,
+    line: 3,
+    column: 10,
+    offset: 21,
+  }
+}
+
+test "a byte order mark at the very start is ignored, and takes up no column" {
+  expect types("\u{feff}# atoms\r\nrule c = C", row("C O")) == "c -"
+  expect RuleSet.parse("\u{feff}").rules.is_empty()
+  expect RuleSet.parse("\u{feff}rule x = =") fails ParseError {
+    line: 1,
+    column: 10,
+    offset: 12,
+    ..,
+  }
+}
+
+test "a byte order mark anywhere else is an ordinary character" {
+  message = `expected "rule", "helper" or "fallback"`
+  expect RuleSet.parse("rule c = C\n\u{feff}rule o = O") fails ParseError {
+    message,
+    line: 2,
+    column: 1,
+    offset: 11,
+  }
+
+  expect RuleSet.parse("\u{feff}\u{feff}rule c = C") fails ParseError {
+    message,
+    line: 1,
+    column: 1,
+    offset: 3,
+  }
+
+  expect RuleSet.parse(" \u{feff}rule c = C") fails ParseError {
+    message,
+    line: 1,
+    column: 2,
+    offset: 1,
+  }
+}
+
+test "a line ending or a byte order mark in quotes is part of the label" {
+  graph = Graph.of(["x\ry", "x\ny", "\u{feff}z", "z"], [])
+  expect types("rule a = \"x\ry\" or \"\u{feff}z\"", graph) == "a - a -"
+}
+
+// The rest of these tests take some tokens, and compare what's read from any layout of them with
+// what's read when they're on one line.
 
 const mark = "\u{feff}"
 

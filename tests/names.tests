@@ -1,8 +1,25 @@
 // A name that's copied from a refusal into a rule has to read back as that name. So whatever the
 // names are, a refusal spells them as the rules did, if those only used quotes where they had to.
-import nodetypes { RuleError, RuleSet }
+import nodetypes { Mention, RuleError, RuleSet }
 import random { Rng }
-import ./support { outcome, quoted }
+import ./support { outcome, quoted, refusal, row, types }
+
+test "a refusal's advice can be followed as it's written" {
+  start = "rule \"C.3\" = C\nrule \"C.ar\" overrides \"C.3\" ="
+  expect refusal("{start} type \"C.3\" and ring 6")
+    == `a rule depends on its own absence: "C.ar" asks for type "C.3", which "C.ar" overrides `
+      + `(to ignore overrides, write: matches "C.3")`
+  expect types("{start} matches \"C.3\" and ring 6", row("C O")) == "C.3 -"
+}
+
+test "a refusal quotes the names that need it, but not in its data" {
+  misspelled = "rule tap = C\nrule b = type \"tap \""
+  expect refusal(misspelled) == `b mentions "tap ", but no rule has that name`
+  expect RuleSet.parse(misspelled) fails :unknown_name(Mention { rule: "b", name: "tap " })
+  expect refusal("rule \"ring\" = C\nrule \"ring\" = O") == `two rules are named "ring"`
+  expect refusal(`rule "3\"" overrides "3\"" = C`)
+    == `these rules would cancel each other: "3\"" overrides "3\""`
+}
 
 // Rules for each kind of refusal that text can get, and for each kind of need in a circle.
 const faulty_rules: List<Text> = [

@@ -1,9 +1,63 @@
 // The package has to refuse the rules that have a fault, and accept all the others.
-import nodetypes { Branch, Count, NeighborCount, Pattern, Ring, Rule, RuleSet, Test }
+import nodetypes { Branch, Count, Need, NeighborCount, Pattern, Ring, Rule, RuleSet, Test }
 import random { Rng }
 import ./comparison { expect_agreement }
 import ./faults { are_sound, have_fault }
+import ./support { refusal, rule }
 import ./worlds { draft_rules, random_world }
+
+expect RuleSet.new([rule("a", :anything), rule("a", :label("C"))]) fails :repeated_name("a")
+expect refusal("rule a = C  helper a = N") == "two rules are named a"
+expect refusal("rule a = C with (type b)") == "a mentions b, but no rule has that name"
+
+test "overrides have to name rules, and can't go in a circle" {
+  expect refusal("rule a overrides b = C") == "a mentions b, but no rule has that name"
+  expect refusal("rule a overrides a = C") == "these rules would cancel each other: a overrides a"
+  expect refusal("rule a overrides b = C  rule b overrides c = C  rule c overrides a = C")
+    == "these rules would cancel each other: a overrides b overrides c overrides a"
+}
+
+test "a helper can't be used as a type" {
+  expect refusal(each("helper h = C  rule a = type h", "helper h = C  rule a overrides h = C"))
+    == "a uses the helper h as a type, but it only has matches"
+  expect refusal("rule a = C  helper h overrides a = C")
+    == "h is a helper, so it can't override a type"
+}
+
+test "rules that depend on their own absence are refused" {
+  expect refusal(
+    each(
+      "rule a = not type a",
+      "rule a = C with (not matches a)",
+      "rule a = 0 neighbors(type a)",
+      "rule a = 2 neighbors(type a)",
+      "rule a = not 2 neighbors(type a)",
+      "rule a = not ring 3 (type a)",
+    )
+  ) == "a rule depends on its own absence: a needs the absence of a"
+  expect refusal("rule a = not type b  rule b = C with (type a)")
+    == "a rule depends on its own absence: a needs the absence of b; b needs a"
+}
+
+test "two absences in one test cancel out" {
+  expect refusal(
+    each(
+      "rule a = s | not not matches a",
+      "rule a = s | not ring 3 (not matches a)",
+      "rule a = s | not 0 to 1 neighbors(matches a)",
+      "rule a = s | 0 neighbors(not type a)",
+    )
+  ) == "accepted"
+}
+
+test "a rule can't need a type that it would override" {
+  expect RuleSet.parse("rule a = C  rule b overrides a = type a") fails :own_absence([
+    Need { rule: "b", on: "b", kind: :overriding("a") },
+  ])
+  expect refusal("rule a = C  rule b overrides a = type c  rule c = H with (type a)")
+    == "a rule depends on its own absence: c asks for type a, which b overrides "
+      + "(to ignore overrides, write: matches a); b needs c"
+}
 
 // Returns the rule set, if it was accepted.
 fn expect_fair_hearing(rules: [Rule]) -> RuleSet? {
@@ -36,11 +90,11 @@ test "rules with fallbacks are refused exactly if they have a fault, or else hav
   world = random_world(edit rng)
   for _ in 0..50 {
     var rules = draft_rules(edit rng, should_spread: rng.chance(0.5))
-    for edit rule in rules {
-      rule.is_fallback = rng.chance(0.5)
+    for edit draft in rules {
+      draft.is_fallback = rng.chance(0.5)
 
       // Or else nearly all would be refused for an override.
-      if rng.chance(0.7) { rule.overrides.clear() }
+      if rng.chance(0.7) { draft.overrides.clear() }
     }
 
     if expect_fair_hearing(rules) is some(rule_set) { expect_agreement(world, rule_set) }
