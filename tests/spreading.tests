@@ -1,7 +1,52 @@
+// A rule that depends on itself spreads from the nodes that have another reason to match.
+import nodetypes { Finding, Graph, Neighbors, Node, RuleSet, assign }
+import ./support { row, types }
+
+test "a type may spread by depending on itself, but never appears from nothing" {
+  text = "rule wet = source | pipe with (type wet)"
+  expect types(text, row("pipe pipe source pipe shut pipe pipe")) == "wet wet wet wet - - -"
+  in_turn = "rule even = source | pipe with (type odd)  rule odd = pipe with (type even)"
+  expect types(in_turn, row("source pipe pipe pipe")) == "even odd even odd"
+}
+
+test "a type spreads across the whole of a pattern or a ring" {
+  expect types("rule a = s | x with (o with (type a))", row("x o x o s")) == "a - a - a"
+  var hexagon = row("s o o x o o")
+  hexagon.connect(0, 5)
+  expect types("rule a = s | x and ring 6 (not s or type a)", hexagon) == "a - - a - -"
+}
+
+test "a type spreads across the largest ring that a range allows" {
+  var octagon = row("z x x x y x x x")
+  octagon.connect(0, 7)
+  octagon.connect(4, octagon.add_node("s"))
+  text = "rule a = s | y with (matches a) | z and ring 3 to 8 (not y or matches a)"
+  expect types(text, octagon) == "a - - - a - - - a"
+}
+
+test "a rule may need a type to be gone, and take it away itself" {
+  text = """
+    rule dry = pipe or shut
+    rule wet overrides dry = source | pipe with (not type dry)
+    """
+
+  expect types(text, row("source pipe pipe pipe shut pipe pipe")) == "wet wet wet wet dry dry dry"
+}
+
+test "dead ends are found from their tips inward, and the evidence stays true" {
+  // A triangle, with a road of three more nodes that leads nowhere.
+  var town = row("x x x x x x")
+  town.connect(0, 2)
+  text = "rule dead_end = 0 to 1 neighbors(not type dead_end)"
+  expect types(text, town) == "- - - dead_end dead_end dead_end"
+  beyond = Neighbors { nodes: [5], test: Frozen.of(:unless(:has_type("dead_end"))), via: none }
+  expect assign(RuleSet.parse(text), town).reports[4].verdict is :typed(found)
+    and found.evidence == [Finding { node: 4, facts: [:uncounted(beyond)] }]
+}
+
 // After its first round, the package only tries a rule again near the nodes that got a new match.
-// Random graphs are too small to show whether it looks far enough. So these tests build a rule that
-// asks about a distant node, and a graph in which no shorter way leads to that node.
-import nodetypes { Graph, Node, RuleSet, assign }
+// Random graphs are too small to show whether it looks far enough. So the rest of these tests build
+// a rule that asks about a distant node, and a graph in which no shorter way leads to that node.
 
 // A way for a rule to ask about a node that's farther off.
 type Hop = branch | minimum | maximum | ring(Int, Int) | holding(Int) | edge(Int) | open(Int)
