@@ -23,6 +23,11 @@ test "a graph may be empty, and so may the rules" {
   expect assign(RuleSet.new([]), sample()).untyped_nodes() == [0, 1, 2, 3, 4]
 }
 
+test "a rule with no patterns matches no node" {
+  rules = RuleSet.new([Rule { name: "a", patterns: [] }, rule("b", :unless(:matches("a")))])
+  expect assign(rules, row("C")).type_of(0) == "b"
+}
+
 test "rules can be written as text" {
   text = """
     rule carbonyl = C and 1 neighbor(via double O) and 0 to 2 neighbors(H)

@@ -62,6 +62,15 @@ fn ring_in(finding: Finding) -> List<Node> {
   nodes
 }
 
+test "each node of a long loop shows it from itself, by its first edge" {
+  reports = assign_one("ring 3+", pipes(40, ring_main(40))).reports
+  expect reports[0].verdict is :typed(found)
+    and ring_in(found.evidence[0]).map(node => Int(node)) == nodes_in(0, 39)
+  expect reports[7].verdict is :typed(found)
+    and ring_in(found.evidence[0]).map(node => Int(node))
+      == nodes_in(0, 7).reversed() + nodes_in(8, 39).reversed()
+}
+
 fn shown_rings(test: Str, graph: Graph) -> List<List<Node>> {
   assign_one("{test} with (via ({test}) any, via ({test}) any)", graph).reports.flat_map(report => {
     if report.verdict is :typed(found) { found.evidence.map(each => ring_in(each)) } else { [] }

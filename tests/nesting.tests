@@ -1,6 +1,7 @@
 // A test that's inside another means what it would in a helper, but its report shows no helper.
 import nodetypes { RuleSet, assign }
 import /test/networks { chain, pipes, ring_main }
+import ./support { nodes_in }
 
 test "a count inside a count is stated as it was written" {
   rules = RuleSet.parse("rule near = source or 1+ neighbors(source or 1+ neighbors(source))")
@@ -35,5 +36,14 @@ test "an inner test sees each way that a spreading type can change its answer" {
   typing = assign(rules, pipes(7, chain(7), [(0, "source")]))
   for node in 0..7 {
     expect typing.type_of(node) == if node % 2 == 0 { "wet" } else { "dry" }
+  }
+}
+
+test "no answer is kept from one graph for the next" {
+  rules = RuleSet.parse("rule near = source or 1+ neighbors(source or 1+ neighbors(source))")
+  for source in [70, 130, 70] {
+    typing = assign(rules, pipes(200, chain(200), [(source, "source")]))
+    expect nodes_in(0, 199).filter(node => typing.type_of(node) == "near")
+      == nodes_in(source - 2, source + 2)
   }
 }

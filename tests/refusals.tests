@@ -59,6 +59,31 @@ test "a rule can't need a type that it would override" {
       + "(to ignore overrides, write: matches a); b needs c"
 }
 
+test "rules with several faults are refused for the kind that's looked for first" {
+  faults: List<(Str, Str)> = [
+    ("rule a = not matches a", "a rule depends on its own absence: a needs the absence of a"),
+    ("rule b = matches lost", "b mentions lost, but no rule has that name"),
+    ("rule c overrides c = C", "these rules would cancel each other: c overrides c"),
+    ("fallback d overrides b = C", "d can't override b, since only one of them is a fallback"),
+    ("rule e = type gone", "e mentions gone, but no rule has that name"),
+    ("rule e = C", "two rules are named e"),
+  ]
+
+  var text = ""
+  for (line, expected) in faults {
+    text.add("{line}\n")
+    expect refusal(text) == expected
+  }
+}
+
+test "of the faults in how types are named, the one that's written first is refused" {
+  faulty: List<Text> = ["helper g overrides a = C", "rule b = type h", "rule c = type gone"]
+  start = "rule a = C  helper h = C  {faulty[each(0..3)]}"
+  for later in faulty.filter(line => not start.ends_with(line)) {
+    expect refusal("{start} {later}") == refusal(start) and refusal(start) != "accepted"
+  }
+}
+
 // Returns the rule set, if it was accepted.
 fn expect_fair_hearing(rules: [Rule]) -> RuleSet? {
   rule_set = RuleSet.new(rules) catch error {

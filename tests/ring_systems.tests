@@ -1,5 +1,6 @@
 // Counts of rings, what rings hold and which edges are on them, in graphs whose answers are known.
 import nodetypes { Fact, Finding, Graph, ParseError, RuleSet, assign }
+import /test/networks { pipes }
 import ./support { assign_one, nodes_in, passing, refusal }
 
 // A graph with edges along each path. Nodes are labeled C and edges aren't, unless they're listed.
@@ -54,6 +55,12 @@ test "every ring counts, and not just a smallest set" {
   expect passing("0 rings 6", norbornane) == [6]
   cube = graph_of([[0, 1, 2, 3, 0, 4, 5, 6, 7, 4], [1, 5], [2, 6], [3, 7]])
   expect passing(each("3 rings 4", "3 rings 6", "6 rings 3+"), cube) == nodes_in(0, 7)
+}
+
+test "two hubs with six shared neighbors are on a ring with each pair of those" {
+  graph = pipes(8, nodes_in(2, 7).flat_map(node => [(0, node), (1, node)]))
+  expect passing("15 rings 4", graph) == [0, 1]
+  expect passing("9 to 14 rings 4", graph).is_empty()
 }
 
 test "the evidence lists the counted rings, and just states a maximum" {
