@@ -1,6 +1,6 @@
 // Keeps the answers to one pattern's questions.
 import ./graphs { Node }
-import ./questions { Question }
+import ./questions { Slot }
 
 // There's a table for each slot, up to the last that has had an answer.
 pub type Answers { tables: List<Table> }
@@ -15,20 +15,18 @@ data Page { asked: u64 = 0, passed: u64 = 0 }
 
 pub fn Answers.new() -> Answers { Answers { tables: [] } }
 
-pub fn Answers.get(self, question: Question, subject: Subject) -> Bool? {
-  table = try @tables.get(try question.slot)
+pub fn Answers.get(self, slot: Slot, subject: Subject) -> Bool? {
+  table = try @tables.get(slot.number)
   (key, bit) = locate(subject)
   page = try table.pages.get(key)
   if (page.asked & bit) == 0 { none } else { (page.passed & bit) != 0 }
 }
 
-// Keeps a new answer, if the question has a slot.
-pub fn Answers.add(edit self, question: Question, subject: Subject, passes: Bool) {
-  slot = question.slot else return
-  @tables.grow_to(slot + 1, Table {})
-  @tables[slot].may_change = question.may_change
+pub fn Answers.add(edit self, slot: Slot, subject: Subject, passes: Bool) {
+  @tables.grow_to(slot.number + 1, Table {})
+  @tables[slot.number].may_change = slot.may_change
   (key, bit) = locate(subject)
-  edit page = @tables[slot].pages.get_or_insert(key, Page {})
+  edit page = @tables[slot.number].pages.get_or_insert(key, Page {})
   page.asked |= bit
   if passes { page.passed |= bit }
 }

@@ -55,7 +55,7 @@ fn lay_out(pattern: Pattern, parent: Tie?, edit planner: Planner, edit places: L
         and places[start].parent is some(tie)
         and tie.place == here
         and tie.via == pattern.branches[i].via
-        and tie.edge.test == pattern.branches[i].edge
+        and tie.edge.asks(pattern.branches[i].edge)
         and is_laid_out(pattern.branches[i].pattern, places, start)
     }
 
@@ -81,14 +81,14 @@ pub spec fn Layout.is_of(self, pattern: Pattern) -> Bool {
 // Whether the places from `here` on have the pattern's tests and edges.
 pub spec fn is_laid_out(pattern: Pattern, places: [Place], here: Int) -> Bool {
   0 <= here < places.size
-    and places[here].question.test == pattern.test
+    and places[here].question.asks(pattern.test)
     and every i, branch in pattern.branches {
       start = here + pattern.places_before(i)
       start < places.size
         and places[start].parent is some(tie)
         and tie.place == here
         and tie.via == branch.via
-        and tie.edge.test == branch.edge
+        and tie.edge.asks(branch.edge)
         and is_laid_out(branch.pattern, places, start)
     }
 }
@@ -110,7 +110,7 @@ pub fn Layout.ask_ahead(self, around: Surroundings, root: Node, edit answers: An
     around.ask(:node(node), question, edit answers)
   }) else return
 
-  if @places.any(place => place.parent?.edge.slot is not none) {
+  if @places.any(place => place.parent?.edge is some(:kept(_, _))) {
     @ask_edges_ahead(around, candidates, edit answers)
   }
 }
@@ -134,7 +134,7 @@ fn Layout.ask_edges_ahead(
   if is_fit { return }
   for at, place in @places {
     tie = place.parent else continue
-    if tie.edge.slot is none { continue }
+    if tie.edge is not :kept(_, _) { continue }
     for parent in candidates[tie.place] {
       for link in around.graph.links_of(parent) {
         if link.is_via(tie.via) and is_listed(link.to, candidates[at]) {

@@ -3,9 +3,9 @@ import ./answers { Answers, Subject }
 import ./blocks { Blocks }
 import ./evidence { Fact, Match, Neighbors }
 import ./graphs { Graph, Link, Node }
-import ./questions { Question }
+import ./questions { HoldingQuestion, NeighborQuestion, Question, RingQuestion, Slot }
 import ./rings { Candidate, Wanted, rings_along, rings_through }
-import ./rules { Count, Holding, NeighborCount, Ring, Rule }
+import ./rules { Count, Rule }
 import ./runs { Runs }
 import ./statements { Statements }
 import ./verdicts { is_overridden }
@@ -24,7 +24,9 @@ pub fn Surroundings.knowing(self, known: Answers) -> Surroundings { Surroundings
 
 pub fn Surroundings.passes(self, node: Node, question: Question) -> Bool {
   // With many rules, most tries end here.
-  if question.label is some(label) and @graph.labels.get(node) is some(own) and own != label {
+  if first_label(question) is some(label)
+      and @graph.labels.get(node) is some(own)
+      and own != label {
     return false
   }
 
@@ -32,10 +34,18 @@ pub fn Surroundings.passes(self, node: Node, question: Question) -> Bool {
   @ask(:node(node), question, edit learned)
 }
 
+// A label without which nothing passes, if the question begins with one.
+fn first_label(question: Question) -> Str? {
+  match question {
+    :label(label) | :all_of([:label(label), ..]) => label
+    else => none
+  }
+}
+
 // Whether the edge between two neighbors passes a test.
 pub fn Surroundings.edge_passes(self, a: Node, b: Node, question: Question) -> Bool {
   var learned = Answers.new()
-  question.test is :anything or @ask(edge_between(a, b), question, edit learned)
+  question is :anything or @ask(edge_between(a, b), question, edit learned)
 }
 
 // An edge is always asked about from the same end.
@@ -43,49 +53,40 @@ pub fn edge_between(a: Node, b: Node) -> Subject { :edge(min(a, b), max(a, b)) }
 
 // Whether a node or an edge passes a test. `learned` gets the new answers that are worth keeping.
 pub fn Surroundings.ask(self, subject: Subject, question: Question, edit learned: Answers) -> Bool {
-  if question.slot is none {
-    @work_out(subject, question, edit learned)
-  } else {
-    @recall(subject, question, edit learned)
-  }
-}
-
-fn Surroundings.recall(self, subject: Subject, question: Question, edit learned: Answers) -> Bool {
-  if (@known.get(question, subject) else learned.get(question, subject)) is some(kept) {
-    return kept
-  }
-
-  passes = @work_out(subject, question, edit learned)
-  learned.add(question, subject, passes)
-  passes
-}
-
-fn Surroundings.work_out(
-  self,
-  subject: Subject,
-  question: Question,
-  edit learned: Answers,
-) -> Bool {
-  parts = question.parts
-  match question.test {
+  match question {
     :anything => true
     :label(label) => match subject {
       :node(node) => @graph.labels[node] == label
       :edge(from, to) => @graph.are_joined(from, to, label)
     }
-    :neighbors(count) => count.range().allows(@tally(node_of(subject), count, parts, edit learned))
+    :neighbors(neighbors) =>
+      neighbors.count.allows(@tally(node_of(subject), neighbors, edit learned))
     :ring(ring) if asks_for_any_loop(ring) =>
       ring.count.allows(if @is_on_loop(subject) { 1 } else { 0 })
-    :ring(ring) => ring.count.allows(@counted_rings(subject, ring, parts, edit learned).size)
+    :ring(ring) => ring.count.allows(@counted_rings(subject, ring, edit learned).size)
     :has_type(name) => {
       node = node_of(subject)
       @has_match(node, name) and not is_overridden(@rules, @found[node], name)
     }
     :matches(name) => @has_match(node_of(subject), name)
-    :unless(_) => not @ask(subject, parts[0], edit learned)
-    :all_of(_) => parts.all(inner => @ask(subject, inner, edit learned))
-    :any_of(_) => parts.any(inner => @ask(subject, inner, edit learned))
+    :unless(inner) => not @ask(subject, inner, edit learned)
+    :all_of(questions) => questions.all(inner => @ask(subject, inner, edit learned))
+    :any_of(questions) => questions.any(inner => @ask(subject, inner, edit learned))
+    :kept(slot, inner) => @recall(subject, slot, inner, edit learned)
   }
+}
+
+fn Surroundings.recall(
+  self,
+  subject: Subject,
+  slot: Slot,
+  question: Question,
+  edit learned: Answers,
+) -> Bool {
+  if (@known.get(slot, subject) else learned.get(slot, subject)) is some(kept) { return kept }
+  passes = @ask(subject, question, edit learned)
+  learned.add(slot, subject, passes)
+  passes
 }
 
 // Returns the reasons that a node or an edge passes a test. It has to pass.
@@ -95,26 +96,24 @@ pub fn Surroundings.facts(
   question: Question,
   edit stated: Statements,
 ) -> List<Fact> {
-  parts = question.parts
   var learned = Answers.new()
-  match question.test {
+  match question {
     :anything => []
     :label(label) => [:label(label)]
-    :neighbors(count) => [@count_fact(node_of(subject), count, parts, edit learned, edit stated)]
+    :neighbors(neighbors) => [@count_fact(node_of(subject), neighbors, edit learned, edit stated)]
     :ring(ring) if ring.count.is_only_maximum() => [:few_rings(stated.of_ring(ring))]
-    :ring(ring) if asks_for_any_loop(ring) => [
-      :ring(@any_ring(subject, ring, parts, edit stated.runs)),
-    ]
-    :ring(ring) => @counted_rings(subject, ring, parts, edit learned).map(nodes => Fact.ring(nodes))
+    :ring(ring) if asks_for_any_loop(ring) => [:ring(@any_ring(subject, ring, edit stated.runs))]
+    :ring(ring) => @counted_rings(subject, ring, edit learned).map(nodes => Fact.ring(nodes))
     :has_type(name) => [:has_type(name)]
     :matches(name) => [:matches(name)]
     :unless(inner) => [:unmet(stated.of_test(inner))]
-    :all_of(_) => parts.flat_map(inner => @facts(subject, inner, edit stated))
-    :any_of(_) => {
-      passed =
-        parts.first_where(inner => @ask(subject, inner, edit learned)) else panic("it passed one")
+    :all_of(questions) => questions.flat_map(inner => @facts(subject, inner, edit stated))
+    :any_of(questions) => {
+      passed = questions.first_where(inner => @ask(subject, inner, edit learned))
+        else panic("it passed one")
       @facts(subject, passed, edit stated)
     }
+    :kept(_, inner) => @facts(subject, inner, edit stated)
   }
 }
 
@@ -129,8 +128,8 @@ fn Surroundings.has_match(self, node: Node, name: Str) -> Bool {
 
 // Whether any one ring settles the test. That needs no search, since the shortest loop through a
 // node or along an edge has no edge across it.
-fn asks_for_any_loop(ring: Ring) -> Bool {
-  ring is Ring { least: 3, most: none, test: :anything, having: [], .. }
+fn asks_for_any_loop(ring: RingQuestion) -> Bool {
+  ring is RingQuestion { least: 3, most: none, member: :anything, having: [], .. }
     and enough_for(ring.count) == 1
 }
 
@@ -146,8 +145,7 @@ fn Surroundings.is_on_loop(self, subject: Subject) -> Bool {
 fn Surroundings.any_ring(
   self,
   subject: Subject,
-  ring: Ring,
-  parts: [Question],
+  ring: RingQuestion,
   edit runs: Runs,
 ) -> List<Node> {
   (from, to) = match subject {
@@ -160,26 +158,24 @@ fn Surroundings.any_ring(
 
   if runs.ring_along(from, to) is some(kept) { return kept }
   var learned = Answers.new()
-  var rings = @counted_rings(subject, ring, parts, edit learned)
+  var rings = @counted_rings(subject, ring, edit learned)
   found = rings.pop() else panic("a loop has a ring")
   runs.keep(@graph, @blocks, found)
   found
 }
 
-// `parts` has the questions for the ring's test, and then for each count in `having`.
 fn Surroundings.counted_rings(
   self,
   subject: Subject,
-  ring: Ring,
-  parts: [Question],
+  ring: RingQuestion,
   edit learned: Answers,
 ) -> List<List<Node>> {
   match subject {
     :node(node) => rings_through(@graph, @blocks, node, @wanted(ring), candidate => {
-      @allows(candidate, ring, parts, edit learned)
+      @allows(candidate, ring, edit learned)
     })
     :edge(from, to) => rings_along(@graph, @blocks, from, to, @wanted(ring), candidate => {
-      @allows(candidate, ring, parts, edit learned)
+      @allows(candidate, ring, edit learned)
     })
   }
 }
@@ -187,30 +183,28 @@ fn Surroundings.counted_rings(
 fn Surroundings.allows(
   self,
   candidate: Candidate,
-  ring: Ring,
-  parts: [Question],
+  ring: RingQuestion,
   edit learned: Answers,
 ) -> Bool {
   match candidate {
-    :member(node) => @ask(:node(node), parts[0], edit learned)
-    :ring(nodes) => @holds_all(nodes, ring.having, parts[1..], edit learned)
+    :member(node) => @ask(:node(node), ring.member, edit learned)
+    :ring(nodes) => @holds_all(nodes, ring.having, edit learned)
   }
 }
 
 fn Surroundings.holds_all(
   self,
   ring: [Node],
-  having: [Holding],
-  parts: [Question],
+  having: [HoldingQuestion],
   edit learned: Answers,
 ) -> Bool {
-  for at, holding in having {
+  for holding in having {
     holds = match holding {
-      :nodes(count, _) =>
-        count.allows(ring.count(node => @ask(:node(node), parts[at], edit learned)))
-      :edges(count, _) => {
+      :nodes(count, question) =>
+        count.allows(ring.count(node => @ask(:node(node), question, edit learned)))
+      :edges(count, question) => {
         edges = List.filled_by(ring.size, i => edge_between(ring[i], ring[(i + 1) % ring.size]))
-        count.allows(edges.count(edge => @ask(edge, parts[at], edit learned)))
+        count.allows(edges.count(edge => @ask(edge, question, edit learned)))
       }
     }
 
@@ -220,7 +214,7 @@ fn Surroundings.holds_all(
   true
 }
 
-fn Surroundings.wanted(self, ring: Ring) -> Wanted {
+fn Surroundings.wanted(self, ring: RingQuestion) -> Wanted {
   Wanted {
     least: ring.least,
     most: ring.most else @graph.node_count(),
@@ -233,56 +227,52 @@ fn enough_for(count: Count) -> Int {
   if count.most is some(most) { most + 1 } else { count.least }
 }
 
-// `parts` has the questions for the count's test and for its edge test.
 fn Surroundings.tally(
   self,
   node: Node,
-  count: NeighborCount,
-  parts: [Question],
+  neighbors: NeighborQuestion,
   edit learned: Answers,
 ) -> Size {
   links = @graph.links_of(node)
-  if count.counts_all() { return links.size }
-  links.count(link => @counts(node, link, count, parts, edit learned))
+  if neighbors.counts_all() { return links.size }
+  links.count(link => @counts(node, link, neighbors, edit learned))
 }
 
 fn Surroundings.count_fact(
   self,
   node: Node,
-  count: NeighborCount,
-  parts: [Question],
+  neighbors: NeighborQuestion,
   edit learned: Answers,
   edit stated: Statements,
 ) -> Fact {
   links = @graph.links_of(node)
-  if count.counts_all() { return :degree(links.size) }
+  if neighbors.counts_all() { return :degree(links.size) }
 
   // Under a maximum, a neighbor that counts now may stop counting as a type spreads. Those that
   // don't count never start to, so they're the evidence that stays true.
-  is_maximum = count.range().is_only_maximum()
+  is_maximum = neighbors.count.is_only_maximum()
   nodes = links.filter_map(link => {
-    if @counts(node, link, count, parts, edit learned) != is_maximum { link.to } else { none }
+    if @counts(node, link, neighbors, edit learned) != is_maximum { link.to } else { none }
   })
 
-  neighbors = Neighbors {
+  listed = Neighbors {
     nodes,
-    test: stated.of_test(count.test),
-    via: count.via,
-    edge: stated.of_edge_test(count.edge),
+    test: stated.of_test(neighbors.neighbor),
+    via: neighbors.via,
+    edge: stated.of_edge_test(neighbors.edge),
   }
 
-  if is_maximum { :uncounted(neighbors) } else { :counted(neighbors) }
+  if is_maximum { :uncounted(listed) } else { :counted(listed) }
 }
 
 fn Surroundings.counts(
   self,
   node: Node,
   link: Link,
-  count: NeighborCount,
-  parts: [Question],
+  neighbors: NeighborQuestion,
   edit learned: Answers,
 ) -> Bool {
-  link.is_via(count.via)
-    and @ask(:node(link.to), parts[0], edit learned)
-    and @ask(edge_between(node, link.to), parts[1], edit learned)
+  link.is_via(neighbors.via)
+    and @ask(:node(link.to), neighbors.neighbor, edit learned)
+    and @ask(edge_between(node, link.to), neighbors.edge, edit learned)
 }

@@ -174,7 +174,7 @@ fn random_pattern(edit rng: Rng, names: [Text], depth: Int) -> Pattern {
   }
 }
 
-fn random_test(edit rng: Rng, names: [Text], depth: Int) -> Test {
+pub fn random_test(edit rng: Rng, names: [Text], depth: Int) -> Test {
   match rng.below(if depth > 0 { 11 } else { 5 }) {
     0 | 1 => :anything
     2 => random_label(edit rng)
