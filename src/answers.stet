@@ -8,6 +8,11 @@ pub type Answers { tables: List<Table> }
 // What a question is asked of. An edge is given by its ends.
 pub type Subject = node(Node) | edge(Node, Node)
 
+pub fn Subject.as_node(self) -> Node {
+  :node(node) = self else panic("an edge test doesn't ask about a node")
+  node
+}
+
 // A page has a bit for each of 64 subjects, so that answers take little room whether they're for a
 // few nodes or for all.
 data Table { may_change: Bool = false, pages: Map<(Node, Size), Page> = Map() }

@@ -3,13 +3,13 @@ import ./answers { Answers }
 import ./blocks { Blocks }
 import ./distinct { are_distinct }
 import ./evidence { Finding, Match, follows }
+import ./facts { FactFinder }
 import ./graphs { Graph, Node }
 import ./needs { stands_back_for }
 import ./patterns { Layout, is_laid_out }
 import ./reach { nodes_near }
 import ./rule_sets { RuleSet, Stage }
 import ./rules { Pattern, Rule }
-import ./statements { Statements }
 import ./surroundings { Surroundings }
 import ./verdicts { Report, report_on, survives }
 
@@ -33,7 +33,7 @@ pub fn find_matches(rules: RuleSet, graph: Graph) -> List<List<Match>> {
   blocks = Blocks.of(graph)
   everywhere = List.filled_by(graph.node_count(), node => Node(node))
   var found = List.filled(graph.node_count(), List<Match>())
-  var stated = Statements.new()
+  var finder = FactFinder.new()
   for done, stage in rules.stages {
     // Every ordinary rule's stage is over before a fallback's begins, so none can join one later.
     invariant are_before_stage(found, rules, done) and have_fallbacks_apart(found, rules.rules)
@@ -41,14 +41,14 @@ pub fn find_matches(rules: RuleSet, graph: Graph) -> List<List<Match>> {
     // Each pattern of each of the stage's rules keeps its own answers.
     var answers = stage.rules.map(rule => rules.layouts[rule].map(_ => Answers.new()))
     var changed =
-      run_round(rules, stage, graph, blocks, everywhere, edit answers, edit stated, edit found)
+      run_round(rules, stage, graph, blocks, everywhere, edit answers, edit finder, edit found)
     reach = stage.reach else continue
     while not changed.is_empty() {
       invariant are_before_stage(found, rules, done + 1)
         and have_fallbacks_apart(found, rules.rules)
 
       near = nodes_near(graph, blocks, changed, reach)
-      changed = run_round(rules, stage, graph, blocks, near, edit answers, edit stated, edit found)
+      changed = run_round(rules, stage, graph, blocks, near, edit answers, edit finder, edit found)
     }
   }
 
@@ -87,7 +87,7 @@ fn run_round(
   blocks: Blocks,
   nodes: [Node],
   edit answers: List<List<Answers>>,
-  edit stated: Statements,
+  edit finder: FactFinder,
   edit found: List<List<Match>>,
 ) -> List<Node> {
   proved require are_rooted(found, rules, graph)
@@ -111,7 +111,7 @@ fn run_round(
 
       if found[node].any(earlier => earlier.rule == rule) { continue }
       if gives_way(rules.rules, rule, found[node]) { continue }
-      if try_rule(rules, rule, around, node, edit answers[rules_done], edit stated) is some(new) {
+      if try_rule(rules, rule, around, node, edit answers[rules_done], edit finder) is some(new) {
         fresh.push((node, new))
       }
     }
@@ -144,7 +144,7 @@ fn try_rule(
   around: Surroundings,
   node: Node,
   edit answers: [Answers],
-  edit stated: Statements,
+  edit finder: FactFinder,
 ) -> Match? {
   require answers.size == rules.layouts[rule].size
   claim if result is some(new) {
@@ -190,7 +190,7 @@ fn try_rule(
     if layout.keeps_answers { layout.ask_ahead(around, node, edit answers[pattern]) }
     informed = around.knowing(answers[pattern])
     nodes = layout.fit(informed, node) else continue
-    evidence = findings(layout, nodes, informed, edit stated)
+    evidence = findings(layout, nodes, informed, edit finder)
     proof follows_layout(evidence, 0, rules.rules[rule].patterns[pattern], layout, nodes, informed)
     return Match.new(rules.rules, rule, pattern, evidence)
   }
@@ -202,19 +202,21 @@ fn findings(
   layout: Layout,
   nodes: [Node],
   around: Surroundings,
-  edit stated: Statements,
+  edit finder: FactFinder,
 ) -> List<Finding> {
   claim are_findings_of(result, layout, nodes)
 
+  var learned = Answers.new()
   List.filled_by(nodes.size, at => {
     place = layout.places[at]
     Finding {
       node: nodes[at],
-      facts: around.facts(:node(nodes[at]), place.question, edit stated),
+      facts: finder.facts(around, :node(nodes[at]), place.question, edit learned),
       beside: place.parent.map(tie => nodes[tie.place]),
       via: place.parent?.via,
       edge_facts: match place.parent {
-        some(tie) => around.facts(:edge(nodes[tie.place], nodes[at]), tie.edge, edit stated)
+        some(tie) =>
+          finder.facts(around, :edge(nodes[tie.place], nodes[at]), tie.edge, edit learned)
         none => []
       },
     }

@@ -12,8 +12,8 @@ const max_nesting = 100
 const line_ends = ascii_set("\r\n")
 const byte_order_mark = "\u{feff}"
 
-// What a test asks about.
-type Subject = node | edge
+// An edge test is written like a node's, but can ask less.
+type TestKind = node | edge
 
 pub fn read_rules(text: Str) -> List<Rule> fails ParseError {
   var input = scan.new(text)
@@ -89,38 +89,39 @@ fn read_branch(edit input: Scanner) -> Branch {
   Branch { pattern: read_pattern(edit input), via, edge }
 }
 
-fn read_test(edit input: Scanner, subject: Subject) -> Test {
-  first = read_conjunction(edit input, subject)
+fn read_test(edit input: Scanner, kind: TestKind) -> Test {
+  first = read_conjunction(edit input, kind)
   if not eat_keyword(edit input, "or") { return first }
-  var tests: List<Test> = [first, read_conjunction(edit input, subject)]
-  while eat_keyword(edit input, "or") { tests.push(read_conjunction(edit input, subject)) }
+  var tests: List<Test> = [first, read_conjunction(edit input, kind)]
+  while eat_keyword(edit input, "or") { tests.push(read_conjunction(edit input, kind)) }
   :any_of(tests)
 }
 
-fn read_conjunction(edit input: Scanner, subject: Subject) -> Test {
-  first = read_term(edit input, subject)
+fn read_conjunction(edit input: Scanner, kind: TestKind) -> Test {
+  first = read_term(edit input, kind)
   if not eat_keyword(edit input, "and") { return first }
-  var tests: List<Test> = [first, read_term(edit input, subject)]
-  while eat_keyword(edit input, "and") { tests.push(read_term(edit input, subject)) }
+  var tests: List<Test> = [first, read_term(edit input, kind)]
+  while eat_keyword(edit input, "and") { tests.push(read_term(edit input, kind)) }
   :all_of(tests)
 }
 
-fn read_term(edit input: Scanner, subject: Subject) -> Test {
+fn read_term(edit input: Scanner, kind: TestKind) -> Test {
   max_depth max_nesting + 1
 
   start = token_start(edit input)
   if eat_keyword(edit input, "any") { return :anything }
-  if eat_keyword(edit input, "not") { return :unless(read_term(edit input, subject)) }
-  if skip_to_token(edit input) == '(' { return read_enclosed(edit input, subject) }
-  test = read_question(edit input)
-  if subject is :edge and not suits_an_edge(test) {
+  if eat_keyword(edit input, "not") { return :unless(read_term(edit input, kind)) }
+  if skip_to_token(edit input) == '(' { return read_enclosed(edit input, kind) }
+  test = read_basic_test(edit input)
+  if kind is :edge and not suits_an_edge(test) {
     fail input.error_at(start, "this asks about a node, and an edge only has a label and rings")
   }
 
   test
 }
 
-fn read_question(edit input: Scanner) -> Test {
+// Reads a label, a count, a ring, a `type` or a `matches`.
+fn read_basic_test(edit input: Scanner) -> Test {
   if eat_keyword(edit input, "type") { return :has_type(read_word(edit input, "a name")) }
   if eat_keyword(edit input, "matches") { return :matches(read_word(edit input, "a name")) }
   if eat_keyword(edit input, "ring") { return :ring(read_ring(edit input, one_or_more)) }
@@ -136,9 +137,9 @@ fn read_question(edit input: Scanner) -> Test {
   :label(read_word(edit input, "a label or a test"))
 }
 
-fn read_enclosed(edit input: Scanner, subject: Subject) -> Test {
+fn read_enclosed(edit input: Scanner, kind: TestKind) -> Test {
   expect_token(edit input, "(")
-  test = read_test(edit input, subject)
+  test = read_test(edit input, kind)
   expect_token(edit input, ")")
   test
 }

@@ -1,13 +1,11 @@
 // Answers tests about single nodes and edges.
 import ./answers { Answers, Subject }
 import ./blocks { Blocks }
-import ./evidence { Fact, Match, Neighbors }
+import ./evidence { Match }
 import ./graphs { Graph, Link, Node }
 import ./questions { HoldingQuestion, NeighborQuestion, Question, RingQuestion, Slot }
 import ./rings { Candidate, Wanted, rings_along, rings_through }
 import ./rules { Count, Rule }
-import ./runs { Runs }
-import ./statements { Statements }
 import ./verdicts { is_overridden }
 
 // All that a test can see. `found` has each node's matches so far, and `known` has any answers that
@@ -60,15 +58,15 @@ pub fn Surroundings.ask(self, subject: Subject, question: Question, edit learned
       :edge(from, to) => @graph.are_joined(from, to, label)
     }
     :neighbors(neighbors) =>
-      neighbors.count.allows(@tally(node_of(subject), neighbors, edit learned))
+      neighbors.count.allows(@tally(subject.as_node(), neighbors, edit learned))
     :ring(ring) if asks_for_any_loop(ring) =>
       ring.count.allows(if @is_on_loop(subject) { 1 } else { 0 })
     :ring(ring) => ring.count.allows(@counted_rings(subject, ring, edit learned).size)
     :has_type(name) => {
-      node = node_of(subject)
+      node = subject.as_node()
       @has_match(node, name) and not is_overridden(@rules, @found[node], name)
     }
-    :matches(name) => @has_match(node_of(subject), name)
+    :matches(name) => @has_match(subject.as_node(), name)
     :unless(inner) => not @ask(subject, inner, edit learned)
     :all_of(questions) => questions.all(inner => @ask(subject, inner, edit learned))
     :any_of(questions) => questions.any(inner => @ask(subject, inner, edit learned))
@@ -89,46 +87,13 @@ fn Surroundings.recall(
   passes
 }
 
-// Returns the reasons that a node or an edge passes a test. It has to pass.
-pub fn Surroundings.facts(
-  self,
-  subject: Subject,
-  question: Question,
-  edit stated: Statements,
-) -> List<Fact> {
-  var learned = Answers.new()
-  match question {
-    :anything => []
-    :label(label) => [:label(label)]
-    :neighbors(neighbors) => [@count_fact(node_of(subject), neighbors, edit learned, edit stated)]
-    :ring(ring) if ring.count.is_only_maximum() => [:few_rings(stated.of_ring(ring))]
-    :ring(ring) if asks_for_any_loop(ring) => [:ring(@any_ring(subject, ring, edit stated.runs))]
-    :ring(ring) => @counted_rings(subject, ring, edit learned).map(nodes => Fact.ring(nodes))
-    :has_type(name) => [:has_type(name)]
-    :matches(name) => [:matches(name)]
-    :unless(inner) => [:unmet(stated.of_test(inner))]
-    :all_of(questions) => questions.flat_map(inner => @facts(subject, inner, edit stated))
-    :any_of(questions) => {
-      passed = questions.first_where(inner => @ask(subject, inner, edit learned))
-        else panic("it passed one")
-      @facts(subject, passed, edit stated)
-    }
-    :kept(_, inner) => @facts(subject, inner, edit stated)
-  }
-}
-
-fn node_of(subject: Subject) -> Node {
-  :node(node) = subject else panic("an edge test doesn't ask about a node")
-  node
-}
-
 fn Surroundings.has_match(self, node: Node, name: Str) -> Bool {
   @found[node].any(found => found.name == name)
 }
 
 // Whether any one ring settles the test. That needs no search, since the shortest loop through a
 // node or along an edge has no edge across it.
-fn asks_for_any_loop(ring: RingQuestion) -> Bool {
+pub fn asks_for_any_loop(ring: RingQuestion) -> Bool {
   ring is RingQuestion { least: 3, most: none, member: :anything, having: [], .. }
     and enough_for(ring.count) == 1
 }
@@ -140,31 +105,8 @@ fn Surroundings.is_on_loop(self, subject: Subject) -> Bool {
   }
 }
 
-// The evidence for a test that asks for any loop. A node's ring leaves by its first edge that's on
-// one.
-fn Surroundings.any_ring(
-  self,
-  subject: Subject,
-  ring: RingQuestion,
-  edit runs: Runs,
-) -> List<Node> {
-  (from, to) = match subject {
-    :edge(from, to) => (from, to)
-    :node(node) => {
-      exit = @graph.links_of(node).first_where(link => @blocks.of_edge(node, link.to) is not none)
-      (node, exit?.to else panic("the node is on a loop"))
-    }
-  }
-
-  if runs.ring_along(from, to) is some(kept) { return kept }
-  var learned = Answers.new()
-  var rings = @counted_rings(subject, ring, edit learned)
-  found = rings.pop() else panic("a loop has a ring")
-  runs.keep(@graph, @blocks, found)
-  found
-}
-
-fn Surroundings.counted_rings(
+// The rings that fit, but only as many as it takes to settle their count.
+pub fn Surroundings.counted_rings(
   self,
   subject: Subject,
   ring: RingQuestion,
@@ -238,34 +180,8 @@ fn Surroundings.tally(
   links.count(link => @counts(node, link, neighbors, edit learned))
 }
 
-fn Surroundings.count_fact(
-  self,
-  node: Node,
-  neighbors: NeighborQuestion,
-  edit learned: Answers,
-  edit stated: Statements,
-) -> Fact {
-  links = @graph.links_of(node)
-  if neighbors.counts_all() { return :degree(links.size) }
-
-  // Under a maximum, a neighbor that counts now may stop counting as a type spreads. Those that
-  // don't count never start to, so they're the evidence that stays true.
-  is_maximum = neighbors.count.is_only_maximum()
-  nodes = links.filter_map(link => {
-    if @counts(node, link, neighbors, edit learned) != is_maximum { link.to } else { none }
-  })
-
-  listed = Neighbors {
-    nodes,
-    test: stated.of_test(neighbors.neighbor),
-    via: neighbors.via,
-    edge: stated.of_edge_test(neighbors.edge),
-  }
-
-  if is_maximum { :uncounted(listed) } else { :counted(listed) }
-}
-
-fn Surroundings.counts(
+// Whether a count includes the neighbor that this edge leads to.
+pub fn Surroundings.counts(
   self,
   node: Node,
   link: Link,
