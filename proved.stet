@@ -4,7 +4,8 @@ import ./src/needs { needs }
 import ./src/questions { Question }
 import ./src/rule_sets { RuleSet }
 import ./src/rules { Rule }
-import ./src/surroundings { Surroundings, edge_between }
+import ./src/snapshots { Snapshot }
+import ./src/surroundings { edge_between }
 
 // Whether each rule needs the next, or its absence.
 spec fn is_chain(rules: [Rule], chain: [Size]) -> Bool {
@@ -44,8 +45,8 @@ proof fn chain_descends(rule_set: RuleSet, chain: [Size], last: Int) {
 }
 
 // An edge test gives the same answer from either end of the edge.
-pub proof fn either_end_agrees(around: Surroundings, a: Node, b: Node, test: Question) {
-  claim around.edge_passes(a, b, test) == around.edge_passes(b, a, test)
+pub proof fn either_end_agrees(snapshot: Snapshot, a: Node, b: Node, test: Question) {
+  claim snapshot.edge_passes(a, b, test) == snapshot.edge_passes(b, a, test)
 
   // An edge test that's inside a count or a ring is asked of this.
   claim edge_between(a, b) == edge_between(b, a)

@@ -1,4 +1,24 @@
 // Keeps the answers to one pattern's questions.
+//
+// Which: A count or a ring asks its inner tests of the same nodes again and again, and working them
+// out each time would multiply the cost at each level. So the Planner marks each inner question
+// that's slower than a lookup as `:kept`, and gives it a slot.
+//
+// Where: Each pattern has one Answers. `Surroundings.ask` looks there first for a kept question,
+// and adds what it works out, whether that's to fit the pattern or to find the evidence.
+//
+// How long: `find_matches` makes them when the pattern's stage begins, and drops them when it ends.
+// After each round, those that a new match could make wrong are forgotten. None is in a RuleSet, so
+// none reaches another graph.
+//
+// Why `Layout.fit` asks ahead: Its search is proved to find a fit if there is one, and that proof
+// needs a question to get the same answer each time. Nothing proves that a kept answer is the one
+// that would be worked out, so the search can't add answers as it goes. It only reads a Snapshot,
+// and `ask_ahead` first puts in the answers that it will want. A Snapshot works out any others and
+// forgets them, so a gap in `ask_ahead` could only cost time.
+//
+// A Snapshot only looks up the whole question of a place or an edge, and not those inside it. So
+// that question is kept whenever one inside it is. If none is, it's just asked again.
 import ./graphs { Node }
 import ./questions { Slot }
 

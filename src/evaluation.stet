@@ -10,6 +10,7 @@ import ./patterns { Layout, is_laid_out }
 import ./reach { nodes_near }
 import ./rule_sets { RuleSet, Stage }
 import ./rules { Pattern, Rule }
+import ./snapshots { Snapshot }
 import ./surroundings { Surroundings }
 import ./verdicts { Report, report_on, survives }
 
@@ -96,8 +97,7 @@ fn run_round(
   claim have_no_rule_twice(found)
   claim are_grown_from(found, old found, rules.rules, stage)
 
-  nothing = Answers.new()
-  around = Surroundings { graph, blocks, rules: rules.rules, found, known: nothing }
+  around = Surroundings { graph, blocks, rules: rules.rules, found }
   var fresh = List<(Node, Match)>()
   for rules_done, rule in stage.rules {
     invariant every (at, new) in fresh { not is_kept_out(rules.rules, new.rule, found[at]) }
@@ -111,9 +111,9 @@ fn run_round(
 
       if found[node].any(earlier => earlier.rule == rule) { continue }
       if gives_way(rules.rules, rule, found[node]) { continue }
-      if try_rule(rules, rule, around, node, edit answers[rules_done], edit finder) is some(new) {
-        fresh.push((node, new))
-      }
+      fit = first_fit(rules.layouts[rule], around, node, edit answers[rules_done]) else continue
+      new = match_of(rules, rule, fit, around, edit answers[rules_done][fit.pattern], edit finder)
+      fresh.push((node, new))
     }
 
     for edit each in answers[rules_done] { each.forget_changing() }
@@ -137,86 +137,90 @@ fn gives_way(rules: [Rule], rule: Size, matches: [Match]) -> Bool {
   rules[rule].is_fallback and matches.any(each => rules[each.rule].is_ordinary())
 }
 
-// `answers` has those that are kept for each of the rule's patterns.
-fn try_rule(
-  rules: RuleSet,
-  rule: Size,
-  around: Surroundings,
-  node: Node,
-  edit answers: [Answers],
-  edit finder: FactFinder,
-) -> Match? {
-  require answers.size == rules.layouts[rule].size
-  claim if result is some(new) {
-    new.rule == rule and new.is_rooted_at(node, rules.rules, around.graph)
-  }
+// Which of a rule's patterns fitted, and the node in each of its places.
+data Fit { pattern: Size, nodes: List<Node> }
 
-  // Each node of a match passes the test of its place.
-  claim if result is some(new) {
-    rules.layouts[rule].get(new.pattern) is some(layout) and every at, place in layout.places {
-      new.evidence.get(at) is some(finding)
-        and around.knowing(answers[new.pattern]).passes(finding.node, place.question)
-    }
-  }
+// Tries one rule on one node. `layouts` and `answers` each have one for each of its patterns.
+fn first_fit(layouts: [Layout], around: Surroundings, node: Node, edit answers: [Answers]) -> Fit? {
+  require answers.size == layouts.size
 
-  // Each of its edges passes the test of its branch.
-  claim if result is some(new) {
-    rules.layouts[rule].get(new.pattern) is some(layout) and every at, place in layout.places {
-      if place.parent is some(tie) {
-        new.evidence.get(at) is some(finding)
-          and finding.beside is some(parent)
-          and around.knowing(answers[new.pattern]).edge_passes(parent, finding.node, tie.edge)
-      }
-    }
+  // Each node of a fit passes the test of its place, and each edge passes that of its branch.
+  claim if result is some(fit) {
+    layouts.get(fit.pattern) is some(layout)
+      and layout.is_fit_at(node, Snapshot { around, answers: answers[fit.pattern] }, fit.nodes)
   }
 
   // It only gives up if there's no way to fit any of the rule's patterns.
-  claim if result is none and rule < rules.layouts.size {
-    every pattern, layout in rules.layouts[rule] {
+  claim if result is none {
+    every pattern, layout in layouts {
       every nodes: List<Node> {
-        not layout.is_fit_at(node, around.knowing(answers[pattern]), nodes)
+        not layout.is_fit_at(node, Snapshot { around, answers: answers[pattern] }, nodes)
       }
     }
   }
 
-  for pattern, layout in rules.layouts[rule] {
+  for pattern, layout in layouts {
     // Each pattern has its own answers, so those by which an earlier one didn't fit don't change.
     invariant every earlier in 0..pattern {
       every nodes: List<Node> {
-        not rules.layouts[rule][earlier].is_fit_at(node, around.knowing(answers[earlier]), nodes)
+        not layouts[earlier].is_fit_at(node, Snapshot { around, answers: answers[earlier] }, nodes)
       }
     }
 
-    if layout.keeps_answers { layout.ask_ahead(around, node, edit answers[pattern]) }
-    informed = around.knowing(answers[pattern])
-    nodes = layout.fit(informed, node) else continue
-    evidence = findings(layout, nodes, informed, edit finder)
-    proof follows_layout(evidence, 0, rules.rules[rule].patterns[pattern], layout, nodes, informed)
-    return Match.new(rules.rules, rule, pattern, evidence)
+    if layout.fit(around, node, edit answers[pattern]) is some(nodes) {
+      return Fit { pattern, nodes }
+    }
   }
 
   none
+}
+
+// Finds the evidence for a fit. `answers` has those of the pattern that fitted.
+fn match_of(
+  rules: RuleSet,
+  rule: Size,
+  fit: Fit,
+  around: Surroundings,
+  edit answers: Answers,
+  edit finder: FactFinder,
+) -> Match {
+  spec snapshot = Snapshot { around, answers: old answers }
+
+  // A match is only made of nodes and edges that pass the pattern's tests.
+  proved require rule < rules.layouts.size
+    and rules.layouts[rule].get(fit.pattern) is some(own)
+    and fit.nodes.size > 0
+    and own.is_fit_at(fit.nodes[0], Snapshot { around, answers }, fit.nodes)
+  claim result.rule == rule and result.pattern == fit.pattern
+  claim are_findings_of(result.evidence, rules.layouts[rule][fit.pattern], fit.nodes)
+  claim result.is_rooted_at(fit.nodes[0], rules.rules, around.graph)
+
+  layout = rules.layouts[rule][fit.pattern]
+  evidence = findings(layout, fit.nodes, around, edit answers, edit finder)
+  spec pattern = rules.rules[rule].patterns[fit.pattern]
+  proof follows_layout(evidence, 0, pattern, layout, fit.nodes, snapshot)
+  Match.new(rules.rules, rule, fit.pattern, evidence)
 }
 
 fn findings(
   layout: Layout,
   nodes: [Node],
   around: Surroundings,
+  edit answers: Answers,
   edit finder: FactFinder,
 ) -> List<Finding> {
   claim are_findings_of(result, layout, nodes)
 
-  var learned = Answers.new()
   List.filled_by(nodes.size, at => {
     place = layout.places[at]
     Finding {
       node: nodes[at],
-      facts: finder.facts(around, :node(nodes[at]), place.question, edit learned),
+      facts: finder.facts(around, :node(nodes[at]), place.question, edit answers),
       beside: place.parent.map(tie => nodes[tie.place]),
       via: place.parent?.via,
       edge_facts: match place.parent {
         some(tie) =>
-          finder.facts(around, :edge(nodes[tie.place], nodes[at]), tie.edge, edit learned)
+          finder.facts(around, :edge(nodes[tie.place], nodes[at]), tie.edge, edit answers)
         none => []
       },
     }

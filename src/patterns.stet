@@ -4,6 +4,7 @@ import ./distinct { are_among, are_distinct, choose_distinct, is_choice }
 import ./graphs { Graph, Node }
 import ./questions { Planner, Question }
 import ./rules { Pattern, Test }
+import ./snapshots { Snapshot }
 import ./surroundings { Surroundings, edge_between }
 
 part proofs/patterns
@@ -19,14 +20,14 @@ pub data Place { question: Question, parent: Tie?, children: List<Tie> }
 pub data Tie { place: Size, via: Text?, edge: Question }
 
 // Whether the graph has such an edge between two nodes.
-pub spec fn Tie.joins(self, around: Surroundings, a: Node, b: Node) -> Bool {
-  around.graph.joins(a, b, @via) and around.edge_passes(a, b, @edge)
+pub spec fn Tie.joins(self, snapshot: Snapshot, a: Node, b: Node) -> Bool {
+  snapshot.around.graph.joins(a, b, @via) and snapshot.edge_passes(a, b, @edge)
 }
 
-fn Tie.allows(self, around: Surroundings, a: Node, b: Node) -> Bool {
-  claim result == @joins(around, a, b) and result == @joins(around, b, a)
+fn Tie.allows(self, snapshot: Snapshot, a: Node, b: Node) -> Bool {
+  claim result == @joins(snapshot, a, b) and result == @joins(snapshot, b, a)
 
-  around.graph.are_joined(a, b, @via) and around.edge_passes(a, b, @edge)
+  snapshot.around.graph.are_joined(a, b, @via) and snapshot.edge_passes(a, b, @edge)
 }
 
 // `changing` has each `matches` and `type` whose answer may change while the pattern is being
@@ -94,19 +95,23 @@ pub spec fn is_laid_out(pattern: Pattern, places: [Place], here: Int) -> Bool {
 }
 
 // Returns a node for each place, starting with `root`, or none if the pattern can't be fitted.
-pub fn Layout.fit(self, around: Surroundings, root: Node) -> List<Node>? {
-  claim if result is some(nodes) { @is_fit_at(root, around, nodes) }
+pub fn Layout.fit(self, around: Surroundings, root: Node, edit answers: Answers) -> List<Node>? {
+  claim if result is some(nodes) { @is_fit_at(root, Snapshot { around, answers }, nodes) }
   claim if result is none {
-    every nodes: List<Node> { not @is_fit_at(root, around, nodes) }
+    every nodes: List<Node> { not @is_fit_at(root, Snapshot { around, answers }, nodes) }
   }
 
-  @search(around, try @candidates(around, root, (node, question) => around.passes(node, question)))
+  if @keeps_answers { @ask_ahead(around, root, edit answers) }
+  snapshot = Snapshot { around, answers }
+  candidates =
+    try @candidates(around.graph, root, (node, question) => snapshot.passes(node, question))
+  @search(snapshot, candidates)
 }
 
-// Puts in `answers` what `fit` would otherwise work out afresh for each root. It asks no more than
-// `fit` will, since a test that's only needed in one part of a graph may be slow in another.
-pub fn Layout.ask_ahead(self, around: Surroundings, root: Node, edit answers: Answers) {
-  candidates = @candidates(around, root, (node, question) => {
+// Asks what the rest of `fit` will, since that can't keep an answer (answers.stet says why). It
+// asks no more, since a test that's only needed in one part of a graph may be slow in another.
+fn Layout.ask_ahead(self, around: Surroundings, root: Node, edit answers: Answers) {
+  candidates = @candidates(around.graph, root, (node, question) => {
     around.ask(:node(node), question, edit answers)
   }) else return
 
@@ -149,7 +154,7 @@ fn Layout.ask_edges_ahead(
 // those are left to the search, which only asks them between candidates.
 fn Layout.candidates(
   self,
-  around: Surroundings,
+  graph: Graph,
   root: Node,
   passes: fn(Node, Question) -> Bool,
 ) -> List<List<Node>>? {
@@ -163,8 +168,9 @@ fn Layout.candidates(
     }
   }
 
-  claim every nodes: List<Node> {
-    if @is_fitted(around, nodes)
+  claim every nodes: List<Node>, snapshot: Snapshot {
+    if snapshot.around.graph == graph
+        and @is_fitted(snapshot, nodes)
         and nodes[0] == root
         and every at, place in @places { passes(nodes[at], place.question) } {
       result is some(candidates) and are_among(nodes, candidates)
@@ -180,8 +186,9 @@ fn Layout.candidates(
       every node in nodes { passes(node, @places[at].question) }
     }
 
-    invariant every nodes: List<Node> {
-      if @is_fitted(around, nodes)
+    invariant every nodes: List<Node>, snapshot: Snapshot {
+      if snapshot.around.graph == graph
+          and @is_fitted(snapshot, nodes)
           and nodes[0] == root
           and every at, each in @places { passes(nodes[at], each.question) } {
         every at, wanted in candidates { wanted.has(nodes[at]) }
@@ -189,7 +196,7 @@ fn Layout.candidates(
     }
 
     parent = place.parent else panic("only the first place has no parent")
-    var nodes = neighbors_of(around.graph, candidates[parent.place], parent.via)
+    var nodes = neighbors_of(graph, candidates[parent.place], parent.via)
     nodes.retain(node => node != root and passes(node, place.question))
     if nodes.is_empty() { return none }
     candidates.push(nodes)
@@ -199,24 +206,26 @@ fn Layout.candidates(
 }
 
 // Whether the nodes fit the layout, starting with `root`, and each passes the test of its place.
-pub spec fn Layout.is_fit_at(self, root: Node, around: Surroundings, nodes: [Node]) -> Bool {
-  @is_fitted(around, nodes)
+pub spec fn Layout.is_fit_at(self, root: Node, snapshot: Snapshot, nodes: [Node]) -> Bool {
+  @is_fitted(snapshot, nodes)
     and nodes[0] == root
-    and every at, place in @places { around.passes(nodes[at], place.question) }
+    and every at, place in @places { snapshot.passes(nodes[at], place.question) }
 }
 
 // Whether each place has a node of its own, which is joined to its parent's as the pattern says.
-pub spec fn Layout.is_fitted(self, around: Surroundings, nodes: [Node]) -> Bool {
+pub spec fn Layout.is_fitted(self, snapshot: Snapshot, nodes: [Node]) -> Bool {
   nodes.size == @places.size
     and nodes.size > 0
     and are_distinct(nodes)
-    and @has_edges(around, nodes)
+    and @has_edges(snapshot, nodes)
 }
 
-spec fn Layout.has_edges(self, around: Surroundings, nodes: [Node]) -> Bool {
+spec fn Layout.has_edges(self, snapshot: Snapshot, nodes: [Node]) -> Bool {
   every at, place in @places {
     if place.parent is some(tie) {
-      at < nodes.size and tie.place < nodes.size and tie.joins(around, nodes[tie.place], nodes[at])
+      at < nodes.size
+        and tie.place < nodes.size
+        and tie.joins(snapshot, nodes[tie.place], nodes[at])
     }
   }
 }
@@ -243,47 +252,47 @@ fn neighbors_of(graph: Graph, nodes: [Node], via: Str?) -> List<Node> {
 
 // Guesses separate nodes for all the places at once, without regard to edges. While the guess lacks
 // an edge, it drops candidates that can't work, and only branches when there are none to drop.
-fn Layout.search(self, around: Surroundings, take candidates: List<List<Node>>) -> List<Node>? {
+fn Layout.search(self, snapshot: Snapshot, take candidates: List<List<Node>>) -> List<Node>? {
   proved require candidates.size == @places.size and candidates.size > 0
   proved require are_increasing(candidates)
   claim if result is some(nodes) {
-    @is_fitted(around, nodes) and are_among(nodes, old candidates)
+    @is_fitted(snapshot, nodes) and are_among(nodes, old candidates)
   }
 
   claim if result is none {
-    every nodes: List<Node> { not @is_way(around, nodes, old candidates) }
+    every nodes: List<Node> { not @is_way(snapshot, nodes, old candidates) }
   }
 
   loop {
     invariant are_within(candidates, old candidates) and are_increasing(candidates)
-    invariant @keeps_ways(around, candidates, old candidates)
+    invariant @keeps_ways(snapshot, candidates, old candidates)
 
     guess = try choose_distinct(candidates)
-    loose = @parent_of_missing_edge(around, guess) else return guess
-    if @narrow(around, edit candidates) { continue }
+    loose = @parent_of_missing_edge(snapshot, guess) else return guess
+    if @narrow(snapshot, edit candidates) { continue }
 
     // `loose` has several candidates, or narrowing would have left its children only neighbors.
     fork = @first_open_place(loose, candidates)
     for done, node in candidates[fork] {
       invariant every nodes: List<Node> {
-        if @is_way(around, nodes, candidates) {
+        if @is_way(snapshot, nodes, candidates) {
           every i in 0..done { nodes[fork] != candidates[fork][i] }
         }
       }
 
       // allow(may-not-terminate): Each call leaves one more place with a single candidate.
-      if @search(around, pinned(candidates, fork, node)) is some(nodes) { return nodes }
+      if @search(snapshot, pinned(candidates, fork, node)) is some(nodes) { return nodes }
     }
 
     return none
   }
 }
 
-fn Layout.parent_of_missing_edge(self, around: Surroundings, nodes: [Node]) -> Size? {
-  claim if result is none { @has_edges(around, nodes) }
+fn Layout.parent_of_missing_edge(self, snapshot: Snapshot, nodes: [Node]) -> Size? {
+  claim if result is none { @has_edges(snapshot, nodes) }
 
   for at, place in @places {
-    if place.parent is some(tie) and not tie.allows(around, nodes[at], nodes[tie.place]) {
+    if place.parent is some(tie) and not tie.allows(snapshot, nodes[at], nodes[tie.place]) {
       return tie.place
     }
   }
@@ -305,24 +314,24 @@ fn Layout.first_open_place(self, last: Size, candidates: [List<Node>]) -> Size {
 
 // Drops each candidate that another place needs, or that lacks separate neighbors for the places
 // around its own, and returns whether there were any.
-fn Layout.narrow(self, around: Surroundings, edit candidates: List<List<Node>>) -> Bool {
+fn Layout.narrow(self, snapshot: Snapshot, edit candidates: List<List<Node>>) -> Bool {
   proved require candidates.size == @places.size and are_increasing(candidates)
   claim are_within(candidates, old candidates) and are_increasing(candidates)
-  claim @keeps_ways(around, candidates, old candidates)
+  claim @keeps_ways(snapshot, candidates, old candidates)
 
   var has_dropped = false
   for at in reverse 0..@places.size {
     ties = @ties_of(at)
     kept = candidates[at].filter(node => {
       not is_needed_elsewhere(node, at, candidates)
-        and has_neighbors_for(around, node, ties, candidates)
+        and has_neighbors_for(snapshot, node, ties, candidates)
     })
 
     // A node that has this place in some fit is kept, since that fit has the neighbors for it.
     prove every nodes: List<Node> {
-      if @is_way(around, nodes, candidates) { kept.has(nodes[at]) }
+      if @is_way(snapshot, nodes, candidates) { kept.has(nodes[at]) }
     } by {
-      prove serves(nodes, around, nodes[at], ties, candidates)
+      prove serves(nodes, snapshot, nodes[at], ties, candidates)
     }
 
     if kept.size < candidates[at].size { has_dropped = true }
@@ -346,10 +355,10 @@ fn Layout.ties_of(self, at: Size) -> List<Tie> {
     every i in 0..j { result[i].place != result[j].place }
   }
 
-  claim every nodes: List<Node>, around: Surroundings {
-    if @is_fitted(around, nodes) {
+  claim every nodes: List<Node>, snapshot: Snapshot {
+    if @is_fitted(snapshot, nodes) {
       at < nodes.size and every tie in result {
-        tie.place < nodes.size and tie.joins(around, nodes[at], nodes[tie.place])
+        tie.place < nodes.size and tie.joins(snapshot, nodes[at], nodes[tie.place])
       }
     }
   }
@@ -360,18 +369,18 @@ fn Layout.ties_of(self, at: Size) -> List<Tie> {
 }
 
 fn has_neighbors_for(
-  around: Surroundings,
+  snapshot: Snapshot,
   node: Node,
   ties: [Tie],
   candidates: [List<Node>],
 ) -> Bool {
   claim if are_increasing(candidates) and not result {
-    every nodes: List<Node> { not serves(nodes, around, node, ties, candidates) }
+    every nodes: List<Node> { not serves(nodes, snapshot, node, ties, candidates) }
   }
 
-  options = ties.map(tie => neighbors_among(around, node, tie, candidates[tie.place]))
+  options = ties.map(tie => neighbors_among(snapshot, node, tie, candidates[tie.place]))
   prove every nodes: List<Node> {
-    if are_increasing(candidates) and serves(nodes, around, node, ties, candidates) {
+    if are_increasing(candidates) and serves(nodes, snapshot, node, ties, candidates) {
       is_choice(ties.map(tie => nodes.get(tie.place) else 0), options)
     }
   }
@@ -380,22 +389,22 @@ fn has_neighbors_for(
 }
 
 // Goes through the shorter of the node's edges and the sorted list.
-fn neighbors_among(around: Surroundings, node: Node, tie: Tie, sorted: [Node]) -> List<Node> {
+fn neighbors_among(snapshot: Snapshot, node: Node, tie: Tie, sorted: [Node]) -> List<Node> {
   claim if is_increasing(sorted) {
     every other in sorted {
-      if tie.joins(around, node, other) { result.has(other) }
+      if tie.joins(snapshot, node, other) { result.has(other) }
     }
   }
 
-  links = around.graph.links_of(node)
+  links = snapshot.around.graph.links_of(node)
   if sorted.size < links.size {
-    return sorted.filter(other => tie.allows(around, node, other))
+    return sorted.filter(other => tie.allows(snapshot, node, other))
   }
 
   links.filter_map(link => {
     is_wanted = is_listed(link.to, sorted)
       and link.is_via(tie.via)
-      and around.edge_passes(node, link.to, tie.edge)
+      and snapshot.edge_passes(node, link.to, tie.edge)
     if is_wanted { link.to } else { none }
   })
 }

@@ -7,8 +7,8 @@ fn fitted(pattern: Str, graph: Graph, root: Node = 0) -> List<Node>? {
   layout = Layout.of(read_rules("rule a = {pattern}")[0].patterns[0], Set())
   found = graph.labels.map(_ => List<Match>())
   blocks = Blocks.of(graph)
-  known = Answers.new()
-  layout.fit(Surroundings { graph, blocks, rules: [], found, known }, root)
+  var answers = Answers.new()
+  layout.fit(Surroundings { graph, blocks, rules: [], found }, root, edit answers)
 }
 
 test "one neighbor can't serve two branches" {

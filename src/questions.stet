@@ -1,4 +1,4 @@
-// Turns tests into questions, which also say which answers to keep.
+// Turns tests into questions, which also say which answers to keep. answers.stet explains that.
 import ./rules { Count, EdgeTest, Holding, NeighborCount, Ring, Test }
 
 part proofs/questions
@@ -43,7 +43,8 @@ pub fn Planner.new(changing: Set<Test>) -> Planner {
   Planner { changing, changing_count: 0, slot_count: 0 }
 }
 
-// The question is kept just if one inside it is.
+// Makes the question of a place or an edge. It's kept if one inside it is, since a Snapshot can't
+// see the inner answers, and would work them all out again.
 pub fn Planner.question(edit self, test: Test) -> Question {
   claim result.asks(test)
 

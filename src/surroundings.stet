@@ -8,49 +8,19 @@ import ./rings { Candidate, Wanted, rings_along, rings_through }
 import ./rules { Count, Rule }
 import ./verdicts { is_overridden }
 
-// All that a test can see. `found` has each node's matches so far, and `known` has any answers that
-// needn't be worked out again.
+// All that a test can see. `found` has each node's matches so far.
 pub data Surroundings {
   graph: read Graph,
   blocks: read Blocks,
   rules: [Rule],
   found: [List<Match>],
-  known: read Answers,
-}
-
-pub fn Surroundings.knowing(self, known: Answers) -> Surroundings { Surroundings { ..self, known } }
-
-pub fn Surroundings.passes(self, node: Node, question: Question) -> Bool {
-  // With many rules, most tries end here.
-  if first_label(question) is some(label)
-      and @graph.labels.get(node) is some(own)
-      and own != label {
-    return false
-  }
-
-  var learned = Answers.new()
-  @ask(:node(node), question, edit learned)
-}
-
-// A label without which nothing passes, if the question begins with one.
-fn first_label(question: Question) -> Str? {
-  match question {
-    :label(label) | :all_of([:label(label), ..]) => label
-    else => none
-  }
-}
-
-// Whether the edge between two neighbors passes a test.
-pub fn Surroundings.edge_passes(self, a: Node, b: Node, question: Question) -> Bool {
-  var learned = Answers.new()
-  question is :anything or @ask(edge_between(a, b), question, edit learned)
 }
 
 // An edge is always asked about from the same end.
 pub fn edge_between(a: Node, b: Node) -> Subject { :edge(min(a, b), max(a, b)) }
 
-// Whether a node or an edge passes a test. `learned` gets the new answers that are worth keeping.
-pub fn Surroundings.ask(self, subject: Subject, question: Question, edit learned: Answers) -> Bool {
+// Whether a node or an edge passes a test.
+pub fn Surroundings.ask(self, subject: Subject, question: Question, edit answers: Answers) -> Bool {
   match question {
     :anything => true
     :label(label) => match subject {
@@ -58,19 +28,19 @@ pub fn Surroundings.ask(self, subject: Subject, question: Question, edit learned
       :edge(from, to) => @graph.are_joined(from, to, label)
     }
     :neighbors(neighbors) =>
-      neighbors.count.allows(@tally(subject.as_node(), neighbors, edit learned))
+      neighbors.count.allows(@tally(subject.as_node(), neighbors, edit answers))
     :ring(ring) if asks_for_any_loop(ring) =>
       ring.count.allows(if @is_on_loop(subject) { 1 } else { 0 })
-    :ring(ring) => ring.count.allows(@counted_rings(subject, ring, edit learned).size)
+    :ring(ring) => ring.count.allows(@counted_rings(subject, ring, edit answers).size)
     :has_type(name) => {
       node = subject.as_node()
       @has_match(node, name) and not is_overridden(@rules, @found[node], name)
     }
     :matches(name) => @has_match(subject.as_node(), name)
-    :unless(inner) => not @ask(subject, inner, edit learned)
-    :all_of(questions) => questions.all(inner => @ask(subject, inner, edit learned))
-    :any_of(questions) => questions.any(inner => @ask(subject, inner, edit learned))
-    :kept(slot, inner) => @recall(subject, slot, inner, edit learned)
+    :unless(inner) => not @ask(subject, inner, edit answers)
+    :all_of(questions) => questions.all(inner => @ask(subject, inner, edit answers))
+    :any_of(questions) => questions.any(inner => @ask(subject, inner, edit answers))
+    :kept(slot, inner) => @recall(subject, slot, inner, edit answers)
   }
 }
 
@@ -79,11 +49,11 @@ fn Surroundings.recall(
   subject: Subject,
   slot: Slot,
   question: Question,
-  edit learned: Answers,
+  edit answers: Answers,
 ) -> Bool {
-  if (@known.get(slot, subject) else learned.get(slot, subject)) is some(kept) { return kept }
-  passes = @ask(subject, question, edit learned)
-  learned.add(slot, subject, passes)
+  if answers.get(slot, subject) is some(kept) { return kept }
+  passes = @ask(subject, question, edit answers)
+  answers.add(slot, subject, passes)
   passes
 }
 
@@ -110,14 +80,14 @@ pub fn Surroundings.counted_rings(
   self,
   subject: Subject,
   ring: RingQuestion,
-  edit learned: Answers,
+  edit answers: Answers,
 ) -> List<List<Node>> {
   match subject {
     :node(node) => rings_through(@graph, @blocks, node, @wanted(ring), candidate => {
-      @allows(candidate, ring, edit learned)
+      @allows(candidate, ring, edit answers)
     })
     :edge(from, to) => rings_along(@graph, @blocks, from, to, @wanted(ring), candidate => {
-      @allows(candidate, ring, edit learned)
+      @allows(candidate, ring, edit answers)
     })
   }
 }
@@ -126,11 +96,11 @@ fn Surroundings.allows(
   self,
   candidate: Candidate,
   ring: RingQuestion,
-  edit learned: Answers,
+  edit answers: Answers,
 ) -> Bool {
   match candidate {
-    :member(node) => @ask(:node(node), ring.member, edit learned)
-    :ring(nodes) => @holds_all(nodes, ring.having, edit learned)
+    :member(node) => @ask(:node(node), ring.member, edit answers)
+    :ring(nodes) => @holds_all(nodes, ring.having, edit answers)
   }
 }
 
@@ -138,15 +108,15 @@ fn Surroundings.holds_all(
   self,
   ring: [Node],
   having: [HoldingQuestion],
-  edit learned: Answers,
+  edit answers: Answers,
 ) -> Bool {
   for holding in having {
     holds = match holding {
       :nodes(count, question) =>
-        count.allows(ring.count(node => @ask(:node(node), question, edit learned)))
+        count.allows(ring.count(node => @ask(:node(node), question, edit answers)))
       :edges(count, question) => {
         edges = List.filled_by(ring.size, i => edge_between(ring[i], ring[(i + 1) % ring.size]))
-        count.allows(edges.count(edge => @ask(edge, question, edit learned)))
+        count.allows(edges.count(edge => @ask(edge, question, edit answers)))
       }
     }
 
@@ -173,11 +143,11 @@ fn Surroundings.tally(
   self,
   node: Node,
   neighbors: NeighborQuestion,
-  edit learned: Answers,
+  edit answers: Answers,
 ) -> Size {
   links = @graph.links_of(node)
   if neighbors.counts_all() { return links.size }
-  links.count(link => @counts(node, link, neighbors, edit learned))
+  links.count(link => @counts(node, link, neighbors, edit answers))
 }
 
 // Whether a count includes the neighbor that this edge leads to.
@@ -186,9 +156,9 @@ pub fn Surroundings.counts(
   node: Node,
   link: Link,
   neighbors: NeighborQuestion,
-  edit learned: Answers,
+  edit answers: Answers,
 ) -> Bool {
   link.is_via(neighbors.via)
-    and @ask(:node(link.to), neighbors.neighbor, edit learned)
-    and @ask(edge_between(node, link.to), neighbors.edge, edit learned)
+    and @ask(:node(link.to), neighbors.neighbor, edit answers)
+    and @ask(edge_between(node, link.to), neighbors.edge, edit answers)
 }

@@ -42,8 +42,8 @@ fn rows(count: Int, length: Int, far_end: Int) -> Graph {
 
 fn fits(layout: Layout, graph: Graph) -> Bool {
   blocks = Blocks.of(graph)
-  known = Answers.new()
-  layout.fit(Surroundings { graph, blocks, rules: [], found: [], known }, 2) is not none
+  var answers = Answers.new()
+  layout.fit(Surroundings { graph, blocks, rules: [], found: [] }, 2, edit answers) is not none
 }
 
 test "a small pattern fits among thousands of rows just if it does among a few" {

@@ -57,16 +57,23 @@ proof fn follows_layout(
   pattern: Pattern,
   layout: Layout,
   nodes: [Node],
-  around: Surroundings,
+  snapshot: Snapshot,
 ) {
-  require is_laid_out(pattern, layout.places, here), layout.is_fitted(around, nodes)
+  require is_laid_out(pattern, layout.places, here), layout.is_fitted(snapshot, nodes)
   require are_findings_of(evidence, layout, nodes)
-  claim follows(evidence, here, pattern, around.graph)
+  claim follows(evidence, here, pattern, snapshot.around.graph)
 
   prove every i, branch in pattern.branches {
-    follows(evidence, here + pattern.places_before(i), branch.pattern, around.graph)
+    follows(evidence, here + pattern.places_before(i), branch.pattern, snapshot.around.graph)
   } by {
-    follows_layout(evidence, here + pattern.places_before(i), branch.pattern, layout, nodes, around)
+    follows_layout(
+      evidence,
+      here + pattern.places_before(i),
+      branch.pattern,
+      layout,
+      nodes,
+      snapshot,
+    )
   }
 }
 

@@ -34,18 +34,18 @@ proof fn stays_laid_out(pattern: Pattern, before: [Place], after: [Place], here:
 }
 
 // Whether the nodes fit the layout, and each is a candidate for its place.
-spec fn Layout.is_way(self, around: Surroundings, nodes: [Node], candidates: [List<Node>]) -> Bool {
-  @is_fitted(around, nodes) and is_choice(nodes, candidates)
+spec fn Layout.is_way(self, snapshot: Snapshot, nodes: [Node], candidates: [List<Node>]) -> Bool {
+  @is_fitted(snapshot, nodes) and is_choice(nodes, candidates)
 }
 
 spec fn Layout.keeps_ways(
   self,
-  around: Surroundings,
+  snapshot: Snapshot,
   fewer: [List<Node>],
   more: [List<Node>],
 ) -> Bool {
   every nodes: List<Node> {
-    if @is_way(around, nodes, more) { @is_way(around, nodes, fewer) }
+    if @is_way(snapshot, nodes, more) { @is_way(snapshot, nodes, fewer) }
   }
 }
 
@@ -59,7 +59,7 @@ spec fn are_within(fewer: [List<Node>], more: [List<Node>]) -> Bool {
 // Whether `nodes` has a separate neighbor of `node` for each tie, from its place's candidates.
 spec fn serves(
   nodes: [Node],
-  around: Surroundings,
+  snapshot: Snapshot,
   node: Node,
   ties: [Tie],
   candidates: [List<Node>],
@@ -70,7 +70,7 @@ spec fn serves(
       every i in 0..j { ties[i].place != ties[j].place }
     })
     and every tie in ties {
-      tie.place < nodes.size and tie.joins(around, node, nodes[tie.place])
+      tie.place < nodes.size and tie.joins(snapshot, node, nodes[tie.place])
     }
 }
 
