@@ -31,6 +31,15 @@ pub spec fn any_leads_to(references: [Reference], other: Rule, is_absent: Bool) 
   any each in references { each.leads_to(other, is_absent) }
 }
 
+// Whether each rule has a list of references that leaves out nothing that its patterns need.
+pub spec fn are_references_of(references: [List<Reference>], rules: [Rule]) -> Bool {
+  references.size == rules.size and every at, rule in rules {
+    every other: Rule, is_absent: Bool {
+      if patterns_need(rule, other, is_absent) { any_leads_to(references[at], other, is_absent) }
+    }
+  }
+}
+
 pub fn references_of(rule: Rule) -> List<Reference> {
   claim every other: Rule, is_absent: Bool {
     if patterns_need(rule, other, is_absent) { any_leads_to(result, other, is_absent) }

@@ -2,13 +2,17 @@
 import graph
 import scan { ParseError }
 import ./distinct { are_distinct }
+import ./names {
+  Positions, are_positions, check_fallbacks, check_matched_names, check_type_names,
+  have_no_mixed_override, position_of, positions_by_name,
+}
 import ./needs { needs }
 import ./ordering { Dependency, stage_numbers }
 import ./patterns { Layout }
 import ./reach { Route, either_route }
 import ./reading { read_rules }
-import ./references { Reference, references_of }
-import ./rule_errors { Mention, Need, NeedKind, RuleError }
+import ./references { Reference, are_references_of, references_of }
+import ./rule_errors { Need, NeedKind, RuleError }
 import ./rules { Rule, Test }
 
 part proofs/rule_sets
@@ -79,26 +83,24 @@ spec fn is_precedence(precedence: [u32], rules: [Rule]) -> Bool {
   }
 }
 
-spec fn have_no_mixed_override(rules: [Rule]) -> Bool {
-  every rule in rules {
-    every other in rules {
-      if rule.overrides.has(other.name) { rule.is_fallback == other.is_fallback }
-    }
-  }
-}
-
 // A dependency, with what's needed to explain it and to follow it through a graph.
 data Use { rule: Size, on: Size, kind: NeedKind, route: Route }
 
 pub fn RuleSet.new(take rules: List<Rule>) -> RuleSet fails RuleError {
   claim if succeeds { result.rules == old rules }
 
-  positions = positions_by_name(rules)
-  check_helpers(rules, positions)
-  check_fallbacks(rules, positions)
+  references = rules.map(rule => references_of(rule))
+
+  // Rules with several faults are refused for the first that's found, so callers see this order.
+  positions = positions_by_name(rules)  // 1. A name that two rules have.
+  check_type_names(rules, references, positions)  // 2. An unknown type, or a helper used as one.
+  check_fallbacks(rules, positions)  // 3. A fallback that's a helper, or in a mixed override.
   overriders = overriders_of(rules, positions)
-  precedence = precedence_of(rules, overriders)
-  stages = stages_of(rules, uses_of(rules, positions, overriders))
+  precedence = precedence_of(rules, overriders)      // 4. Overrides that go in a circle.
+  check_matched_names(rules, references, positions)  // 5. An unknown name after `matches`.
+  dependencies = uses_of(rules, references, positions, overriders)
+  stages = stages_of(rules, dependencies)  // 6. A rule that depends on its own absence.
+
   layouts = layouts_of(rules, stages)
   RuleSet { rules, layouts, stages, precedence: proof_only(precedence) }
 }
@@ -106,54 +108,6 @@ pub fn RuleSet.new(take rules: List<Rule>) -> RuleSet fails RuleError {
 // Reads and checks rules that are written in the language that README.md describes.
 pub fn RuleSet.parse(text: Str) -> RuleSet fails ParseError | RuleError {
   RuleSet.new(read_rules(text))
-}
-
-fn positions_by_name(rules: [Rule]) -> Map<Text, Size> fails RuleError {
-  claim if succeeds { are_positions(result, rules) }
-
-  var positions = Map<Text, Size>()
-  for position, rule in rules {
-    if positions.has(rule.name) { fail :repeated_name(rule.name) }
-    positions[rule.name] = position
-  }
-
-  positions
-}
-
-fn position_of(name: Str, user: Rule, positions: Map<Text, Size>) -> Size fails RuleError {
-  positions.get(name) else fail :unknown_name(Mention { rule: user.name, name })
-}
-
-fn check_helpers(rules: [Rule], positions: Map<Text, Size>) fails RuleError {
-  claim if succeeds {
-    every rule in rules {
-      if rule.is_helper { rule.overrides.is_empty() }
-    }
-  }
-
-  for rule in rules {
-    if rule.is_helper and not rule.overrides.is_empty() { fail :helper_overrides(rule.name) }
-    asked = references_of(rule).filter(each => each.is_to_type).map(each => each.name)
-    for name in rule.overrides + asked {
-      if rules[position_of(name, rule, positions)].is_helper {
-        fail :helper_as_type(Mention { rule: rule.name, name })
-      }
-    }
-  }
-}
-
-fn check_fallbacks(rules: [Rule], positions: Map<Text, Size>) fails RuleError {
-  proved require are_positions(positions, rules)
-  claim if succeeds { have_no_mixed_override(rules) }
-
-  for rule in rules {
-    if rule.is_fallback and rule.is_helper { fail :helper_as_fallback(rule.name) }
-    for name in rule.overrides {
-      if rules[position_of(name, rule, positions)].is_fallback != rule.is_fallback {
-        fail :mixed_override(Mention { rule: rule.name, name })
-      }
-    }
-  }
 }
 
 // Puts each rule after those that it overrides. Overrides that went in a circle could leave a node
@@ -185,9 +139,9 @@ fn precedence_of(rules: [Rule], overriders: [List<Size>]) -> List<u32> fails Rul
 }
 
 // For each rule, those that override it.
-fn overriders_of(rules: [Rule], positions: Map<Text, Size>) -> List<List<Size>> fails RuleError {
+fn overriders_of(rules: [Rule], positions: Positions) -> List<List<Size>> {
   proved require are_positions(positions, rules)
-  claim if succeeds { has_overriders(result, rules, rules.size) }
+  claim has_overriders(result, rules, rules.size)
 
   var overriders = List.filled(rules.size, List<Size>())
   for position, rule in rules {
@@ -196,37 +150,37 @@ fn overriders_of(rules: [Rule], positions: Map<Text, Size>) -> List<List<Size>> 
         if rule.overrides[..done].has(other.name) { overriders[loser].has(position) }
       }
 
-      overriders[position_of(name, rule, positions)].push(position)
+      overriders[position_of(name, positions)].push(position)
     }
   }
 
   overriders
 }
 
-fn uses_of(rules: [Rule], positions: Map<Text, Size>, overriders: [List<Size>]) -> List<Use>
-    fails RuleError {
+fn uses_of(
+  rules: [Rule],
+  references: [List<Reference>],
+  positions: Positions,
+  overriders: [List<Size>],
+) -> List<Use> {
+  proved require are_references_of(references, rules)
   proved require are_positions(positions, rules) and has_overriders(overriders, rules, rules.size)
-  claim if succeeds { covers_needs(result, rules, rules.size) }
+  claim covers_needs(result, rules, rules.size)
 
   var found = List<Use>()
   for position, rule in rules {
-    references = references_of(rule)
-    for done, reference in references {
+    own = references[position]
+    for done, reference in own {
       invariant covers_needs(found, rules, position)
       invariant every on, other in rules {
         every is_absent: Bool {
           every i in 0..done {
-            if references[i].leads_to(other, is_absent) { has_use(found, position, on, is_absent) }
+            if own[i].leads_to(other, is_absent) { has_use(found, position, on, is_absent) }
           }
         }
       }
 
-      found += uses_by(
-        reference,
-        position,
-        position_of(reference.name, rule, positions),
-        overriders,
-      )
+      found += uses_by(reference, position, position_of(reference.name, positions), overriders)
     }
 
     if rule.is_fallback { found += uses_by_fallback(position, rules) }

@@ -1,11 +1,6 @@
 // What each step of checking the rules hands on to the next.
 part of rule_sets
 
-spec fn are_positions(positions: Map<Text, Size>, rules: [Rule]) -> Bool {
-  (every at, rule in rules { positions.get(rule.name) == at })
-    and every name, at in positions { at < rules.size and rules[at].name == name }
-}
-
 // Whether each of the first `count` rules is listed under all those that it overrides.
 spec fn has_overriders(overriders: [List<Size>], rules: [Rule], count: Int) -> Bool {
   overriders.size == rules.size and every winner, rule in rules {
