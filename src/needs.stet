@@ -1,5 +1,5 @@
 // What it means for a rule to depend on another, or on its absence. This is only for claims, and
-// references.stet and rule_sets.stet have the code that they check.
+// references.stet and dependencies.stet have the code that they check.
 import ./rules { Branch, Holding, Pattern, Rule, Test }
 
 // Whether a rule could match because `other` matches some node, or with `is_absent`, because it

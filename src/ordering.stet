@@ -1,7 +1,6 @@
 // Puts rules in dependency order. Here a rule is just its position.
 import graph
-
-pub data Dependency { rule: Size, on: Size, is_on_absence: Bool }
+import ./dependencies { Dependency }
 
 // A circle of dependencies, by their positions in the list that was given. The first is on an
 // absence.
@@ -19,7 +18,7 @@ pub fn stage_numbers(rule_count: Size, dependencies: [Dependency]) -> List<Size>
   stages = needs.strongly_connected_components().labels.map(stage => Size(stage))
   for at, each in dependencies {
     if stages[each.on] > stages[each.rule] { panic("components come in dependency order") }
-    if each.is_on_absence and stages[each.rule] == stages[each.on] {
+    if each.is_on_absence() and stages[each.rule] == stages[each.on] {
       fail Paradox { circle: [at] + way_back(needs, dependencies, each) }
     }
   }
@@ -41,5 +40,5 @@ pub spec fn is_respected(stages: [Size], each: Dependency) -> Bool {
   each.on < stages.size
     and each.rule < stages.size
     and stages[each.on] <= stages[each.rule]
-    and if each.is_on_absence { stages[each.on] < stages[each.rule] }
+    and if each.is_on_absence() { stages[each.on] < stages[each.rule] }
 }

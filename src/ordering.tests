@@ -1,5 +1,5 @@
-fn needs(rule: Size, on: Size) -> Dependency { Dependency { rule, on, is_on_absence: false } }
-fn shuns(rule: Size, on: Size) -> Dependency { Dependency { rule, on, is_on_absence: true } }
+fn needs(rule: Size, on: Size) -> Dependency { Dependency { rule, on, kind: :presence } }
+fn shuns(rule: Size, on: Size) -> Dependency { Dependency { rule, on, kind: :absence } }
 
 expect stage_numbers(3, [needs(0, 2), shuns(2, 1)]) == [2, 0, 1]
 expect stage_numbers(3, [needs(0, 1), needs(1, 0), shuns(1, 2)]) == [1, 1, 0]
@@ -23,15 +23,17 @@ test "three rules are refused exactly if an absence is on a circle, and are othe
     for pair in 0..9 {
       kind = code / 3.pow(pair) % 3
       if kind > 0 {
-        dependencies.push(Dependency { rule: pair / 3, on: pair % 3, is_on_absence: kind == 2 })
+        (rule, on) = (pair / 3, pair % 3)
+        dependencies.push(if kind == 2 { shuns(rule, on) } else { needs(rule, on) })
       }
     }
 
-    is_paradox =
-      dependencies.any(each => each.is_on_absence and leads_to(dependencies, each.on, each.rule, 2))
+    is_paradox = dependencies.any(
+      each => each.is_on_absence() and leads_to(dependencies, each.on, each.rule, 2)
+    )
     stages = stage_numbers(3, dependencies) catch paradox {
       circle = paradox.circle.map(at => dependencies[at])
-      expect is_paradox and circle[0].is_on_absence
+      expect is_paradox and circle[0].is_on_absence()
       for at, each in circle { expect each.on == circle[(at + 1) % circle.size].rule }
       continue
     }
