@@ -8,9 +8,10 @@ import ./graphs { Graph, Node }
 import ./needs { stands_back_for }
 import ./patterns { Layout, is_laid_out }
 import ./reach { nodes_near }
-import ./rule_sets { RuleSet, Stage }
+import ./rule_sets { RuleSet }
 import ./rules { Pattern, Rule }
 import ./snapshots { Snapshot }
+import ./stages { Stage }
 import ./surroundings { Surroundings }
 import ./verdicts { Report, report_on, survives }
 
