@@ -26,15 +26,23 @@ pub spec fn Report.has(self, found: Match) -> Bool {
     or @overridden.any(each => each.loser == found)
 }
 
-// Whether the report has these matches and no others, and its verdict has those that survive.
+// Whether this is the right report for a node that has these matches.
 pub spec fn Report.is_on(self, matches: [Match], rules: [Rule]) -> Bool {
-  is_verdict_on(@verdict, matches.filter(found => survives(rules, matches, found)))
-    and (every found: Match { @has(found) == matches.has(found) })
-    and every each in @overridden {
-      any other in matches {
-        rules.get(other.rule) is some(rule) and rule.overrides.has(each.loser.name)
-      }
+  // The verdict has exactly the survivors, and is ambiguous exactly if there are several. So no
+  // type wins while another is still standing.
+  has_survivors = is_verdict_on(@verdict, matches.filter(found => survives(rules, matches, found)))
+
+  // No match goes unreported, and none is made up.
+  has_matches = every found: Match { @has(found) == matches.has(found) }
+
+  // A type is only lost to a rule that matched the node, and that names it.
+  has_fair_losses = every each in @overridden {
+    any other in matches {
+      rules.get(other.rule) is some(rule) and rule.overrides.has(each.loser.name)
     }
+  }
+
+  has_survivors and has_matches and has_fair_losses
 }
 
 // Whether the node has a type or rivals, unless it matched nothing but helpers.
@@ -46,28 +54,6 @@ pub spec fn Report.keeps_a_type(self, rules: [Rule]) -> Bool {
 
 pub fn report_on(rules: [Rule], matches: [Match]) -> Report {
   require matches.all(found => found.rule < rules.size)
-
-  // The verdict has exactly the survivors, and is ambiguous exactly if there are several.
-  spec left = matches.filter(found => survives(rules, matches, found))
-  claim is_verdict_on(result.verdict, left)
-
-  // No type wins while another is still standing.
-  claim if result.verdict is :typed(winner) {
-    every found in matches { found == winner or not survives(rules, matches, found) }
-  }
-
-  // A type is only lost to a rule that matched the node, and that names it.
-  claim every each in result.overridden {
-    matches.any(other => rules[other.rule].overrides.has(each.loser.name))
-  }
-
-  // No match goes unreported.
-  claim every found in matches {
-    left.has(found)
-      or result.helpers.has(found)
-      or result.overridden.any(each => each.loser == found)
-  }
-
   claim result.is_on(matches, rules)
 
   helpers = matches.filter(found => rules[found.rule].is_helper)
@@ -75,7 +61,7 @@ pub fn report_on(rules: [Rule], matches: [Match]) -> Report {
     not rules[found.rule].is_helper and not is_overridden(rules, matches, found.name)
   })
 
-  prove survivors == left
+  prove survivors == matches.filter(found => survives(rules, matches, found))
   losers = matches.filter(found => is_overridden(rules, matches, found.name))
   overridden = losers.map(loser => {
     winners = matches.filter(other => rules[other.rule].overrides.has(loser.name))
