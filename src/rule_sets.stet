@@ -46,14 +46,24 @@ pub fn RuleSet.new(take rules: List<Rule>) -> RuleSet fails RuleError {
   references = rules.map(rule => references_of(rule))
 
   // Rules with several faults are refused for the first that's found, so callers see this order.
-  positions = positions_by_name(rules)  // 1. A name that two rules have.
-  check_type_names(rules, references, positions)  // 2. An unknown type, or a helper used as one.
-  check_fallbacks(rules, positions)  // 3. A fallback that's a helper, or in a mixed override.
+  // 1. Two rules have one name.
+  positions = positions_by_name(rules)
+
+  // 2. A helper overrides a type, or a name after `overrides` or `type` is a helper's or no rule's.
+  check_type_names(rules, references, positions)
+
+  // 3. A helper is a fallback, or an override is between a fallback and a `rule`.
+  check_fallbacks(rules, positions)
+
+  // 4. Overrides go in a circle.
   overriders = overriders_of(rules, positions)
-  precedence = precedence_of(rules, overriders)      // 4. Overrides that go in a circle.
-  check_matched_names(rules, references, positions)  // 5. An unknown name after `matches`.
-  dependencies = dependencies_of(rules, references, positions, overriders)
-  stages = stages_of(rules, dependencies)  // 6. A rule that depends on its own absence.
+  precedence = precedence_of(rules, overriders)
+
+  // 5. A name after `matches` is no rule's.
+  check_matched_names(rules, references, positions)
+
+  // 6. A rule depends on its own absence.
+  stages = stages_of(rules, dependencies_of(rules, references, positions, overriders))
 
   layouts = layouts_of(rules, stages)
   RuleSet { rules, layouts, stages, precedence: proof_only(precedence) }
