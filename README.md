@@ -1,8 +1,11 @@
 # nodetypes
 
-A Stet package that gives each node of a graph a type, from rules about its neighbors, its rings and the types of other nodes. It suits atoms in a molecule, junctions on a map and fittings in a pipe network. Each node comes back with its type and the evidence, or with the rivals that your rules left unresolved.
+This Stet package gives each node of a graph a type, from rules about its neighbors, its rings and the types of other nodes. It suits atoms in a molecule, junctions on a map and fittings in a pipe network. Each node comes back with its type and the evidence, or with the rivals that your rules left unresolved.
 
-Add it to your project with `stet add PATH_TO_THIS_FOLDER local/nodetypes`.
+Below are [an example](#example), the [rules](#rules) that you can write, the [calls](#calls), the [limits](#limits), and [what's proved](#whats-proved) and [what's only tested](#whats-only-tested).
+
+## Example
+Add the package to your project with `stet add PATH_TO_THIS_FOLDER local/nodetypes`. Then save this as src/main.stet, and run it with `stet run`. It types the seven nodes of a small pipe network.
 
 ```stet
 import local/nodetypes { Graph, RuleSet, assign }
@@ -33,6 +36,7 @@ fn main() {
   }
 }
 ```
+It prints each node's type, and then explains the one that the rules leave open:
 ```text
 0 supply
 1 tee
@@ -146,7 +150,7 @@ node 1 beside 0 via (ring [0, 1, 2, 3, 4, 5], ring [0, 1, 9, 8, 7, 6]): C
 | Call | What it does |
 |-|-|
 | `Graph.of(labels, edges)` | Builds a graph whose nodes are numbered from 0. |
-| `Graph.new()`, `add_node(label)`, `connect(a, b, label)` | Build one a step at a time. An edge's label is optional. Edges have no direction. A missing node, a loop or a second edge between two nodes fails with `GraphError`. |
+| `Graph.new()`, `add_node(label)`, `connect(a, b, label)` | These build one a step at a time. An edge's label is optional. Edges have no direction. A missing node, a loop or a second edge between two nodes fails with `GraphError`. |
 | `RuleSet.parse(text)` | Reads and checks rules, for use on any number of graphs. It fails with `ParseError`, or with a `RuleError` that names the rules at fault. Its text writes each name as a rule would, in quotes if it needs them, and its data has the names unquoted. |
 | `RuleSet.new(rules)` | The same, for `Rule` values that your program builds ([src/rules.stet](src/rules.stet)). A `Ring` has a `count` and `having`, and a `Branch` or a `NeighborCount` has an `edge` test. Building an `EdgeTest` that asks about a node panics, and `EdgeTest.of(test)` returns none for one. |
 | `assign(rules, graph)` | Returns a `Typing`. |
@@ -162,9 +166,22 @@ for fact in found.evidence[0].facts {
 }
 ```
 
-With six rules, a molecule of a million atoms takes about 1.5 seconds and 1 GB. Time can grow exponentially with the size of a pattern or the lower end of a ring's range, so keep those small. The upper end costs much less, so `ring 3+` is a fair way to ask whether a node or an edge is on a loop. That takes 0.3 seconds on a street map of 90,000 junctions, and under a second on branching pipes of 360,000 with 400 loops. Each node's evidence lists its whole ring, so one long loop takes time and memory by the square of its length. Finding that a node or an edge is on no loop is quick on a network of any shape. For one that is on a loop, a test that asks for more, such as `ring 5+` or `ring 3+ (not shut)`, may search the whole mesh that the loop is part of. A mesh is a set of loops that are joined by sharing edges, so a long ladder is one, and so is a single long loop. There the time can grow with the square of its size, and an upper size helps.
+## Limits
+With six rules, a molecule of a million atoms takes about 1.5 seconds and 1 GB. The cases below can cost much more, or aren't allowed. In them, a *mesh* is a set of loops that are joined by sharing edges, so a long ladder is one, and so is a single long loop.
 
-A count looks for only as many rings as it takes to settle it, so `2+ rings 3+` takes about a second on that street map. A large count, or `having`, goes through the rings one by one, and a map can have far too many. **For `having` with rings of any size, a grid of 8 by 8 is already too large.** The remedy is an upper size, and as small a one as will do. On a square grid with one `valve`, at a corner:
+### Patterns and nested tests
+- **Time can grow exponentially with the size of a pattern,** so keep patterns small.
+- **In text, branches or tests that are nested more than 100 deep are refused.**
+- A test inside a count or a ring takes about as long as it would in a helper, however deep it is, and it adds no helper to a report. It's worked out only where it's asked, and its answers are kept until a spreading type could change them.
+
+### Ring sizes
+- **Time can grow exponentially with the lower end of a ring's range,** so keep that small.
+- The upper end costs much less, so `ring 3+` is a fair way to ask whether a node or an edge is on a loop. That takes 0.3 seconds on a street map of 90,000 junctions, and under a second on branching pipes of 360,000 with 400 loops. Finding that a node or an edge is on no loop is quick on a network of any shape.
+- **One long loop takes time and memory by the square of its length,** since each node's evidence lists its whole ring.
+- **A test that asks more of a node or an edge on a loop may search its whole mesh.** `ring 5+` and `ring 3+ (not shut)` are two such tests. The time can then grow with the square of the mesh's size, and an upper size helps.
+
+### Counts of rings, and `having`
+A count looks for only as many rings as it takes to settle it, so `2+ rings 3+` takes about a second on a street map of 90,000 junctions. A large count, or `having`, goes through the rings one by one, and a map can have far too many. **For `having` with rings of any size, a grid of 8 by 8 is already too large.** The remedy is an upper size, and as small a one as will do. These times are for a square grid with one `valve`, at a corner:
 
 | Test | Nodes | Time |
 |-|-|-|
@@ -176,15 +193,18 @@ A count looks for only as many rings as it takes to settle it, so `2+ rings 3+` 
 | `ring 3 to 8 having (1+ nodes(valve))` | 10,000 | 0.4 seconds |
 | `ring 3 to 16 having (1+ nodes(valve))` | 10,000 | 2 minutes |
 
+### Types that spread
 A rule that spreads through rings of any size is quick where loops are small or there are none, and takes under 0.1 seconds on a chain of 30,000. **It's slow within one large mesh,** since it's tried on all of the mesh again after each step there. That includes a long ladder or a single long loop, and an upper size helps there too.
 
-A test inside a count or a ring takes about as long as it would in a helper, however deep it is, and it adds no helper to a report. It's worked out only where it's asked, and its answers are kept until a spreading type could change them. In text, branches or tests that are nested more than 100 deep are refused.
+### Hubs
+A node may have any number of neighbors, but **a hub with hundreds or thousands can be slow.** Beside one, time usually grows with the square of that number. It can grow faster if a pattern passes through the hub and then nearly fits around a small ring on each spoke, or if a ring that isn't there could pass through several hubs.
 
-Each fact in the evidence takes memory at its node. So `not (A or B)`, which is one fact however long it is, takes less than `not A and not B`, which is two.
+### Many fallbacks
+A fallback costs about what a rule does on a graph. **Checking the rules takes time and memory for each pair of a fallback and a `rule`,** which comes to 0.15 seconds for a thousand of each.
 
-A fallback costs about what a rule does on a graph. Checking the rules takes time and memory for each pair of a fallback and a `rule`, which comes to 0.15 seconds for a thousand of each.
-
-A node may have any number of neighbors, but a hub with hundreds or thousands can be slow. Beside one, time usually grows with the square of that number. It can grow faster if a pattern passes through the hub and then nearly fits around a small ring on each spoke, or if a ring that isn't there could pass through several hubs.
+### Evidence
+- **Each fact in the evidence takes memory at its node.** So `not (A or B)`, which is one fact however long it is, takes less than `not A and not B`, which is two.
+- **A `Typing` whose evidence states a test can't be a constant,** since a constant can't hold a `Frozen`. A `RuleSet` can be one.
 
 ## What's proved
 **It isn't proved that the right rules match a node.** These steps are only tested, and the proofs below take their results as they come:
@@ -217,7 +237,7 @@ That rules with no fault are accepted is only tested.
 The proofs are about calls that return. They don't rule out a panic or a search that never ends, and they take the claims of Stet's own packages as given.
 
 ## What's only tested
-On random graphs and rules:
+These are tested on random graphs and rules:
 - Counts, rings, what they hold, edge tests, fallbacks and types that spread match exactly where a brute-force model says, on graphs of up to 8 nodes. Rings of up to 10 nodes are also compared on street maps of 64.
 - Each ring is counted exactly once. On street maps of 36, those of up to 12 nodes through a node, and up to 10 along an edge from either end, are compared with a list of all that there are.
 - The nodes and edges that are on loops, and which loops share edges, are as a list of all the loops says, on graphs of up to 12 nodes.
@@ -228,4 +248,16 @@ On random graphs and rules:
 - A test that's written in a report reads back as the same test, and a name in a refusal as the same name.
 - Blanks, comments and line endings between tokens, and a byte order mark before them all, never change the rules that are read, or why they're refused. A syntax error stays at its token, with the right line, column and offset.
 
-On graphs that are built for the purpose: a type spreads across up to three branches, counts or rings in a row, and across a ring of 10,000. Rings of up to about 1,000 nodes are found in just the ranges that have their size, even beside shorter ones. Patterns of up to 6 nodes are quick beside a hub of 5,000 loops. [test/large.stet](test/large.stet) types graphs of a million nodes, one of which is a single ring. [test/costs.stet](test/costs.stet) checks the answers and times of loop tests and spreading on networks of many shapes, and compares tests that are nested twelve deep with the same in helpers. [test/memory.stet](test/memory.stet) checks that a long test in the evidence takes no more memory than a short one. The rest of the rule language, and the wording of reports and refusals, are tested by examples.
+These are tested on graphs that are built for the purpose:
+- A type spreads across up to three branches, counts or rings in a row, and across a ring of 10,000.
+- Rings of up to about 1,000 nodes are found in just the ranges that have their size, even beside shorter ones.
+- Patterns of up to 6 nodes are quick beside a hub of 5,000 loops.
+
+Three scripts try the package at full size:
+- [test/large.stet](test/large.stet) types graphs of a million nodes, one of which is a single ring.
+- [test/costs.stet](test/costs.stet) checks the answers and times of loop tests and spreading on networks of many shapes. It also compares tests that are nested twelve deep with the same in helpers.
+- [test/memory.stet](test/memory.stet) checks that a long test in the evidence takes no more memory than a short one.
+
+The rest of the rule language, the wording of reports and refusals, and which of several faults is refused, are tested by examples.
+
+To run the proofs, use `stet prove`. To run the tests and the scripts, use `stet test --scripts`.
