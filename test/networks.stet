@@ -12,7 +12,10 @@ pub fn pipes(size: Size, edges: [(Int, Int)], others: [(Int, Str)] = []) -> Grap
   Graph.of(labels, edges)
 }
 
-pub fn chain(size: Size) -> Edges { List.filled_by(size - 1, node => (node, node + 1)) }
+pub fn chain(size: Size) -> Edges {
+  if size == 0 { return [] }
+  List.filled_by(size - 1, node => (node, node + 1))
+}
 
 // A chain whose last node is joined back to its first.
 pub fn ring_main(size: Size) -> Edges { chain(size) + [(size - 1, 0)] }
